@@ -1,0 +1,15 @@
+# Notes
+
+## Open questions about the spec
+- **What is "the required signal margin"?** The spec gives no numbers. Here each grid needs the signal-to-noise ratio at which at most 1 raw bit in 1,000 is wrong, and the caller's margin, 3 dB by default, goes on top.
+- **"Never assigned a denser grid" than what?** Here, than the densest grid whose margin the channel meets. So a channel that falls below the margin of its present grid is moved down, or turned off.
+- **How can "never" hold, when noise is only estimated?** It's exact for the measurement. For the true channel it can only be a chance, so the measurement is discounted until that's under one in a million.
+- **Must it talk to an existing radio?** The spec names no standard, so the layout of bits and test points is this package's own.
+
+## Rules that must always hold
+1. Without noise, every bit comes back exactly, at every density, whatever the channel's gain and rotation.
+2. A confidence score is within one step of what a plain search for the nearest points gives.
+3. A score never wraps around: however strong the signal or wild the sample, it stops at 127 or -127 with the right sign.
+4. A channel below a grid's required margin is never given that grid or a denser one.
+5. A channel isn't held back either: it gets the densest grid whose margin it surely meets.
+6. Samples that can't be used are refused, and never turned into confident bits.
