@@ -1,0 +1,24 @@
+// The square grids that bits are sent on, and the complex samples that carry their points.
+
+// One complex baseband sample: `re` is the in-phase part, and `im` the quadrature part.
+pub data Sample { re: F32, im: F32 }
+
+pub fn Sample.power(self) -> F64 { F64(@re) * F64(@re) + F64(@im) * F64(@im) }
+
+// A grid is named for its number of points. Along each axis they lie at ±1, ±3, ±5 and so on, in
+// what this package calls grid units. A channel that's `off` carries test points but no bits.
+pub table Grid | bits_per_axis: Int {
+  off          | 0
+  qam4         | 1
+  qam16        | 2
+  qam64        | 3
+  qam256       | 4
+  qam1024      | 5
+  qam4096      | 6
+}
+
+pub fn Grid.bits_per_point(self) -> Size { 2 * @bits_per_axis }
+
+// The mean power of the grid's points, in grid units. Dividing by it gives every grid the same
+// power on the air as the test points have.
+internal fn Grid.mean_power(self) -> F64 { 2.0 * F64((1 << @bits_per_point()) - 1) / 3.0 }

@@ -1,0 +1,12 @@
+import ./grid { Grid, Sample }
+import ./layout { block_size, bytes_per_block }
+import ./mapping { map_bits }
+
+pub const zero = Sample { re: 0.0, im: 0.0 }
+pub const data_grids: List<Grid> = [:qam4, :qam16, :qam64, :qam256, :qam1024, :qam4096]
+
+pub fn burst_of(grid: Grid, bytes: [u8]) -> List<Sample> {
+  var burst = List.filled(bytes.size / bytes_per_block(grid) * block_size, zero)
+  map_bits(grid, bytes, edit burst)
+  burst
+}

@@ -1,0 +1,35 @@
+// Where things are in a burst, which is the run of samples that one channel sends in one frame.
+//
+// A burst is a series of blocks, each of 4 test points and then 32 data points. A block's bits come
+// in words of 32, lowest bit of each byte first, and bit k of every word belongs to data point k.
+// Even words steer `re` and odd words `im`, from the coarsest choice to the finest. So a word is a
+// whole vector's work, and no bit has to move between lanes.
+
+import ./grid { Grid, Sample }
+
+pub const test_points_per_block = 4
+pub const data_points_per_block = 32
+pub const block_size = test_points_per_block + data_points_per_block
+pub const bytes_per_word = data_points_per_block / 8
+
+pub fn bits_per_block(grid: Grid) -> Size { data_points_per_block * grid.bits_per_point() }
+
+pub fn bytes_per_block(grid: Grid) -> Size { bytes_per_word * grid.bits_per_point() }
+
+const east = Sample { re: 1.0, im: 0.0 }
+const north = Sample { re: 0.0, im: 1.0 }
+const west = Sample { re: -1.0, im: 0.0 }
+const south = Sample { re: 0.0, im: -1.0 }
+
+// A Frank sequence. It doesn't resemble a steady tone or an offset, so those are measured as noise
+// and not as gain.
+const test_pattern = [
+  [east, north, west, south],
+  [east, west, east, west],
+  [east, south, west, north],
+  [east, east, east, east],
+]
+
+pub inline fn test_points(block: Size) -> [Sample; test_points_per_block] {
+  test_pattern[block % test_pattern.size]
+}
