@@ -1,0 +1,30 @@
+// A simulated radio channel, for trying the package without a radio.
+
+pub module
+
+import random
+import ./grid
+
+pub type Sample = grid.Sample
+
+// A channel scales each sample by `gain`, turns it by `rotation` radians, and adds Gaussian noise
+// whose mean power is `noise`.
+pub data Channel { gain: F64 = 1.0, rotation: F64 = 0.0, noise: F64 = 0.0 } where noise >= 0.0
+
+// Returns a channel with this ratio of signal to noise, in decibels.
+pub fn Channel.with_snr(snr_db: F64, gain: F64 = 1.0, rotation: F64 = 0.0) -> Channel {
+  Channel { gain, rotation, noise: gain * gain / 10.0.pow(snr_db / 10.0) }
+}
+
+// Changes the samples that were sent into those that arrive.
+pub fn Channel.carry(self, edit samples: [Sample], edit rng: random.Rng) {
+  (re, im) = (@gain * @rotation.cos(), @gain * @rotation.sin())
+  spread = (@noise / 2.0).sqrt()
+  for edit sample in samples {
+    (nudge_re, nudge_im) = rng.normal32_pair()
+    sample = Sample {
+      re: F32(F64(sample.re) * re - F64(sample.im) * im + spread * F64(nudge_re)),
+      im: F32(F64(sample.re) * im + F64(sample.im) * re + spread * F64(nudge_im)),
+    }
+  }
+}

@@ -1,0 +1,14 @@
+import math { pi }
+
+test "a channel scales and turns each sample" {
+  var samples = [Sample { re: 1.0, im: 2.0 }], rng = random.new(1)
+  Channel { gain: 3.0, rotation: pi / 2.0 }.carry(edit samples, edit rng)
+  expect samples == [Sample { re: -6.0, im: 3.0 }]
+}
+
+test "the noise has the power that was asked for, half of it on each axis" {
+  var samples = List.filled(20_000, Sample { re: 0.0, im: 0.0 }), rng = random.new(1)
+  Channel.with_snr(20.0, gain: 2.0).carry(edit samples, edit rng)
+  expect (samples.sum(s => s.power()) / 20_000.0).is_near(0.04, 0.001)
+  expect (samples.sum(s => F64(s.re * s.re)) / 20_000.0).is_near(0.02, 0.001)
+}
