@@ -1,6 +1,8 @@
+import random
 import ./grid { Grid, Sample }
 import ./layout { block_size, bytes_per_block }
 import ./mapping { map_bits }
+import ./simulator { Channel }
 
 pub const zero = Sample { re: 0.0, im: 0.0 }
 pub const data_grids: List<Grid> = [:qam4, :qam16, :qam64, :qam256, :qam1024, :qam4096]
@@ -8,5 +10,13 @@ pub const data_grids: List<Grid> = [:qam4, :qam16, :qam64, :qam256, :qam1024, :q
 pub fn burst_of(grid: Grid, bytes: [u8]) -> List<Sample> {
   var burst = List.filled(bytes.size / bytes_per_block(grid) * block_size, zero)
   map_bits(grid, bytes, edit burst)
+  burst
+}
+
+// Returns a burst of test points alone, as it arrives over the channel.
+pub fn sounding(channel: Channel, blocks: Size, edit rng: random.Rng) -> List<Sample> {
+  var burst = List.filled(blocks * block_size, zero)
+  map_bits(:off, [], edit burst)
+  channel.carry(edit burst, edit rng)
   burst
 }

@@ -1,0 +1,93 @@
+// Measures a channel from the test points in a burst.
+
+import ./grid { Sample }
+import ./layout { block_size, test_points, test_points_per_block }
+
+// Ratios of signal to noise are measured from -60 dB to 60 dB. At the top, every grid's points get
+// the highest score, and any higher the rounding of an F32 could move a score by more than a step.
+// At the bottom, every point scores 0.
+const max_snr = 1e6
+const min_snr = 1e-6
+
+pub type Estimate {
+  // What the channel multiplies each point by, which is both its gain and its rotation. It's zero
+  // if no signal was heard.
+  pub readonly response: Sample,
+
+  // The mean power of the noise in a sample.
+  pub readonly noise: F64,
+
+  // How many test points this was measured from.
+  pub readonly test_points: Size,
+}
+
+// Brings a measurement into the range above.
+internal fn Estimate.of(response: Sample, noise: F64, test_points: Size) -> Estimate {
+  power = response.power()
+  if power < noise * min_snr {
+    Estimate { response: Sample { re: 0.0, im: 0.0 }, noise, test_points }
+  } else {
+    Estimate { response, noise: max(noise, power / max_snr), test_points }
+  }
+}
+
+// The factor by which the channel scales a point's distance from the center.
+pub fn Estimate.gain(self) -> F64 { @response.power().sqrt() }
+
+// The angle by which the channel turns a point counterclockwise, in radians from -pi to pi.
+pub fn Estimate.rotation(self) -> F64 { F64(@response.im).atan2(F64(@response.re)) }
+
+// The measured ratio of signal to noise in decibels, or minus infinity if no signal was heard.
+pub fn Estimate.snr_db(self) -> F64 { 10.0 * @snr().log10() }
+
+internal fn Estimate.snr(self) -> F64 {
+  power = @response.power()
+  if power == 0.0 { 0.0 } else { power / @noise }
+}
+
+// The response is the mean of what the test points say it is, and the noise is how far they scatter
+// around that. The sums are in F64, where no finite F32 can overflow them.
+pub simd fn measure(burst: [Sample]) -> Estimate {
+  require burst.size >= block_size
+
+  blocks = burst.size / block_size
+  count = blocks * test_points_per_block
+
+  var sum_re = [0.0; test_points_per_block], sum_im = [0.0; test_points_per_block]
+  for block in 0..blocks {
+    (re, im) = responses(burst, block)
+    for k in 0..test_points_per_block {
+      sum_re[k] += re[k]
+      sum_im[k] += im[k]
+    }
+  }
+
+  response = Sample { re: F32(sum_re.sum() / F64(count)), im: F32(sum_im.sum() / F64(count)) }
+
+  var scatter = [0.0; test_points_per_block]
+  for block in 0..blocks {
+    (re, im) = responses(burst, block)
+    for k in 0..test_points_per_block {
+      (off_re, off_im) = (re[k] - F64(response.re), im[k] - F64(response.im))
+      scatter[k] += off_re * off_re + off_im * off_im
+    }
+  }
+
+  // Fitting the response absorbs one point's worth of the noise.
+  Estimate.of(response, scatter.sum() / F64(count - 1), count)
+}
+
+type Row = [F64; test_points_per_block]
+
+// Returns each of a block's test points as it arrived, divided by what was sent.
+inline fn responses(burst: [Sample], block: Size) -> (Row, Row) {
+  heard = burst[block * block_size..block * block_size + test_points_per_block]
+  sent = test_points(block)
+  var re: Row = [0.0; test_points_per_block], im: Row = [0.0; test_points_per_block]
+  for k in 0..test_points_per_block {
+    re[k] = F64(heard[k].re * sent[k].re + heard[k].im * sent[k].im)
+    im[k] = F64(heard[k].im * sent[k].re - heard[k].re * sent[k].im)
+  }
+
+  (re, im)
+}

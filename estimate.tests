@@ -1,0 +1,61 @@
+import random
+import ./helpers { sounding, zero }
+import ./simulator { Channel }
+
+test "a measurement, worked by hand" {
+  // The test points say that the response is 3i, 1i, 1 + 2i and -1 + 2i.
+  var burst = List.filled(36, Sample { re: 99.0, im: 99.0 })
+  for at, (re, im) in [(0.0, 3.0), (-1.0, 0.0), (-1.0, -2.0), (2.0, 1.0)] {
+    burst[at] = Sample { re: F32(re), im: F32(im) }
+  }
+
+  estimate = measure(burst)
+  expect estimate.response == Sample { re: 0.0, im: 2.0 } and estimate.gain() == 2.0
+  expect estimate.noise == 4.0 / 3.0 and estimate.test_points == 4
+}
+
+test "without noise, the gain and rotation are found, and the ratio stops at 60 dB" {
+  channel = Channel { gain: each(1e-30, 0.02, 1.0, 3e38), rotation: each(-3.1, 0.0, 0.7, 2.0) }
+  var rng = random.new(1)
+  estimate = measure(sounding(channel, each(1, 7), edit rng))
+  expect (estimate.gain() / channel.gain).is_near(1.0, 2e-7)
+  expect estimate.rotation().is_near(channel.rotation, 2e-7)
+  expect estimate.snr_db().is_near(60.0, 1e-9)
+}
+
+test "a long burst gives the ratio of signal to noise within half a decibel" {
+  snr_db = each(-3.0, 10.0, 30.0, 55.0)
+  var rng = random.new(2)
+  estimate = measure(sounding(Channel.with_snr(snr_db, 0.1, 1.0), 500, edit rng))
+  expect estimate.snr_db().is_near(snr_db, 0.5)
+}
+
+test "the noise is right on average, even from a single block" {
+  var rng = random.new(3), total = 0.0
+  for _ in 0..2000 {
+    total += measure(sounding(Channel { noise: 0.01 }, 1, edit rng)).noise
+  }
+
+  expect (total / 2000.0).is_near(0.01, 0.0005)
+}
+
+test "silence has no signal" {
+  estimate = measure(List.filled(72, zero))
+  expect estimate.gain() == 0.0 and estimate.snr_db() == -F64.infinity()
+}
+
+test "a signal under -60 dB counts as none" {
+  expect Estimate.of(Sample { re: 1.0, im: 0.0 }, 0.9e6, 4).gain() == 1.0
+  expect Estimate.of(Sample { re: 1.0, im: 0.0 }, 1.1e6, 4).gain() == 0.0
+}
+
+test "a steady tone isn't mistaken for the signal" {
+  for step in 0..200 {
+    turn = F32(step) * 0.0314
+    tone = List.filled_by(16 * 36, at => {
+      Sample { re: (turn * F32(at)).cos(), im: (turn * F32(at)).sin() }
+    })
+
+    expect measure(tone).snr_db() < 0.0
+  }
+}
