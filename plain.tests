@@ -1,7 +1,7 @@
 // Slow and obvious versions for the tests to compare against. They share no arithmetic with the
 // package.
 
-import ./grid { Grid }
+import ./grid { Grid, Sample }
 
 // Returns the position along an axis of the point at `index`, counting from the lowest, for a grid
 // whose mean power is 1.
@@ -39,4 +39,34 @@ pub fn bytes_for_every_point(grid: Grid) -> List<u8> {
   }
 
   bytes
+}
+
+// Scores one sample by measuring its distance to every point of the grid, as the channel would have
+// delivered that point. The result is indexed by axis and then by depth.
+pub fn scores(grid: Grid, response: Sample, noise: F64, sample: Sample) -> List<List<Int>> {
+  side = 1 << grid.bits_per_axis
+  positions = List.filled_by(side, index => position(grid, index))
+
+  // The squared distance to the nearest point in each column, and in each row.
+  var nearest = List.filled(2, List.filled(side, F64.infinity()))
+  for column, x in positions {
+    for row, y in positions {
+      off_re = F64(sample.re) - (x * F64(response.re) - y * F64(response.im))
+      off_im = F64(sample.im) - (x * F64(response.im) + y * F64(response.re))
+      square = off_re * off_re + off_im * off_im
+      nearest[0][column] = min(nearest[0][column], square)
+      nearest[1][row] = min(nearest[1][row], square)
+    }
+  }
+
+  nearest.map(squares => List.filled_by(grid.bits_per_axis, depth => {
+    var by_bit = [F64.infinity(); 2]
+    for index, square in squares {
+      bit = label_bit(grid, index, depth)
+      by_bit[bit] = min(by_bit[bit], square)
+    }
+
+    steps = (4.0 * (by_bit[1] - by_bit[0]) / noise).clamp(-127.0, 127.0)
+    steps.round().to_int() else panic("a score isn't a number")
+  }))
 }

@@ -1,0 +1,132 @@
+import random
+import ./estimate { measure }
+import ./helpers { burst_of, data_grids, zero }
+import ./plain
+import ./simulator { Channel }
+
+fn scores_of(grid: Grid, estimate: Estimate, burst: [Sample]) -> List<i8> {
+  // No score is -128, so one that's left unwritten shows.
+  var scores = List.filled(burst.size / block_size * bits_per_block(grid), i8(-128))
+  score_bits(grid, estimate, burst, edit scores)
+  scores
+}
+
+// Returns the most by which any score differs from the plain version's.
+fn worst_difference(grid: Grid, estimate: Estimate, burst: [Sample]) -> Int {
+  scores = scores_of(grid, estimate, burst)
+  var worst = 0
+  for point in 0..burst.size / 36 * 32 {
+    sample = burst[plain.sample_index(point)]
+    for axis, expected in plain.scores(grid, estimate.response, estimate.noise, sample) {
+      for depth, score in expected {
+        worst = max(worst, (Int(scores[plain.bit_index(grid, point, axis, depth)]) - score).abs())
+      }
+    }
+  }
+
+  worst
+}
+
+test to_score {
+  0.49   => 0
+  0.51   => 1
+  -0.51  => -1
+  126.6  => 127
+  128.0  => 127
+  -300.0 => -127
+}
+
+test "scores, worked by hand" {
+  // In grid units the sample is at (2.5, -0.5), and the noise is 2. For the first bit, the nearest
+  // points are at -1 and 3, so its score is 4 * (3.5 * 3.5 - 0.5 * 0.5) / 2.
+  root = F32(10).sqrt()
+  burst = List.filled(36, Sample { re: 2.5 / root, im: -0.5 / root })
+  scores = scores_of(:qam16, Estimate.of(Sample { re: 1.0, im: 0.0 }, 0.2, 4), burst)
+  expect [scores[0], scores[32], scores[64], scores[96]] == [24, -4, -4, 12]
+}
+
+test "without noise, every point of every grid comes back, with full confidence" {
+  grid = each(data_grids)
+  bytes = plain.bytes_for_every_point(grid)
+  var burst = burst_of(grid, bytes), rng = random.new(1)
+  channel = Channel { gain: each(1e-35, 1.0, 1e38), rotation: each(0.0, 2.5) }
+  channel.carry(edit burst, edit rng)
+
+  scores = scores_of(grid, measure(burst), burst)
+  expect decide(scores) == bytes
+  expect scores.all(score => score == 127 or score == -127)
+}
+
+test "noisy scores are within a step of the plain version's" (grid: Grid, seed: u32) {
+  if grid is :off { return }
+  var rng = random.new(seed)
+  channel =
+    Channel.with_snr(70.0 * rng.float() - 5.0, (60.0 * rng.float() - 30.0).exp(), 7.0 * rng.float())
+  var burst = burst_of(grid, rng.bytes(16 * grid.bits_per_axis))
+  channel.carry(edit burst, edit rng)
+  expect worst_difference(grid, measure(burst), burst) <= 1
+}
+
+// Rounding matters most where the noise is least, and the sample so near a boundary that its score
+// doesn't reach the limit. Random samples are seldom there.
+test "scores beside a boundary are within a step of the plain version's" {
+  grid = each(data_grids)
+  snr = each(1e2, 1e4, 1e6)
+  side = 1 << grid.bits_per_axis
+  var burst = List.filled(2 * 36, zero), rng = random.new(side)
+  for point in 0..64 {
+    boundary = plain.position(grid, point % (side - 1)) - plain.position(grid, side / 2 - 1)
+    near = boundary + (rng.float() - 0.5) * 16.0 / (snr * plain.position(grid, side / 2))
+
+    // The other axis is up to 100 times as far out as the grid's own points.
+    far = 100.0 * rng.normal()
+    (re, im) = if rng.chance(0.5) { (near, far) } else { (far, near) }
+    burst[plain.sample_index(point)] = Sample { re: F32(re), im: F32(im) }
+  }
+
+  Channel { gain: 0.37, rotation: 0.9 }.carry(edit burst, edit rng)
+  response = Sample { re: F32(0.37 * 0.9.cos()), im: F32(0.37 * 0.9.sin()) }
+  expect worst_difference(grid, Estimate.of(response, 0.37 * 0.37 / snr, 4), burst) <= 1
+}
+
+test "a huge sample gets the highest scores, with the signs of the nearest corner" {
+  grid = each(data_grids)
+  gain: F32 = each(1e-44, 1e-20, 1.0)
+  size = each(1e12, F32.max_value())
+  estimate = Estimate.of(Sample { re: gain, im: 0.0 }, F64(gain).powi(2) * each(0.0, 1.0, 9e5), 4)
+  scores = scores_of(grid, estimate, List.filled(36, Sample { re: size, im: -size }))
+  for axis, corner in [(1 << grid.bits_per_axis) - 1, 0] {
+    for depth in 0..grid.bits_per_axis {
+      expected = if plain.label_bit(grid, corner, depth) == 0 { 127 } else { -127 }
+      expect scores[plain.bit_index(grid, 0, axis, depth)] == expected
+    }
+  }
+}
+
+test "a sample that's huge along one axis leaves the other's scores alone" {
+  grid = each(data_grids)
+  estimate = Estimate.of(Sample { re: 0.3, im: 0.7 }, 0.01, 4)
+  at_center = scores_of(grid, estimate, List.filled(36, zero))
+  huge = Sample { re: F32(0.3).ldexp(120), im: F32(0.7).ldexp(120) }
+  far_out = scores_of(grid, estimate, List.filled(36, huge))
+  for depth in 0..grid.bits_per_axis {
+    at = plain.bit_index(grid, 0, 1, depth)
+    expect far_out[at] == at_center[at]
+  }
+}
+
+test "where no signal was heard, every score is 0" {
+  estimate = Estimate.of(zero, each(0.0, 1.0), 4)
+  burst = List.filled(36, Sample { re: each(0.0, 3e38), im: -1.0 })
+  expect scores_of(each(data_grids), estimate, burst).all(score => score == 0)
+}
+
+test "decide packs the signs" (seed: u32, size: u8) {
+  var rng = random.new(seed)
+  scores = List.filled_by(size, _ => i8(rng.choice([-128, -1, 0, 1, 127]) else 0))
+  bytes = decide(scores)
+  expect bytes.size == (Int(size) + 7) / 8
+  for at in 0..8 * bytes.size {
+    expect ((bytes[at / 8] >> (at % 8)) & 1 == 1) == (at < size and scores[at] < 0)
+  }
+}
