@@ -9,6 +9,9 @@ import ./layout { block_size, test_points, test_points_per_block }
 const max_snr = 1e6
 const min_snr = 1e-6
 
+// The most that the chance may be of a channel's being worse than `assured_snr_db` says.
+const risk = 1e-6
+
 pub type Estimate {
   // What the channel multiplies each point by, which is both its gain and its rotation. It's zero
   // if no signal was heard.
@@ -43,6 +46,36 @@ pub fn Estimate.snr_db(self) -> F64 { 10.0 * @snr().log10() }
 internal fn Estimate.snr(self) -> F64 {
   power = @response.power()
   if power == 0.0 { 0.0 } else { power / @noise }
+}
+
+// The ratio of signal to noise that the channel can be trusted to have, in decibels, or minus
+// infinity. A few test points can be lucky, so this is lower than `snr_db`: by about 3.5 dB for 64
+// of them, 1.7 dB for 256 and 0.8 dB for 1,024. With Gaussian noise, the chance that the channel is
+// really worse is under one in a million.
+pub fn Estimate.assured_snr_db(self) -> F64 {
+  count = F64(@test_points)
+
+  // Half of the risk is that the noise measured low, and half that the gain measured high.
+  surprise = -(risk / 2.0).ln()
+  amplitude =
+    (@snr() * least_noise_fraction(count - 1.0, surprise)).sqrt() - (surprise / count).sqrt()
+  if amplitude <= 0.0 { return -F64.infinity() }
+
+  // The error in the measured response moves each point too, as a little more noise would.
+  10.0 * (amplitude * amplitude / (1.0 + 1.0 / count)).log10()
+}
+
+// Returns a fraction r such that the mean power of n samples of noise is under r times its true
+// power with a chance of at most exp(-surprise). By Chernoff's bound, that chance is at most
+// exp(-n (r - 1 - ln r)).
+fn least_noise_fraction(n: F64, surprise: F64) -> F64 {
+  var safe = 0.0, unsafe = 1.0
+  for _ in 0..20 {
+    r = (safe + unsafe) / 2.0
+    if n * (r - 1.0 - r.ln()) >= surprise { safe = r } else { unsafe = r }
+  }
+
+  safe
 }
 
 // The response is the mean of what the test points say it is, and the noise is how far they scatter

@@ -59,3 +59,18 @@ test "a steady tone isn't mistaken for the signal" {
     expect measure(tone).snr_db() < 0.0
   }
 }
+
+fn estimate_at(snr_db: F64, test_points: Size) -> Estimate {
+  Estimate.of(Sample { re: 1.0, im: 0.0 }, 10.0.pow(-snr_db / 10.0), test_points)
+}
+
+test "more test points earn a smaller discount" {
+  for (test_points, discount) in [(64, 3.5), (256, 1.7), (1024, 0.8), (1 << 40, 0.0)] {
+    expect estimate_at(30.0, test_points).assured_snr_db().is_near(30.0 - discount, 0.15)
+  }
+}
+
+test "the assured ratio is below the measured one" (level: u8, blocks: u32) {
+  estimate = estimate_at(F64(level) / 2.0 - 59.0, 4 * (Int(blocks) + 1))
+  expect estimate.assured_snr_db() < estimate.snr_db()
+}

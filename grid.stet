@@ -7,14 +7,17 @@ pub fn Sample.power(self) -> F64 { F64(@re) * F64(@re) + F64(@im) * F64(@im) }
 
 // A grid is named for its number of points. Along each axis they lie at ±1, ±3, ±5 and so on, in
 // what this package calls grid units. A channel that's `off` carries test points but no bits.
-pub table Grid | bits_per_axis: Int {
-  off          | 0
-  qam4         | 1
-  qam16        | 2
-  qam64        | 3
-  qam256       | 4
-  qam1024      | 5
-  qam4096      | 6
+//
+// `needed_snr_db` is the ratio of signal to noise at which at most 1 bit in 1,000 comes back wrong,
+// before any error correction. It's rounded up to a tenth of a decibel.
+pub table Grid | bits_per_axis: Int | needed_snr_db: F64 {
+  off          | 0                  | -F64.infinity()
+  qam4         | 1                  | 9.8
+  qam16        | 2                  | 16.6
+  qam64        | 3                  | 22.6
+  qam256       | 4                  | 28.5
+  qam1024      | 5                  | 34.3
+  qam4096      | 6                  | 40.2
 }
 
 pub fn Grid.bits_per_point(self) -> Size { 2 * @bits_per_axis }

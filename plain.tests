@@ -70,3 +70,24 @@ pub fn scores(grid: Grid, response: Sample, noise: F64, sample: Sample) -> List<
     steps.round().to_int() else panic("a score isn't a number")
   }))
 }
+
+// Returns the share of bits that Gaussian noise makes wrong, by adding up the chance that each
+// point along an axis lands nearest to each other one.
+pub fn error_rate(grid: Grid, snr_db: F64) -> F64 {
+  side = 1 << grid.bits_per_axis
+  root_noise = 10.0.pow(-snr_db / 20.0)
+  half_gap = position(grid, side / 2)
+  var wrong_bits = 0.0
+  for sent in 0..side {
+    for heard in 0..side {
+      distance = (position(grid, heard) - position(grid, sent)).abs()
+      var chance = ((distance - half_gap) / root_noise).erfc() / 2.0
+      if 0 < heard < side - 1 { chance -= ((distance + half_gap) / root_noise).erfc() / 2.0 }
+      for depth in 0..grid.bits_per_axis {
+        if label_bit(grid, sent, depth) != label_bit(grid, heard, depth) { wrong_bits += chance }
+      }
+    }
+  }
+
+  wrong_bits / F64(side * grid.bits_per_axis)
+}

@@ -1,0 +1,54 @@
+// Recommends how densely to load a channel.
+
+import ./estimate { Estimate }
+import ./grid { Grid }
+
+// How many decibels a channel has to have to spare, beyond what its grid needs. A link whose error
+// correction can cope with more than 1 wrong bit in 1,000 may use a negative one.
+pub type Margin = F64 where it.is_finite()
+
+pub const default_margin_db: Margin = 3.0
+
+// Returns the densest grid that the channel surely supports with this margin, or `off`.
+pub fn recommend(estimate: Estimate, margin_db: Margin = default_margin_db) -> Grid {
+  claim is_densest_allowed(result, estimate.assured_snr_db(), margin_db)
+
+  densest_grid(estimate.assured_snr_db(), margin_db)
+}
+
+// Returns the densest grid for a ratio of signal to noise that's known exactly, or `off`.
+pub fn densest_grid(snr_db: F64, margin_db: Margin = default_margin_db) -> Grid {
+  claim is_densest_allowed(result, snr_db, margin_db)
+
+  // A channel that's below a grid's margin gets neither that grid nor a denser one.
+  claim every grid: Grid {
+    if snr_db < grid.needed_snr_db + margin_db { result.bits_per_axis < grid.bits_per_axis }
+  }
+
+  // No bits are sent over a channel that's dead, or whose ratio isn't a number.
+  claim if margin_db >= 0.0 and not (snr_db > 0.0) { result is :off }
+
+  for grid in reverse Grid.all {
+    if snr_db >= grid.needed_snr_db + margin_db { return grid }
+  }
+
+  :off
+}
+
+spec fn is_densest_allowed(chosen: Grid, snr_db: F64, margin_db: F64) -> Bool {
+  (chosen is :off or snr_db >= chosen.needed_snr_db + margin_db) and every grid: Grid {
+    if snr_db >= grid.needed_snr_db + margin_db { grid.bits_per_axis <= chosen.bits_per_axis }
+  }
+}
+
+// A worse channel, or a wider margin, never gets a denser grid.
+pub proof fn worse_is_never_denser(better_db: F64, worse_db: F64, narrow: Margin, wide: Margin) {
+  require worse_db <= better_db, narrow <= wide
+
+  claim densest_grid(worse_db, wide).bits_per_axis <= densest_grid(better_db, narrow).bits_per_axis
+
+  spec chosen = densest_grid(worse_db, wide)
+  prove if chosen is not :off { chosen.needed_snr_db + narrow <= chosen.needed_snr_db + wide } by {
+    cases chosen
+  }
+}
