@@ -35,7 +35,7 @@ pub fn densest_grid(snr_db: F64, margin_db: Margin = default_margin_db) -> Grid 
   :off
 }
 
-spec fn is_densest_allowed(chosen: Grid, snr_db: F64, margin_db: F64) -> Bool {
+pub spec fn is_densest_allowed(chosen: Grid, snr_db: F64, margin_db: F64) -> Bool {
   (chosen is :off or snr_db >= chosen.needed_snr_db + margin_db) and every grid: Grid {
     if snr_db >= grid.needed_snr_db + margin_db { grid.bits_per_axis <= chosen.bits_per_axis }
   }

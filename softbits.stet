@@ -3,11 +3,55 @@
 
 pub module
 
+import ./burst
+import ./estimate
 import ./grid
 import ./layout
+import ./loading
+import ./mapping
+import ./scoring
 
 pub type Grid = grid.Grid
 pub type Sample = grid.Sample
+pub type Burst = burst.Burst
+pub type BadBurst = burst.BadBurst
+pub type Estimate = estimate.Estimate
+pub type Margin = loading.Margin
 
 // A burst is a whole number of blocks, each of this many samples.
 pub const block_size = layout.block_size
+
+// Scores run from -max_score to max_score, and `steps_per_nat` of them mean odds of e to 1.
+pub const max_score = scoring.max_score
+pub const steps_per_nat = scoring.steps_per_nat
+
+pub const default_margin_db: loading.Margin = loading.default_margin_db
+
+// How many bytes a block carries on this grid.
+pub fn bytes_per_block(on: Grid) -> Size { layout.bytes_per_block(on) }
+
+// Fills one channel's burst with test points and the points that carry `bytes`.
+pub fn map_bits(on: Grid, bytes: [u8], edit samples: [Sample]) {
+  require samples.size % block_size == 0
+  require bytes.size == samples.size / block_size * bytes_per_block(on)
+  claim never allocates
+
+  mapping.map_bits(on, bytes, edit samples)
+}
+
+// Returns the likelier value of each bit, packed lowest bit first. A score of 0 gives a 0.
+pub fn decide(scores: [i8]) -> List<u8> { scoring.decide(scores) }
+
+// Returns the densest grid for a ratio of signal to noise that's known exactly, or `off`.
+pub fn densest_grid(snr_db: F64, margin_db: Margin = default_margin_db) -> Grid {
+  claim loading.is_densest_allowed(result, snr_db, margin_db)
+
+  loading.densest_grid(snr_db, margin_db)
+}
+
+// Returns the densest grid that a measured channel surely supports with this margin, or `off`.
+pub fn recommend(measured: Estimate, margin_db: Margin = default_margin_db) -> Grid {
+  claim loading.is_densest_allowed(result, measured.assured_snr_db(), margin_db)
+
+  loading.recommend(measured, margin_db)
+}
