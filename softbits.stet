@@ -5,6 +5,7 @@ pub module
 
 import ./burst
 import ./estimate
+import ./frame
 import ./grid
 import ./layout
 import ./loading
@@ -13,6 +14,10 @@ import ./scoring
 
 pub type Grid = grid.Grid
 pub type Sample = grid.Sample
+pub type Plan = frame.Plan
+pub type Reception = frame.Reception
+pub type PayloadTooLarge = frame.PayloadTooLarge
+pub type WrongFrameSize = frame.WrongFrameSize
 pub type Burst = burst.Burst
 pub type BadBurst = burst.BadBurst
 pub type Estimate = estimate.Estimate

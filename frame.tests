@@ -1,0 +1,107 @@
+import random
+import ./helpers { data_grids, zero }
+import ./scoring { decide }
+import ./simulator { Channel }
+
+type Grids = List<Grid> where it.size <= 12
+type Blocks = Int where 1 <= it <= 6
+
+fn arrivals(plan: Plan, payload: [u8], channels: [Channel], edit rng: random.Rng) -> List<Sample> {
+  var samples = plan.transmit(payload)
+  size = plan.burst_size()
+  for at, channel in channels {
+    channel.carry(edit samples[at * size..(at + 1) * size], edit rng)
+  }
+
+  samples
+}
+
+test "without noise, a payload comes back under any plan" (
+  grids: Grids,
+  blocks: Blocks,
+  seed: u32,
+) {
+  var rng = random.new(seed)
+  plan = Plan { grids, blocks }
+  channels = grids.map(_ => {
+    Channel { gain: 10.0.pow(70.0 * rng.float() - 35.0), rotation: 7.0 * rng.float() }
+  })
+
+  payload = rng.bytes(plan.capacity())
+  reception = plan.receive(arrivals(plan, payload, channels, edit rng))
+  expect decide(reception.scores) == payload
+  expect reception.estimates.size == grids.size
+}
+
+test "a short payload is followed by zeros, and a long one is refused" {
+  plan = Plan { grids: [:qam4, :off, :qam16], blocks: 1 }
+  expect plan.capacity() == 24 and plan.frame_size() == 108
+  expect decide(plan.receive(plan.transmit([7, 8])).scores) == [7, 8] + List.filled(22, u8(0))
+  expect plan.transmit(List.filled(25, u8(0))) fails PayloadTooLarge { size: 25, capacity: 24 }
+}
+
+test "a frame of the wrong size, or with a bad sample, is refused" {
+  plan = Plan { grids: [:qam4, :off], blocks: 1 }
+  expect plan.receive(List.filled(each(0, 36, 73), zero)) fails WrongFrameSize { expected: 72, .. }
+
+  var samples = plan.transmit([])
+  samples[50].im = F32.nan()
+  expect plan.receive(samples) fails :not_finite(50)
+}
+
+test "any finite samples give scores in range" (grid: Grid, parts: List<F32>) {
+  finite = parts.filter(part => part.is_finite()) + [0.0]
+  samples = List.filled_by(72, at => {
+    Sample { re: finite[2 * at % finite.size], im: finite[(2 * at + 1) % finite.size] }
+  })
+
+  reception = Plan { grids: [grid], blocks: 2 }.receive(samples)
+  expect reception.scores.all(score => score >= -127)
+  expect not reception.estimates[0].assured_snr_db().is_nan()
+}
+
+test "at the ratio that a grid needs, about 1 bit in 1,000 is wrong, and the scores know it" {
+  set_time_limit(120s)
+  grid = each(data_grids)
+  plan = Plan { grids: [grid], blocks: 3000 / grid.bits_per_axis }
+  var rng = random.new(grid.bits_per_axis)
+  payload = rng.bytes(plan.capacity())
+  channel = Channel.with_snr(grid.needed_snr_db, 0.05, -2.0)
+  scores = plan.receive(arrivals(plan, payload, [channel], edit rng)).scores
+
+  // There are 192,000 bits, and the count of wrong ones has a standard deviation of 14.
+  var wrong = 0, foreseen = 0.0
+  for at, byte in decide(scores) { wrong += (byte ^ payload[at]).count_ones() }
+  for score in scores { foreseen += 1.0 / (1.0 + (F64(score).abs() / 4.0).exp()) }
+  expect 140 <= wrong <= 240
+  expect 140.0 <= foreseen <= 240.0
+}
+
+test "a band is sounded and loaded, and a channel that fades is moved down until it recovers" {
+  var rng = random.new(5), plan = Plan.sounding(4, 64)
+  rounds: List<([F64; 4], List<Grid>)> = [
+    ([5.0, 17.0, 30.0, 50.0], [:off, :qam4, :qam64, :qam4096]),
+    ([5.0, 12.0, 25.0, 50.0], [:off, :off, :qam16, :qam4096]),
+    ([17.0, 17.0, 30.0, 50.0], [:qam4, :qam4, :qam64, :qam4096]),
+  ]
+
+  for (ratios, expected) in rounds {
+    channels = ratios.map(snr_db => Channel.with_snr(snr_db, 0.3, snr_db))
+    reception = plan.receive(arrivals(plan, rng.bytes(plan.capacity()), channels, edit rng))
+    plan = Plan { ..plan, grids: reception.recommend() }
+    expect plan.grids == expected
+  }
+}
+
+test "a channel that turns during a burst is measured as noisy" {
+  plan = Plan.sounding(1, 64)
+  var samples = plan.transmit([]), rng = random.new(1)
+  for at in 0..samples.size {
+    Channel { rotation: 0.2 * F64(at) / F64(samples.size) }.carry(
+      edit samples[at..at + 1],
+      edit rng,
+    )
+  }
+
+  expect plan.receive(samples).recommend() == [:qam16]
+}
