@@ -1,0 +1,22 @@
+import system { FakeStdout }
+
+test "recommended plans lose no bits, and adding scores beats either channel" {
+  set_time_limit(120s)
+  var stdout = FakeStdout.new()
+  code = with Console = edit stdout { main() }
+  expect code == 0
+
+  printed = stdout.out.utf8_lossy()
+  expect printed.lines()[18..] == [
+    "Clear, qam4 everywhere         131,072 bits, 0 wrong",
+    "Clear, qam256 everywhere       524,288 bits, 5,250 wrong",
+    "Clear, as recommended          557,056 bits, 0 wrong",
+    "Rain, with the same plan       557,056 bits, 17,106 wrong",
+    "Rain, as recommended           311,296 bits, 0 wrong",
+    "",
+    "The same 16,384 bits, sent on two weak channels:",
+    "  the first alone     454 wrong",
+    "  the second alone    942 wrong",
+    "  their scores added  154 wrong",
+  ]
+}
