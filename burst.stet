@@ -49,12 +49,5 @@ pub fn Burst.score(self, grid: Grid, estimate: Estimate, edit scores: [i8]) {
 }
 
 simd fn first_not_finite(samples: [Sample]) -> Size? {
-  // This loop has no early exit, which would slow the usual case.
-  var bad = u32(0)
-  for sample in samples {
-    bad |= u32(not (sample.re.is_finite() & sample.im.is_finite()))
-  }
-
-  if bad == 0 { return none }
-  samples.find_where(sample => not (sample.re.is_finite() and sample.im.is_finite()))
+  samples.find_where(sample => not (sample.re.is_finite() & sample.im.is_finite()))
 }
