@@ -1,0 +1,26 @@
+// Runs a frame of 2.4 million samples through the built package, with every grid in its plan.
+
+import random
+import softbits { Grid, Plan }
+import softbits/simulator { Channel }
+
+fn main() -> u8 {
+  var rng = random.new(1)
+  plan = Plan { grids: List.filled_by(256, at => Grid.all[at % Grid.all.size]), blocks: 256 }
+  payload = rng.bytes(plan.capacity())
+
+  var samples = plan.transmit(payload)
+  size = plan.burst_size()
+  for at in 0..plan.grids.size {
+    channel = Channel { gain: 10.0.pow(20.0 * rng.float() - 10.0), rotation: 7.0 * rng.float() }
+    channel.carry(edit samples[at * size..(at + 1) * size], edit rng)
+  }
+
+  scores = plan.receive(samples).scores
+  if softbits.decide(scores) != payload or scores.any(score => score != 127 and score != -127) {
+    Log.line("without noise, the payload didn't come back with full confidence")
+    return 1
+  }
+
+  0
+}
