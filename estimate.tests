@@ -74,3 +74,16 @@ test "the assured ratio is below the measured one" (level: u8, blocks: u32) {
   estimate = estimate_at(F64(level) / 2.0 - 59.0, 4 * (Int(blocks) + 1))
   expect estimate.assured_snr_db() < estimate.snr_db()
 }
+
+// Sampling can't check a chance this small. The total power of n samples of noise has a gamma
+// distribution, whose lower tail is the upper tail of a Poisson sum.
+test "the chance that the noise measures under its least fraction is within the risk" {
+  n = each(3, 7, 63, 255, 4095)
+  total = F64(n) * least_noise_fraction(F64(n), F64(2e6).ln())
+  var chance = 0.0
+  for k in n..2 * n + 50 {
+    chance += (F64(k) * total.ln() - total - F64(k + 1).ln_gamma()).exp()
+  }
+
+  expect 2e-8 < chance <= 5e-7
+}
