@@ -13,3 +13,11 @@
 4. A channel below a grid's required margin is never given that grid or a denser one.
 5. A channel isn't held back either: it gets the densest grid whose margin it surely meets.
 6. Samples that can't be used are refused, and never turned into confident bits.
+
+## Other rules
+- A measured ratio of signal to noise stops at 60 dB, so a link without noise reports 60 dB and a little noise.
+- Under -60 dB, a channel counts as silent: its gain is 0, its ratio is minus infinity, its scores are all 0, and it's recommended `off`.
+- A margin may be negative, for a link with strong error correction.
+- One sample that isn't finite refuses its whole frame, even on a channel that's off, and the failure gives its index.
+- `decide` reads a score of 0 as a 0, and pads a last partial byte with zeros.
+- A recommendation depends on one frame alone, so a channel near a threshold may alternate between two grids.

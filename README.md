@@ -1,2 +1,79 @@
 # softbits
-Turns noisy radio samples into bits with confidence scores, and recommends how densely to load each part of the band.
+Turns noisy radio samples into bits with confidence scores, and recommends how densely to load each part of the band. It sends bits as points on square grids (QAM), with known test points among them. From those the receiver measures each channel's gain, rotation and noise, and SIMD loops then give every bit a score for an error-correcting decoder to use.
+
+Add it to a project with `stet add DIR village/softbits`, where DIR is this folder.
+
+```stet
+import random
+import village/softbits { Plan }
+import village/softbits/simulator { Channel }
+
+// Stands in for the radio: three channels, at 8, 23 and 38 dB.
+fn carry(plan: Plan, edit samples: [softbits.Sample], edit rng: random.Rng) {
+  size = plan.burst_size()
+  for at, snr_db in [8.0, 23.0, 38.0] {
+    channel = Channel.with_snr(snr_db, gain: 0.1, rotation: 2.0)
+    channel.carry(edit samples[at * size..(at + 1) * size], edit rng)
+  }
+}
+
+fn main() {
+  var rng = random.new(1)
+
+  // Measure the band with test points alone.
+  sounding = Plan.sounding(channels: 3, blocks: 64)
+  var samples = sounding.transmit([])
+  carry(sounding, edit samples, edit rng)
+  plan = Plan { grids: sounding.receive(samples).recommend(), blocks: 64 }
+  Console.print("{plan.grids} carry {plan.capacity()} bytes")  // [off, qam16, qam256] carry 3072 bytes
+
+  // Once both ends have the plan, send by it.
+  samples = plan.transmit("rain at noon")
+  carry(plan, edit samples, edit rng)
+  scores = plan.receive(samples).scores
+  Console.print(softbits.decide(scores)[..12].utf8_lossy())  // rain at noon
+}
+```
+demo/main.stet loads a band of 16 channels, and adapts when rain comes. Build it with `stet build demo/main.stet -o tmp/demo`, and run `tmp/demo`.
+
+## Scores
+A score is an i8 from -127 to 127. It's positive for a 0 and negative for a 1, and 0 means no idea. It is 4 times the natural logarithm of the odds, judged by the nearest point with each value of the bit, so 9 is about 10 to 1 and 28 about 1,000 to 1. `decide` keeps just the signs.
+
+## Grids
+| Grid | `off` | `qam4` | `qam16` | `qam64` | `qam256` | `qam1024` | `qam4096` |
+|-|-|-|-|-|-|-|-|
+| Bits a point | 0 | 2 | 4 | 6 | 8 | 10 | 12 |
+| Signal to noise needed, in dB | | 9.8 | 16.6 | 22.6 | 28.5 | 34.3 | 40.2 |
+
+At the needed ratio, 1 bit in 1,000 is wrong. `recommend` picks the densest grid that leaves a margin above that, which is 3 dB unless you pass another. It goes by `assured_snr_db()`, which discounts the measurement in case the test points were lucky: by about 3.5 dB for a burst of 16 blocks, 1.7 dB for 64 and 0.8 dB for 256. A channel that's off still sends test points, so it can be turned on again.
+
+## Frames
+A frame has one burst for each channel, one after another. A burst is some blocks, each of 4 test points and 32 data points, and layout.stet says which bit goes where. A sample is two F32s, and every grid has a mean power of 1.
+
+| Call | What it does |
+|-|-|
+| `plan.transmit(payload)` | Returns a frame's samples. It pads a short payload with zeros, and fails on one over `plan.capacity()`. |
+| `plan.receive(samples)` | Returns `scores`, and each channel's `estimates`. It fails if the frame has the wrong size, or a sample isn't finite. |
+| `reception.recommend(margin_db)` | Returns a grid for each channel. |
+| `estimate.gain()`, `rotation()`, `noise`, `snr_db()` | What was measured. |
+| `map_bits(grid, bytes, edit samples)` | Fills one channel's burst, in your own buffer. |
+| `Burst.new(samples)`, `burst.measure()`, `burst.score(grid, estimate, edit scores)` | Receives one channel's burst, into your own buffer. |
+| `recommend(estimate, margin_db)`, `densest_grid(snr_db, margin_db)` | Picks one channel's grid, from a measurement or from a known ratio. |
+
+Your modem has to split the band into channels, find where a frame starts, scramble the payload, correct errors, and tell the other end the plan. A channel is taken to be steady for a burst, and drift is measured as noise. Trouble that misses every test point, such as a brief crackle, isn't measured.
+
+## Speed
+On one core of an AMD EPYC with AVX-512, `receive` handles about 1,100 million samples a second on `qam4` and 370 million on `qam4096`. With AVX2 alone, it's 800 and 240 million. bench/main.stet measures this on a frame of 2.4 million samples.
+
+## What's proved
+- A channel whose assured ratio is below a grid's needed ratio plus the margin is never recommended that grid or a denser one, and it does get the densest grid whose margin it meets. A lower ratio or a wider margin never gets a denser grid. Working out the assured ratio, and the table of needed ratios, are only tested.
+- The last step of scoring, which turns a float into an i8, never wraps around or flips a sign, and stops at 127 and -127. The arithmetic that gives it the float is only tested.
+- `transmit` refuses a payload exactly when it's over the capacity.
+- `map_bits`, `burst.measure` and `burst.score` never allocate.
+
+## What's only tested
+- Without noise, every bit comes back: for every point of every grid, and for random plans, rotations, and gains from 1e-35 to 1e35.
+- Scores are within one step of a plain search over all of a grid's points (plain.tests), on noisy links and beside the boundaries between points. Huge samples get the highest scores, with the right signs.
+- The measurements, the needed ratios and the odds that scores state agree with simulated links. A channel just under a margin doesn't get the denser grid by luck. That the chance of it is under one in a million, in Gaussian noise, comes from the bounds in estimate.stet.
+
+A buffer of the wrong size, a plan with no blocks or a margin that isn't finite is checked at run time, and panics.
