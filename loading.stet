@@ -48,7 +48,5 @@ pub proof fn worse_is_never_denser(better_db: F64, worse_db: F64, narrow: Margin
   claim densest_grid(worse_db, wide).bits_per_axis <= densest_grid(better_db, narrow).bits_per_axis
 
   spec chosen = densest_grid(worse_db, wide)
-  prove if chosen is not :off { chosen.needed_snr_db + narrow <= chosen.needed_snr_db + wide } by {
-    cases chosen
-  }
+  prove if chosen is not :off { chosen.needed_snr_db + narrow <= chosen.needed_snr_db + wide }
 }
