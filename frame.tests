@@ -2,6 +2,7 @@ import random
 import ./helpers { data_grids, zero }
 import ./scoring { decide }
 import ./simulator { Channel }
+import ./untuned
 
 type Grids = List<Grid> where it.size <= 12
 type Blocks = Int where 1 <= it <= 6
@@ -104,4 +105,73 @@ test "a channel that turns during a burst is measured as noisy" {
   }
 
   expect plan.receive(samples).recommend() == [:qam16]
+}
+
+// Checks every answer about a frame that has arrived.
+fn expect_untuned_reception(plan: Plan, samples: [Sample], margin_db: Margin) {
+  reception = plan.receive(samples)
+  recommended = reception.recommend(margin_db)
+  var scores = List<i8>()
+  for at, grid in plan.grids {
+    burst = samples.chunk(at, plan.burst_size())
+    (found, expected) = (reception.estimates[at], untuned.measure(burst))
+    expect found.response.re.bits() == expected.response.re.bits()
+    expect found.response.im.bits() == expected.response.im.bits()
+    expect found.noise == expected.noise and found.test_points == expected.test_points
+    expect found.assured_snr_db() == untuned.assured_snr_db(expected)
+    expect recommended[at] == loading.densest_grid(untuned.assured_snr_db(expected), margin_db)
+    scores.extend(untuned.scores(grid, expected, burst))
+  }
+
+  expect reception.scores == scores
+}
+
+test "a frame is sent as the untuned code sent it" (grids: Grids, blocks: Blocks, seed: u32) {
+  var rng = random.new(seed)
+  plan = Plan { grids, blocks }
+  payload =
+    rng.bytes(if rng.chance(0.5) { plan.capacity() } else { rng.below(plan.capacity() + 1) })
+
+  padded = payload + List.filled(plan.capacity() - payload.size, u8(0))
+  var expected = List<Sample>(), at = 0
+  for grid in grids {
+    expected.extend(untuned.burst(grid, padded[at..], blocks))
+    at += blocks * bytes_per_block(grid)
+  }
+
+  expect plan.transmit(payload).map(s => (s.re.bits(), s.im.bits()))
+    == expected.map(s => (s.re.bits(), s.im.bits()))
+}
+
+test "a noisy frame gets the untuned code's answers" (grids: Grids, blocks: Blocks, seed: u32) {
+  var rng = random.new(seed)
+  plan = Plan { grids, blocks }
+
+  // Most channels are near the ratio that their grid needs, where scores are the most varied.
+  channels = grids.map(grid => {
+    near = grid is not :off and rng.chance(0.7)
+    snr_db = if near {
+      grid.needed_snr_db + 15.0 * rng.float() - 5.0
+    } else {
+      140.0 * rng.float() - 70.0
+    }
+
+    Channel.with_snr(snr_db, 10.0.pow(78.0 * rng.float() - 45.0), 7.0 * rng.float())
+  })
+
+  samples = arrivals(plan, rng.bytes(plan.capacity()), channels, edit rng)
+  expect_untuned_reception(plan, samples, 20.0 * rng.float() - 10.0)
+}
+
+test "wild samples get the untuned code's answers" (grid: Grid, parts: List<F32>, seed: u32) {
+  var rng = random.new(seed)
+  plan = Plan { grids: [grid], blocks: 5 }
+  channel = Channel.with_snr(70.0 * rng.float(), 10.0.pow(60.0 * rng.float() - 40.0), rng.float())
+  var samples = arrivals(plan, rng.bytes(plan.capacity()), [channel], edit rng)
+  for part in parts.filter(part => part.is_finite()) {
+    edit sample = samples[rng.below(samples.size)]
+    if rng.chance(0.5) { sample.re = part } else { sample.im = part }
+  }
+
+  expect_untuned_reception(plan, samples, default_margin_db)
 }
