@@ -12,6 +12,9 @@ pub const data_points_per_block = 32
 pub const block_size = test_points_per_block + data_points_per_block
 pub const bytes_per_word = data_points_per_block / 8
 
+// A block's data points have this many coordinates, and a pair of words has a bit for each.
+pub const coordinates = 2 * data_points_per_block
+
 pub fn bits_per_block(grid: Grid) -> Size { data_points_per_block * grid.bits_per_point() }
 
 pub fn bytes_per_block(grid: Grid) -> Size { bytes_per_word * grid.bits_per_point() }

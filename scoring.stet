@@ -6,7 +6,10 @@
 
 import ./estimate { Estimate }
 import ./grid { Grid, Sample }
-import ./layout { bits_per_block, block_size, data_points_per_block, test_points_per_block }
+import ./layout {
+  bits_per_block, block_size, coordinates, data_points_per_block, test_points_per_block,
+}
+import ./ruler { Ruler }
 
 // The range is symmetric, so that a decoder can negate any score.
 pub const max_score = 127
@@ -14,10 +17,18 @@ pub const max_score = 127
 // A score of this size means odds of e to 1.
 pub const steps_per_nat = 4
 
-// One axis of a block's data points, in grid units.
-type Row = [F32; data_points_per_block]
+// Where a block's data points are, in grid units: all of their `re` parts, and then their `im`.
+type Row = [F32; coordinates]
+
+// On a channel that's any noisier, too few blocks are clear to be worth looking for. This is about
+// 5 dB above what a grid needs, and it only affects speed.
+const least_weight_for_ruler = 220.0
 
 // Writes a score for each bit that the burst carries. Its samples have to be finite.
+//
+// A bit's score is at least `weight` times the distance to the nearest boundary between points. So
+// on a channel that has its margin, most blocks have nothing but the highest scores. A rough
+// measure is enough to find those, and the rest are worked out in full.
 pub simd fn score_bits(grid: Grid, estimate: Estimate, burst: [Sample], edit scores: [i8]) {
   require scores.size == burst.size / block_size * bits_per_block(grid)
   claim never allocates
@@ -27,16 +38,32 @@ pub simd fn score_bits(grid: Grid, estimate: Estimate, burst: [Sample], edit sco
     return
   }
 
+  bits = grid.bits_per_axis
   scale = grid.mean_power().sqrt() / estimate.response.power()
   weight = F32(4.0 * F64(steps_per_nat) * estimate.snr() / grid.mean_power())
+  ruler = Ruler.new(grid, estimate.response, scale, clearance: max_score / weight)
   step = bits_per_block(grid)
   for block in 0..burst.size / block_size {
     points = burst[block * block_size + test_points_per_block..(block + 1) * block_size]
-    (re, im) = equalize(points, estimate.response, scale)
-
     edit words = scores[block * step..(block + 1) * step]
-    score_axis(re, grid.bits_per_axis, weight, 0, edit words)
-    score_axis(im, grid.bits_per_axis, weight, 1, edit words)
+    if weight >= least_weight_for_ruler and ruler.labels_if_clear(points) is some(labels) {
+      score_labels(labels, bits, edit words)
+    } else {
+      score_row(equalize(points, estimate.response, scale), bits, weight, edit words)
+    }
+  }
+}
+
+// Gives every bit the highest score, with the sign that its point's label says.
+inline fn score_labels(labels: [u8; coordinates], bits: Int, edit words: [i8]) {
+  var bit = u8(1 << (bits - 1))
+  for depth in 0..bits {
+    edit out = words[depth * coordinates..(depth + 1) * coordinates]
+    for k in 0..coordinates {
+      out[k] = if labels[k] & bit != 0 { max_score } else { -max_score }
+    }
+
+    bit >>= 1
   }
 }
 
@@ -44,47 +71,47 @@ pub simd fn score_bits(grid: Grid, estimate: Estimate, burst: [Sample], edit sco
 //
 // A product of two F32s is exact in F64. With F32 products, a sample that's far out along one axis
 // would spoil the scores of the other. For the same reason, `scale` has to be applied last.
-inline fn equalize(points: [Sample], response: Sample, scale: F64) -> (Row, Row) {
+inline fn equalize(points: [Sample], response: Sample, scale: F64) -> Row {
   require points.size == data_points_per_block
 
   (along, across) = (F64(response.re), F64(response.im))
-  var re: Row = [0.0; data_points_per_block], im: Row = [0.0; data_points_per_block]
+  var row: Row = [0.0; coordinates]
   for k in 0..data_points_per_block {
-    re[k] = F32((F64(points[k].re) * along + F64(points[k].im) * across) * scale)
-    im[k] = F32((F64(points[k].im) * along - F64(points[k].re) * across) * scale)
+    (re, im) = (F64(points[k].re), F64(points[k].im))
+    row[k] = F32(re.mul_add(along, im * across) * scale)
+    row[data_points_per_block + k] = F32(im.mul_add(along, re * -across) * scale)
   }
 
-  (re, im)
+  row
 }
 
-// Scores one axis without searching. Its coarsest bit is the sign. At a distance d from the center,
-// the nearest point on the same side is at some 2n + 1 and the nearest on the other is at -1, so
-// the squares differ by 4 (n + 1) (d - n). The 4 is part of `weight`. Folding the axis in half then
-// leaves one with half as many points, whose sign is the next bit.
-inline fn score_axis(positions: Row, bits: Int, weight: F32, axis: Int, edit words: [i8]) {
+// Scores a block without searching. An axis's coarsest bit is the sign. At a distance d from the
+// center, the nearest point on the same side is at some 2n + 1 and the nearest on the other is at
+// -1, so the squares differ by 4 (n + 1) (d - n). The 4 is part of `weight`. Folding the axis in
+// half then leaves one with half as many points, whose sign is the next bit.
+inline fn score_row(positions: Row, bits: Int, weight: F32, edit words: [i8]) {
   var row = positions, crease = F32(1 << (bits - 1))
-  for depth in 0..bits - 1 {
-    outermost = crease - 1.0
-    var odds: Row = [0.0; data_points_per_block]
-    for k in 0..data_points_per_block {
-      distance = row[k].abs()
-      cell = (distance * 0.5).floor()
-      n = if cell < outermost { cell } else { outermost }
-      odds[k] = ((n + 1.0) * (distance - n)).copysign(row[k])
-      row[k] = crease - distance
+  for depth in 0..bits {
+    edit out = words[depth * coordinates..(depth + 1) * coordinates]
+
+    // n is 0 if there's one point left on each side. Otherwise it's 0 until d is 2, and from there
+    // on it makes no difference if d alone would get the highest score.
+    if depth == bits - 1 or 2.0 * weight >= max_score {
+      for k in 0..coordinates { out[k] = to_score(row[k] * weight) }
+    } else {
+      outermost = crease - 1.0
+      for k in 0..coordinates {
+        distance = row[k].abs()
+        cell = (distance * 0.5).floor()
+        n = if cell < outermost { cell } else { outermost }
+        odds = (n + 1.0) * (distance - n)
+        out[k] = to_score((if row[k] < 0.0 { -odds } else { odds }) * weight)
+      }
     }
 
-    store_word(odds, weight, 2 * depth + axis, edit words)
+    for k in 0..coordinates { row[k] = crease - row[k].abs() }
     crease *= 0.5
   }
-
-  // With one point left on each side, n is 0.
-  store_word(row, weight, 2 * (bits - 1) + axis, edit words)
-}
-
-inline fn store_word(odds: Row, weight: F32, word: Int, edit words: [i8]) {
-  edit out = words[word * data_points_per_block..(word + 1) * data_points_per_block]
-  for k in 0..data_points_per_block { out[k] = to_score(odds[k] * weight) }
 }
 
 inline fn to_score(steps: F32) -> i8 {

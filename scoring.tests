@@ -1,8 +1,10 @@
 import random
 import ./estimate { measure }
 import ./helpers { burst_of, data_grids, zero }
+import ./layout { bytes_per_block }
 import ./plain
 import ./simulator { Channel }
+import ./untuned
 
 fn scores_of(grid: Grid, estimate: Estimate, burst: [Sample]) -> List<i8> {
   // No score is -128, so one that's left unwritten shows.
@@ -129,4 +131,30 @@ test "decide packs the signs" (seed: u32, size: u8) {
   for at in 0..8 * bytes.size {
     expect ((bytes[at / 8] >> (at % 8)) & 1 == 1) == (at < size and scores[at] < 0)
   }
+}
+
+// A block skips the full arithmetic if all of its scores are the highest. Here one coordinate in
+// each block is about where its score drops to 126, and the others are at their points.
+test "scores at the edge of the highest are exactly the untuned code's" (grid: Grid, seed: u32) {
+  if grid is :off { return }
+  var rng = random.new(seed)
+  side = 1 << grid.bits_per_axis
+  unit = plain.position(grid, side / 2)
+  snr = min(10.0.pow((grid.needed_snr_db - 2.0 + 60.0 * rng.float().powi(2)) / 10.0), 1e6)
+  edge = 126.5 / (16.0 * snr * unit)
+
+  var burst = burst_of(grid, rng.bytes(8 * bytes_per_block(grid)))
+  for block in 0..8 {
+    boundary = plain.position(grid, rng.below(side + 1)) - unit
+    offset = edge + rng.normal() * unit * 10.0.pow(-2.0 - 5.0 * rng.float())
+    position = F32(if rng.chance(0.5) { boundary + offset } else { boundary - offset })
+    edit sample = burst[plain.sample_index(32 * block + rng.below(32))]
+    if rng.chance(0.5) { sample.re = position } else { sample.im = position }
+  }
+
+  (gain, rotation) = (10.0.pow(78.0 * rng.float() - 40.0), 7.0 * rng.float())
+  Channel { gain, rotation }.carry(edit burst, edit rng)
+  response = Sample { re: F32(gain * rotation.cos()), im: F32(gain * rotation.sin()) }
+  estimate = Estimate.of(response, gain * gain / snr, 4)
+  expect scores_of(grid, estimate, burst) == untuned.scores(grid, estimate, burst)
 }
