@@ -48,6 +48,25 @@ pub fn Burst.score(self, grid: Grid, estimate: Estimate, edit scores: [i8]) {
   score_bits(grid, estimate, @samples, edit scores)
 }
 
+// A finite number times 0 is 0, and any other is NaN. So a sum of those products tests every sample
+// without a branch, and only a burst that fails is searched.
 simd fn first_not_finite(samples: [Sample]) -> Size? {
-  samples.find_where(sample => not (sample.re.is_finite() & sample.im.is_finite()))
+  require samples.size % block_size == 0
+
+  var sums = [F32(0); 2 * block_size]
+  for block in 0..samples.size / block_size {
+    row = samples[block * block_size..(block + 1) * block_size]
+    for k in 0..block_size {
+      sums[2 * k] = row[k].re.mul_add(0.0, sums[2 * k])
+      sums[2 * k + 1] = row[k].im.mul_add(0.0, sums[2 * k + 1])
+    }
+  }
+
+  var folded = [F32(0); 8]
+  for part in 0..sums.size / 8 {
+    for k in 0..8 { folded[k] += sums[8 * part + k] }
+  }
+
+  if folded.sum() == 0.0 { return none }
+  samples.find_where(sample => not (sample.re.is_finite() and sample.im.is_finite()))
 }

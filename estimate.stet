@@ -1,7 +1,7 @@
 // Measures a channel from the test points in a burst.
 
 import ./grid { Sample }
-import ./layout { block_size, test_points, test_points_per_block }
+import ./layout { block_size, test_pattern_blocks, test_points, test_points_per_block }
 
 // Ratios of signal to noise are measured from -60 dB to 60 dB. At the top, every grid's points get
 // the highest score, and any higher the rounding of an F32 could move a score by more than a step.
@@ -86,41 +86,68 @@ pub simd fn measure(burst: [Sample]) -> Estimate {
   blocks = burst.size / block_size
   count = blocks * test_points_per_block
 
-  var sum_re = [0.0; test_points_per_block], sum_im = [0.0; test_points_per_block]
+  var sums: Row = [0.0; row_size]
   for block in 0..blocks {
-    (re, im) = responses(burst, block)
-    for k in 0..test_points_per_block {
-      sum_re[k] += re[k]
-      sum_im[k] += im[k]
-    }
+    row = responses(burst, block)
+    for k in 0..row_size { sums[k] += row[k] }
   }
 
-  response = Sample { re: F32(sum_re.sum() / F64(count)), im: F32(sum_im.sum() / F64(count)) }
+  response = Sample { re: F32(total(sums, 0) / F64(count)), im: F32(total(sums, 1) / F64(count)) }
 
-  var scatter = [0.0; test_points_per_block]
+  var mean: Row = [0.0; row_size], scatter: Row = [0.0; row_size]
+  for k in 0..row_size {
+    mean[k] = F64(if k % 2 == 0 { response.re } else { response.im })
+  }
+
   for block in 0..blocks {
-    (re, im) = responses(burst, block)
-    for k in 0..test_points_per_block {
-      (off_re, off_im) = (re[k] - F64(response.re), im[k] - F64(response.im))
-      scatter[k] += off_re * off_re + off_im * off_im
-    }
+    var squares = responses(burst, block)
+    for k in 0..row_size { squares[k] = (squares[k] - mean[k]) * (squares[k] - mean[k]) }
+    for k in 0..row_size { scatter[k] += squares[k] + squares[k ^ 1] }
   }
 
   // Fitting the response absorbs one point's worth of the noise.
-  Estimate.of(response, scatter.sum() / F64(count - 1), count)
+  Estimate.of(response, total(scatter, 0) / F64(count - 1), count)
 }
 
-type Row = [F64; test_points_per_block]
+// A row has `re` and then `im` for each of a block's test points, in the order that they arrive.
+const row_size = 2 * test_points_per_block
 
-// Returns each of a block's test points as it arrived, divided by what was sent.
-inline fn responses(burst: [Sample], block: Size) -> (Row, Row) {
-  heard = burst[block * block_size..block * block_size + test_points_per_block]
-  sent = test_points(block)
-  var re: Row = [0.0; test_points_per_block], im: Row = [0.0; test_points_per_block]
-  for k in 0..test_points_per_block {
-    re[k] = F64(heard[k].re * sent[k].re + heard[k].im * sent[k].im)
-    im[k] = F64(heard[k].im * sent[k].re - heard[k].re * sent[k].im)
+type Row = [F64; row_size]
+
+// Adds up a row's `re` parts if `axis` is 0, and its `im` parts if it's 1.
+inline fn total(row: Row, axis: Int) -> F64 {
+  var sum = 0.0
+  for point in 0..test_points_per_block { sum += row[2 * point + axis] }
+  sum
+}
+
+// To divide by a test point, add each part times `own` to the sample's other part times `other`.
+data Divisors { own: [F32; row_size], other: [F32; row_size] }
+
+const divisors = List.filled_by(test_pattern_blocks, block => {
+  var found = Divisors { own: [0.0; row_size], other: [0.0; row_size] }
+  for point, sent in test_points(block) {
+    (found.own[2 * point], found.other[2 * point]) = (sent.re, sent.im)
+    (found.own[2 * point + 1], found.other[2 * point + 1]) = (sent.re, -sent.im)
   }
 
-  (re, im)
+  found
+})
+
+// Returns each of a block's test points as it arrived, divided by what was sent. That's only a
+// quarter turn, so it's exact.
+inline fn responses(burst: [Sample], block: Size) -> Row {
+  heard = burst[block * block_size..block * block_size + test_points_per_block]
+  by = divisors[block % test_pattern_blocks]
+  var parts = [F32(0); row_size], turned = [F32(0); row_size], row: Row = [0.0; row_size]
+  for k in 0..test_points_per_block {
+    (parts[2 * k], parts[2 * k + 1]) = (heard[k].re, heard[k].im)
+  }
+
+  for k in 0..row_size {
+    turned[k] = parts[k].mul_add(by.own[k], parts[k ^ 1] * by.other[k])
+  }
+
+  for k in 0..row_size { row[k] = F64(turned[k]) }
+  row
 }

@@ -33,6 +33,8 @@ const test_pattern = [
   [east, east, east, east],
 ]
 
+pub const test_pattern_blocks = test_pattern.size
+
 pub inline fn test_points(block: Size) -> [Sample; test_points_per_block] {
-  test_pattern[block % test_pattern.size]
+  test_pattern[block % test_pattern_blocks]
 }

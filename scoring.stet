@@ -34,6 +34,7 @@ pub simd fn score_bits(grid: Grid, estimate: Estimate, burst: [Sample], edit sco
   claim never allocates
 
   if grid is :off or estimate.snr() == 0.0 {
+    for block in 0..burst.size / block_size { prefetch_ahead(burst, block) }
     scores.fill(0)
     return
   }
@@ -44,6 +45,7 @@ pub simd fn score_bits(grid: Grid, estimate: Estimate, burst: [Sample], edit sco
   ruler = Ruler.new(grid, estimate.response, scale, clearance: max_score / weight)
   step = bits_per_block(grid)
   for block in 0..burst.size / block_size {
+    prefetch_ahead(burst, block)
     points = burst[block * block_size + test_points_per_block..(block + 1) * block_size]
     edit words = scores[block * step..(block + 1) * step]
     if weight >= least_weight_for_ruler and ruler.labels_if_clear(points) is some(labels) {
@@ -52,6 +54,14 @@ pub simd fn score_bits(grid: Grid, estimate: Estimate, burst: [Sample], edit sco
       score_row(equalize(points, estimate.response, scale), bits, weight, edit words)
     }
   }
+}
+
+// Asks for the samples that are a little more than a burst past this block, or about 24 KB if
+// bursts are long. In a frame those are the next channels', which then arrive from memory while
+// this one is scored.
+inline fn prefetch_ahead(burst: [Sample], block: Size) {
+  ahead = (block + min(burst.size / block_size, 64) + 16) * block_size
+  for line in 0..5 { burst.prefetch(ahead + 8 * line) }
 }
 
 // Gives every bit the highest score, with the sign that its point's label says.
