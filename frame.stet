@@ -6,7 +6,7 @@ import ./estimate { Estimate }
 import ./grid { Grid, Sample }
 import ./layout { block_size, bytes_per_block }
 import ./loading { Margin, default_margin_db }
-import ./mapping { map_bits }
+import ./mapping { map_bits, put_test_points }
 
 // What both ends of a link have to agree on: each channel's grid, and how many blocks make a burst.
 pub data Plan { grids: List<Grid>, blocks: Size } where blocks >= 1
@@ -54,14 +54,25 @@ pub fn Plan.transmit(self, payload: [u8]) -> List<Sample> fails PayloadTooLarge 
 
   capacity = @capacity()
   if payload.size > capacity { fail PayloadTooLarge { size: payload.size, capacity } }
-  var bytes = copy payload
-  bytes.grow_to(capacity, 0)
+  if payload.size == capacity { return @map_payload(payload) }
 
-  size = @burst_size()
+  var padded = List.filled(capacity, u8(0))
+  padded[..payload.size].copy_from(payload)
+  @map_payload(padded)
+}
+
+// The payload has to fill the frame exactly.
+fn Plan.map_payload(self, payload: [u8]) -> List<Sample> {
   var samples = List.filled(@frame_size(), Sample { re: 0.0, im: 0.0 }), at = 0
   for channel, grid in @grids {
+    edit burst = samples.chunk(channel, @burst_size())
     end = at + @blocks * bytes_per_block(grid)
-    map_bits(grid, bytes[at..end], edit samples[channel * size..(channel + 1) * size])
+    if grid is :off {
+      put_test_points(edit burst)
+    } else {
+      map_bits(grid, payload[at..end], edit burst)
+    }
+
     at = end
   }
 
