@@ -52,17 +52,32 @@ internal fn Estimate.snr(self) -> F64 {
 // infinity. A few test points can be lucky, so this is lower than `snr_db`: by about 3.5 dB for 64
 // of them, 1.7 dB for 256 and 0.8 dB for 1,024. With Gaussian noise, the chance that the channel is
 // really worse is under one in a million.
-pub fn Estimate.assured_snr_db(self) -> F64 {
-  count = F64(@test_points)
+pub fn Estimate.assured_snr_db(self) -> F64 { Discount.new(@test_points).assured_snr_db(self) }
+
+// The allowance for luck in a number of test points. It's slow to work out, and all of a frame's
+// channels have the same one.
+internal type Discount { internal readonly test_points: Size, noise_fraction: F64, gain_error: F64 }
+
+internal fn Discount.new(test_points: Size) -> Discount {
+  count = F64(test_points)
 
   // Half of the risk is that the noise measured low, and half that the gain measured high.
   surprise = -(risk / 2.0).ln()
-  amplitude =
-    (@snr() * least_noise_fraction(count - 1.0, surprise)).sqrt() - (surprise / count).sqrt()
+  Discount {
+    test_points,
+    noise_fraction: least_noise_fraction(count - 1.0, surprise),
+    gain_error: (surprise / count).sqrt(),
+  }
+}
+
+internal fn Discount.assured_snr_db(self, estimate: Estimate) -> F64 {
+  require estimate.test_points == @test_points
+
+  amplitude = (estimate.snr() * @noise_fraction).sqrt() - @gain_error
   if amplitude <= 0.0 { return -F64.infinity() }
 
   // The error in the measured response moves each point too, as a little more noise would.
-  10.0 * (amplitude * amplitude / (1.0 + 1.0 / count)).log10()
+  10.0 * (amplitude * amplitude / (1.0 + 1.0 / F64(@test_points))).log10()
 }
 
 // Returns a fraction r such that the mean power of n samples of noise is under r times its true

@@ -1,8 +1,9 @@
 // A whole band at once. A frame has one burst for each channel, one after another, and a payload
 // fills the channels in the same order.
 
+import hint
 import ./burst { BadBurst, Burst }
-import ./estimate { Estimate }
+import ./estimate { Discount, Estimate }
 import ./grid { Grid, Sample }
 import ./layout { block_size, bytes_per_block }
 import ./loading { Margin, default_margin_db }
@@ -109,5 +110,17 @@ pub fn Reception.recommend(self, margin_db: Margin = default_margin_db) -> List<
     loading.is_densest_allowed(grid, @estimates[channel].assured_snr_db(), margin_db)
   }
 
-  @estimates.map(estimate => loading.recommend(estimate, margin_db))
+  var discount = Discount.new((@estimates.first() else return []).test_points), grids = List<Grid>()
+  grids.reserve_exact(@estimates.size)
+  for estimate in @estimates {
+    // A caller may have put together estimates from bursts of different lengths.
+    if estimate.test_points != discount.test_points {
+      hint.cold_path()
+      discount = Discount.new(estimate.test_points)
+    }
+
+    grids.push(loading.densest_grid(discount.assured_snr_db(estimate), margin_db))
+  }
+
+  grids
 }

@@ -175,3 +175,10 @@ test "wild samples get the untuned code's answers" (grid: Grid, parts: List<F32>
 
   expect_untuned_reception(plan, samples, default_margin_db)
 }
+
+test "estimates from bursts of different lengths each get their own discount" {
+  counts: List<Size> = each([4, 1024, 4, 64], [1024, 4, 64, 1024], [])
+  estimates = counts.map(count => Estimate.of(Sample { re: 1.0, im: 0.0 }, 1e-3, count))
+  expected: List<Grid> = counts.map(count => if count == 4 { Grid.off } else { :qam64 })
+  expect Reception { scores: [], estimates }.recommend() == expected
+}
