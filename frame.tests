@@ -182,3 +182,22 @@ test "estimates from bursts of different lengths each get their own discount" {
   expected: List<Grid> = counts.map(count => if count == 4 { Grid.off } else { :qam64 })
   expect Reception { scores: [], estimates }.recommend() == expected
 }
+
+test "batches of any size give the answers of one batch" (grids: Grids, blocks: Blocks, seed: u32) {
+  var rng = random.new(seed)
+  plan = Plan { grids, blocks }
+  batch_blocks = rng.below(20) + 1
+  payload = rng.bytes(plan.capacity())
+  expect plan.transmit_in_batches(payload, batch_blocks) == plan.transmit(payload)
+
+  samples = arrivals(plan, payload, grids.map(_ => Channel.with_snr(50.0 * rng.float())), edit rng)
+  expect plan.receive_in_batches(samples, batch_blocks) == plan.receive(samples)
+}
+
+test "of bad samples in several batches, the first is reported" {
+  plan = Plan { grids: [:qam4, :off, :off, :qam64, :qam16], blocks: 2 }
+  first = each(0, 71, 72, 150, 287, 358)
+  var samples = plan.transmit([])
+  for at in first..samples.size by 50 { samples[at].im = F32.infinity() }
+  expect plan.receive_in_batches(samples, each(1, 4, 6)) fails :not_finite(found) and found == first
+}

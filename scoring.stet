@@ -4,6 +4,7 @@
 // and to the nearest where it's 0. The difference of their squares, divided by the noise, is the
 // usual "max-log" estimate of the logarithm of the odds that the bit is 0.
 
+import masks
 import ./estimate { Estimate }
 import ./grid { Grid, Sample }
 import ./layout {
@@ -137,22 +138,29 @@ inline fn to_score(steps: F32) -> i8 {
 }
 
 // Returns the likelier value of each bit, packed lowest bit first. A score of 0 gives a 0.
-pub simd fn decide(scores: [i8]) -> List<u8> {
+pub fn decide(scores: [i8]) -> List<u8> {
   var bytes = List.filled(scores.size.ceil_div(8), u8(0))
-  words = scores.size / 32
-  for word in 0..words {
-    row = scores[32 * word..32 * word + 32]
-    var bits = u32(0)
-    for k in 0..32 {
-      bits |= if row[k] < 0 { u32(1) << k } else { 0 }
-    }
-
-    bytes.store_le32(4 * word, bits)
-  }
-
-  for at in 32 * words..scores.size {
-    if scores[at] < 0 { bytes[at / 8] |= u8(1) << (at % 8) }
-  }
+  bytes.parallel_chunks(bytes_per_batch, (start, edit part) => {
+    pack_signs(scores[8 * start..].first_items(8 * part.size), edit part)
+  })
 
   bytes
+}
+
+// A core decides this many bytes at a time.
+const bytes_per_batch = 16_384
+
+// The bytes have to start as zeros.
+simd fn pack_signs(scores: [i8], edit bytes: [u8]) {
+  require bytes.size == scores.size.ceil_div(8)
+
+  words = scores.size / 64
+  for word in 0..words {
+    row = scores[64 * word..64 * word + 64]
+    bytes.store_le64(8 * word, masks.bitmask_x64(k => row[k] < 0))
+  }
+
+  for at in 64 * words..scores.size {
+    if scores[at] < 0 { bytes[at / 8] |= u8(1) << (at % 8) }
+  }
 }

@@ -158,3 +158,10 @@ test "scores at the edge of the highest are exactly the untuned code's" (grid: G
   estimate = Estimate.of(response, gain * gain / snr, 4)
   expect scores_of(grid, estimate, burst) == untuned.scores(grid, estimate, burst)
 }
+
+test "decide joins its batches" {
+  var rng = random.new(1)
+  size = 8 * bytes_per_batch + each(-1, 0, 1, 75)
+  scores = List.filled_by(size, _ => i8(rng.below(3) - 1))
+  expect decide(scores) == decide(scores[..size / 16 * 8]) + decide(scores[size / 16 * 8..])
+}

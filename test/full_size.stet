@@ -22,5 +22,19 @@ fn main() -> u8 {
     return 1
   }
 
+  // Whichever core finds a bad sample first, the earliest in the frame is the one that's reported.
+  for at in reverse 0..200 {
+    bad = at * (samples.size / 200) + rng.below(10_000)
+    samples[bad].re = F32.nan()
+    _ = plan.receive(samples) catch :not_finite(found) {
+      if found == bad { continue }
+      Log.line("sample {found} was reported, though {bad} comes first")
+      return 1
+    }
+
+    Log.line("a frame was accepted, though sample {bad} isn't finite")
+    return 1
+  }
+
   0
 }
