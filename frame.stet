@@ -1,7 +1,6 @@
 // A whole band at once. A frame has one burst for each channel, one after another, and a payload
 // fills the channels in the same order.
 
-import hint
 import parallel
 import ./burst { BadBurst, Burst }
 import ./estimate { Discount, Estimate }
@@ -192,17 +191,13 @@ pub fn Reception.recommend(self, margin_db: Margin = default_margin_db) -> List<
     loading.is_densest_allowed(grid, @estimates[channel].assured_snr_db(), margin_db)
   }
 
-  var discount = Discount.new((@estimates.first() else return []).test_points), grids = List<Grid>()
-  grids.reserve_exact(@estimates.size)
-  for estimate in @estimates {
-    // A caller may have put together estimates from bursts of different lengths.
-    if estimate.test_points != discount.test_points {
-      hint.cold_path()
-      discount = Discount.new(estimate.test_points)
-    }
+  first = @estimates.first() else return []
 
-    grids.push(loading.densest_grid(discount.assured_snr_db(estimate), margin_db))
+  // A caller may have put together estimates from bursts of different lengths.
+  if @estimates.any(estimate => estimate.test_points != first.test_points) {
+    return @estimates.map(estimate => loading.recommend(estimate, margin_db))
   }
 
-  grids
+  discount = Discount.new(first.test_points)
+  @estimates.map(estimate => loading.densest_grid(discount.assured_snr_db(estimate), margin_db))
 }
