@@ -1,7 +1,7 @@
 // Runs a frame of 2.4 million samples through the built package, with every grid in its plan.
 
 import random
-import softbits { Grid, Plan }
+import softbits { BadBurst, Grid, Plan }
 import softbits/simulator { Channel }
 
 fn main() -> u8 {
@@ -26,7 +26,7 @@ fn main() -> u8 {
   for at in reverse 0..200 {
     bad = at * (samples.size / 200) + rng.below(10_000)
     samples[bad].re = F32.nan()
-    _ = plan.receive(samples) catch :not_finite(found) {
+    _ = plan.receive(samples) catch BadBurst.not_finite(found) {
       if found == bad { continue }
       Log.line("sample {found} was reported, though {bad} comes first")
       return 1
