@@ -63,17 +63,28 @@ A frame has one burst for each channel, one after another. A burst is some block
 Your modem has to split the band into channels, find where a frame starts, scramble the payload, correct errors, and tell the other end the plan. A channel is taken to be steady for a burst, and drift is measured as noise. Trouble that misses every test point, such as a brief crackle, isn't measured.
 
 ## Speed
-On one core of an AMD EPYC with AVX-512, `receive` handles about 1,100 million samples a second on `qam4` and 370 million on `qam4096`. With AVX2 alone, it's 800 and 240 million. bench/main.stet measures this on a frame of 2.4 million samples.
+bench/busy_link.stet sends 4,000 frames of 590,000 samples, on every grid. These are its typical times for a frame, in microseconds, on a shared AMD EPYC with AVX-512. Most of it is spent waiting for memory, so the times vary by a third or more with what else the host is doing.
+
+| | `transmit` | `receive` | `decide` | `recommend` |
+|-|-|-|-|-|
+| Four cores | 150 | 250 | 55 | 6 |
+| One core | 170 | 370 | 45 | 6 |
+| One core, with AVX2 alone | 300 | 580 | 55 | 6 |
+
+`transmit` and `receive` share a frame's channels among the cores if it has over 1,024 blocks in all, and `decide` shares more than 131,072 scores. The answers are the same on any number of cores. Set `STET_CORES=1` to keep to one, which takes about a third of the CPU time, and is faster on an overloaded host. The calls for one channel never use threads.
+
+Scoring is fastest on a channel that has its margin, where most blocks get nothing but the highest scores. If every channel has faded far below what its grid needs, `receive` can take four times as long. bench/main.stet times each grid by itself, without noise.
 
 ## What's proved
 - A channel whose assured ratio is below a grid's needed ratio plus the margin is never recommended that grid or a denser one, and it does get the densest grid whose margin it meets. A lower ratio or a wider margin never gets a denser grid. Working out the assured ratio, and the table of needed ratios, are only tested.
-- The last step of scoring, which turns a float into an i8, never wraps around or flips a sign, and stops at 127 and -127. The arithmetic that gives it the float is only tested.
+- The last step of scoring, which turns a float into an i8, never wraps around or flips a sign, and stops at 127 and -127. The arithmetic that gives it the float is only tested. So is the shortcut that most blocks take instead, which writes 127 or -127 directly when every sample is far from a boundary.
 - `transmit` refuses a payload exactly when it's over the capacity.
 - `map_bits`, `burst.measure` and `burst.score` never allocate.
 
 ## What's only tested
 - Without noise, every bit comes back: for every point of every grid, and for random plans, rotations, and gains from 1e-35 to 1e35.
 - Scores are within one step of a plain search over all of a grid's points (plain.tests), on noisy links and beside the boundaries between points. Huge samples get the highest scores, with the right signs.
+- Samples, measurements, scores and recommendations are exactly those of the scalar code in untuned.tests, including for scores at the edge of the shortcut. Large frames give the same answers in batches and on threads, and the first sample that isn't finite is the one that's reported.
 - The measurements, the needed ratios and the odds that scores state agree with simulated links. A channel just under a margin doesn't get the denser grid by luck. That the chance of it is under one in a million, in Gaussian noise, comes from the bounds in estimate.stet.
 
 A buffer of the wrong size, a plan with no blocks or a margin that isn't finite is checked at run time, and panics.

@@ -1,4 +1,5 @@
-// Times each stage on one core, with a frame of 256 channels and 256 blocks: 2.4 million samples.
+// Times each stage with a frame of 256 channels and 256 blocks: 2.4 million samples, without noise.
+// Set STET_CORES=1 to time one core.
 
 import random
 import softbits { Burst, Grid, Plan }
