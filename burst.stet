@@ -19,9 +19,29 @@ BadBurst is Shown {
 
 pub type Burst { samples: [Sample] }
   where samples.size >= block_size and samples.size % block_size == 0
+  // A sample that isn't finite is never measured or scored.
+  claim all_usable(@samples)
+
+pub spec fn all_usable(samples: [Sample]) -> Bool {
+  every sample in samples { sample.is_usable() }
+}
+
+pub spec fn is_first_unusable(samples: [Sample], at: Int) -> Bool {
+  0 <= at < samples.size
+    and not samples[at].is_usable()
+    and every i in 0..at { samples[i].is_usable() }
+}
 
 // Borrows the samples that arrived on one channel.
 pub fn Burst.new(samples: [Sample]) -> Burst fails BadBurst {
+  spec is_whole = samples.size > 0 and samples.size % 36 == 0
+
+  // It refuses just what can't be used, and says why.
+  claim succeeds == (is_whole and all_usable(samples))
+  claim if fails :not_whole_blocks(size) { not is_whole and size == samples.size }
+  claim if fails :not_finite(at) { is_whole and is_first_unusable(samples, at) }
+  claim if succeeds { identical(result.samples, samples) }
+
   if samples.is_empty() or samples.size % block_size != 0 { fail :not_whole_blocks(samples.size) }
   if first_not_finite(samples) is some(at) { fail :not_finite(at) }
   Burst { samples }
@@ -52,21 +72,58 @@ pub fn Burst.score(self, grid: Grid, estimate: Estimate, edit scores: [i8]) {
 // without a branch, and only a burst that fails is searched.
 simd fn first_not_finite(samples: [Sample]) -> Size? {
   require samples.size % block_size == 0
+  claim if result is some(at) { is_first_unusable(samples, at) } else { all_usable(samples) }
 
   var sums = [F32(0); 2 * block_size]
   for block in 0..samples.size / block_size {
+    invariant if all_zero(sums) {
+      every i in 0..block * block_size { samples[i].is_usable() }
+    }
+
+    invariant zero_or_nan(sums)
+
     row = samples[block * block_size..(block + 1) * block_size]
+    spec before = sums
     for k in 0..block_size {
-      sums[2 * k] = row[k].re.mul_add(0.0, sums[2 * k])
-      sums[2 * k + 1] = row[k].im.mul_add(0.0, sums[2 * k + 1])
+      invariant zero_or_nan(sums)
+      invariant every j in 0..2 * block_size {
+        if sums[j] == 0.0 { before[j] == 0.0 }
+      }
+
+      invariant every j in 0..k {
+        if sums[2 * j] == 0.0 and sums[2 * j + 1] == 0.0 { row[j].is_usable() }
+      }
+
+      sums[2 * k] += row[k].re * 0.0
+      sums[2 * k + 1] += row[k].im * 0.0
     }
   }
 
   var folded = [F32(0); 8]
   for part in 0..sums.size / 8 {
-    for k in 0..8 { folded[k] += sums[8 * part + k] }
+    invariant zero_or_nan(folded)
+    invariant every j in 0..8 * part {
+      if folded[j % 8] == 0.0 { sums[j] == 0.0 }
+    }
+
+    for k in 0..8 {
+      invariant zero_or_nan(folded)
+      invariant every j in 0..8 * part + k {
+        if folded[j % 8] == 0.0 { sums[j] == 0.0 }
+      }
+
+      folded[k] += sums[8 * part + k]
+    }
   }
 
   if folded.sum() == 0.0 { return none }
   samples.find_where(sample => not (sample.re.is_finite() and sample.im.is_finite()))
+}
+
+spec fn all_zero(sums: [F32]) -> Bool {
+  every sum in sums { sum == 0.0 }
+}
+
+spec fn zero_or_nan(sums: [F32]) -> Bool {
+  every sum in sums { sum == 0.0 or sum.is_nan() }
 }

@@ -5,6 +5,8 @@ pub data Sample { re: F32, im: F32 }
 
 pub fn Sample.power(self) -> F64 { F64(@re) * F64(@re) + F64(@im) * F64(@im) }
 
+pub spec fn Sample.is_usable(self) -> Bool { @re.is_finite() and @im.is_finite() }
+
 // A grid is named for its number of points. Along each axis they lie at ±1, ±3, ±5 and so on, in
 // what this package calls grid units. A channel that's `off` carries test points but no bits.
 //
