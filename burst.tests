@@ -1,5 +1,5 @@
+import ./deciding { decide }
 import ./helpers { burst_of, zero }
-import ./scoring { decide }
 
 test "a burst is measured and scored" {
   bytes = "sixteen letters.".bytes

@@ -1,6 +1,6 @@
 import random
+import ./deciding { decide }
 import ./helpers { data_grids, zero }
-import ./scoring { decide }
 import ./simulator { Channel }
 import ./untuned
 

@@ -19,6 +19,11 @@ pub fn bits_per_block(grid: Grid) -> Size { data_points_per_block * grid.bits_pe
 
 pub fn bytes_per_block(grid: Grid) -> Size { bytes_per_word * grid.bits_per_point() }
 
+// Whether a payload's bit is 1, counting from the lowest bit of its first byte.
+pub spec fn is_one(bytes: [u8], at: Int) -> Bool {
+  0 <= at < 8 * bytes.size and has_bit(bytes[at / 8], at % 8)
+}
+
 const east = Sample { re: 1.0, im: 0.0 }
 const north = Sample { re: 0.0, im: 1.0 }
 const west = Sample { re: -1.0, im: 0.0 }

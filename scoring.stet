@@ -1,10 +1,9 @@
-// Turns samples into confidence scores, and scores into bits.
+// Turns samples into confidence scores.
 //
 // A bit's score comes from two distances, from the sample to the nearest point where the bit is 1
 // and to the nearest where it's 0. The difference of their squares, divided by the noise, is the
 // usual "max-log" estimate of the logarithm of the odds that the bit is 0.
 
-import masks
 import ./estimate { Estimate }
 import ./grid { Grid, Sample }
 import ./layout {
@@ -135,32 +134,4 @@ inline fn to_score(steps: F32) -> i8 {
   claim if steps <= 0.0 { result <= 0 }
 
   i8(steps.round_half_even().to_int_clamped(-max_score, max_score))
-}
-
-// Returns the likelier value of each bit, packed lowest bit first. A score of 0 gives a 0.
-pub fn decide(scores: [i8]) -> List<u8> {
-  var bytes = List.filled(scores.size.ceil_div(8), u8(0))
-  bytes.parallel_chunks(bytes_per_batch, (start, edit part) => {
-    pack_signs(scores[8 * start..].first_items(8 * part.size), edit part)
-  })
-
-  bytes
-}
-
-// A core decides this many bytes at a time.
-const bytes_per_batch = 16_384
-
-// The bytes have to start as zeros.
-simd fn pack_signs(scores: [i8], edit bytes: [u8]) {
-  require bytes.size == scores.size.ceil_div(8)
-
-  words = scores.size / 64
-  for word in 0..words {
-    row = scores[64 * word..64 * word + 64]
-    bytes.store_le64(8 * word, masks.bitmask_x64(k => row[k] < 0))
-  }
-
-  for at in 64 * words..scores.size {
-    if scores[at] < 0 { bytes[at / 8] |= u8(1) << (at % 8) }
-  }
 }

@@ -1,4 +1,5 @@
 import random
+import ./deciding { decide }
 import ./estimate { measure }
 import ./helpers { burst_of, data_grids, zero }
 import ./layout { bytes_per_block }
@@ -123,16 +124,6 @@ test "where no signal was heard, every score is 0" {
   expect scores_of(each(data_grids), estimate, burst).all(score => score == 0)
 }
 
-test "decide packs the signs" (seed: u32, size: u8) {
-  var rng = random.new(seed)
-  scores = List.filled_by(size, _ => i8(rng.choice([-128, -1, 0, 1, 127]) else 0))
-  bytes = decide(scores)
-  expect bytes.size == (Int(size) + 7) / 8
-  for at in 0..8 * bytes.size {
-    expect ((bytes[at / 8] >> (at % 8)) & 1 == 1) == (at < size and scores[at] < 0)
-  }
-}
-
 // A block skips the full arithmetic if all of its scores are the highest. Here one coordinate in
 // each block is about where its score drops to 126, and the others are at their points.
 test "scores at the edge of the highest are exactly the untuned code's" (grid: Grid, seed: u32) {
@@ -157,11 +148,4 @@ test "scores at the edge of the highest are exactly the untuned code's" (grid: G
   response = Sample { re: F32(gain * rotation.cos()), im: F32(gain * rotation.sin()) }
   estimate = Estimate.of(response, gain * gain / snr, 4)
   expect scores_of(grid, estimate, burst) == untuned.scores(grid, estimate, burst)
-}
-
-test "decide joins its batches" {
-  var rng = random.new(1)
-  size = 8 * bytes_per_batch + each(-1, 0, 1, 75)
-  scores = List.filled_by(size, _ => i8(rng.below(3) - 1))
-  expect decide(scores) == decide(scores[..size / 16 * 8]) + decide(scores[size / 16 * 8..])
 }

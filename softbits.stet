@@ -4,6 +4,7 @@
 pub module
 
 import ./burst
+import ./deciding
 import ./estimate
 import ./frame
 import ./grid
@@ -45,7 +46,11 @@ pub fn map_bits(on: Grid, bytes: [u8], edit samples: [Sample]) {
 }
 
 // Returns the likelier value of each bit, packed lowest bit first. A score of 0 gives a 0.
-pub fn decide(scores: [i8]) -> List<u8> { scoring.decide(scores) }
+pub fn decide(scores: [i8]) -> List<u8> {
+  claim deciding.are_signs_of(result, scores)
+
+  deciding.decide(scores)
+}
 
 // Returns the densest grid for a ratio of signal to noise that's known exactly, or `off`.
 pub fn densest_grid(snr_db: F64, margin_db: Margin = default_margin_db) -> Grid {
