@@ -27,3 +27,18 @@ pub fn Grid.bits_per_point(self) -> Size { 2 * @bits_per_axis }
 // The mean power of the grid's points, in grid units. Dividing by it gives every grid the same
 // power on the air as the test points have.
 internal fn Grid.mean_power(self) -> F64 { 2.0 * F64((1 << @bits_per_point()) - 1) / 3.0 }
+
+// The points along an axis are numbered from the lowest, and this is where one lies in grid units.
+pub spec fn position_of(bits: Int, point: Int) -> Int {
+  require 0 <= bits
+
+  2 * point + 1 - (1 << bits)
+}
+
+// Whether the label of a point along an axis has a 1 at this depth, where 0 is the coarsest. Labels
+// are the textbook Gray code, inverted.
+pub spec fn label_has_one(bits: Int, point: Int, depth: Int) -> Bool {
+  0 <= depth < bits <= 6
+    and 0 <= point < 64
+    and not has_bit(u64(point ^ (point >> 1)), bits - 1 - depth)
+}

@@ -24,6 +24,13 @@ pub spec fn is_one(bytes: [u8], at: Int) -> Bool {
   0 <= at < 8 * bytes.size and has_bit(bytes[at / 8], at % 8)
 }
 
+// One of a block's coordinates: the `re` parts of its data points come first, and then their `im`.
+pub spec fn coordinate(block: [Sample], k: Int) -> F32 {
+  require block.size == 36, 0 <= k < 64
+
+  if k < 32 { block[4 + k].re } else { block[4 + k - 32].im }
+}
+
 const east = Sample { re: 1.0, im: 0.0 }
 const north = Sample { re: 0.0, im: 1.0 }
 const west = Sample { re: -1.0, im: 0.0 }

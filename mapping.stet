@@ -1,9 +1,43 @@
 // Turns bits into points.
 
-import ./grid { Grid, Sample }
+part proofs/mapping
+
+import ./grid { Grid, Sample, label_has_one, position_of }
 import ./layout {
-  block_size, bytes_per_block, bytes_per_word, coordinates, data_points_per_block, test_points,
-  test_points_per_block,
+  block_size, bytes_per_block, bytes_per_word, coordinate, coordinates, is_one,
+  data_points_per_block, test_points, test_points_per_block,
+}
+
+// Each block starts with its test points. Each coordinate after them is at one of the grid's
+// points, whose label is that coordinate's bits.
+pub spec fn carries(grid: Grid, burst: [Sample], bytes: [u8]) -> Bool {
+  bytes.size == burst.size / 36 * 8 * grid.bits_per_axis and every block in 0..burst.size / 36 {
+    block_carries(grid, block, burst.chunk(block, 36), bytes.chunk(block, 8 * grid.bits_per_axis))
+  }
+}
+
+pub spec fn block_carries(grid: Grid, number: Int, block: [Sample], words: [u8]) -> Bool {
+  require block.size == 36, 0 <= number
+
+  spec bits = grid.bits_per_axis
+  identical(block[..4], test_points(number % 4)[..]) and every k in 0..64 {
+    any point in 0..1 << bits {
+      identical(coordinate(block, k), on_air(grid, point)) and is_labeled(bits, point, words, k)
+    }
+  }
+}
+
+pub spec fn on_air(grid: Grid, point: Int) -> F32 {
+  require 0 <= point < 64
+
+  F32(position_of(grid.bits_per_axis, point)) * units[Int(grid)]
+}
+
+// A point's label is the bits that a block's words have for coordinate k.
+pub spec fn is_labeled(bits: Int, point: Int, words: [u8], k: Int) -> Bool {
+  every depth in 0..bits {
+    label_has_one(bits, point, depth) == is_one(words, 64 * depth + k)
+  }
 }
 
 // Fills `burst` with test points and the points that carry `bytes`. The burst has to be a whole
@@ -12,6 +46,7 @@ pub simd fn map_bits(grid: Grid, bytes: [u8], edit burst: [Sample]) {
   require burst.size % block_size == 0
   require bytes.size == burst.size / block_size * bytes_per_block(grid)
   claim never allocates
+  claim grid is :off or carries(grid, burst, bytes)
 
   if grid is :off {
     burst.fill(Sample { re: 0.0, im: 0.0 })
@@ -22,6 +57,10 @@ pub simd fn map_bits(grid: Grid, bytes: [u8], edit burst: [Sample]) {
   unit = units[Int(grid)]
   step = bytes_per_block(grid)
   for block in 0..burst.size / block_size {
+    invariant every done in 0..block {
+      block_carries(grid, done, burst.chunk(done, 36), bytes.chunk(done, 8 * grid.bits_per_axis))
+    }
+
     bytes.prefetch(block * step + 1024)
     steps = positions(bytes[block * step..(block + 1) * step], grid.bits_per_axis)
     var row = [F32(0); coordinates]
@@ -50,16 +89,66 @@ const units = Grid.all.map(grid => F32(1.0 / grid.mean_power().sqrt()))
 // The bits are an inverted Gray code, in which neighboring points differ in one bit. So each binary
 // digit of a position is the one above it, flipped where the bit is 0. The coarsest is the sign.
 inline fn positions(words: [u8], bits: Int) -> [i8; coordinates] {
+  proved require 1 <= bits <= 6, words.size == 8 * bits
+  claim every k in 0..64 {
+    spec point = point_at(bits, result[k])
+    0 <= point < 1 << bits
+      and result[k] == position_of(bits, point)
+      and is_labeled(bits, point, words, k)
+  }
+
   var digits = ~words.load_le64(0), place = i8(1 << (bits - 1)), row = [i8(0); coordinates]
   lowest = i8(1 - (1 << bits))
   for k in 0..coordinates {
+    invariant every j in 0..k {
+      row[j] == if has_bit(digits, j) { 1 } else { lowest }
+    }
+
     row[k] = if digits & (u64(1) << k) != 0 { 1 } else { lowest }
   }
 
+  proof word_has_bits(words, 0)
+  prove every k in 0..64 {
+    is_placed(bits, 1, row[k], has_bit(digits, k))
+      and label_has_one(bits, point_at(bits, row[k]), 0) == is_one(words, k)
+  } by {
+    first_digit(bits, has_bit(digits, k))
+  }
+
   for depth in 1..bits {
+    invariant place == 1 << (bits - depth)
+    invariant every k in 0..64 { is_placed(bits, depth, row[k], has_bit(digits, k)) }
+    invariant every k in 0..64 {
+      every above in 0..depth {
+        label_has_one(bits, point_at(bits, row[k]), above) == is_one(words, 64 * above + k)
+      }
+    }
+
+    spec before = row
+    spec digits_before = digits
     digits ^= ~words.load_le64(2 * depth * bytes_per_word)
     for k in 0..coordinates {
+      invariant every j in 0..64 {
+        row[j] == if j < k and has_bit(digits, j) { before[j] | place } else { before[j] }
+      }
+
+      proof bit_test(digits, k)
+      prove row[k] | 0 == row[k]
       row[k] |= if digits & (u64(1) << k) != 0 { place } else { 0 }
+    }
+
+    proof word_has_bits(words, depth)
+    proof bits_agree(digits_before, words.load_le64(8 * depth))
+    prove every k in 0..64 {
+      has_bit(digits, k) == (has_bit(digits_before, k) == is_one(words, 64 * depth + k))
+    }
+
+    prove every k in 0..64 {
+      is_placed(bits, depth + 1, row[k], has_bit(digits, k)) and every above in 0..depth + 1 {
+        label_has_one(bits, point_at(bits, row[k]), above) == is_one(words, 64 * above + k)
+      }
+    } by {
+      next_digit(bits, depth, before[k], place, has_bit(digits_before, k), has_bit(digits, k))
     }
 
     place >>= 1
