@@ -1,5 +1,7 @@
 // Measures a channel from the test points in a burst.
 
+part proofs/estimate
+
 import ./grid { Sample }
 import ./layout { block_size, test_pattern_blocks, test_points, test_points_per_block }
 
@@ -12,6 +14,9 @@ const min_snr = 1e-6
 // The most that the chance may be of a channel's being worse than `assured_snr_db` says.
 const risk = 1e-6
 
+// Half of the risk is that the noise measured low, and half that the gain measured high.
+const surprise = -(risk / 2.0).ln()
+
 pub type Estimate {
   // What the channel multiplies each point by, which is both its gain and its rotation. It's zero
   // if no signal was heard.
@@ -23,9 +28,17 @@ pub type Estimate {
   // How many test points this was measured from.
   pub readonly test_points: Size,
 }
+  claim @test_points >= 1
+  // The ratio stops at 60 dB, give or take rounding.
+  claim if 1e-48 <= @response.power() <= 1e78 { not (@response.power() / @noise > 1.001e6) }
 
 // Brings a measurement into the range above.
 internal fn Estimate.of(response: Sample, noise: F64, test_points: Size) -> Estimate {
+  proved require test_points >= 1
+
+  // A signal under -60 dB counts as none.
+  claim if response.power() < noise * 1e-6 or response.power() == 0.0 { result.is_silent() }
+
   power = response.power()
   if power < noise * min_snr {
     Estimate { response: Sample { re: 0.0, im: 0.0 }, noise, test_points }
@@ -33,6 +46,8 @@ internal fn Estimate.of(response: Sample, noise: F64, test_points: Size) -> Esti
     Estimate { response, noise: max(noise, power / max_snr), test_points }
   }
 }
+
+pub spec fn Estimate.is_silent(self) -> Bool { @response.power() == 0.0 }
 
 // The factor by which the channel scales a point's distance from the center.
 pub fn Estimate.gain(self) -> F64 { @response.power().sqrt() }
@@ -52,40 +67,67 @@ internal fn Estimate.snr(self) -> F64 {
 // infinity. A few test points can be lucky, so this is lower than `snr_db`: by about 3.5 dB for 64
 // of them, 1.7 dB for 256 and 0.8 dB for 1,024. With Gaussian noise, the chance that the channel is
 // really worse is under one in a million.
-pub fn Estimate.assured_snr_db(self) -> F64 { Discount.new(@test_points).assured_snr_db(self) }
+pub fn Estimate.assured_snr_db(self) -> F64 {
+  claim if @is_silent() { result == -F64.infinity() }
+
+  // `Discount.assured_snr` proves this of the plain ratios, but the prover can't follow `log10`.
+  tested claim not (result > @snr_db())
+
+  Discount.new(@test_points).assured_snr_db(self)
+}
 
 // The allowance for luck in a number of test points. It's slow to work out, and all of a frame's
 // channels have the same one.
 internal type Discount { internal readonly test_points: Size, noise_fraction: F64, gain_error: F64 }
+  claim @test_points >= 1 and 0.0 <= @noise_fraction <= 1.0 and 1e-8 <= @gain_error <= 4.0
 
 internal fn Discount.new(test_points: Size) -> Discount {
-  count = F64(test_points)
+  proved require test_points >= 1
 
-  // Half of the risk is that the noise measured low, and half that the gain measured high.
-  surprise = -(risk / 2.0).ln()
+  count = F64(test_points)
   Discount {
     test_points,
-    noise_fraction: least_noise_fraction(count - 1.0, surprise),
+    noise_fraction: least_noise_fraction(count - 1.0),
     gain_error: (surprise / count).sqrt(),
   }
 }
 
 internal fn Discount.assured_snr_db(self, estimate: Estimate) -> F64 {
+  claim if estimate.is_silent() { result == -F64.infinity() }
+
+  ratio = @assured_snr(estimate) else return -F64.infinity()
+  10.0 * ratio.log10()
+}
+
+// Returns none if luck could account for all of the signal.
+fn Discount.assured_snr(self, estimate: Estimate) -> F64? {
   require estimate.test_points == @test_points
+  claim if estimate.is_silent() { result is none }
+
+  // It's never more than was measured.
+  claim if result is some(ratio) and 0.0 <= estimate.snr() <= 1e7 { ratio <= estimate.snr() }
 
   amplitude = (estimate.snr() * @noise_fraction).sqrt() - @gain_error
-  if amplitude <= 0.0 { return -F64.infinity() }
+  if amplitude <= 0.0 { return none }
+
+  proof discount_lowers(estimate.snr(), @noise_fraction, @gain_error)
+  prove 1.0 <= 1.0 + 1.0 / F64(@test_points) <= 2.0
+  proof dividing_lowers(amplitude * amplitude, 1.0 + 1.0 / F64(@test_points))
 
   // The error in the measured response moves each point too, as a little more noise would.
-  10.0 * (amplitude * amplitude / (1.0 + 1.0 / F64(@test_points))).log10()
+  amplitude * amplitude / (1.0 + 1.0 / F64(@test_points))
 }
 
 // Returns a fraction r such that the mean power of n samples of noise is under r times its true
 // power with a chance of at most exp(-surprise). By Chernoff's bound, that chance is at most
 // exp(-n (r - 1 - ln r)).
-fn least_noise_fraction(n: F64, surprise: F64) -> F64 {
+fn least_noise_fraction(n: F64) -> F64 {
+  claim 0.0 <= result <= 1.0
+
   var safe = 0.0, unsafe = 1.0
   for _ in 0..20 {
+    invariant 0.0 <= safe <= 1.0 and 0.0 <= unsafe <= 1.0
+
     r = (safe + unsafe) / 2.0
     if n * (r - 1.0 - r.ln()) >= surprise { safe = r } else { unsafe = r }
   }
@@ -97,13 +139,27 @@ fn least_noise_fraction(n: F64, surprise: F64) -> F64 {
 // around that. The sums are in F64, where no finite F32 can overflow them.
 pub simd fn measure(burst: [Sample]) -> Estimate {
   require burst.size >= block_size
+  claim result.test_points == 4 * (burst.size / 36)
+
+  // Where nothing at all arrives, no signal is heard.
+  claim if is_all_zero(burst) { result.is_silent() }
 
   blocks = burst.size / block_size
   count = blocks * test_points_per_block
 
   var sums: Row = [0.0; row_size]
   for block in 0..blocks {
+    invariant if is_all_zero(burst) {
+      every sum in sums { sum == 0.0 }
+    }
+
     row = responses(burst, block)
+    prove every k in 0..8 {
+      if is_all_zero(burst) { row[k] == 0.0 }
+    } by {
+      zero_responses(burst, block, k)
+    }
+
     for k in 0..row_size { sums[k] += row[k] }
   }
 
@@ -122,6 +178,10 @@ pub simd fn measure(burst: [Sample]) -> Estimate {
 
   // Fitting the response absorbs one point's worth of the noise.
   Estimate.of(response, total(scatter, 0) / F64(count - 1), count)
+}
+
+pub spec fn is_all_zero(burst: [Sample]) -> Bool {
+  every sample in burst { sample.re == 0.0 and sample.im == 0.0 }
 }
 
 // A row has `re` and then `im` for each of a block's test points, in the order that they arrive.
@@ -152,17 +212,29 @@ const divisors = List.filled_by(test_pattern_blocks, block => {
 // Returns each of a block's test points as it arrived, divided by what was sent. That's only a
 // quarter turn, so it's exact.
 inline fn responses(burst: [Sample], block: Size) -> Row {
+  proved require (block + 1) * block_size <= burst.size
+  claim every k in 0..row_size { identical(result[k], F64(response_part(burst, block, k))) }
+
   heard = burst[block * block_size..block * block_size + test_points_per_block]
   by = divisors[block % test_pattern_blocks]
   var parts = [F32(0); row_size], turned = [F32(0); row_size], row: Row = [0.0; row_size]
   for k in 0..test_points_per_block {
+    invariant every j in 0..2 * k { identical(parts[j], test_part(burst, block, j)) }
+
     (parts[2 * k], parts[2 * k + 1]) = (heard[k].re, heard[k].im)
   }
 
   for k in 0..row_size {
+    invariant every j in 0..k { identical(turned[j], response_part(burst, block, j)) }
+
     turned[k] = parts[k].mul_add(by.own[k], parts[k ^ 1] * by.other[k])
   }
 
-  for k in 0..row_size { row[k] = F64(turned[k]) }
+  for k in 0..row_size {
+    invariant every j in 0..k { identical(row[j], F64(turned[j])) }
+
+    row[k] = F64(turned[k])
+  }
+
   row
 }

@@ -61,6 +61,8 @@ test "a steady tone isn't mistaken for the signal" {
 }
 
 fn estimate_at(snr_db: F64, test_points: Size) -> Estimate {
+  require test_points >= 1
+
   Estimate.of(Sample { re: 1.0, im: 0.0 }, 10.0.pow(-snr_db / 10.0), test_points)
 }
 
@@ -79,7 +81,7 @@ test "the assured ratio is below the measured one" (level: u8, blocks: u32) {
 // distribution, whose lower tail is the upper tail of a Poisson sum.
 test "the chance that the noise measures under its least fraction is within the risk" {
   n = each(3, 7, 63, 255, 4095)
-  total = F64(n) * least_noise_fraction(F64(n), F64(2e6).ln())
+  total = F64(n) * least_noise_fraction(F64(n))
   var chance = 0.0
   for k in n..2 * n + 50 {
     chance += (F64(k) * total.ln() - total - F64(k + 1).ln_gamma()).exp()

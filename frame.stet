@@ -191,6 +191,12 @@ pub fn Reception.recommend(self, margin_db: Margin = default_margin_db) -> List<
     loading.is_densest_allowed(grid, @estimates[channel].assured_snr_db(), margin_db)
   }
 
+  claim every channel, grid in result {
+    if @estimates[channel].is_silent() { grid is :off }
+  } by {
+    loading.silence_is_off(@estimates[channel], grid, margin_db)
+  }
+
   first = @estimates.first() else return []
 
   // A caller may have put together estimates from bursts of different lengths.

@@ -13,6 +13,12 @@ pub const default_margin_db: Margin = 3.0
 pub fn recommend(estimate: Estimate, margin_db: Margin = default_margin_db) -> Grid {
   claim is_densest_allowed(result, estimate.assured_snr_db(), margin_db)
 
+  // No bits are sent over a silent channel, however low the margin.
+  claim if estimate.is_silent() { result is :off }
+
+  // The discount never helps a channel over a margin that it was measured to be under.
+  tested claim result is :off or estimate.snr_db() >= result.needed_snr_db + margin_db
+
   densest_grid(estimate.assured_snr_db(), margin_db)
 }
 
@@ -49,4 +55,11 @@ pub proof fn worse_is_never_denser(better_db: F64, worse_db: F64, narrow: Margin
 
   spec chosen = densest_grid(worse_db, wide)
   prove if chosen is not :off { chosen.needed_snr_db + narrow <= chosen.needed_snr_db + wide }
+}
+
+pub proof fn silence_is_off(estimate: Estimate, chosen: Grid, margin_db: Margin) {
+  claim if estimate.is_silent()
+      and is_densest_allowed(chosen, estimate.assured_snr_db(), margin_db) {
+    chosen is :off
+  }
 }
