@@ -3,7 +3,7 @@
 import ./estimate as measuring { Estimate }
 import ./grid { Grid, Sample }
 import ./layout { bits_per_block, block_size }
-import ./scoring { score_bits }
+import ./scoring { is_scored, score_bits }
 
 // `not_whole_blocks` holds the number of samples, and `not_finite` the index of the first bad one.
 pub type BadBurst = not_whole_blocks(Size) | not_finite(Size)
@@ -65,6 +65,7 @@ pub fn Burst.bit_count(self, grid: Grid) -> Size {
 pub fn Burst.score(self, grid: Grid, estimate: Estimate, edit scores: [i8]) {
   require scores.size == @bit_count(grid)
   claim never allocates
+  claim is_scored(grid, estimate, @samples, scores)
 
   score_bits(grid, estimate, @samples, edit scores)
 }

@@ -24,6 +24,23 @@ type Row = [F32; coordinates]
 // 5 dB above what a grid needs, and it only affects speed.
 const least_weight_for_ruler = 220.0
 
+// A burst has a score for each of its bits, and none is out of range.
+pub spec fn is_scored(grid: Grid, estimate: Estimate, burst: [Sample], scores: [i8]) -> Bool {
+  opaque
+
+  claim if result { in_range(scores) }
+
+  scores.size == burst.size / 36 * 64 * grid.bits_per_axis
+    and in_range(scores)
+    and if estimate.is_silent() {
+      every score in scores { score == 0 }
+    }
+}
+
+pub spec fn in_range(scores: [i8]) -> Bool {
+  every score in scores { -127 <= score <= 127 }
+}
+
 // Writes a score for each bit that the burst carries. Its samples have to be finite.
 //
 // A bit's score is at least `weight` times the distance to the nearest boundary between points. So
@@ -32,6 +49,7 @@ const least_weight_for_ruler = 220.0
 pub simd fn score_bits(grid: Grid, estimate: Estimate, burst: [Sample], edit scores: [i8]) {
   require scores.size == burst.size / block_size * bits_per_block(grid)
   claim never allocates
+  claim is_scored(grid, estimate, burst, scores)
 
   if grid is :off or estimate.snr() == 0.0 {
     for block in 0..burst.size / block_size { prefetch_ahead(burst, block) }
@@ -45,6 +63,8 @@ pub simd fn score_bits(grid: Grid, estimate: Estimate, burst: [Sample], edit sco
   ruler = Ruler.new(grid, estimate.response, scale, clearance: max_score / weight)
   step = bits_per_block(grid)
   for block in 0..burst.size / block_size {
+    invariant in_range(scores[..block * step])
+
     prefetch_ahead(burst, block)
     points = burst[block * block_size + test_points_per_block..(block + 1) * block_size]
     edit words = scores[block * step..(block + 1) * step]
@@ -66,8 +86,13 @@ inline fn prefetch_ahead(burst: [Sample], block: Size) {
 
 // Gives every bit the highest score, with the sign that its point's label says.
 inline fn score_labels(labels: [u8; coordinates], bits: Int, edit words: [i8]) {
+  proved require 1 <= bits <= 6, words.size == 64 * bits
+  claim in_range(words)
+
   var bit = u8(1 << (bits - 1))
   for depth in 0..bits {
+    invariant in_range(words[..64 * depth])
+
     edit out = words[depth * coordinates..(depth + 1) * coordinates]
     for k in 0..coordinates {
       out[k] = if labels[k] & bit != 0 { max_score } else { -max_score }
@@ -100,8 +125,13 @@ inline fn equalize(points: [Sample], response: Sample, scale: F64) -> Row {
 // -1, so the squares differ by 4 (n + 1) (d - n). The 4 is part of `weight`. Folding the axis in
 // half then leaves one with half as many points, whose sign is the next bit.
 inline fn score_row(positions: Row, bits: Int, weight: F32, edit words: [i8]) {
+  proved require 1 <= bits <= 6, words.size == 64 * bits
+  claim in_range(words)
+
   var row = positions, crease = F32(1 << (bits - 1))
   for depth in 0..bits {
+    invariant in_range(words[..64 * depth])
+
     edit out = words[depth * coordinates..(depth + 1) * coordinates]
 
     // n is 0 if there's one point left on each side. Otherwise it's 0 until d is 2, and from there
