@@ -50,6 +50,7 @@ pub fn Burst.new(samples: [Sample]) -> Burst fails BadBurst {
 // Measures the channel from the test points alone, so it needn't know the grid.
 pub fn Burst.measure(self) -> Estimate {
   claim never allocates
+  claim identical(result, measuring.measure(@samples))
   claim if measuring.is_all_zero(@samples) { result.is_silent() }
 
   measuring.measure(@samples)

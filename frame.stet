@@ -2,12 +2,13 @@
 // fills the channels in the same order.
 
 import parallel
-import ./burst { BadBurst, Burst }
-import ./estimate { Discount, Estimate }
+import ./burst { BadBurst, Burst, all_usable, is_first_unusable }
+import ./estimate { Discount, Estimate, measure }
 import ./grid { Grid, Sample }
 import ./layout { block_size, bytes_per_block }
 import ./loading { Margin, default_margin_db }
 import ./mapping { map_bits, put_test_points }
+import ./scoring { in_range, is_scored }
 
 // What both ends of a link have to agree on: each channel's grid, and how many blocks make a burst.
 pub data Plan { grids: List<Grid>, blocks: Size } where blocks >= 1
@@ -47,7 +48,11 @@ pub fn Plan.burst_size(self) -> Size { @blocks * block_size }
 pub fn Plan.frame_size(self) -> Size { @grids.size * @burst_size() }
 
 // How many bytes a frame carries.
-pub fn Plan.capacity(self) -> Size { @blocks * @grids.sum(grid => bytes_per_block(grid)) }
+pub fn Plan.capacity(self) -> Size {
+  claim result == @bytes_before(@grids.size)
+
+  @blocks * @grids.sum(grid => bytes_per_block(grid))
+}
 
 // A core takes about this many blocks at a time, which is some tens of microseconds of work. A
 // frame that's no larger stays on the caller's thread.
@@ -69,9 +74,20 @@ fn Plan.is_one_batch(self, batch_blocks: Size) -> Bool {
 }
 
 fn Plan.batches(self, batch_blocks: Size) -> Batches {
+  claim result.channels >= 1 and result.bounds.size == @grids.size.ceil_div(result.channels) + 1
+  claim every number, bound in result.bounds {
+    bound == @bytes_before(min(number * result.channels, @grids.size))
+  }
+
   channels = max(1, batch_blocks / @blocks)
   var bounds: List<Int> = [0], at = 0
-  for grids in @grids.chunks(channels) {
+  for number in 0..@grids.size.ceil_div(channels) {
+    invariant bounds.size == number + 1 and at == bounds[number]
+    invariant every done, bound in bounds {
+      bound == @bytes_before(min(done * channels, @grids.size))
+    }
+
+    grids = @grids.chunk_up_to(number, channels)
     at += @blocks * grids.sum(grid => bytes_per_block(grid))
     bounds.push(at)
   }
@@ -132,30 +148,99 @@ fn Plan.transmit_channels(self, grids: [Grid], bytes: [u8], edit samples: [Sampl
 
 // Measures each channel of a frame, and scores its bits.
 pub fn Plan.receive(self, samples: [Sample]) -> Reception fails WrongFrameSize | BadBurst {
+  // It refuses just what can't be used, and says why.
+  claim succeeds == (@fits(samples) and all_usable(samples))
+  claim if not @fits(samples) { fails WrongFrameSize }
+  claim if @fits(samples) and fails { fails :not_finite(at) and is_first_unusable(samples, at) }
+
+  // There's a score for each bit and an estimate for each channel, and no score is out of range.
+  claim if succeeds {
+    result.scores.size == 8 * @capacity() and result.estimates.size == @grids.size
+  }
+
+  claim if succeeds { in_range(result.scores) }
+  claim if succeeds { @has_received(samples, result) }
+
   @receive_in_batches(samples, blocks_per_batch)
 }
 
 fn Plan.receive_in_batches(self, samples: [Sample], batch_blocks: Size) -> Reception
     fails WrongFrameSize | BadBurst {
+  claim if not @fits(samples) { fails WrongFrameSize }
+  claim if @fits(samples) and fails { fails :not_finite(at) and is_first_unusable(samples, at) }
+  claim if succeeds { all_usable(samples) and @has_received(samples, result) }
+
   expected = @frame_size()
   if samples.size != expected { fail WrongFrameSize { size: samples.size, expected } }
 
   if @is_one_batch(batch_blocks) {
     var scores = List.filled(8 * @capacity(), i8(0))
-    estimates = @receive_channels(0, @grids.size, samples, edit scores)
+    estimates = @receive_channels(0, @grids.size, samples, edit scores).estimates()
     return Reception { scores, estimates }
   }
 
-  // If several batches fail, this fails as the first of them did.
   batches = @batches(batch_blocks)
   bounds = batches.bounds.map(bytes => 8 * bytes)
   var scores = List.filled(bounds[batches.count()], i8(0))
-  estimates = parallel.map_parts(edit scores, bounds, (number, edit part) => {
+  outcomes = parallel.map_parts(edit scores, bounds, (number, edit part) => {
+    invariant if all_usable(samples) {
+      in_range(scores[..bounds[number]])
+        and @has_scored(
+          0,
+          min(number * batches.channels, @grids.size),
+          samples,
+          scores[..bounds[number]],
+        )
+    }
+
     first = number * batches.channels
     @receive_channels(first, min(first + batches.channels, @grids.size), samples, edit part)
   })
 
-  Reception { scores, estimates: estimates.flatten() }
+  prove every number, outcome in outcomes {
+    @is_outcome(
+      number * batches.channels,
+      min((number + 1) * batches.channels, @grids.size),
+      samples,
+      outcome,
+    )
+  }
+
+  // If several batches have a bad sample, the first is the one that's reported.
+  var estimates = List<Estimate>()
+  estimates.reserve_exact(@grids.size)
+  for number, outcome in take outcomes {
+    invariant estimates.size == min(number * batches.channels, @grids.size)
+    invariant every i in 0..estimates.size * (36 * @blocks) { samples[i].is_usable() }
+    invariant @has_measured(0, estimates.size, samples, estimates)
+
+    estimates.append(outcome.estimates())
+  }
+
+  Reception { scores, estimates }
+}
+
+// What became of some channels. It's a value and not a failure, since nothing can be proved of a
+// parallel loop whose passes fail.
+type Outcome = measured(List<Estimate>) | not_finite(Size)
+
+fn Outcome.estimates(take self) -> List<Estimate> fails BadBurst {
+  match take self {
+    :measured(estimates) => estimates
+    :not_finite(at) => fail BadBurst.not_finite(at)
+  }
+}
+
+spec fn Plan.is_outcome(self, first: Int, end: Int, samples: [Sample], outcome: Outcome) -> Bool {
+  spec from = first * (36 * @blocks)
+  spec to = end * (36 * @blocks)
+  0 <= from <= to <= samples.size and match outcome {
+    :measured(estimates) => @has_measured(first, end, samples, estimates)
+      and every i in from..to { samples[i].is_usable() }
+    :not_finite(at) => from <= at < to
+      and not samples[at].is_usable()
+      and every i in from..at { samples[i].is_usable() }
+  }
 }
 
 // Receives the channels in `first..end` of a whole frame. `scores` is just theirs.
@@ -165,13 +250,27 @@ fn Plan.receive_channels(
   end: Size,
   samples: [Sample],
   edit scores: [i8],
-) -> List<Estimate> fails BadBurst {
+) -> Outcome {
+  proved require first <= end <= @grids.size, @fits(samples)
+  proved require scores.size == 8 * (@bytes_before(end) - @bytes_before(first))
+  claim @is_outcome(first, end, samples, result)
+  claim if result is :measured(_) {
+    in_range(scores) and @has_scored(first, end, samples, scores)
+  }
+
   size = @burst_size()
   var estimates = List<Estimate>(), at = 0
   estimates.reserve_exact(end - first)
   for channel in first..end {
-    burst = Burst.new(samples.chunk(channel, size)) catch :not_finite(offset) {
-      fail BadBurst.not_finite(channel * size + offset)
+    invariant at == 8 * (@bytes_before(channel) - @bytes_before(first))
+    invariant every i in first * size..channel * size { samples[i].is_usable() }
+    invariant at <= scores.size and in_range(scores[..at])
+    invariant @has_measured(first, channel, samples, estimates)
+    invariant @has_scored(first, channel, samples, scores[..at])
+
+    burst = Burst.new(samples.chunk(channel, size)) catch problem {
+      :not_finite(offset) = problem else never
+      return :not_finite(channel * size + offset)
     }
 
     estimate = burst.measure()
@@ -181,7 +280,7 @@ fn Plan.receive_channels(
     at += count
   }
 
-  estimates
+  :measured(estimates)
 }
 
 // Returns a grid for each channel, for the next plan.
@@ -206,4 +305,50 @@ pub fn Reception.recommend(self, margin_db: Margin = default_margin_db) -> List<
 
   discount = Discount.new(first.test_points)
   @estimates.map(estimate => loading.densest_grid(discount.assured_snr_db(estimate), margin_db))
+}
+
+// How many bytes of a frame come before a channel's.
+pub spec fn Plan.bytes_before(self, channel: Int) -> Int {
+  require 0 <= channel <= @grids.size
+
+  @blocks * @grids[..channel].sum(grid => 8 * grid.bits_per_axis)
+}
+
+pub spec fn Plan.fits(self, samples: [Sample]) -> Bool {
+  samples.size == @grids.size * (36 * @blocks)
+}
+
+// Each channel was measured from its own burst, and its bits were scored by that measurement.
+pub spec fn Plan.has_received(self, samples: [Sample], reception: Reception) -> Bool {
+  @fits(samples)
+    and reception.scores.size == 8 * @bytes_before(@grids.size)
+    and in_range(reception.scores)
+    and @has_measured(0, @grids.size, samples, reception.estimates)
+    and @has_scored(0, @grids.size, samples, reception.scores)
+}
+
+// In these two, `estimates` and `scores` start with those of the channel `first`.
+pub spec fn Plan.has_measured(
+  self,
+  first: Int,
+  end: Int,
+  samples: [Sample],
+  estimates: [Estimate],
+) -> Bool {
+  0 <= first <= end <= @grids.size
+    and @fits(samples)
+    and estimates.size == end - first
+    and every channel in first..end {
+      identical(estimates[channel - first], measure(samples.chunk(channel, 36 * @blocks)))
+    }
+}
+
+pub spec fn Plan.has_scored(self, first: Int, end: Int, samples: [Sample], scores: [i8]) -> Bool {
+  0 <= first <= end <= @grids.size and @fits(samples) and every channel in first..end {
+    spec burst = samples.chunk(channel, 36 * @blocks)
+    spec from = 8 * (@bytes_before(channel) - @bytes_before(first))
+    spec to = 8 * (@bytes_before(channel + 1) - @bytes_before(first))
+    0 <= from <= to <= scores.size
+      and is_scored(@grids[channel], measure(burst), burst, scores[from..to])
+  }
 }
