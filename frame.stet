@@ -7,7 +7,7 @@ import ./estimate { Discount, Estimate, measure }
 import ./grid { Grid, Sample }
 import ./layout { block_size, bytes_per_block }
 import ./loading { Margin, default_margin_db }
-import ./mapping { map_bits, put_test_points }
+import ./mapping { carries, map_bits, put_test_points }
 import ./scoring { in_range, is_scored }
 
 // What both ends of a link have to agree on: each channel's grid, and how many blocks make a burst.
@@ -98,6 +98,15 @@ fn Plan.batches(self, batch_blocks: Size) -> Batches {
 // Returns a frame's samples. A payload that's shorter than the capacity is followed by zeros.
 pub fn Plan.transmit(self, payload: [u8]) -> List<Sample> fails PayloadTooLarge {
   claim fails == (payload.size > @capacity())
+  claim if succeeds {
+    @fits(result)
+      and @has_sent(
+        0,
+        @grids.size,
+        payload + repeated_byte(0, @bytes_before(@grids.size) - payload.size),
+        result,
+      )
+  }
 
   capacity = @capacity()
   if payload.size > capacity { fail PayloadTooLarge { size: payload.size, capacity } }
@@ -105,23 +114,29 @@ pub fn Plan.transmit(self, payload: [u8]) -> List<Sample> fails PayloadTooLarge 
 
   var padded = List.filled(capacity, u8(0))
   padded[..payload.size].copy_from(payload)
+  prove padded == payload + repeated_byte(0, capacity - payload.size)
   @transmit_in_batches(padded, blocks_per_batch)
 }
 
-// The payload has to fill the frame exactly.
 fn Plan.transmit_in_batches(self, payload: [u8], batch_blocks: Size) -> List<Sample> {
+  proved require payload.size == @bytes_before(@grids.size)
+  claim @fits(result) and @has_sent(0, @grids.size, payload, result)
+
   var samples = List.filled(@frame_size(), Sample { re: 0.0, im: 0.0 })
   if @is_one_batch(batch_blocks) {
-    @transmit_channels(@grids, payload, edit samples)
+    @transmit_channels(0, @grids.size, payload, edit samples)
     return samples
   }
 
   batches = @batches(batch_blocks)
   size = batches.channels * @burst_size()
   parallel.each_index(batches.count(), number => {
-    grids = @grids.chunk_up_to(number, batches.channels)
+    invariant @has_sent(0, min(number * batches.channels, @grids.size), payload, samples)
+
+    first = number * batches.channels
     @transmit_channels(
-      grids,
+      first,
+      min(first + batches.channels, @grids.size),
       payload[batches.bounds[number]..],
       edit samples.chunk_up_to(number, size),
     )
@@ -130,19 +145,27 @@ fn Plan.transmit_in_batches(self, payload: [u8], batch_blocks: Size) -> List<Sam
   samples
 }
 
-// Writes some channels' bursts over zeros, from the first of the bytes.
-fn Plan.transmit_channels(self, grids: [Grid], bytes: [u8], edit samples: [Sample]) {
+// Writes the bursts of the channels in `first..end` over zeros. `bytes` and `samples` start with
+// theirs.
+fn Plan.transmit_channels(self, first: Size, end: Size, bytes: [u8], edit samples: [Sample]) {
+  proved require first <= end <= @grids.size,
+    @bytes_before(end) - @bytes_before(first) <= bytes.size
+  claim @has_sent(first, end, bytes, samples)
+
   var at = 0
-  for channel, grid in grids {
-    edit burst = samples.chunk(channel, @burst_size())
-    end = at + @blocks * bytes_per_block(grid)
+  for number, grid in @grids[first..end] {
+    invariant at == @bytes_before(first + number) - @bytes_before(first)
+    invariant @has_sent(first, first + number, bytes, samples)
+
+    edit burst = samples.chunk(number, @burst_size())
+    next = at + @blocks * bytes_per_block(grid)
     if grid is :off {
       put_test_points(edit burst)
     } else {
-      map_bits(grid, bytes[at..end], edit burst)
+      map_bits(grid, bytes[at..next], edit burst)
     }
 
-    at = end
+    at = next
   }
 }
 
@@ -316,6 +339,19 @@ pub spec fn Plan.bytes_before(self, channel: Int) -> Int {
 
 pub spec fn Plan.fits(self, samples: [Sample]) -> Bool {
   samples.size == @grids.size * (36 * @blocks)
+}
+
+// Each channel in `first..end` has a burst that carries its share of the bytes. Both lists start
+// with those of the channel `first`.
+pub spec fn Plan.has_sent(self, first: Int, end: Int, bytes: [u8], samples: [Sample]) -> Bool {
+  0 <= first <= end <= @grids.size
+    and (end - first) * (36 * @blocks) <= samples.size
+    and every channel in first..end {
+      spec from = @bytes_before(channel) - @bytes_before(first)
+      spec to = @bytes_before(channel + 1) - @bytes_before(first)
+      0 <= from <= to <= bytes.size
+        and carries(@grids[channel], samples.chunk(channel - first, 36 * @blocks), bytes[from..to])
+    }
 }
 
 // Each channel was measured from its own burst, and its bits were scored by that measurement.

@@ -8,19 +8,27 @@ import ./layout {
   data_points_per_block, test_points, test_points_per_block,
 }
 
-// Each block starts with its test points. Each coordinate after them is at one of the grid's
-// points, whose label is that coordinate's bits.
+// Each block starts with its test points. Unless the channel is off, each coordinate after them is
+// at one of the grid's points, whose label is that coordinate's bits.
 pub spec fn carries(grid: Grid, burst: [Sample], bytes: [u8]) -> Bool {
-  bytes.size == burst.size / 36 * 8 * grid.bits_per_axis and every block in 0..burst.size / 36 {
-    block_carries(grid, block, burst.chunk(block, 36), bytes.chunk(block, 8 * grid.bits_per_axis))
+  bytes.size == burst.size / 36 * 8 * grid.bits_per_axis
+    and has_test_points(burst)
+    and (grid is :off or every block in 0..burst.size / 36 {
+      block_carries(grid, burst.chunk(block, 36), bytes.chunk(block, 8 * grid.bits_per_axis))
+    })
+}
+
+pub spec fn has_test_points(burst: [Sample]) -> Bool {
+  every block in 0..burst.size / 36 {
+    every k in 0..4 { identical(burst[36 * block + k], test_points(block % 4)[k]) }
   }
 }
 
-pub spec fn block_carries(grid: Grid, number: Int, block: [Sample], words: [u8]) -> Bool {
-  require block.size == 36, 0 <= number
+pub spec fn block_carries(grid: Grid, block: [Sample], words: [u8]) -> Bool {
+  require block.size == 36
 
   spec bits = grid.bits_per_axis
-  identical(block[..4], test_points(number % 4)[..]) and every k in 0..64 {
+  every k in 0..64 {
     any point in 0..1 << bits {
       identical(coordinate(block, k), on_air(grid, point)) and is_labeled(bits, point, words, k)
     }
@@ -46,7 +54,7 @@ pub simd fn map_bits(grid: Grid, bytes: [u8], edit burst: [Sample]) {
   require burst.size % block_size == 0
   require bytes.size == burst.size / block_size * bytes_per_block(grid)
   claim never allocates
-  claim grid is :off or carries(grid, burst, bytes)
+  claim carries(grid, burst, bytes)
 
   if grid is :off {
     burst.fill(Sample { re: 0.0, im: 0.0 })
@@ -57,8 +65,9 @@ pub simd fn map_bits(grid: Grid, bytes: [u8], edit burst: [Sample]) {
   unit = units[Int(grid)]
   step = bytes_per_block(grid)
   for block in 0..burst.size / block_size {
+    invariant has_test_points(burst[..36 * block])
     invariant every done in 0..block {
-      block_carries(grid, done, burst.chunk(done, 36), bytes.chunk(done, 8 * grid.bits_per_axis))
+      block_carries(grid, burst.chunk(done, 36), bytes.chunk(done, 8 * grid.bits_per_axis))
     }
 
     bytes.prefetch(block * step + 1024)
@@ -76,7 +85,11 @@ pub simd fn map_bits(grid: Grid, bytes: [u8], edit burst: [Sample]) {
 
 // Leaves the data points as they are. It's all that a channel that's off needs, if they're zeros.
 pub fn put_test_points(edit burst: [Sample]) {
+  claim has_test_points(burst)
+
   for block in 0..burst.size / block_size {
+    invariant has_test_points(burst[..36 * block])
+
     burst.chunk(block, block_size)[..test_points_per_block].copy_from(test_points(block))
   }
 }

@@ -41,7 +41,7 @@ pub fn map_bits(on: Grid, bytes: [u8], edit samples: [Sample]) {
   require samples.size % block_size == 0
   require bytes.size == samples.size / block_size * bytes_per_block(on)
   claim never allocates
-  claim on is :off or mapping.carries(on, samples, bytes)
+  claim mapping.carries(on, samples, bytes)
 
   mapping.map_bits(on, bytes, edit samples)
 }
