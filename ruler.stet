@@ -5,8 +5,10 @@
 // wide, and has 256 ticks. So a reading's high byte is its cell, and its low byte is where it is in
 // that cell.
 
+part proofs/ruler
+
 import masks
-import ./grid { Grid, Sample }
+import ./grid { Grid, Sample, position_of }
 import ./layout { coordinates, data_points_per_block }
 
 const ticks_per_unit = 128
@@ -44,9 +46,16 @@ pub inline fn Ruler.new(grid: Grid, response: Sample, scale: F64, clearance: F32
 // any of them is off the grid, or might be too near a boundary.
 pub inline fn Ruler.labels_if_clear(self, points: [Sample]) -> [u8; coordinates]? {
   require points.size == data_points_per_block
+  claim if result is some(labels) {
+    every k in 0..64 { @is_clear(@reading(points[k % 32], k < 32), labels[k]) }
+  }
 
   var readings = [F32(0); coordinates]
   for k in 0..data_points_per_block {
+    invariant every j in 0..64 {
+      if j % 32 < k { identical(readings[j], @reading(points[j % 32], j < 32)) }
+    }
+
     (re, im) = (points[k].re, points[k].im)
     readings[k] = re.mul_add(@along, im.mul_add(@across, @center))
     readings[data_points_per_block + k] = im.mul_add(@along, re.mul_add(-@across, @center))
@@ -63,4 +72,21 @@ pub inline fn Ruler.labels_if_clear(self, points: [Sample]) -> [u8; coordinates]
   var labels = [u8(0); coordinates]
   for k in 0..coordinates { labels[k] = cells[k] ^ (cells[k] >> 1) }
   labels
+}
+
+pub spec fn Ruler.reading(self, sample: Sample, is_re: Bool) -> F32 {
+  if is_re {
+    return sample.re.mul_add(@along, sample.im.mul_add(@across, @center))
+  }
+
+  sample.im.mul_add(@along, sample.re.mul_add(-@across, @center))
+}
+
+pub spec fn cell_at(reading: F32) -> Int { reading.to_int_clamped(0, 0xffff) / 256 }
+
+// A reading is on the grid and outside the borders, in the cell that has this Gray code.
+pub spec fn Ruler.is_clear(self, reading: F32, label: u8) -> Bool {
+  spec cell = cell_at(reading)
+  spec within = reading.to_int_clamped(0, 0xffff) % 256
+  cell <= @last_cell and @border <= within <= 255 - @border and label == cell ^ (cell >> 1)
 }

@@ -4,12 +4,18 @@
 // and to the nearest where it's 0. The difference of their squares, divided by the noise, is the
 // usual "max-log" estimate of the logarithm of the odds that the bit is 0.
 
+part proofs/blocks, proofs/folding, proofs/geometry, proofs/odds, proofs/rounding, proofs/shortcut
+
 import ./estimate { Estimate }
-import ./grid { Grid, Sample }
+import ./grid { Grid, Sample, label_has_one, position_of }
 import ./layout {
   bits_per_block, block_size, coordinates, data_points_per_block, test_points_per_block,
 }
-import ./ruler { Ruler }
+import ./nearest {
+  has_plain_scores, in_grid_units, is_covered, is_nearer, is_nearest_with, is_plain_score,
+  is_within_a_step, sharpness_of, squares_apart,
+}
+import ./ruler as ruling { Ruler, exact_place, is_moderate }
 
 // The range is symmetric, so that a decoder can negate any score.
 pub const max_score = 127
@@ -24,16 +30,24 @@ type Row = [F32; coordinates]
 // 5 dB above what a grid needs, and it only affects speed.
 const least_weight_for_ruler = 220.0
 
-// A burst has a score for each of its bits, and none is out of range.
+// A burst has a score for each of its bits. None is out of range, they're 0 if nothing was heard,
+// and they're within a step of the plain ones.
 pub spec fn is_scored(grid: Grid, estimate: Estimate, burst: [Sample], scores: [i8]) -> Bool {
   opaque
 
   claim if result { in_range(scores) }
 
-  scores.size == burst.size / 36 * 64 * grid.bits_per_axis
+  spec step = 64 * grid.bits_per_axis
+  scores.size == burst.size / 36 * step
     and in_range(scores)
-    and if estimate.is_silent() {
-      every score in scores { score == 0 }
+    and (not estimate.is_silent() or every score in scores { score == 0 })
+    and every block in 0..burst.size / 36 {
+      has_plain_scores(
+        grid,
+        estimate,
+        burst[36 * block + 4..36 * block + 36],
+        scores[block * step..(block + 1) * step],
+      )
     }
 }
 
@@ -64,14 +78,25 @@ pub simd fn score_bits(grid: Grid, estimate: Estimate, burst: [Sample], edit sco
   step = bits_per_block(grid)
   for block in 0..burst.size / block_size {
     invariant in_range(scores[..block * step])
+    invariant every done in 0..block {
+      has_plain_scores(
+        grid,
+        estimate,
+        burst[36 * done + 4..36 * done + 36],
+        scores[done * step..(done + 1) * step],
+      )
+    }
 
     prefetch_ahead(burst, block)
     points = burst[block * block_size + test_points_per_block..(block + 1) * block_size]
     edit words = scores[block * step..(block + 1) * step]
     if weight >= least_weight_for_ruler and ruler.labels_if_clear(points) is some(labels) {
       score_labels(labels, bits, edit words)
+      proof shortcut_is_plain(grid, estimate, points, labels, words)
     } else {
-      score_row(equalize(points, estimate.response, scale), bits, weight, edit words)
+      row = equalize(points, estimate.response, scale)
+      score_row(row, bits, weight, edit words)
+      proof row_is_plain(grid, estimate, points, row, words)
     }
   }
 }
@@ -87,11 +112,12 @@ inline fn prefetch_ahead(burst: [Sample], block: Size) {
 // Gives every bit the highest score, with the sign that its point's label says.
 inline fn score_labels(labels: [u8; coordinates], bits: Int, edit words: [i8]) {
   proved require 1 <= bits <= 6, words.size == 64 * bits
-  claim in_range(words)
+  claim in_range(words) and are_labels_scored(labels, bits, bits, words)
 
   var bit = u8(1 << (bits - 1))
   for depth in 0..bits {
-    invariant in_range(words[..64 * depth])
+    invariant in_range(words[..64 * depth]) and are_labels_scored(labels, bits, depth, words)
+    invariant depth == bits or bit == 1 << (bits - 1 - depth)
 
     edit out = words[depth * coordinates..(depth + 1) * coordinates]
     for k in 0..coordinates {
@@ -108,10 +134,17 @@ inline fn score_labels(labels: [u8; coordinates], bits: Int, edit words: [i8]) {
 // would spoil the scores of the other. For the same reason, `scale` has to be applied last.
 inline fn equalize(points: [Sample], response: Sample, scale: F64) -> Row {
   require points.size == data_points_per_block
+  claim is_equalized(points, response, scale, result)
 
   (along, across) = (F64(response.re), F64(response.im))
   var row: Row = [0.0; coordinates]
   for k in 0..data_points_per_block {
+    invariant every j in 0..64 {
+      if j % 32 < k {
+        identical(row[j], F32(exact_place(points[j % 32], response, scale, j < 32)))
+      }
+    }
+
     (re, im) = (F64(points[k].re), F64(points[k].im))
     row[k] = F32(re.mul_add(along, im * across) * scale)
     row[data_points_per_block + k] = F32(im.mul_add(along, re * -across) * scale)
@@ -126,11 +159,14 @@ inline fn equalize(points: [Sample], response: Sample, scale: F64) -> Row {
 // half then leaves one with half as many points, whose sign is the next bit.
 inline fn score_row(positions: Row, bits: Int, weight: F32, edit words: [i8]) {
   proved require 1 <= bits <= 6, words.size == 64 * bits
-  claim in_range(words)
+  claim in_range(words) and is_row_scored(positions, bits, bits, weight, words)
 
   var row = positions, crease = F32(1 << (bits - 1))
   for depth in 0..bits {
-    invariant in_range(words[..64 * depth])
+    invariant in_range(words[..64 * depth]) and is_row_scored(positions, bits, depth, weight, words)
+    invariant depth == bits or identical(crease, crease_at(bits, depth))
+    invariant depth == bits
+      or every k in 0..64 { identical(row[k], folded(positions[k], bits, depth)) }
 
     edit out = words[depth * coordinates..(depth + 1) * coordinates]
 
@@ -149,13 +185,18 @@ inline fn score_row(positions: Row, bits: Int, weight: F32, edit words: [i8]) {
       }
     }
 
+    prove every k in 0..64 { out[k] == rounded(row_steps(row[k], bits, depth, weight)) }
+    prove depth + 1 == bits or identical(crease * 0.5, crease_at(bits, depth + 1)) by {
+      if depth + 1 < bits { halves(bits - 2 - depth) }
+    }
+
     for k in 0..coordinates { row[k] = crease - row[k].abs() }
     crease *= 0.5
   }
 }
 
 inline fn to_score(steps: F32) -> i8 {
-  claim -127 <= result <= 127
+  claim -127 <= result <= 127 and result == rounded(steps)
   claim if steps >= 127.0 { result == 127 }
   claim if steps <= -127.0 { result == -127 }
 
