@@ -1,6 +1,6 @@
 // Measures a channel from the test points in a burst.
 
-part proofs/estimate
+part proofs/estimate, proofs/steady
 
 import ./grid { Sample }
 import ./layout { block_size, test_pattern_blocks, test_points, test_points_per_block }
@@ -144,6 +144,9 @@ pub simd fn measure(burst: [Sample]) -> Estimate {
   // Where nothing at all arrives, no signal is heard.
   claim if is_all_zero(burst) { result.is_silent() }
 
+  // Where the test points agree, the response is the one that they show, and there's little noise.
+  claim if is_steady(burst) { is_true_to(result, burst[0]) }
+
   blocks = burst.size / block_size
   count = blocks * test_points_per_block
 
@@ -153,7 +156,21 @@ pub simd fn measure(burst: [Sample]) -> Estimate {
       every sum in sums { sum == 0.0 }
     }
 
+    invariant if is_steady(burst) {
+      every k in 0..8 {
+        is_sum_of(sums[k], block, first_part(burst, k), size_of(burst[0]))
+      }
+    }
+
     row = responses(burst, block)
+    prove every k in 0..8 {
+      if is_steady(burst) {
+        is_sum_of(sums[k] + row[k], block + 1, first_part(burst, k), size_of(burst[0]))
+      }
+    } by {
+      adds_a_response(burst, block, k, sums[k])
+    }
+
     prove every k in 0..8 {
       if is_all_zero(burst) { row[k] == 0.0 }
     } by {
@@ -164,6 +181,7 @@ pub simd fn measure(burst: [Sample]) -> Estimate {
   }
 
   response = Sample { re: F32(total(sums, 0) / F64(count)), im: F32(total(sums, 1) / F64(count)) }
+  proof response_is_near(burst, sums, blocks)
 
   var mean: Row = [0.0; row_size], scatter: Row = [0.0; row_size]
   for k in 0..row_size {
@@ -171,10 +189,30 @@ pub simd fn measure(burst: [Sample]) -> Estimate {
   }
 
   for block in 0..blocks {
+    invariant if is_steady(burst) {
+      every k in 0..8 { is_scatter_of(scatter[k], block, size_of(burst[0])) }
+    }
+
     var squares = responses(burst, block)
     for k in 0..row_size { squares[k] = (squares[k] - mean[k]) * (squares[k] - mean[k]) }
+    prove every k in 0..8 {
+      if is_steady(burst) { is_small_square(squares[k], size_of(burst[0])) }
+    } by {
+      square_is_small(burst, block, k, mean[k])
+    }
+
+    prove every k in 0..8 {
+      if is_steady(burst) {
+        is_scatter_of(scatter[k] + (squares[k] + squares[k ^ 1]), block + 1, size_of(burst[0]))
+      }
+    } by {
+      adds_squares(scatter[k], squares[k], squares[k ^ 1], block, size_of(burst[0]))
+    }
+
     for k in 0..row_size { scatter[k] += squares[k] + squares[k ^ 1] }
   }
+
+  proof noise_is_small(burst, response, scatter, blocks)
 
   // Fitting the response absorbs one point's worth of the noise.
   Estimate.of(response, total(scatter, 0) / F64(count - 1), count)
@@ -184,6 +222,46 @@ pub spec fn is_all_zero(burst: [Sample]) -> Bool {
   every sample in burst { sample.re == 0.0 and sample.im == 0.0 }
 }
 
+// The size of a sample's larger part.
+pub spec fn size_of(sample: Sample) -> F64 { max(F64(sample.re).abs(), F64(sample.im).abs()) }
+
+// Whether `heard` is `sent` times `response`, to within this fraction of the response's size.
+pub spec fn is_image(heard: Sample, sent: Sample, response: Sample, fraction: F64) -> Bool {
+  (re, im, along, across) = (F64(sent.re), F64(sent.im), F64(response.re), F64(response.im))
+  (F64(heard.re) - (re * along - im * across)).abs() <= fraction * size_of(response)
+    and (F64(heard.im) - (re * across + im * along)).abs() <= fraction * size_of(response)
+}
+
+// The first test point is sent as 1, so it arrives as the response. All the others agree with it.
+pub spec fn is_steady(burst: [Sample]) -> Bool {
+  36 <= burst.size <= 36_000_000 and is_ordinary(burst[0]) and every block in 0..burst.size / 36 {
+    every k in 0..4 {
+      is_image(burst[36 * block + k], test_points(block % 4)[k], burst[0], 1e-4)
+    }
+  }
+}
+
+// The prover only follows rounding within a range.
+pub spec fn is_ordinary(response: Sample) -> Bool {
+  response.re.abs() <= 1e8 and response.im.abs() <= 1e8 and 1e-8 <= size_of(response) <= 1e8
+}
+
+pub spec fn is_true_to(estimate: Estimate, response: Sample) -> Bool {
+  is_close(estimate.response, response) and estimate.snr() >= 1e4
+}
+
+pub spec fn is_close(measured: Sample, response: Sample) -> Bool {
+  is_near(F64(measured.re), F64(response.re), 2e-4, size_of(response))
+    and is_near(F64(measured.im), F64(response.im), 2e-4, size_of(response))
+}
+
+pub spec fn is_near(x: F64, target: F64, fraction: F64, size: F64) -> Bool {
+  1e-8 <= size <= 1e8
+    and target.abs() <= size
+    and x.abs() <= 2e8
+    and target - fraction * size <= x <= target + fraction * size
+}
+
 // A row has `re` and then `im` for each of a block's test points, in the order that they arrive.
 const row_size = 2 * test_points_per_block
 
@@ -191,6 +269,9 @@ type Row = [F64; row_size]
 
 // Adds up a row's `re` parts if `axis` is 0, and its `im` parts if it's 1.
 inline fn total(row: Row, axis: Int) -> F64 {
+  proved require 0 <= axis <= 1
+  claim identical(result, total_of(row, axis))
+
   var sum = 0.0
   for point in 0..test_points_per_block { sum += row[2 * point + axis] }
   sum

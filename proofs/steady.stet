@@ -1,0 +1,337 @@
+// Why `measure` finds the response of a channel that has no noise.
+
+part of estimate
+
+spec fn first_part(burst: [Sample], k: Int) -> F64 {
+  require burst.size > 0, k >= 0
+
+  F64(if k % 2 == 0 { burst[0].re } else { burst[0].im })
+}
+
+spec fn total_of(row: Row, axis: Int) -> F64 {
+  require 0 <= axis <= 1
+
+  0.0 + row[axis] + row[2 + axis] + row[4 + axis] + row[6 + axis]
+}
+
+spec fn is_sum_of(sum: F64, count: Int, part: F64, size: F64) -> Bool {
+  0 <= count <= 1_000_000
+    and 1e-8 <= size <= 1e8
+    and part.abs() <= size
+    and sum.abs() <= 2e14
+    and F64(count) * (part - 1.5e-4 * size) <= sum <= F64(count) * (part + 1.5e-4 * size)
+}
+
+spec fn is_small_square(square: F64, size: F64) -> Bool { 0.0 <= square <= 2e-7 * size * size }
+
+spec fn is_scatter_of(scatter: F64, count: Int, size: F64) -> Bool {
+  0 <= count <= 1_000_000 and 0.0 <= scatter <= F64(count) * (1e-6 * size * size)
+}
+
+// Dividing by a test point undoes its quarter turns.
+proof fn turns_back(heard: Sample, response: Sample, pattern: Int, k: Int) {
+  require 0 <= pattern < 4,
+    0 <= k < 8,
+    is_ordinary(response),
+    is_image(heard, test_points(pattern)[k / 2], response, 1e-4)
+
+  spec by = divisors[pattern]
+  spec own = if k % 2 == 0 { heard.re } else { heard.im }
+  spec other = if k % 2 == 0 { heard.im } else { heard.re }
+  spec target = F64(if k % 2 == 0 { response.re } else { response.im })
+  claim is_near(F64(own.mul_add(by.own[k], other * by.other[k])), target, 1.2e-4, size_of(response))
+
+  spec sent = test_points(pattern)[k / 2]
+  prove is_quarter_turn(sent.re, sent.im)
+      and by.own[k] == sent.re
+      and by.other[k] == if k % 2 == 0 { sent.im } else { -sent.im } by {
+    cases pattern
+    cases k
+  }
+
+  prove F64(response.re).abs() <= size_of(response) and F64(response.im).abs() <= size_of(response)
+  undoes(
+    heard.re,
+    heard.im,
+    sent.re,
+    sent.im,
+    by.own[k],
+    by.other[k],
+    F64(response.re),
+    F64(response.im),
+    size_of(response),
+    k % 2 == 0,
+  )
+}
+
+spec fn is_quarter_turn(re: F32, im: F32) -> Bool {
+  re == 1.0 and im == 0.0
+    or re == -1.0 and im == 0.0
+    or re == 0.0 and im == 1.0
+    or re == 0.0 and im == -1.0
+}
+
+proof fn undoes(
+  x: F32,
+  y: F32,
+  re: F32,
+  im: F32,
+  own: F32,
+  other: F32,
+  along: F64,
+  across: F64,
+  size: F64,
+  is_re: Bool,
+) {
+  require is_quarter_turn(re, im), own == re, other == if is_re { im } else { -im }
+  require 1e-8 <= size <= 1e8, along.abs() <= size, across.abs() <= size
+  require (F64(x) - (F64(re) * along - F64(im) * across)).abs() <= 1e-4 * size
+  require (F64(y) - (F64(re) * across + F64(im) * along)).abs() <= 1e-4 * size
+
+  spec turned = if is_re { x.mul_add(own, y * other) } else { y.mul_add(own, x * other) }
+  spec target = if is_re { along } else { across }
+  claim is_near(F64(turned), target, 1.2e-4, size)
+
+  prove re.abs() <= 1.0 and im.abs() <= 1.0
+  prove F64(x).abs() <= 2.1 * size and F64(y).abs() <= 2.1 * size
+  spec exact = if is_re {
+    F64(x) * F64(own) + F64(y) * F64(other)
+  } else {
+    F64(y) * F64(own) + F64(x) * F64(other)
+  }
+
+  prove (exact - target).abs() <= 1.1e-4 * size by {
+    cases is_re
+    cases re == 1.0
+    cases re == -1.0
+    cases im == 1.0
+  }
+
+  if is_re { turns_closely(x, y, own, other, size) } else { turns_closely(y, x, own, other, size) }
+  prove (F64(turned) - exact).abs() <= 2e-6 * size
+  adds_errors(F64(turned), exact, target, size)
+}
+
+proof fn adds_errors(x: F64, exact: F64, target: F64, size: F64) {
+  require 1e-8 <= size <= 1e8,
+    target.abs() <= size,
+    (exact - target).abs() <= 1.1e-4 * size,
+    (x - exact).abs() <= 2e-6 * size
+  claim is_near(x, target, 1.2e-4, size)
+
+  prove exact.abs() <= 1.1 * size
+  prove x.abs() <= 1.2 * size
+}
+
+proof fn turns_closely(x: F32, y: F32, own: F32, other: F32, size: F64) {
+  require 1e-8 <= size <= 1e8,
+    F64(x).abs() <= 2.1 * size,
+    F64(y).abs() <= 2.1 * size,
+    own.abs() <= 1.0,
+    other.abs() <= 1.0
+
+  spec turned = F64(x.mul_add(own, y * other))
+  claim (turned - (F64(x) * F64(own) + F64(y) * F64(other))).abs() <= 2e-6 * size by {
+    cases x >= 0.0
+    cases own >= 0.0
+    cases turned >= 0.0
+  }
+
+  prove x.abs() <= 3e8 and y.abs() <= 3e8
+  prove (F64(x) * F64(own)).abs() <= 2.2 * size and (F64(y) * F64(other)).abs() <= 2.2 * size
+  prove (F64(y * other) - F64(y) * F64(other)).abs() <= 3e-7 * size by {
+    cases y >= 0.0
+    cases other >= 0.0
+  }
+
+  prove F64(y * other).abs() <= 2.3 * size
+}
+
+proof fn response_is_steady(burst: [Sample], block: Int, k: Int) {
+  require 0 <= block < burst.size / 36, 0 <= k < 8, is_steady(burst)
+  claim is_near(
+    F64(response_part(burst, block, k)),
+    first_part(burst, k),
+    1.2e-4,
+    size_of(burst[0]),
+  )
+
+  turns_back(burst[36 * block + k / 2], burst[0], block % 4, k)
+}
+
+proof fn adds_a_response(burst: [Sample], block: Int, k: Int, sum: F64) {
+  require 0 <= block < burst.size / 36,
+    0 <= k < 8,
+    is_steady(burst),
+    is_sum_of(sum, block, first_part(burst, k), size_of(burst[0]))
+  claim is_sum_of(
+    sum + F64(response_part(burst, block, k)),
+    block + 1,
+    first_part(burst, k),
+    size_of(burst[0]),
+  )
+
+  response_is_steady(burst, block, k)
+  adds(sum, F64(response_part(burst, block, k)), block, first_part(burst, k), size_of(burst[0]))
+}
+
+proof fn adds(sum: F64, x: F64, count: Int, part: F64, size: F64) {
+  require count < 1_000_000, is_sum_of(sum, count, part, size), is_near(x, part, 1.2e-4, size)
+  claim is_sum_of(sum + x, count + 1, part, size) by {
+    cases sum + x >= 0.0
+    cases part - 1.5e-4 * size >= 0.0
+    cases part + 1.5e-4 * size >= 0.0
+  }
+
+  prove sum.abs() <= 1.1e6 * size
+}
+
+proof fn response_is_near(burst: [Sample], sums: Row, blocks: Int) {
+  require 1 <= blocks <= 1 << 48, burst.size > 0
+  require if is_steady(burst) {
+    every k in 0..8 {
+      is_sum_of(sums[k], blocks, first_part(burst, k), size_of(burst[0]))
+    }
+  }
+
+  spec count = F64(blocks * 4)
+  claim if is_steady(burst) {
+    is_close(
+      Sample { re: F32(total_of(sums, 0) / count), im: F32(total_of(sums, 1) / count) },
+      burst[0],
+    )
+  }
+
+  if is_steady(burst) {
+    averages(sums[0], sums[2], sums[4], sums[6], blocks, F64(burst[0].re), size_of(burst[0]))
+    averages(sums[1], sums[3], sums[5], sums[7], blocks, F64(burst[0].im), size_of(burst[0]))
+  }
+}
+
+proof fn averages(a: F64, b: F64, c: F64, d: F64, count: Int, part: F64, size: F64) {
+  require count >= 1,
+    is_sum_of(a, count, part, size),
+    is_sum_of(b, count, part, size),
+    is_sum_of(c, count, part, size),
+    is_sum_of(d, count, part, size)
+
+  spec total = 0.0 + a + b + c + d
+  claim is_near(F64(F32(total / F64(count * 4))), part, 2e-4, size)
+
+  spec most = F64(count) * size
+  prove a.abs() <= 1.1 * most
+    and b.abs() <= 1.1 * most
+    and c.abs() <= 1.1 * most
+    and d.abs() <= 1.1 * most
+  prove (total - F64(count * 4) * part).abs() <= 6.4e-4 * most
+  divides(total, count, part, size)
+}
+
+proof fn divides(total: F64, count: Int, part: F64, size: F64) {
+  require 1 <= count <= 1_000_000, 1e-8 <= size <= 1e8, part.abs() <= size, total.abs() <= 1e15
+  require (total - F64(count * 4) * part).abs() <= 6.4e-4 * (F64(count) * size)
+
+  spec mean = total / F64(count * 4)
+  claim is_near(F64(F32(mean)), part, 2e-4, size) by { cases mean >= 0.0 }
+
+  prove (mean - part).abs() <= 1.7e-4 * size by {
+    cases total >= 0.0
+    cases part >= 0.0
+  }
+}
+
+proof fn square_is_small(burst: [Sample], block: Int, k: Int, mean: F64) {
+  require 0 <= block < burst.size / 36,
+    0 <= k < 8,
+    is_steady(burst),
+    is_near(mean, first_part(burst, k), 2e-4, size_of(burst[0]))
+
+  spec off = F64(response_part(burst, block, k)) - mean
+  claim is_small_square(off * off, size_of(burst[0]))
+
+  response_is_steady(burst, block, k)
+  squares_closely(
+    F64(response_part(burst, block, k)),
+    mean,
+    first_part(burst, k),
+    size_of(burst[0]),
+  )
+}
+
+proof fn squares_closely(x: F64, mean: F64, part: F64, size: F64) {
+  require is_near(x, part, 1.2e-4, size), is_near(mean, part, 2e-4, size)
+  claim is_small_square((x - mean) * (x - mean), size) by { cases x - mean >= 0.0 }
+
+  prove (x - mean).abs() <= 3.5e-4 * size
+}
+
+proof fn adds_squares(scatter: F64, a: F64, b: F64, count: Int, size: F64) {
+  require count < 1_000_000,
+    1e-8 <= size <= 1e8,
+    is_scatter_of(scatter, count, size),
+    is_small_square(a, size),
+    is_small_square(b, size)
+  claim is_scatter_of(scatter + (a + b), count + 1, size)
+}
+
+proof fn noise_is_small(burst: [Sample], response: Sample, scatter: Row, blocks: Int) {
+  require 1 <= blocks <= 1 << 48, burst.size > 0
+  require if is_steady(burst) {
+    is_close(response, burst[0])
+      and every k in 0..8 { is_scatter_of(scatter[k], blocks, size_of(burst[0])) }
+  }
+
+  spec noise = total_of(scatter, 0) / F64(blocks * 4 - 1)
+  claim if is_steady(burst) {
+    is_true_to(Estimate.of(response, noise, blocks * 4), burst[0])
+  }
+
+  if is_steady(burst) {
+    averages_squares(scatter[0], scatter[2], scatter[4], scatter[6], blocks, size_of(burst[0]))
+    power_is_near(response, burst[0])
+    ratio_is_high(response.power(), noise, size_of(burst[0]))
+  }
+}
+
+proof fn averages_squares(a: F64, b: F64, c: F64, d: F64, count: Int, size: F64) {
+  require count >= 1,
+    1e-8 <= size <= 1e8,
+    is_scatter_of(a, count, size),
+    is_scatter_of(b, count, size),
+    is_scatter_of(c, count, size),
+    is_scatter_of(d, count, size)
+  claim 0.0 <= (0.0 + a + b + c + d) / F64(count * 4 - 1) <= 2e-6 * size * size
+}
+
+pub proof fn power_is_near(measured: Sample, response: Sample) {
+  require is_ordinary(response), is_close(measured, response)
+
+  spec size = size_of(response)
+  claim 0.99 * size * size <= measured.power() <= 2.01 * size * size
+  claim F64(measured.re).abs() <= 1.001 * size and F64(measured.im).abs() <= 1.001 * size
+
+  prove F64(measured.re).abs() <= 1.001 * size and F64(measured.im).abs() <= 1.001 * size
+  prove F64(measured.re).abs() >= 0.999 * size or F64(measured.im).abs() >= 0.999 * size
+  sums_squares(F64(measured.re), F64(measured.im), size)
+}
+
+proof fn sums_squares(a: F64, b: F64, size: F64) {
+  require 1e-8 <= size <= 1e8,
+    a.abs() <= 1.001 * size,
+    b.abs() <= 1.001 * size,
+    a.abs() >= 0.999 * size or b.abs() >= 0.999 * size
+  claim 0.99 * size * size <= a * a + b * b <= 2.01 * size * size by {
+    cases a >= 0.0
+    cases b >= 0.0
+  }
+}
+
+proof fn ratio_is_high(power: F64, noise: F64, size: F64) {
+  require 1e-8 <= size <= 1e8,
+    0.99 * size * size <= power <= 2.01 * size * size,
+    0.0 <= noise <= 2e-6 * size * size
+  claim power > 0.0 and not (power < noise * 1e-6) and power / max(noise, power / 1e6) >= 1e4
+
+  prove 9e-17 <= power <= 3e16
+  prove 1e-23 <= max(noise, power / 1e6) <= 3e-6 * power
+}

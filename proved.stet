@@ -1,0 +1,92 @@
+// Without noise, every bit comes back. This joins the claims of the transmitter and the receiver.
+
+part proofs/round_trip
+
+import ./deciding { are_signs_of, decide }
+import ./estimate {
+  Estimate, is_close, is_image, is_near, is_ordinary, is_steady, is_true_to, measure, power_is_near,
+  size_of,
+}
+import ./frame { Plan, Reception }
+import ./grid { Grid, Sample, label_has_one, position_of }
+import ./layout { coordinate, is_one }
+import ./mapping { block_carries, carries, is_labeled, on_air }
+import ./nearest {
+  has_plain_scores, in_grid_units, is_covered, is_nearest_with, is_plain_score, is_within_a_step,
+  sharpness_of, squares_apart,
+}
+import ./scoring { is_scored }
+
+// A burst has arrived with a steady gain and rotation, and no noise. The first sample is sent as 1,
+// so it shows what they are. Each part may be off by 1e-4 of that, which is far more than rounding.
+pub spec fn is_noiseless(sent: [Sample], heard: [Sample]) -> Bool {
+  36 <= heard.size <= 36_000_000
+    and sent.size == heard.size
+    and is_ordinary(heard[0])
+    and every i in 0..heard.size { is_image(heard[i], sent[i], heard[0], 1e-4) }
+}
+
+// Each channel has its own gain and rotation, and one that's off may hear anything.
+pub spec fn is_noiseless_frame(plan: Plan, sent: [Sample], heard: [Sample]) -> Bool {
+  spec size = 36 * plan.blocks
+  plan.fits(sent) and plan.fits(heard) and every channel, on in plan.grids {
+    on is :off
+      or is_noiseless(
+        sent[channel * size..(channel + 1) * size],
+        heard[channel * size..(channel + 1) * size],
+      )
+  }
+}
+
+// Under any plan, a payload comes back exactly, followed by the zeros that padded it.
+pub proof fn payload_comes_back(plan: Plan, payload: [u8], heard: [Sample]) {
+  claim if plan.transmit(payload) returns sent
+      and is_noiseless_frame(plan, sent, heard)
+      and plan.receive(heard) returns reception
+      and decide(reception.scores) returns bytes {
+    bytes == payload + repeated_byte(0, plan.bytes_before(plan.grids.size) - payload.size)
+  }
+
+  if plan.transmit(payload) returns sent
+      and is_noiseless_frame(plan, sent, heard)
+      and plan.receive(heard) returns reception
+      and decide(reception.scores) returns bytes {
+    spec padded = payload + repeated_byte(0, plan.bytes_before(plan.grids.size) - payload.size)
+    channels_come_back(plan, padded, sent, heard, reception, plan.grids.size)
+    same_bytes(bytes, padded)
+  }
+}
+
+// `carries` is what `map_bits` claims, and `is_scored` what `Burst.score` does.
+pub proof fn burst_comes_back(
+  on: Grid,
+  bytes: [u8],
+  sent: [Sample],
+  heard: [Sample],
+  scores: [i8],
+) {
+  require is_noiseless(sent, heard),
+    carries(on, sent, bytes),
+    is_scored(on, measure(heard), heard, scores)
+  claim scores.size == 8 * bytes.size
+    and every at in 0..scores.size { (scores[at] < 0) == is_one(bytes, at) }
+
+  spec measured = measure(heard)
+  prove is_steady(heard)
+  prove is_true_to(measured, heard[0])
+  spec bits = on.bits_per_axis
+  prove scores.size == 8 * bytes.size by { unfold is_scored(on, measured, heard, scores) }
+  prove every at in 0..scores.size { (scores[at] < 0) == is_one(bytes, at) } by {
+    bit_comes_back(
+      on,
+      measured,
+      bytes,
+      sent,
+      heard,
+      scores,
+      at / (64 * bits),
+      at % (64 * bits) / 64,
+      at % 64,
+    )
+  }
+}
