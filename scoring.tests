@@ -149,3 +149,66 @@ test "scores at the edge of the highest are exactly the untuned code's" (grid: G
   estimate = Estimate.of(response, gain * gain / snr, 4)
   expect scores_of(grid, estimate, burst) == untuned.scores(grid, estimate, burst)
 }
+
+// The rest are for what the proof leaves out, which is extreme gains and samples that are far out.
+
+// Returns a block that has arrived over a channel without noise, and so would take the shortcut.
+fn clean_block(grid: Grid, channel: Channel, edit rng: random.Rng) -> List<Sample> {
+  var block = burst_of(grid, rng.bytes(bytes_per_block(grid)))
+  channel.carry(edit block, edit rng)
+  block
+}
+
+// Returns an estimate of the channel that has any ratio of signal to noise from -59 dB to 60 dB.
+fn any_estimate(channel: Channel, edit rng: random.Rng) -> Estimate {
+  (gain, rotation) = (channel.gain, channel.rotation)
+  response = Sample { re: F32(gain * rotation.cos()), im: F32(gain * rotation.sin()) }
+  Estimate.of(response, response.power() / 10.0.pow(11.9 * rng.float() - 5.9), 4)
+}
+
+test "at any gain, a sample far off the grid scores within a step of the plain version" (
+  seed: u32,
+) {
+  grid = each(data_grids)
+  var rng = random.new(seed)
+  channel = Channel { gain: 10.0.pow(75.0 * rng.float() - 42.0), rotation: 7.0 * rng.float() }
+  var block = clean_block(grid, channel, edit rng)
+
+  // Any further out, the plain version's own rounding would be worth a step.
+  size = channel.gain * 10.0.pow(3.0 * rng.float())
+  block[plain.sample_index(rng.below(32))] = Sample {
+    re: F32(size * rng.normal()),
+    im: F32(size * rng.normal()),
+  }
+
+  expect worst_difference(grid, any_estimate(channel, edit rng), block) <= 1
+}
+
+test "one wild sample in a clean block gets the signs of its corner, however it's turned" (
+  seed: u32,
+) {
+  grid = each(data_grids)
+  var rng = random.new(seed)
+  exponent = 60.0 * rng.float() - 40.0
+  channel = Channel { gain: 10.0.pow(exponent), rotation: 7.0 * rng.float() }
+  var block = clean_block(grid, channel, edit rng)
+
+  // It's from 1e12 times the gain up to the largest F32s, and well inside its quadrant.
+  size = 10.0.pow(exponent + 12.0 + (26.5 - exponent) * rng.float())
+  (point, toward) = (rng.below(32), 7.0 * rng.float())
+  if min(toward.cos().abs(), toward.sin().abs()) < 0.01 { return }
+  angle = toward + channel.rotation
+  block[plain.sample_index(point)] = Sample {
+    re: F32(size * angle.cos()),
+    im: F32(size * angle.sin()),
+  }
+
+  scores = scores_of(grid, any_estimate(channel, edit rng), block)
+  for axis, lean in [toward.cos(), toward.sin()] {
+    corner = if lean > 0.0 { (1 << grid.bits_per_axis) - 1 } else { 0 }
+    for depth in 0..grid.bits_per_axis {
+      expected = if plain.label_bit(grid, corner, depth) == 0 { 127 } else { -127 }
+      expect scores[plain.bit_index(grid, point, axis, depth)] == expected
+    }
+  }
+}
