@@ -36,6 +36,8 @@ pub spec fn is_first_unusable(samples: [Sample], at: Int) -> Bool {
 pub fn Burst.new(samples: [Sample]) -> Burst fails BadBurst {
   spec is_whole = samples.size > 0 and samples.size % 36 == 0
 
+  claim never panics
+
   // It refuses just what can't be used, and says why.
   claim succeeds == (is_whole and all_usable(samples))
   claim if fails :not_whole_blocks(size) { not is_whole and size == samples.size }
@@ -50,6 +52,7 @@ pub fn Burst.new(samples: [Sample]) -> Burst fails BadBurst {
 // Measures the channel from the test points alone, so it needn't know the grid.
 pub fn Burst.measure(self) -> Estimate {
   claim never allocates
+  claim never panics
   claim identical(result, measuring.measure(@samples))
   claim if measuring.is_all_zero(@samples) { result.is_silent() }
 
@@ -66,6 +69,7 @@ pub fn Burst.bit_count(self, grid: Grid) -> Size {
 pub fn Burst.score(self, grid: Grid, estimate: Estimate, edit scores: [i8]) {
   require scores.size == @bit_count(grid)
   claim never allocates
+  claim never panics
   claim is_scored(grid, estimate, @samples, scores)
 
   score_bits(grid, estimate, @samples, edit scores)

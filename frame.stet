@@ -308,6 +308,7 @@ fn Plan.receive_channels(
 
 // Returns a grid for each channel, for the next plan.
 pub fn Reception.recommend(self, margin_db: Margin = default_margin_db) -> List<Grid> {
+  claim never panics
   claim result.size == @estimates.size
   claim every channel, grid in result {
     loading.is_densest_allowed(grid, @estimates[channel].assured_snr_db(), margin_db)

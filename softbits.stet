@@ -41,6 +41,7 @@ pub fn map_bits(on: Grid, bytes: [u8], edit samples: [Sample]) {
   require samples.size % block_size == 0
   require bytes.size == samples.size / block_size * bytes_per_block(on)
   claim never allocates
+  claim never panics
   claim mapping.carries(on, samples, bytes)
 
   mapping.map_bits(on, bytes, edit samples)
@@ -48,6 +49,7 @@ pub fn map_bits(on: Grid, bytes: [u8], edit samples: [Sample]) {
 
 // Returns the likelier value of each bit, packed lowest bit first. A score of 0 gives a 0.
 pub fn decide(scores: [i8]) -> List<u8> {
+  claim never panics
   claim deciding.are_signs_of(result, scores)
 
   deciding.decide(scores)
