@@ -76,15 +76,31 @@ bench/busy_link.stet sends 4,000 frames of 590,000 samples, on every grid. These
 Scoring is fastest on a channel that has its margin, where most blocks get nothing but the highest scores. If every channel has faded far below what its grid needs, `receive` can take four times as long. bench/main.stet times each grid by itself, without noise.
 
 ## What's proved
-- A channel whose assured ratio is below a grid's needed ratio plus the margin is never recommended that grid or a denser one, and it does get the densest grid whose margin it meets. A lower ratio or a wider margin never gets a denser grid. Working out the assured ratio, and the table of needed ratios, are only tested.
-- The last step of scoring, which turns a float into an i8, never wraps around or flips a sign, and stops at 127 and -127. The arithmetic that gives it the float is only tested. So is the shortcut that most blocks take instead, which writes 127 or -127 directly when every sample is far from a boundary.
-- `transmit` refuses a payload exactly when it's over the capacity.
-- `map_bits`, `burst.measure` and `burst.score` never allocate.
+**Without noise, every bit comes back.** Under any plan, `transmit`, `receive` and `decide` return the payload exactly, followed by its padding (proved.stet). Each channel may have any rotation, and any gain from 2e-8 to 1e8, and a burst may have up to a million blocks. "Without noise" means that each sample is where the channel's gain and rotation put it, to within about 1e-4 of the gain.
+
+**Scores are within one step of a plain search for the nearest points** (nearest.stet). That holds for `burst.score` and `receive`, whether or not a block takes the shortcut. It covers gains from 1e-9 to 1e9, and samples whose parts are up to 50 times the gain, where a grid's own points are under 2 times. The search goes along each axis, once the measured gain and rotation are undone.
+
+**Scores never wrap around.** For any samples and any gain, every score is from -127 to 127, and a silent channel's are all 0. The step from a float to an i8 never flips a sign, and stops at those limits. Beyond the ranges above, that a score has the right sign is only tested.
+
+**A channel below a grid's margin doesn't get that grid, or a denser one.**
+- That goes by its assured ratio, and it does get the densest grid whose margin that ratio meets. A lower ratio or a wider margin never gets a denser grid.
+- The assured ratio is never above the measured one, which stops at 60 dB. That's proved for gains from 1e-24 to 1e38, and of the ratios before they're turned into decibels, since the prover can't follow `log10`.
+- A burst of zeros is measured as silent, and a silent channel is recommended `off` at any margin.
+
+**Refusals and sizes**, which hold whether or not a frame is split into batches:
+- `Burst.new` and `receive` refuse samples exactly when they're the wrong size or one isn't finite, and report the first such sample. `transmit` refuses a payload exactly when it's over the capacity.
+- `receive` gives one score for each bit and one estimate for each channel. Each channel is measured from its own burst, and scored by that measurement.
+- `map_bits` and `transmit` send the test points, and send each channel's bits as the points that have those labels. `decide` packs each score's sign.
+- `map_bits`, `burst.measure` and `burst.score` never allocate. Given buffers of the right size they never panic, and nor do `Burst.new`, `decide` and `reception.recommend`.
+
+The lemmas are in proofs/, which a caller needn't read. The proofs take a parallel loop to give the answers that its passes would give in order.
 
 ## What's only tested
-- Without noise, every bit comes back: for every point of every grid, and for random plans, rotations, and gains from 1e-35 to 1e35.
-- Scores are within one step of a plain search over all of a grid's points (plain.tests), on noisy links and beside the boundaries between points. Huge samples get the highest scores, with the right signs.
-- Samples, measurements, scores and recommendations are exactly those of the scalar code in untuned.tests, including for scores at the edge of the shortcut. Large frames give the same answers in batches and on threads, and the first sample that isn't finite is the one that's reported.
-- The measurements, the needed ratios and the odds that scores state agree with simulated links. A channel just under a margin doesn't get the denser grid by luck. That the chance of it is under one in a million, in Gaussian noise, comes from the bounds in estimate.stet.
+- Outside the proved ranges: bits come back at gains from 1e-35 to 1e35, scores are within one step at gains from 1e-42 to 1e33 and for samples some thousands of times the gain, and huge samples get the highest scores, with the right signs.
+- Scores are within one step of a search over all of a grid's points at once, as the channel would deliver them (plain.tests). Simulated links meet the conditions of the proofs (proved.tests).
+- Samples, measurements, scores and recommendations are exactly those of the scalar code in untuned.tests, including for scores at the edge of the shortcut. Large frames give the same answers on threads.
+- On a noisy channel, the measured gain, rotation and noise agree with the simulated ones. So do the table of needed ratios, and the odds that scores state.
+- In decibels too, the assured ratio is never above the measured one. A channel just under a margin doesn't get the denser grid by luck. That the chance of it is under one in a million, in Gaussian noise, comes from the bounds in estimate.stet.
+- `transmit` and `receive` don't panic on a plan that fits in memory. What's proved of them is about the calls that return.
 
-A buffer of the wrong size, a plan with no blocks or a margin that isn't finite is checked at run time, and panics.
+A buffer of the wrong size, a plan with no blocks or with more than 2^56 samples, or a margin that isn't finite is checked at run time, and panics.
