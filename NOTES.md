@@ -4,7 +4,7 @@
 - **What is "the required signal margin"?** The spec gives no numbers. Here each grid needs the signal-to-noise ratio at which at most 1 raw bit in 1,000 is wrong, and the caller's margin, 3 dB by default, goes on top.
 - **"Never assigned a denser grid" than what?** Here, than the densest grid whose margin the channel meets. So a channel that falls below the margin of its present grid is moved down, or turned off.
 - **How can "never" hold, when noise is only estimated?** It's exact for the measurement. For the true channel it can only be a chance, so the measurement is discounted until that's under one in a million.
-- **Can bits come back at any gain at all?** Only while an F32 can hold the samples. Under a gain of about 1e-42 the points of the densest grid run together before the package sees them, and it doesn't notice. Scale such samples up before you round them to F32.
+- **Can bits come back at any gain at all?** Only while an F32 can hold the samples. Under a gain of about 1e-43 the points of the densest grid run together before the package sees them, and it doesn't notice. Scale such samples up before you round them to F32.
 - **Must it talk to an existing radio?** The spec names no standard, so the layout of bits and test points is this package's own.
 
 ## Rules that must always hold

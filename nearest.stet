@@ -28,7 +28,7 @@ pub spec fn has_plain_scores(
 }
 
 // The prover only follows rounding where it knows that nothing overflows. So the proof covers gains
-// from 1e-9 to 1e9, and samples whose parts are up to 50 times the gain. No point's is over 1.3.
+// from 1e-9 to 1e9, and samples whose parts are up to 50 times the gain. No point's are over 1.8.
 pub spec fn is_covered(estimate: Estimate, sample: Sample) -> Bool {
   spec power = estimate.response.power()
   spec most = 50.0 * power.sqrt()

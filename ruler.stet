@@ -15,7 +15,8 @@ const ticks_per_unit = 128
 
 // Readings are in F32. If both of a sample's are on the grid, rounding has moved them by under a
 // hundredth of a tick, and this allows for much more. If a product overflows, or a sample isn't
-// finite, the reading is at one end of the ruler, which is never clear.
+// finite, the reading is at one end of the ruler, which is never clear. That case is only tested,
+// and proofs/ruler.stet proves that the slack is enough for samples up to 50 times the gain.
 const slack_ticks = 0.25
 
 pub type Ruler {
