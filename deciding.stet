@@ -43,7 +43,6 @@ simd fn pack_signs(scores: [i8], edit bytes: [u8]) {
     row = scores[64 * word..64 * word + 64]
     signs = masks.bitmask_x64(k => row[k] < 0)
     bytes.store_le64(8 * word, signs)
-    prove every k in 0..64 { is_one(bytes, 64 * word + k) == has_bit(signs, k) }
   }
 
   for at in 64 * words..scores.size {

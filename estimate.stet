@@ -111,7 +111,6 @@ fn Discount.assured_snr(self, estimate: Estimate) -> F64? {
   if amplitude <= 0.0 { return none }
 
   proof discount_lowers(estimate.snr(), @noise_fraction, @gain_error)
-  prove 1.0 <= 1.0 + 1.0 / F64(@test_points) <= 2.0
   proof dividing_lowers(amplitude * amplitude, 1.0 + 1.0 / F64(@test_points))
 
   // The error in the measured response moves each point too, as a little more noise would.
@@ -306,16 +305,10 @@ inline fn responses(burst: [Sample], block: Size) -> Row {
   }
 
   for k in 0..row_size {
-    invariant every j in 0..k { identical(turned[j], response_part(burst, block, j)) }
-
     turned[k] = parts[k].mul_add(by.own[k], parts[k ^ 1] * by.other[k])
   }
 
-  for k in 0..row_size {
-    invariant every j in 0..k { identical(row[j], F64(turned[j])) }
-
-    row[k] = F64(turned[k])
-  }
+  for k in 0..row_size { row[k] = F64(turned[k]) }
 
   row
 }

@@ -114,7 +114,6 @@ pub fn Plan.transmit(self, payload: [u8]) -> List<Sample> fails PayloadTooLarge 
 
   var padded = List.filled(capacity, u8(0))
   padded[..payload.size].copy_from(payload)
-  prove padded == payload + repeated_byte(0, capacity - payload.size)
   @transmit_in_batches(padded, blocks_per_batch)
 }
 
@@ -288,7 +287,6 @@ fn Plan.receive_channels(
     invariant at == 8 * (@bytes_before(channel) - @bytes_before(first))
     invariant every i in first * size..channel * size { samples[i].is_usable() }
     invariant at <= scores.size and in_range(scores[..at])
-    invariant @has_measured(first, channel, samples, estimates)
     invariant @has_scored(first, channel, samples, scores[..at])
 
     burst = Burst.new(samples.chunk(channel, size)) catch problem {

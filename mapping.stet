@@ -88,8 +88,6 @@ pub fn put_test_points(edit burst: [Sample]) {
   claim has_test_points(burst)
 
   for block in 0..burst.size / block_size {
-    invariant has_test_points(burst[..36 * block])
-
     burst.chunk(block, block_size)[..test_points_per_block].copy_from(test_points(block))
   }
 }

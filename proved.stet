@@ -72,10 +72,11 @@ pub proof fn burst_comes_back(
     and every at in 0..scores.size { (scores[at] < 0) == is_one(bytes, at) }
 
   spec measured = measure(heard)
-  prove is_steady(heard)
-  prove is_true_to(measured, heard[0])
+
+  // The test points agree, so the measurement finds the channel.
+  prove is_steady(heard) and is_true_to(measured, heard[0])
+
   spec bits = on.bits_per_axis
-  prove scores.size == 8 * bytes.size by { unfold is_scored(on, measured, heard, scores) }
   prove every at in 0..scores.size { (scores[at] < 0) == is_one(bytes, at) } by {
     bit_comes_back(
       on,

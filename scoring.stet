@@ -139,12 +139,6 @@ inline fn equalize(points: [Sample], response: Sample, scale: F64) -> Row {
   (along, across) = (F64(response.re), F64(response.im))
   var row: Row = [0.0; coordinates]
   for k in 0..data_points_per_block {
-    invariant every j in 0..64 {
-      if j % 32 < k {
-        identical(row[j], F32(exact_place(points[j % 32], response, scale, j < 32)))
-      }
-    }
-
     (re, im) = (F64(points[k].re), F64(points[k].im))
     row[k] = F32(re.mul_add(along, im * across) * scale)
     row[data_points_per_block + k] = F32(im.mul_add(along, re * -across) * scale)
@@ -185,7 +179,6 @@ inline fn score_row(positions: Row, bits: Int, weight: F32, edit words: [i8]) {
       }
     }
 
-    prove every k in 0..64 { out[k] == rounded(row_steps(row[k], bits, depth, weight)) }
     prove depth + 1 == bits or identical(crease * 0.5, crease_at(bits, depth + 1)) by {
       if depth + 1 < bits { halves(bits - 2 - depth) }
     }

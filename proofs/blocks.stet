@@ -151,8 +151,6 @@ proof fn clearance_is_enough(weight: F32) {
   claim 0.0 <= clearance <= 0.6
     and 1e-6 <= F64(clearance) <= 1.0
     and F64(clearance) * F64(weight) >= 126.99
-
-  prove 1e-5 <= clearance <= 0.58
 }
 
 // What the other lemmas need of a sample and an estimate.
@@ -192,6 +190,8 @@ proof fn moderate(sample: Sample, response: Sample, root: F64) {
   claim is_moderate(sample, response, root / power)
 
   parts_are_under_gain(response.re, response.im)
+
+  // Each part of the sample is multiplied by each part of the response.
   small(sample.re, response.re, gain, power, root)
   small(sample.re, response.im, gain, power, root)
   small(sample.im, response.re, gain, power, root)
@@ -204,11 +204,9 @@ proof fn parts_are_under_gain(a: F32, b: F32) {
 
   require 1e-18 <= power <= 1e18
 
-  claim F64(a).abs() <= 1.001 * gain by { cases a >= 0.0 }
-  claim F64(b).abs() <= 1.001 * gain by { cases b >= 0.0 }
+  claim F64(a).abs() <= 1.001 * gain
+  claim F64(b).abs() <= 1.001 * gain
   claim 9e-10 <= gain <= 1.01e9 and 0.999 * gain * gain <= power
-
-  prove a.abs() <= 1.1e9 and b.abs() <= 1.1e9
 }
 
 proof fn small(part: F32, by: F32, gain: F64, power: F64, root: F64) {
@@ -217,22 +215,14 @@ proof fn small(part: F32, by: F32, gain: F64, power: F64, root: F64) {
     0.999 * gain * gain <= power,
     1.0 <= root <= 52.3
   require F64(by).abs() <= 1.001 * gain, F64(part).abs() <= 50.0 * gain
-  claim ruling.is_small(part, by, root / power) by {
-    cases part >= 0.0
-    cases by >= 0.0
-  }
+  claim ruling.is_small(part, by, root / power) by { cases part >= 0.0 }
 
   prove part.abs() <= 1e11 and by.abs() <= 1.1e9
-  prove (F64(part) * F64(by)).abs() <= 50.2 * power by {
-    cases part >= 0.0
-    cases by >= 0.0
-  }
 }
 
 proof fn halves(shift: Int) {
   require 0 <= shift <= 4
   claim identical(F32(1 << (shift + 1)) * 0.5, F32(1 << shift))
 
-  prove F32(1 << (shift + 1)) * 0.5 == F32(1 << shift) by { cases shift }
   prove F32(1 << shift) >= 1.0
 }

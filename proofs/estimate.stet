@@ -9,11 +9,7 @@ proof fn discount_lowers(snr: F64, fraction: F64, gain_error: F64) {
   spec amplitude = root - gain_error
   claim if 0.0 <= snr <= 1e7 and not (amplitude <= 0.0) { 0.0 <= amplitude * amplitude <= snr }
 
-  if 0.0 <= snr <= 1e7 and not (amplitude <= 0.0) {
-    prove 1e-8 <= root <= 4000.0
-    prove root * root <= snr * 1.00000000000001
-    prove 0.0 < amplitude <= root * 0.999999999999
-  }
+  if 0.0 <= snr <= 1e7 and not (amplitude <= 0.0) { prove 1e-8 <= root <= 4000.0 }
 }
 
 proof fn dividing_lowers(x: F64, by: F64) {
@@ -39,7 +35,6 @@ proof fn zero_responses(burst: [Sample], block: Int, k: Int) {
   require 0 <= block < burst.size / 36, 0 <= k < 8, is_all_zero(burst)
   claim response_part(burst, block, k) == 0.0
 
-  prove test_part(burst, block, k) == 0.0 and test_part(burst, block, k ^ 1) == 0.0
   prove divisors[block % 4].own[k].abs() <= 1.0 and divisors[block % 4].other[k].abs() <= 1.0 by {
     cases block % 4
     cases k

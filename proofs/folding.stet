@@ -36,7 +36,6 @@ proof fn folding(bits: Int, depth: Int, point: Int, x: F64) {
   claim is_folded_well(bits, depth, folded(F32(x), bits, depth), offset(bits, depth, point, x))
 
   if depth == 0 {
-    prove split(bits, 0, point) == 1 << (bits - 1) and not is_mirrored(bits, 0, point)
     narrows(x, offset(bits, 0, point, x), bits)
   } else {
     folding(bits, depth - 1, point, x)
@@ -54,9 +53,6 @@ proof fn folding(bits: Int, depth: Int, point: Int, x: F64) {
 proof fn narrows(x: F64, y: F64, bits: Int) {
   require x.abs() <= 6000.0, 1 <= bits <= 6, identical(y, x - 0.0)
   claim is_folded_well(bits, 0, F32(x), y)
-
-  prove slop(bits, 0) >= 1.9e-9 by { cases bits }
-  prove (F64(F32(x)) - y).abs() <= 6e-8 * y.abs() + 1e-10 by { cases x >= 0.0 }
 }
 
 // The exact offsets fold in the same way.
@@ -74,7 +70,6 @@ proof fn offset_folds(bits: Int, depth: Int, point: Int, x: F64) {
   next_split(bits, depth, point)
   spec at = split(bits, depth, point)
   spec boundary = 2 * at - (1 << bits)
-  prove if point >= at { x >= F64(boundary) } else { x <= F64(boundary) }
   fold_of(
     x,
     boundary,
@@ -114,7 +109,7 @@ proof fn fold_of(
 
 proof fn converts_exactly(n: Int) {
   require 0 <= n <= 32
-  claim (F64(F32(n)) - F64(n)).abs() <= 1e-12 by { cases n }
+  claim (F64(F32(n)) - F64(n)).abs() <= 1e-12
 }
 
 proof fn one_fold(bits: Int, depth: Int, rough: F32, now: F64, next: F64) {

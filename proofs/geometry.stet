@@ -99,7 +99,6 @@ proof fn both_nearest(bits: Int, depth: Int, point: Int, x: F64) {
   claim is_nearest_with(not bit, bits, depth, x, rival(bits, depth, point))
 
   labels(bits, depth, point)
-  prove every other in 0..1 << bits { is_nearer(bits, x, point, other) }
   prove every other in 0..1 << bits {
     if label_has_one(bits, other, depth) != bit {
       is_nearer(bits, x, rival(bits, depth, point), other)
@@ -174,10 +173,7 @@ proof fn odds_size(y: F64, n: Int) {
 
   spec odds = exact_odds(y, n)
   claim odds.abs() <= 3e5
-  claim if y < 0.0 { odds <= y + 1e-8 } else { odds >= y - 1e-8 } by {
-    cases y < 0.0
-    cases n
-  }
+  claim if y < 0.0 { odds <= y + 1e-8 } else { odds >= y - 1e-8 }
 }
 
 spec fn is_weighed(plain: F64, y: F64, n: Int, sharpness: F64) -> Bool {
@@ -254,9 +250,4 @@ proof fn scales(near: F64, far: F64, n: Int, gap: Int, is_flipped: Bool, sharpne
 
   spec plain = 4.0 * (F64(gap) * far) * sharpness
   claim plain.abs() <= 1e13 and (plain - 16.0 * sharpness * (F64(n + 1) * near)).abs() <= 0.03
-
-  prove (F64(gap) * far - 4.0 * (F64(n + 1) * near)).abs() <= 1e-8 by {
-    cases is_flipped
-    cases n
-  }
 }

@@ -105,9 +105,7 @@ proof fn first_cell(rough: F32, y: F64, slack: F64) {
     0.0 <= slack <= 1e-5,
     (F64(rough) - y).abs() <= 4e-7 * y.abs() + slack
   claim (F64(rough) - exact_odds(y, 0)).abs()
-      <= 6e-4 * exact_odds(y, 0).abs() + (1.02 * slack + 2e-9) by {
-    cases y < 0.0
-  }
+    <= 6e-4 * exact_odds(y, 0).abs() + (1.02 * slack + 2e-9)
 }
 
 proof fn far_out(rough: F32, y: F64, weight: F32) {
@@ -119,9 +117,7 @@ proof fn far_out(rough: F32, y: F64, weight: F32) {
   claim y.abs() * F64(weight) >= 126.9
   claim rounded(rough * weight) == if y < 0.0 { -127 } else { 127 }
 
-  prove weight >= 63.49
   prove if y < 0.0 { rough <= -1.999 } else { rough >= 1.999 }
-  prove if y < 0.0 { rough * weight <= -126.8 } else { rough * weight >= 126.8 }
 }
 
 proof fn saturates(y: F64, n: Int, weight: F32, sharpness: F64, plain: F64) {
@@ -140,7 +136,7 @@ proof fn saturates(y: F64, n: Int, weight: F32, sharpness: F64, plain: F64) {
 
 proof fn outermost_is_whole(shift: Int) {
   require 1 <= shift <= 5
-  claim F32(1 << shift) - 1.0 == F32((1 << shift) - 1) by { cases shift }
+  claim F32(1 << shift) - 1.0 == F32((1 << shift) - 1)
 
   if shift == 1 {
     prove F32(1 << shift) == 2.0 and F32((1 << shift) - 1) == 1.0
@@ -251,10 +247,7 @@ proof fn near_zero(rough: F32, y: F64, cells: F32, slack: F64) {
 
   spec size = (cells + 1.0) * (rough.abs() - cells)
   claim (F64(if rough < 0.0 { -size } else { size }) - exact_odds(y, 0)).abs()
-      <= 1.02 * slack + 5e-10 by {
-    cases rough < 0.0
-    cases y < 0.0
-  }
+    <= 1.02 * slack + 5e-10
 }
 
 // Odds that are close stay close once they're weighed, clamped and rounded.
@@ -291,7 +284,6 @@ proof fn weighs(rough: F64, odds: F64, error: F64, sharpness: F64) {
   spec steps = 16.0 * sharpness * odds
   claim (16.0 * sharpness * rough - steps).abs() <= 6e-4 * steps.abs() + 0.26 by {
     cases odds >= 0.0
-    cases rough - odds >= 0.0
   }
 }
 

@@ -29,23 +29,15 @@ proof fn bit_comes_back(
   prove block_carries(on, sent.chunk(block, 36), words)
   prove is_one(bytes, at) == is_one(words, 64 * depth + k)
   prove at < scores.size
-      and has_plain_scores(
-        on,
-        measured,
-        heard[36 * block + 4..36 * block + 36],
-        scores[block * (64 * bits)..(block + 1) * (64 * bits)],
-      ) by {
-    unfold is_scored(on, measured, heard, scores)
-  }
-
-  prove is_on_grid(on, sent[i].re) and is_on_grid(on, sent[i].im) by {
-    prove identical(sent[i].re, coordinate(sent.chunk(block, 36), k % 32))
-    prove identical(sent[i].im, coordinate(sent.chunk(block, 36), k % 32 + 32))
-  }
+    and has_plain_scores(
+      on,
+      measured,
+      heard[36 * block + 4..36 * block + 36],
+      scores[block * (64 * bits)..(block + 1) * (64 * bits)],
+    )
 
   lands(on, measured, heard[0], sent[i], heard[i], k < 32)
   spec x = in_grid_units(on, measured.response, heard[i], k < 32)
-  prove is_plain_score(scores[at], bits, depth, x, sharpness_of(on, measured))
   prove every point in 0..1 << bits {
     if identical(coordinate(sent.chunk(block, 36), k), on_air(on, point)) {
       (scores[at] < 0) == label_has_one(bits, point, depth)
@@ -149,10 +141,8 @@ proof fn is_image_too(
 proof fn times_near(by: F64, x: F64, target: F64, size: F64) {
   require by.abs() <= 1.31, is_near(x, target, 2e-4, size)
   claim (by * x - by * target).abs() <= 3e-4 * size
-      and (by * x).abs() <= 1.4 * size
-      and (by * target).abs() <= 1.4 * size by {
-    cases by >= 0.0
-  }
+    and (by * x).abs() <= 1.4 * size
+    and (by * target).abs() <= 1.4 * size
 }
 
 proof fn is_modest(u: F64, v: F64, power: F64, size: F64) {
@@ -161,8 +151,6 @@ proof fn is_modest(u: F64, v: F64, power: F64, size: F64) {
     v.abs() <= 3.0 * size,
     0.99 * size * size <= power <= 1e17
   claim u.abs() <= 50.0 * power.sqrt() and v.abs() <= 50.0 * power.sqrt()
-
-  prove power.sqrt() >= 0.9 * size
 }
 
 proof fn divides_out(
@@ -211,10 +199,7 @@ proof fn rescales(turned: F64, part: F64, power: F64, root: F64) {
     (turned - part * power).abs() <= 4e-3 * power
 
   spec x = turned * (root / power)
-  claim x.abs() <= 100.0 and (x - part * root).abs() <= 0.4 by {
-    cases turned >= 0.0
-    cases part >= 0.0
-  }
+  claim x.abs() <= 100.0 and (x - part * root).abs() <= 0.4
 }
 
 // Near a point, a plain score is too far from 0 for one step to change its sign.
@@ -278,7 +263,6 @@ proof fn is_only_nearest(bits: Int, depth: Int, point: Int, other: Int, x: F64) 
 
   claim other == point
 
-  prove nearest.is_nearer(bits, x, other, point)
   is_off_midpoint(x, center, other + point + 1 - (1 << bits))
 }
 
@@ -335,9 +319,6 @@ proof fn channels_come_back(
         heard.chunk(channel, size),
         reception.scores[8 * from..8 * to],
       )
-      prove every at in 8 * from..8 * to {
-        is_one(bytes, at) == is_one(bytes[from..to], at - 8 * from)
-      }
     }
   }
 }
@@ -347,15 +328,6 @@ proof fn same_bytes(a: [u8], b: [u8]) {
   claim a == b
 
   prove every i in 0..a.size { a[i] == b[i] } by {
-    prove every k in 0..8 { has_bit(a[i], k) == has_bit(b[i], k) } by {
-      prove is_one(a, 8 * i + k) == is_one(b, 8 * i + k)
-    }
-
-    same_byte(a[i], b[i])
+    prove every k in 0..8 { has_bit(a[i], k) == has_bit(b[i], k) }
   }
-}
-
-proof fn same_byte(a: u8, b: u8) {
-  require every k in 0..8 { has_bit(a, k) == has_bit(b, k) }
-  claim a == b
 }

@@ -47,9 +47,7 @@ pub proof fn clear_is_inside(
   claim F64(center - 1) + F64(clearance) <= x <= F64(center + 1) - F64(clearance)
 
   spec cells = 1 << grid.bits_per_axis
-  prove ruler.center == F32(128 * cells) and ruler.last_cell == cells - 1
   reads_closely(sample, response, scale, is_re, ruler)
-  border_is_wide(clearance)
   center_is_exact(grid.bits_per_axis, ruler.center)
   stays_inside(reading, x, F64(ruler.center), cells, ruler.border, F64(clearance))
 }
@@ -64,13 +62,6 @@ pub proof fn place_is_bounded(sample: Sample, response: Sample, scale: F64, is_r
 proof fn center_is_exact(bits: Int, center: F32) {
   require 1 <= bits <= 6, center == F32(128 * (1 << bits))
   claim (F64(center) - F64(128 * (1 << bits))).abs() <= 0.001
-}
-
-proof fn border_is_wide(clearance: F32) {
-  require 0.0 <= clearance <= 0.6
-
-  spec border = (ticks_per_unit * clearance + slack_ticks).ceil().to_int_clamped(1, ticks_per_unit)
-  claim F64(border) >= 128.0 * F64(clearance) + 0.24
 }
 
 proof fn stays_inside(reading: F32, x: F64, center: F64, cells: Int, border: Int, clearance: F64) {
@@ -88,9 +79,8 @@ proof fn stays_inside(reading: F32, x: F64, center: F64, cells: Int, border: Int
   spec position = 2 * (ticks / 256) + 1 - cells
   claim F64(position - 1) + clearance <= x <= F64(position + 1) - clearance
 
+  // A reading is rounded down to a tick, and the whole of that tick is outside the borders.
   prove F64(ticks) <= F64(reading) and F64(reading) < F64(ticks) + 1.0
-  prove 128 * (position - 1) + 128 * cells + border <= ticks
-    and ticks + 1 + border <= 128 * (position + 1) + 128 * cells
 }
 
 // A reading is off by at most a fifth of a tick.
@@ -201,10 +191,7 @@ proof fn fused(x: F32, by: F32, plus: F32) {
     cases by >= 0.0
   }
 
-  claim (F64(x.mul_add(by, plus)) - F64(plus) - product).abs() <= 0.05 by {
-    cases x >= 0.0
-    cases by >= 0.0
-  }
+  claim (F64(x.mul_add(by, plus)) - F64(plus) - product).abs() <= 0.05
 }
 
 proof fn sums_terms(u: F32, v: F32, a: F64, b: F64, scale: F64) {

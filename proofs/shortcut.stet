@@ -26,8 +26,6 @@ proof fn clear_score(
     sharpness,
   )
 
-  prove -64 <= center <= 64
-  prove is_in_cell(bits, x, point)
   offset_range(bits, depth, point, x)
   plain_is_odds(bits, depth, point, x, sharpness)
   clears(

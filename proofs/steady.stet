@@ -42,14 +42,7 @@ proof fn turns_back(heard: Sample, response: Sample, pattern: Int, k: Int) {
   claim is_near(F64(own.mul_add(by.own[k], other * by.other[k])), target, 1.2e-4, size_of(response))
 
   spec sent = test_points(pattern)[k / 2]
-  prove is_quarter_turn(sent.re, sent.im)
-      and by.own[k] == sent.re
-      and by.other[k] == if k % 2 == 0 { sent.im } else { -sent.im } by {
-    cases pattern
-    cases k
-  }
 
-  prove F64(response.re).abs() <= size_of(response) and F64(response.im).abs() <= size_of(response)
   undoes(
     heard.re,
     heard.im,
@@ -177,11 +170,7 @@ proof fn adds_a_response(burst: [Sample], block: Int, k: Int, sum: F64) {
 
 proof fn adds(sum: F64, x: F64, count: Int, part: F64, size: F64) {
   require count < 1_000_000, is_sum_of(sum, count, part, size), is_near(x, part, 1.2e-4, size)
-  claim is_sum_of(sum + x, count + 1, part, size) by {
-    cases sum + x >= 0.0
-    cases part - 1.5e-4 * size >= 0.0
-    cases part + 1.5e-4 * size >= 0.0
-  }
+  claim is_sum_of(sum + x, count + 1, part, size)
 
   prove sum.abs() <= 1.1e6 * size
 }
@@ -223,7 +212,6 @@ proof fn averages(a: F64, b: F64, c: F64, d: F64, count: Int, part: F64, size: F
     and b.abs() <= 1.1 * most
     and c.abs() <= 1.1 * most
     and d.abs() <= 1.1 * most
-  prove (total - F64(count * 4) * part).abs() <= 6.4e-4 * most
   divides(total, count, part, size)
 }
 
@@ -260,7 +248,7 @@ proof fn square_is_small(burst: [Sample], block: Int, k: Int, mean: F64) {
 
 proof fn squares_closely(x: F64, mean: F64, part: F64, size: F64) {
   require is_near(x, part, 1.2e-4, size), is_near(mean, part, 2e-4, size)
-  claim is_small_square((x - mean) * (x - mean), size) by { cases x - mean >= 0.0 }
+  claim is_small_square((x - mean) * (x - mean), size)
 
   prove (x - mean).abs() <= 3.5e-4 * size
 }
@@ -320,10 +308,7 @@ proof fn sums_squares(a: F64, b: F64, size: F64) {
     a.abs() <= 1.001 * size,
     b.abs() <= 1.001 * size,
     a.abs() >= 0.999 * size or b.abs() >= 0.999 * size
-  claim 0.99 * size * size <= a * a + b * b <= 2.01 * size * size by {
-    cases a >= 0.0
-    cases b >= 0.0
-  }
+  claim 0.99 * size * size <= a * a + b * b <= 2.01 * size * size
 }
 
 proof fn ratio_is_high(power: F64, noise: F64, size: F64) {
@@ -331,7 +316,4 @@ proof fn ratio_is_high(power: F64, noise: F64, size: F64) {
     0.99 * size * size <= power <= 2.01 * size * size,
     0.0 <= noise <= 2e-6 * size * size
   claim power > 0.0 and not (power < noise * 1e-6) and power / max(noise, power / 1e6) >= 1e4
-
-  prove 9e-17 <= power <= 3e16
-  prove 1e-23 <= max(noise, power / 1e6) <= 3e-6 * power
 }
