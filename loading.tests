@@ -1,5 +1,7 @@
+import math { tau }
 import random
 import ./estimate { measure }
+import ./grid { Sample }
 import ./helpers { data_grids, sounding, zero }
 import ./plain
 import ./simulator { Channel }
@@ -37,6 +39,49 @@ test "a channel just below a grid's margin doesn't get it by luck" {
 
   // Taking the measurement at its word would have overloaded the channel about half of the time.
   expect lucky > 70
+}
+
+// Returns the size of an unwanted signal that puts a channel of gain 1 just below a grid's margin.
+fn just_too_loud(grid: Grid) -> F64 { 10.0.pow(-(grid.needed_snr_db + 3.0 - 0.01) / 20.0) }
+
+// Returns `sample` plus `other`, scaled and turned.
+fn plus(sample: Sample, other: Sample, size: F64, angle: F64) -> Sample {
+  (re, im) = (F32(size * angle.cos()), F32(size * angle.sin()))
+  Sample {
+    re: sample.re + other.re * re - other.im * im,
+    im: sample.im + other.re * im + other.im * re,
+  }
+}
+
+test "a channel that a tone puts below a grid's margin doesn't get it" (grid: Grid, phase: u8) {
+  if grid is :off { return }
+  var rng = random.new(1)
+  for blocks in [1, 2, 3, 4, 16] {
+    clean = sounding(Channel {}, blocks, edit rng)
+    for step in 0..16 {
+      burst = List.filled_by(clean.size, at => {
+        angle = tau * (F64(step * at) / 16.0 + F64(phase) / 256.0)
+        plus(clean[at], Sample { re: 1.0, im: 0.0 }, just_too_loud(grid), angle)
+      })
+
+      expect recommend(measure(burst)).bits_per_axis < grid.bits_per_axis
+    }
+  }
+}
+
+// A radio whose two axes don't quite match adds a little of each sample's mirror image.
+test "a channel that its mirror image puts below a grid's margin doesn't get it" {
+  grid = each(data_grids)
+  var rng = random.new(1)
+  clean = sounding(Channel {}, each(1, 2, 3, 16, 256), edit rng)
+  for step in 0..8 {
+    burst = clean.map(sample => {
+      mirrored = Sample { re: sample.re, im: -sample.im }
+      plus(sample, mirrored, just_too_loud(grid), tau * F64(step) / 8.0)
+    })
+
+    expect recommend(measure(burst)).bits_per_axis < grid.bits_per_axis
+  }
 }
 
 test "a channel 3 dB above a grid's margin gets it" {
