@@ -5,7 +5,7 @@ import ./simulator { Channel }
 test "a measurement, worked by hand" {
   // The test points say that the response is 3i, 1i, 1 + 2i and -1 + 2i.
   var burst = List.filled(36, Sample { re: 99.0, im: 99.0 })
-  for at, (re, im) in [(0.0, 3.0), (-1.0, 0.0), (-1.0, -2.0), (2.0, 1.0)] {
+  for at, (re, im) in [(0.0, 3.0), (0.0, -1.0), (2.0, -1.0), (2.0, 1.0)] {
     burst[at] = Sample { re: F32(re), im: F32(im) }
   }
 

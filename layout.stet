@@ -36,13 +36,14 @@ const north = Sample { re: 0.0, im: 1.0 }
 const west = Sample { re: -1.0, im: 0.0 }
 const south = Sample { re: 0.0, im: -1.0 }
 
-// A Frank sequence. It doesn't resemble a steady tone or an offset, so those are measured as noise
-// and not as gain.
+// Whatever resembles the test points is measured as gain and not as noise. A burst may be just one
+// block, so each row is a chirp, which matches at most half of the power of a steady tone or an
+// offset. Each row also has two points on each axis, so it doesn't match its mirror image at all.
 const test_pattern = [
-  [east, north, west, south],
-  [east, west, east, west],
-  [east, south, west, north],
-  [east, east, east, east],
+  [east, west, south, south],
+  [east, south, north, west],
+  [east, east, south, north],
+  [east, north, north, east],
 ]
 
 pub const test_pattern_blocks = test_pattern.size

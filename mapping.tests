@@ -5,7 +5,7 @@ test "a block, worked by hand" {
   // The first point has the bits 0 0 0 0, the second 1 0 0 1, and the third 0 1 1 1.
   burst = burst_of(:qam16, [0b010, 0, 0, 0, 0b100, 0, 0, 0, 0b100, 0, 0, 0, 0b110, 0, 0, 0])
   expect burst.size == 36
-  expect burst[..4].map(s => (s.re, s.im)) == [(1.0, 0.0), (0.0, 1.0), (-1.0, 0.0), (0.0, -1.0)]
+  expect burst[..4].map(s => (s.re, s.im)) == [(1.0, 0.0), (-1.0, 0.0), (0.0, -1.0), (0.0, -1.0)]
 
   root = F32(10).sqrt()
   points = burst[4..7].map(s => ((s.re * root).round(), (s.im * root).round()))

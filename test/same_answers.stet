@@ -5,16 +5,17 @@ import random
 import softbits { Grid, Plan, Sample }
 import softbits/simulator { Channel }
 
-// Each shape's channels and blocks, and the digest of its answers from the untuned package.
+// Each shape's channels and blocks, and the digest of its answers from the untuned package, with
+// today's test points.
 const shapes: List<(Size, Size, u64)> = [
   (0, 1, 1),
-  (1, 1, 9920239414481096448),
-  (7, 3, 8935764334670577814),
-  (256, 64, 2600182045104270526),
-  (1024, 16, 9070731121446412055),
-  (9001, 1, 9024617092442590136),
-  (333, 7, 4321916474918525739),
-  (5, 3001, 16037217590311703811),
+  (1, 1, 11335243410490199939),
+  (7, 3, 12189014295259214851),
+  (256, 64, 685660370732126583),
+  (1024, 16, 9088705787806659203),
+  (9001, 1, 1535379380358592298),
+  (333, 7, 1048117729217937177),
+  (5, 3001, 3488482996012924756),
 ]
 
 fn mix(edit digest: u64, number: u64) {
