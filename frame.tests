@@ -115,6 +115,14 @@ test "a dead channel that hears a tone at a quarter of the sample rate is turned
   expect reception.scores.all(score => score.abs() < 28)
 }
 
+test "samples too faint for an F32 to keep a grid's points apart don't get that grid" {
+  plan = Plan { grids: [:qam4096], blocks: 64 }
+  var rng = random.new(1)
+  channel = Channel { gain: 1e-44, rotation: 0.7 }
+  reception = plan.receive(arrivals(plan, rng.bytes(plan.capacity()), [channel], edit rng))
+  expect reception.recommend() == [:off]
+}
+
 // Checks every answer about a frame that has arrived.
 fn expect_untuned_reception(plan: Plan, samples: [Sample], margin_db: Margin) {
   reception = plan.receive(samples)
