@@ -123,6 +123,34 @@ test "samples too faint for an F32 to keep a grid's points apart don't get that 
   expect reception.recommend() == [:off]
 }
 
+// Returns how sure the receiver is of each bit that it got wrong.
+fn wrong_scores(plan: Plan, channel: Channel, edit rng: random.Rng) -> List<u8> {
+  payload = rng.bytes(plan.capacity())
+  var wrong = List<u8>()
+  for at, score in plan.receive(arrivals(plan, payload, [channel], edit rng)).scores {
+    if (score < 0) != ((payload[at / 8] >> (at % 8)) & 1 == 1) { wrong.push(score.abs()) }
+  }
+
+  wrong
+}
+
+test "at any gain without noise, no wrong bit is sure, and the recommended grid loses none" (
+  seed: u32,
+) {
+  var rng = random.new(seed)
+
+  // Half of the gains are among the smallest F32s, where rounding matters most.
+  decades = if rng.chance(0.5) { 5.0 } else { 84.0 }
+  channel = Channel { gain: 10.0.pow(decades * rng.float() - 46.0), rotation: 7.0 * rng.float() }
+  plan = Plan { grids: [each(data_grids)], blocks: 16 }
+
+  // A score of 4 is odds of e to 1.
+  expect wrong_scores(plan, channel, edit rng).all(score => score <= 4)
+
+  grids = plan.receive(arrivals(plan, [], [channel], edit rng)).recommend(0.0)
+  expect wrong_scores(Plan { ..plan, grids }, channel, edit rng).is_empty()
+}
+
 // Checks every answer about a frame that has arrived.
 fn expect_untuned_reception(plan: Plan, samples: [Sample], margin_db: Margin) {
   reception = plan.receive(samples)
