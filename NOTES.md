@@ -4,11 +4,11 @@
 - **What is "the required signal margin"?** The spec gives no numbers. Here each grid needs the signal-to-noise ratio at which at most 1 raw bit in 1,000 is wrong, and the caller's margin, 3 dB by default, goes on top.
 - **"Never assigned a denser grid" than what?** Here, than the densest grid whose margin the channel meets. So a channel that falls below the margin of its present grid is moved down, or turned off.
 - **How can "never" hold, when noise is only estimated?** It's exact for the measurement. For the true channel it can only be a chance, so the measurement is discounted until that's under one in a million.
-- **Can bits come back at any gain at all?** Only while an F32 can hold the samples. Under a gain of about 1e-43 the points of the densest grid run together before the package sees them, and it doesn't notice. Scale such samples up before you round them to F32.
+- **Can bits come back at any gain at all?** Only while an F32 can hold the samples. Under a gain of about 1e-43 the points of the densest grid run together before the package sees them. That rounding counts as noise, so the scores fall and a sparser grid is recommended.
 - **Must it talk to an existing radio?** The spec names no standard, so the layout of bits and test points is this package's own.
 
 ## Rules that must always hold
-1. Without noise, every bit comes back exactly, at every density, whatever the channel's gain and rotation.
+1. Without noise, every bit comes back exactly, at every density, whatever the channel's rotation, and at any gain at which an F32 keeps the points apart.
 2. A confidence score is within one step of what a plain search for the nearest points gives.
 3. A score never wraps around: however strong the signal or wild the sample, it stops at 127 or -127 with the right sign.
 4. A channel below a grid's required margin is never given that grid or a denser one.
@@ -16,7 +16,7 @@
 6. Samples that can't be used are refused, and never turned into confident bits.
 
 ## Other rules
-- A measured ratio of signal to noise stops at 60 dB, so a link without noise reports 60 dB and a little noise.
+- A measured ratio of signal to noise stops at 60 dB, so a link without noise reports 60 dB and a little noise. Under a gain of about 3e-42 it reports less, for the rounding of its samples.
 - Under -60 dB, a channel counts as silent: its gain is 0, its ratio is minus infinity, its scores are all 0, and it's recommended `off`.
 - A margin may be negative, for a link with strong error correction.
 - One sample that isn't finite refuses its whole frame, even on a channel that's off, and the failure gives its index.

@@ -11,6 +11,11 @@ import ./layout { block_size, test_pattern_blocks, test_points, test_points_per_
 const max_snr = 1e6
 const min_snr = 1e-6
 
+// The smallest F32s are 1.4e-45 apart. Rounding a sample and the response to them can move a point
+// by nearly twice that, and the test points can't show it, since they all round alike. So the noise
+// is never taken to be less than the square of that distance.
+const least_noise = 8e-90
+
 // The most that the chance may be of a channel's being worse than `assured_snr_db` says.
 const risk = 1e-6
 
@@ -40,10 +45,10 @@ internal fn Estimate.of(response: Sample, noise: F64, test_points: Size) -> Esti
   claim if response.power() < noise * 1e-6 or response.power() == 0.0 { result.is_silent() }
 
   power = response.power()
-  if power < noise * min_snr {
+  if power == 0.0 or power < noise * min_snr {
     Estimate { response: Sample { re: 0.0, im: 0.0 }, noise, test_points }
   } else {
-    Estimate { response, noise: max(noise, power / max_snr), test_points }
+    Estimate { response, noise: max(noise, max(power / max_snr, least_noise)), test_points }
   }
 }
 

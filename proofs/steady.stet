@@ -315,5 +315,7 @@ proof fn ratio_is_high(power: F64, noise: F64, size: F64) {
   require 1e-8 <= size <= 1e8,
     0.99 * size * size <= power <= 2.01 * size * size,
     0.0 <= noise <= 2e-6 * size * size
-  claim power > 0.0 and not (power < noise * 1e-6) and power / max(noise, power / 1e6) >= 1e4
+  claim power > 0.0
+    and not (power < noise * 1e-6)
+    and power / max(noise, max(power / 1e6, least_noise)) >= 1e4
 }
