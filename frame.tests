@@ -50,6 +50,11 @@ test "a frame of the wrong size, or with a bad sample, is refused" {
   expect plan.receive(samples) fails :not_finite(50)
 }
 
+test "a plan that calls for more samples than any frame can have refuses a frame" {
+  plan = Plan { grids: List.filled(256, Grid.qam4), blocks: 1 << 44 }
+  expect plan.receive(List.filled(36, zero)) fails WrongFrameSize { size: 36, .. }
+}
+
 test "any finite samples give scores in range" (grid: Grid, parts: List<F32>) {
   finite = parts.filter(part => part.is_finite()) + [0.0]
   samples = List.filled_by(72, at => {
