@@ -55,6 +55,22 @@ test "a plan that calls for more samples than any frame can have refuses a frame
   expect plan.receive(List.filled(36, zero)) fails WrongFrameSize { size: 36, .. }
 }
 
+test "under any plan, a frame is received or refused by its size" (grids: Grids, seed: u32) {
+  var rng = random.new(seed)
+  for width in 0..=56 {
+    plan = Plan { grids, blocks: 1 + rng.below(1 << width) }
+    needed = i128(grids.size) * 36 * plan.blocks
+    for size in [0, 36, 36 * grids.size] {
+      samples = List.filled(size, zero)
+      if size == needed {
+        expect plan.receive(samples).estimates.size == grids.size
+      } else {
+        expect plan.receive(samples) fails WrongFrameSize(e) and e.expected == needed
+      }
+    }
+  }
+}
+
 test "any finite samples give scores in range" (grid: Grid, parts: List<F32>) {
   finite = parts.filter(part => part.is_finite()) + [0.0]
   samples = List.filled_by(72, at => {
