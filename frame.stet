@@ -27,7 +27,8 @@ PayloadTooLarge is Shown {
   fn text(self) -> Text { "{@size} bytes don't fit in a frame that holds {@capacity}" }
 }
 
-pub data WrongFrameSize { size: Size, expected: Size }
+// A plan that was damaged on its way may call for more samples than a Size can count.
+pub data WrongFrameSize { size: Size, expected: i128 }
 
 WrongFrameSize is Shown {
   fn text(self) -> Text {
@@ -43,7 +44,7 @@ pub fn Plan.sounding(channels: Size, blocks: Size) -> Plan {
 }
 
 // How many samples each channel has in a frame.
-pub fn Plan.burst_size(self) -> Size { @blocks * block_size }
+pub fn Plan.burst_size(self) -> Int { @blocks * block_size }
 
 pub fn Plan.frame_size(self) -> Size { @grids.size * @burst_size() }
 
@@ -192,7 +193,7 @@ fn Plan.receive_in_batches(self, samples: [Sample], batch_blocks: Size) -> Recep
   claim if @fits(samples) and fails { fails :not_finite(at) and is_first_unusable(samples, at) }
   claim if succeeds { all_usable(samples) and @has_received(samples, result) }
 
-  expected = @frame_size()
+  expected = i128(@grids.size) * @burst_size()
   if samples.size != expected { fail WrongFrameSize { size: samples.size, expected } }
 
   if @is_one_batch(batch_blocks) {
