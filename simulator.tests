@@ -12,3 +12,7 @@ test "the noise has the power that was asked for, half of it on each axis" {
   expect (samples.sum(s => s.power()) / 20_000.0).is_near(0.04, 0.001)
   expect (samples.sum(s => F64(s.re * s.re)) / 20_000.0).is_near(0.02, 0.001)
 }
+
+test "a channel with no gain and a ratio of minus infinity is silent" {
+  expect Channel.with_snr(-F64.infinity(), gain: 0.0) == Channel { gain: 0.0 }
+}
