@@ -11,9 +11,15 @@ pub type Sample = grid.Sample
 // whose mean power is `noise`.
 pub data Channel { gain: F64 = 1.0, rotation: F64 = 0.0, noise: F64 = 0.0 } where noise >= 0.0
 
-// Returns a channel with this ratio of signal to noise, in decibels.
+// Returns a channel with this ratio of signal to noise, in decibels. With no gain it has no noise,
+// whatever the ratio.
 pub fn Channel.with_snr(snr_db: F64, gain: F64 = 1.0, rotation: F64 = 0.0) -> Channel {
-  Channel { gain, rotation, noise: gain * gain / 10.0.pow(snr_db / 10.0) }
+  power = gain * gain
+  Channel {
+    gain,
+    rotation,
+    noise: if power == 0.0 { 0.0 } else { power / 10.0.pow(snr_db / 10.0) },
+  }
 }
 
 // Changes the samples that were sent into those that arrive.
