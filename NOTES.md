@@ -1,11 +1,15 @@
 # Notes
 
 ## Open questions about the spec
+- **Must "never" hold when channels leak into each other?** Today it doesn't. Every channel sends the same test points at the same time, so a leak is measured as gain. A channel that hears its neighbor 20 dB down can measure 50 dB, get `qam4096`, and lose nearly a quarter of its bits at the highest score. Starting each channel at its own row of the pattern would show leaks from three channels on each side. That changes what's on the air, and the calls for one channel would need its number.
+- **Must it hold for trouble that misses the test points?** Today it doesn't. Clipping, samples rounded to a few whole numbers, and a crackle between test points all give wrong bits at the highest score, on a channel that still gets `qam4096`. The alternative is to measure the data points too, which takes time and needs the grid.
+- **Should scores allow for a short burst?** They take the measurement as exact, so a burst of a few blocks overstates its odds on a faded channel. The alternative is to discount them, as recommendations are.
 - **What is "the required signal margin"?** The spec gives no numbers. Here each grid needs the signal-to-noise ratio at which at most 1 raw bit in 1,000 is wrong, and the caller's margin, 3 dB by default, goes on top.
 - **"Never assigned a denser grid" than what?** Here, than the densest grid whose margin the channel meets. So a channel that falls below the margin of its present grid is moved down, or turned off.
-- **How can "never" hold, when noise is only estimated?** It's exact for the measurement. For the true channel it can only be a chance, so the measurement is discounted until that's under one in a million.
+- **How can "never" hold, when noise is only estimated?** It's exact for the measurement. For the true channel it can only be a chance, so the measurement is discounted until that's under one in a million, in Gaussian noise.
 - **Can bits come back at any gain at all?** Only while an F32 can hold the samples. Under a gain of about 1e-43 the points of the densest grid run together before the package sees them. That rounding counts as noise, so the scores fall and a sparser grid is recommended.
 - **Must it talk to an existing radio?** The spec names no standard, so the layout of bits and test points is this package's own.
+- **How large may a plan be?** The spec gives no limit, so there's none, and `transmit` panics if a frame doesn't fit in memory. With a limit, it could refuse a damaged plan.
 
 ## Rules that must always hold
 1. Without noise, every bit comes back exactly, at every density, whatever the channel's rotation, and at any gain at which an F32 keeps the points apart.
@@ -17,6 +21,7 @@
 
 ## Other rules
 - A measured ratio of signal to noise stops at 60 dB, so a link without noise reports 60 dB and a little noise. Under a gain of about 3e-42 it reports less, for the rounding of its samples.
+- The discount for luck comes off that 60 dB, so at the default margin a burst of one block never gets more than `qam256`.
 - Under -60 dB, a channel counts as silent: its gain is 0, its ratio is minus infinity, its scores are all 0, and it's recommended `off`.
 - A margin may be negative, for a link with strong error correction.
 - One sample that isn't finite refuses its whole frame, even on a channel that's off, and the failure gives its index.

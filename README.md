@@ -39,6 +39,8 @@ demo/main.stet loads a band of 16 channels, and adapts when rain comes. Build it
 ## Scores
 A score is an i8 from -127 to 127. It's positive for a 0 and negative for a 1, and 0 means no idea. It is 4 times the natural logarithm of the odds, judged by the nearest point with each value of the bit, so 9 is about 10 to 1 and 28 about 1,000 to 1. `decide` keeps just the signs.
 
+Those odds take the measurement as exact, so a short burst overstates them on a faded channel. On `qam4` at 0 dB, a score of 28 is wrong about 1 time in 600 with 64 blocks, 1 in 300 with 16, and 1 in 14 with one.
+
 ## Grids
 | Grid | `off` | `qam4` | `qam16` | `qam64` | `qam256` | `qam1024` | `qam4096` |
 |-|-|-|-|-|-|-|-|
@@ -60,7 +62,11 @@ A frame has one burst for each channel, one after another. A burst is some block
 | `Burst.new(samples)`, `burst.measure()`, `burst.score(grid, estimate, edit scores)` | Receives one channel's burst, into your own buffer. |
 | `recommend(estimate, margin_db)`, `densest_grid(snr_db, margin_db)` | Picks one channel's grid, from a measurement or from a known ratio. |
 
-Your modem has to split the band into channels, find where a frame starts, scramble the payload, correct errors, and tell the other end the plan. A channel is taken to be steady for a burst, and drift is measured as noise. Trouble that misses every test point, such as a brief crackle, isn't measured.
+Your modem has to split the band into channels, find where a frame starts, scramble the payload, correct errors, and tell the other end the plan. A channel is taken to be steady for a burst, and drift is measured as noise.
+
+Only the test points are measured, so two kinds of trouble can give wrong bits the highest score, and win a channel too dense a grid:
+- **What misses the test points,** such as a brief crackle, clipping of a grid's outer points, or samples rounded to a few whole numbers.
+- **What looks like them.** Every channel sends the same test points, so a leak from one into another is measured as gain. Your modem has to keep the channels apart by as much as their grids need. A steady tone is mostly measured as noise.
 
 ## Speed
 bench/busy_link.stet sends 4,000 frames of 590,000 samples, on every grid. These are its typical times for a frame, in microseconds, on a shared AMD EPYC with AVX-512. Most of it is spent waiting for memory, so the times vary by a third or more with what else the host is doing.
@@ -82,8 +88,8 @@ Scoring is fastest on a channel that has its margin, where most blocks get nothi
 
 **Scores never wrap around.** For any samples and any gain, every score is from -127 to 127, and a silent channel's are all 0. The step from a float to an i8 never flips a sign, and stops at those limits. Beyond the ranges above, that a score has the right sign is only tested.
 
-**A channel below a grid's margin doesn't get that grid, or a denser one.**
-- That goes by its assured ratio, and it does get the densest grid whose margin that ratio meets. A lower ratio or a wider margin never gets a denser grid.
+**A channel whose assured ratio is below a grid's margin doesn't get that grid, or a denser one.** That the assured ratio is true of the real channel is only tested.
+- It does get the densest grid whose margin that ratio meets. A lower ratio or a wider margin never gets a denser grid.
 - The assured ratio is never above the measured one, which stops at 60 dB. That's proved for gains from 1e-24 to 1e38, and of the ratios before they're turned into decibels, since the prover can't follow `log10`.
 - A burst of zeros is measured as silent, and a silent channel is recommended `off` at any margin.
 
@@ -96,11 +102,12 @@ Scoring is fastest on a channel that has its margin, where most blocks get nothi
 The lemmas are in proofs/, which a caller needn't read. The proofs take a parallel loop to give the answers that its passes would give in order.
 
 ## What's only tested
-- Outside the proved ranges: bits come back at gains from 1e-35 to 1e35, scores are within one step at gains from 1e-42 to 1e33 and for samples some thousands of times the gain, and huge samples get the highest scores, with the right signs.
+- Outside the proved ranges: bits come back at gains from 1e-35 to 1e35, scores are within one step at gains from 1e-42 to 1e33 and for samples some thousands of times the gain, and huge samples get the highest scores, with the right signs. Where samples are too faint for an F32, rounding never gives a wrong bit a score over 4.
 - Scores are within one step of a search over all of a grid's points at once, as the channel would deliver them (plain.tests). Simulated links meet the conditions of the proofs (proved.tests).
 - Samples, measurements, scores and recommendations are exactly those of the scalar code in untuned.tests, including for scores at the edge of the shortcut. Large frames give the same answers on threads.
 - On a noisy channel, the measured gain, rotation and noise agree with the simulated ones. So do the table of needed ratios, and the odds that scores state.
 - In decibels too, the assured ratio is never above the measured one. A channel just under a margin doesn't get the denser grid by luck. That the chance of it is under one in a million, in Gaussian noise, comes from the bounds in estimate.stet.
+- In bursts of up to 16 blocks, a steady tone doesn't win a channel a denser grid. Nor does its own mirror image, in up to 256.
 - `receive` doesn't panic under any plan, and nor does `transmit` if the frame fits in memory. What's proved of them is about the calls that return.
 
 A buffer of the wrong size, a plan with no blocks, or a margin that isn't finite is checked at run time, and panics. So does `transmit` if the frame doesn't fit in memory, and `frame_size` or `capacity` if its answer is over 2^56. If a plan comes from the other end, check that `blocks` is at least 1, and no more than your link uses.
