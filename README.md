@@ -107,7 +107,7 @@ The lemmas are in proofs/, which a caller needn't read. The proofs take a parall
 - Samples, measurements, scores and recommendations are exactly those of the scalar code in untuned.tests, including for scores at the edge of the shortcut. Large frames give the same answers on threads.
 - On a noisy channel, the measured gain, rotation and noise agree with the simulated ones. So do the table of needed ratios, and the odds that scores state.
 - In decibels too, the assured ratio is never above the measured one. A channel just under a margin doesn't get the denser grid by luck. That the chance of it is under one in a million, in Gaussian noise, comes from the bounds in estimate.stet.
-- In bursts of up to 16 blocks, a steady tone doesn't win a channel a denser grid. Nor does its own mirror image, in up to 256.
+- In bursts of up to 16 blocks, a steady tone doesn't win a channel a denser grid. Nor does a mismatch between a radio's two axes, in up to 256.
 - `receive` doesn't panic under any plan, and nor does `transmit` if the frame fits in memory. What's proved of them is about the calls that return.
 
 A buffer of the wrong size, a plan with no blocks, or a margin that isn't finite is checked at run time, and panics. So does `transmit` if the frame doesn't fit in memory, and `frame_size` or `capacity` if its answer is over 2^56. If a plan comes from the other end, check that `blocks` is at least 1, and no more than your link uses.
