@@ -1,6 +1,6 @@
 import random
 import ./deciding { decide }
-import ./helpers { data_grids, zero }
+import ./helpers { data_grids, wrong_scores, zero }
 import ./simulator { Channel }
 import ./untuned
 
@@ -144,15 +144,9 @@ test "samples too faint for an F32 to keep a grid's points apart don't get that 
   expect reception.recommend() == [:off]
 }
 
-// Returns how sure the receiver is of each bit that it got wrong.
-fn wrong_scores(plan: Plan, channel: Channel, edit rng: random.Rng) -> List<u8> {
+fn wrong_scores_over(plan: Plan, channel: Channel, edit rng: random.Rng) -> List<u8> {
   payload = rng.bytes(plan.capacity())
-  var wrong = List<u8>()
-  for at, score in plan.receive(arrivals(plan, payload, [channel], edit rng)).scores {
-    if (score < 0) != ((payload[at / 8] >> (at % 8)) & 1 == 1) { wrong.push(score.abs()) }
-  }
-
-  wrong
+  wrong_scores(payload, plan.receive(arrivals(plan, payload, [channel], edit rng)).scores)
 }
 
 test "at any gain without noise, no wrong bit is sure, and the recommended grid loses none" (
@@ -166,10 +160,10 @@ test "at any gain without noise, no wrong bit is sure, and the recommended grid 
   plan = Plan { grids: [each(data_grids)], blocks: 16 }
 
   // A score of 4 is odds of e to 1.
-  expect wrong_scores(plan, channel, edit rng).all(score => score <= 4)
+  expect wrong_scores_over(plan, channel, edit rng).all(score => score <= 4)
 
   grids = plan.receive(arrivals(plan, [], [channel], edit rng)).recommend(0.0)
-  expect wrong_scores(Plan { ..plan, grids }, channel, edit rng).is_empty()
+  expect wrong_scores_over(Plan { ..plan, grids }, channel, edit rng).is_empty()
 }
 
 // Checks every answer about a frame that has arrived.

@@ -20,3 +20,22 @@ pub fn sounding(channel: Channel, blocks: Size, edit rng: random.Rng) -> List<Sa
   channel.carry(edit burst, edit rng)
   burst
 }
+
+// Returns `sample` plus `other`, scaled and turned.
+pub fn plus(sample: Sample, other: Sample, size: F64, angle: F64) -> Sample {
+  (re, im) = (F32(size * angle.cos()), F32(size * angle.sin()))
+  Sample {
+    re: sample.re + other.re * re - other.im * im,
+    im: sample.im + other.re * im + other.im * re,
+  }
+}
+
+// Returns how sure the receiver is of each bit that it got wrong.
+pub fn wrong_scores(payload: [u8], scores: [i8]) -> List<u8> {
+  var wrong = List<u8>()
+  for at, score in scores {
+    if (score < 0) != ((payload[at / 8] >> (at % 8)) & 1 == 1) { wrong.push(score.abs()) }
+  }
+
+  wrong
+}

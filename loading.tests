@@ -2,7 +2,7 @@ import math { tau }
 import random
 import ./estimate { measure }
 import ./grid { Sample }
-import ./helpers { data_grids, sounding, zero }
+import ./helpers { data_grids, plus, sounding, zero }
 import ./plain
 import ./simulator { Channel }
 
@@ -43,15 +43,6 @@ test "a channel just below a grid's margin doesn't get it by luck" {
 
 // Returns the size of an unwanted signal that puts a channel of gain 1 just below a grid's margin.
 fn just_too_loud(grid: Grid) -> F64 { 10.0.pow(-(grid.needed_snr_db + 3.0 - 0.01) / 20.0) }
-
-// Returns `sample` plus `other`, scaled and turned.
-fn plus(sample: Sample, other: Sample, size: F64, angle: F64) -> Sample {
-  (re, im) = (F32(size * angle.cos()), F32(size * angle.sin()))
-  Sample {
-    re: sample.re + other.re * re - other.im * im,
-    im: sample.im + other.re * im + other.im * re,
-  }
-}
 
 test "a channel that a tone puts below a grid's margin doesn't get it" (grid: Grid, phase: u8) {
   if grid is :off { return }
