@@ -1,9 +1,10 @@
 // Channels that hear each other.
 
 import random
-import ./frame { Plan }
-import ./grid { Sample }
+import ./frame { Plan, Reception }
+import ./grid { Grid, Sample }
 import ./helpers { plus, wrong_scores, zero }
+import ./simulator { Channel }
 
 // Adds the burst that one channel sent, scaled and turned, to what another hears.
 fn leak(edit into: [Sample], from: [Sample], size: F64, angle: F64 = 0.0) {
@@ -40,4 +41,66 @@ test "a dead channel that hears only its neighbor is silent" {
   expect reception.recommend() == [:off, :qam4096]
   expect reception.estimates[0].gain() == 0.0
   expect reception.scores[..reception.scores.size / 2].all(score => score == 0)
+}
+
+// Sounds seven channels, and returns what's received if channel 3 also hears each of `others` at a
+// tenth of its size.
+fn sound_with_leaks(others: [Int], blocks: Size, angle: F64) -> Reception {
+  plan = Plan.sounding(7, blocks)
+  (sent, size) = (plan.transmit([]), plan.burst_size())
+  var samples = copy sent
+  for other in others {
+    leak(edit samples.chunk(3, size), sent.chunk(other, size), 0.1, angle)
+  }
+
+  plan.receive(samples)
+}
+
+test "a leak from any of three channels on either side is measured as noise" {
+  other = each(0, 1, 2, 4, 5, 6)
+  for (blocks, snr_db) in [(1, 18.75), (3, 19.62), (64, 19.98)] {
+    for step in 0..7 {
+      estimate = sound_with_leaks([other], blocks, F64(step)).estimates[3]
+      expect estimate.snr_db().is_near(snr_db, 0.005)
+    }
+  }
+}
+
+test "leaks from both next neighbors add up" {
+  reception = sound_with_leaks([2, 4], 64, each(0.0, 1.0, 4.0))
+  expect reception.estimates[3].snr_db().is_near(16.97, 0.005)
+  expect reception.recommend()[3] == :qam4
+}
+
+test "a nearby leak is all noise and no gain, on any channel and at any length" (seed: u32) {
+  var rng = random.new(seed)
+  grids = List.filled_by(7 + rng.below(4), _ => Grid.all[rng.below(Grid.all.size)])
+  plan = Plan { grids, blocks: 1 + rng.below(21) }
+  (sent, size) = (plan.transmit(rng.bytes(plan.capacity())), plan.burst_size())
+  victim = 3 + rng.below(grids.size - 6)
+  offsets: List<Int> = each([-3], [-2], [-1], [1], [2], [3], [-1, 1])
+
+  // Each leak is from 40 dB under the channel's own signal to 20 dB over it.
+  var samples = copy sent, leaked = 0.0
+  for offset in offsets {
+    strength = 10.0.pow(3.0 * rng.float() - 2.0)
+    from = sent.chunk(victim + offset, size)
+    leak(edit samples.chunk(victim, size), from, strength, 7.0 * rng.float())
+    leaked += strength * strength
+  }
+
+  channel = Channel { gain: 10.0.pow(60.0 * rng.float() - 30.0), rotation: 6.0 * rng.float() - 3.0 }
+  channel.carry(edit samples.chunk(victim, size), edit rng)
+
+  reception = plan.receive(samples)
+  estimate = reception.estimates[victim]
+  expect (estimate.gain() / channel.gain).is_near(1.0, 1e-5)
+  expect estimate.rotation().is_near(channel.rotation, 1e-5)
+
+  // The noise is scaled up for the one test point that fitting the response uses.
+  (true_db, count) = (-10.0 * leaked.log10(), F64(4 * plan.blocks))
+  expect estimate.snr_db().is_near(true_db + 10.0 * (1.0 - 1.0 / count).log10(), 0.01)
+
+  advised = reception.recommend(0.0)[victim]
+  expect advised.needed_snr_db <= true_db
 }

@@ -1,4 +1,5 @@
 // Without noise, every bit comes back. This joins the claims of the transmitter and the receiver.
+// And on the air, channels that are near each other can be told apart.
 
 part proofs/round_trip
 
@@ -89,5 +90,36 @@ pub proof fn burst_comes_back(
       at % (64 * bits) / 64,
       at % 64,
     )
+  }
+}
+
+// The gain that's measured is the mean of what's heard times the conjugate of what was sent. If
+// those products add up to 0 for two sets of test points, neither adds to the other's gain.
+pub spec fn are_orthogonal(a: [Sample], b: [Sample]) -> Bool {
+  require a.size == 4, b.size == 4
+
+  along(a[0], b[0]) + along(a[1], b[1]) + along(a[2], b[2]) + along(a[3], b[3]) == 0.0
+    and across(a[0], b[0]) + across(a[1], b[1]) + across(a[2], b[2]) + across(a[3], b[3]) == 0.0
+}
+
+pub spec fn along(a: Sample, b: Sample) -> F32 { a.re * b.re + a.im * b.im }
+
+pub spec fn across(a: Sample, b: Sample) -> F32 { a.im * b.re - a.re * b.im }
+
+// In every block of a frame, channels up to three apart send orthogonal test points.
+pub proof fn near_channels_are_told_apart(
+  plan: Plan,
+  payload: [u8],
+  channel: Size,
+  other: Size,
+  block: Size,
+) {
+  require channel < plan.grids.size, other < plan.grids.size, block < plan.blocks
+  require 1 <= (channel - other).abs() <= 3
+
+  spec here = channel * (36 * plan.blocks) + 36 * block
+  spec there = other * (36 * plan.blocks) + 36 * block
+  claim if plan.transmit(payload) returns sent {
+    are_orthogonal(sent[here..here + 4], sent[there..there + 4])
   }
 }
