@@ -1,7 +1,6 @@
 # Notes
 
 ## Open questions about the spec
-- **Must "never" hold when channels leak into each other?** Today it doesn't. Every channel sends the same test points at the same time, so a leak is measured as gain. A channel that hears its neighbor 20 dB down can measure 50 dB, get `qam4096`, and lose nearly a quarter of its bits at the highest score. Starting each channel at its own row of the pattern would show leaks from three channels on each side. That changes what's on the air, and the calls for one channel would need its number.
 - **Must it hold for trouble that misses the test points?** Today it doesn't. Clipping, samples rounded to a few whole numbers, and a crackle between test points all give wrong bits at the highest score, on a channel that still gets `qam4096`. The alternative is to measure the data points too, which takes time and needs the grid.
 - **Should scores allow for a short burst?** They take the measurement as exact, so a burst of a few blocks overstates its odds on a faded channel. The alternative is to discount them, as recommendations are.
 - **What is "the required signal margin"?** The spec gives no numbers. Here each grid needs the signal-to-noise ratio at which at most 1 raw bit in 1,000 is wrong, and the caller's margin, 3 dB by default, goes on top.
@@ -18,6 +17,7 @@
 4. A channel below a grid's required margin is never given that grid or a denser one.
 5. A channel isn't held back either: it gets the densest grid whose margin it surely meets.
 6. Samples that can't be used are refused, and never turned into confident bits.
+7. A leak from one channel up to three away is never measured as gain, at any burst length. Nor are leaks from both next neighbors at once.
 
 ## Other rules
 - A measured ratio of signal to noise stops at 60 dB, so a link without noise reports 60 dB and a little noise. Under a gain of about 3e-42 it reports less, for the rounding of its samples.

@@ -50,7 +50,7 @@ Those odds take the measurement as exact, so a short burst overstates them on a 
 At the needed ratio, 1 bit in 1,000 is wrong. `recommend` picks the densest grid that leaves a margin above that, which is 3 dB unless you pass another. It goes by `assured_snr_db()`, which discounts the measurement in case the test points were lucky: by about 3.5 dB for a burst of 16 blocks, 1.7 dB for 64 and 0.8 dB for 256. A channel that's off still sends test points, so it can be turned on again.
 
 ## Frames
-A frame has one burst for each channel, one after another. A burst is some blocks, each of 4 test points and 32 data points, and layout.stet says which bit goes where. A sample is two F32s, and every grid has a mean power of 1.
+A frame has one burst for each channel, one after another. A burst is some blocks, each of 4 test points and 32 data points, and layout.stet says which bit goes where. The test points follow a pattern of four rows, one for each block. Channels are numbered from 0, and channel n starts n rows in, so a leak from up to three channels away is measured as noise. A sample is two F32s, and every grid has a mean power of 1.
 
 | Call | What it does |
 |-|-|
@@ -58,15 +58,15 @@ A frame has one burst for each channel, one after another. A burst is some block
 | `plan.receive(samples)` | Returns `scores`, and each channel's `estimates`. It fails if the frame has the wrong size, or a sample isn't finite. |
 | `reception.recommend(margin_db)` | Returns a grid for each channel. |
 | `estimate.gain()`, `rotation()`, `noise`, `snr_db()` | What was measured. |
-| `map_bits(grid, bytes, edit samples)` | Fills one channel's burst, in your own buffer. |
-| `Burst.new(samples)`, `burst.measure()`, `burst.score(grid, estimate, edit scores)` | Receives one channel's burst, into your own buffer. |
+| `map_bits(channel, grid, bytes, edit samples)` | Fills one channel's burst, in your own buffer. |
+| `Burst.new(channel, samples)`, `burst.measure()`, `burst.score(grid, estimate, edit scores)` | Receives one channel's burst, into your own buffer. |
 | `recommend(estimate, margin_db)`, `densest_grid(snr_db, margin_db)` | Picks one channel's grid, from a measurement or from a known ratio. |
 
 Your modem has to split the band into channels, find where a frame starts, scramble the payload, correct errors, and tell the other end the plan. A channel is taken to be steady for a burst, and drift is measured as noise.
 
 Only the test points are measured, so two kinds of trouble can give wrong bits the highest score, and win a channel too dense a grid:
 - **What misses the test points,** such as a brief crackle, clipping of a grid's outer points, or samples rounded to a few whole numbers.
-- **What looks like them.** Every channel sends the same test points, so a leak from one into another is measured as gain. Your modem has to keep the channels apart by as much as their grids need. A steady tone is mostly measured as noise.
+- **What looks like them.** A leak from four channels away, or from two channels with the same test points, can still hide. A steady tone is mostly measured as noise.
 
 ## Speed
 bench/busy_link.stet sends 4,000 frames of 590,000 samples, on every grid. These are its typical times for a frame, in microseconds, on a shared AMD EPYC with AVX-512. Most of it is spent waiting for memory, so the times vary by a third or more with what else the host is doing.
@@ -93,10 +93,12 @@ Scoring is fastest on a channel that has its margin, where most blocks get nothi
 - The assured ratio is never above the measured one, which stops at 60 dB. That's proved for gains from 1e-24 to 1e38, and of the ratios before they're turned into decibels, since the prover can't follow `log10`.
 - A burst of zeros is measured as silent, and a silent channel is recommended `off` at any margin.
 
+**Channels up to three apart send orthogonal test points,** in every block of every frame (proved.stet). That the receiver therefore measures a leak between them as noise, and never as gain, is only tested.
+
 **Refusals and sizes**, which hold whether or not a frame is split into batches:
 - `Burst.new` and `receive` refuse samples exactly when they're the wrong size or one isn't finite, and report the first such sample. `transmit` refuses a payload exactly when it's over the capacity.
 - `receive` gives one score for each bit and one estimate for each channel. Each channel is measured from its own burst, and scored by that measurement.
-- `map_bits` and `transmit` send the test points, and send each channel's bits as the points that have those labels. `decide` packs each score's sign.
+- `map_bits` and `transmit` send the test points for the channel's number, and send each channel's bits as the points that have those labels. `decide` packs each score's sign.
 - `map_bits`, `burst.measure` and `burst.score` never allocate. Given buffers of the right size they never panic, and nor do `Burst.new`, `decide` and `reception.recommend`.
 
 The lemmas are in proofs/, which a caller needn't read. The proofs take a parallel loop to give the answers that its passes would give in order.
@@ -107,6 +109,7 @@ The lemmas are in proofs/, which a caller needn't read. The proofs take a parall
 - Samples, measurements, scores and recommendations are exactly those of the scalar code in untuned.tests, including for scores at the edge of the shortcut. Large frames give the same answers on threads.
 - On a noisy channel, the measured gain, rotation and noise agree with the simulated ones. So do the table of needed ratios, and the odds that scores state.
 - In decibels too, the assured ratio is never above the measured one. A channel just under a margin doesn't get the denser grid by luck. That the chance of it is under one in a million, in Gaussian noise, comes from the bounds in estimate.stet.
+- A leak from one channel up to three away, or from both next neighbors, leaves the measured gain and rotation alone and is measured as noise. Given a channel's number, the calls for one channel give a frame's answers.
 - In bursts of up to 16 blocks, a steady tone doesn't win a channel a denser grid. Nor does a mismatch between a radio's two axes, in up to 256.
 - `receive` doesn't panic under any plan, and nor does `transmit` if the frame fits in memory. What's proved of them is about the calls that return.
 

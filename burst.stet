@@ -17,7 +17,7 @@ BadBurst is Shown {
   }
 }
 
-pub type Burst { samples: [Sample] }
+pub type Burst { channel: Size, samples: [Sample] }
   where samples.size >= block_size and samples.size % block_size == 0
   // A sample that isn't finite is never measured or scored.
   claim all_usable(@samples)
@@ -32,8 +32,8 @@ pub spec fn is_first_unusable(samples: [Sample], at: Int) -> Bool {
     and every i in 0..at { samples[i].is_usable() }
 }
 
-// Borrows the samples that arrived on one channel.
-pub fn Burst.new(samples: [Sample]) -> Burst fails BadBurst {
+// Borrows the samples that arrived on one channel. Channels are numbered from 0, as in a plan.
+pub fn Burst.new(channel: Size, samples: [Sample]) -> Burst fails BadBurst {
   spec is_whole = samples.size > 0 and samples.size % 36 == 0
 
   claim never panics
@@ -42,21 +42,23 @@ pub fn Burst.new(samples: [Sample]) -> Burst fails BadBurst {
   claim succeeds == (is_whole and all_usable(samples))
   claim if fails :not_whole_blocks(size) { not is_whole and size == samples.size }
   claim if fails :not_finite(at) { is_whole and is_first_unusable(samples, at) }
-  claim if succeeds { identical(result.samples, samples) }
+  claim if succeeds {
+    result.channel == channel and identical(result.samples, samples)
+  }
 
   if samples.is_empty() or samples.size % block_size != 0 { fail :not_whole_blocks(samples.size) }
   if first_not_finite(samples) is some(at) { fail :not_finite(at) }
-  Burst { samples }
+  Burst { channel, samples }
 }
 
 // Measures the channel from the test points alone, so it needn't know the grid.
 pub fn Burst.measure(self) -> Estimate {
   claim never allocates
   claim never panics
-  claim identical(result, measuring.measure(@samples))
+  claim identical(result, measuring.measure(@channel, @samples))
   claim if measuring.is_all_zero(@samples) { result.is_silent() }
 
-  measuring.measure(@samples)
+  measuring.measure(@channel, @samples)
 }
 
 // How many bits the burst carries, if it was sent on this grid.

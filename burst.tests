@@ -4,7 +4,7 @@ import ./helpers { burst_of, zero }
 test "a burst is measured and scored" {
   bytes = "sixteen letters.".bytes
   samples = burst_of(:qam16, bytes)
-  burst = Burst.new(samples)
+  burst = Burst.new(0, samples)
   var scores = List.filled(burst.bit_count(:qam16), i8(0))
   burst.score(:qam16, burst.measure(), edit scores)
   expect decide(scores) == bytes
@@ -12,7 +12,7 @@ test "a burst is measured and scored" {
 
 test "only whole blocks are accepted" {
   size = each(0, 1, 35, 37, 71)
-  expect Burst.new(List.filled(size, zero)) fails :not_whole_blocks(found) and found == size
+  expect Burst.new(0, List.filled(size, zero)) fails :not_whole_blocks(found) and found == size
 }
 
 test "a sample that isn't finite is refused, wherever it is" {
@@ -21,7 +21,7 @@ test "a sample that isn't finite is refused, wherever it is" {
       for sample in [Sample { re: bad, im: 0.0 }, Sample { re: 0.0, im: bad }] {
         var samples = List.filled(3 * 36, zero)
         samples[at] = sample
-        expect Burst.new(samples) fails :not_finite(found) and found == at
+        expect Burst.new(0, samples) fails :not_finite(found) and found == at
       }
     }
   }
@@ -29,5 +29,5 @@ test "a sample that isn't finite is refused, wherever it is" {
 
 test "the largest finite samples are accepted" {
   samples = List.filled(36, Sample { re: F32.max_value(), im: -F32.max_value() })
-  expect Burst.new(samples).measure().noise.is_finite()
+  expect Burst.new(0, samples).measure().noise.is_finite()
 }

@@ -3,7 +3,7 @@
 part proofs/estimate, proofs/steady
 
 import ./grid { Sample }
-import ./layout { block_size, test_pattern_blocks, test_points, test_points_per_block }
+import ./layout { block_size, pattern_row, test_pattern_blocks, test_points, test_points_per_block }
 
 // Ratios of signal to noise are measured from -60 dB to 60 dB. At the top, every grid's points get
 // the highest score, and any higher the rounding of an F32 could move a score by more than a step.
@@ -141,7 +141,7 @@ fn least_noise_fraction(n: F64) -> F64 {
 
 // The response is the mean of what the test points say it is, and the noise is how far they scatter
 // around that. The sums are in F64, where no finite F32 can overflow them.
-pub simd fn measure(burst: [Sample]) -> Estimate {
+pub simd fn measure(channel: Size, burst: [Sample]) -> Estimate {
   require burst.size >= block_size
   claim result.test_points == 4 * (burst.size / 36)
 
@@ -149,7 +149,7 @@ pub simd fn measure(burst: [Sample]) -> Estimate {
   claim if is_all_zero(burst) { result.is_silent() }
 
   // Where the test points agree, the response is the one that they show, and there's little noise.
-  claim if is_steady(burst) { is_true_to(result, burst[0]) }
+  claim if is_steady(channel, burst) { is_true_to(result, burst[0]) }
 
   blocks = burst.size / block_size
   count = blocks * test_points_per_block
@@ -160,32 +160,32 @@ pub simd fn measure(burst: [Sample]) -> Estimate {
       every sum in sums { sum == 0.0 }
     }
 
-    invariant if is_steady(burst) {
+    invariant if is_steady(channel, burst) {
       every k in 0..8 {
         is_sum_of(sums[k], block, first_part(burst, k), size_of(burst[0]))
       }
     }
 
-    row = responses(burst, block)
+    row = responses(channel, burst, block)
     prove every k in 0..8 {
-      if is_steady(burst) {
+      if is_steady(channel, burst) {
         is_sum_of(sums[k] + row[k], block + 1, first_part(burst, k), size_of(burst[0]))
       }
     } by {
-      adds_a_response(burst, block, k, sums[k])
+      adds_a_response(channel, burst, block, k, sums[k])
     }
 
     prove every k in 0..8 {
       if is_all_zero(burst) { row[k] == 0.0 }
     } by {
-      zero_responses(burst, block, k)
+      zero_responses(channel, burst, block, k)
     }
 
     for k in 0..row_size { sums[k] += row[k] }
   }
 
   response = Sample { re: F32(total(sums, 0) / F64(count)), im: F32(total(sums, 1) / F64(count)) }
-  proof response_is_near(burst, sums, blocks)
+  proof response_is_near(channel, burst, sums, blocks)
 
   var mean: Row = [0.0; row_size], scatter: Row = [0.0; row_size]
   for k in 0..row_size {
@@ -193,20 +193,20 @@ pub simd fn measure(burst: [Sample]) -> Estimate {
   }
 
   for block in 0..blocks {
-    invariant if is_steady(burst) {
+    invariant if is_steady(channel, burst) {
       every k in 0..8 { is_scatter_of(scatter[k], block, size_of(burst[0])) }
     }
 
-    var squares = responses(burst, block)
+    var squares = responses(channel, burst, block)
     for k in 0..row_size { squares[k] = (squares[k] - mean[k]) * (squares[k] - mean[k]) }
     prove every k in 0..8 {
-      if is_steady(burst) { is_small_square(squares[k], size_of(burst[0])) }
+      if is_steady(channel, burst) { is_small_square(squares[k], size_of(burst[0])) }
     } by {
-      square_is_small(burst, block, k, mean[k])
+      square_is_small(channel, burst, block, k, mean[k])
     }
 
     prove every k in 0..8 {
-      if is_steady(burst) {
+      if is_steady(channel, burst) {
         is_scatter_of(scatter[k] + (squares[k] + squares[k ^ 1]), block + 1, size_of(burst[0]))
       }
     } by {
@@ -216,7 +216,7 @@ pub simd fn measure(burst: [Sample]) -> Estimate {
     for k in 0..row_size { scatter[k] += squares[k] + squares[k ^ 1] }
   }
 
-  proof noise_is_small(burst, response, scatter, blocks)
+  proof noise_is_small(channel, burst, response, scatter, blocks)
 
   // Fitting the response absorbs one point's worth of the noise.
   Estimate.of(response, total(scatter, 0) / F64(count - 1), count)
@@ -237,10 +237,10 @@ pub spec fn is_image(heard: Sample, sent: Sample, response: Sample, fraction: F6
 }
 
 // The first test point is sent as 1, so it arrives as the response. All the others agree with it.
-pub spec fn is_steady(burst: [Sample]) -> Bool {
+pub spec fn is_steady(channel: Size, burst: [Sample]) -> Bool {
   36 <= burst.size <= 36_000_000 and is_ordinary(burst[0]) and every block in 0..burst.size / 36 {
     every k in 0..4 {
-      is_image(burst[36 * block + k], test_points(block % 4)[k], burst[0], 1e-4)
+      is_image(burst[36 * block + k], test_points((channel + block) % 4)[k], burst[0], 1e-4)
     }
   }
 }
@@ -284,9 +284,9 @@ inline fn total(row: Row, axis: Int) -> F64 {
 // To divide by a test point, add each part times `own` to the sample's other part times `other`.
 data Divisors { own: [F32; row_size], other: [F32; row_size] }
 
-const divisors = List.filled_by(test_pattern_blocks, block => {
+const divisors = List.filled_by(test_pattern_blocks, row => {
   var found = Divisors { own: [0.0; row_size], other: [0.0; row_size] }
-  for point, sent in test_points(block) {
+  for point, sent in test_points(row) {
     (found.own[2 * point], found.other[2 * point]) = (sent.re, sent.im)
     (found.own[2 * point + 1], found.other[2 * point + 1]) = (sent.re, -sent.im)
   }
@@ -296,12 +296,14 @@ const divisors = List.filled_by(test_pattern_blocks, block => {
 
 // Returns each of a block's test points as it arrived, divided by what was sent. That's only a
 // quarter turn, so it's exact.
-inline fn responses(burst: [Sample], block: Size) -> Row {
+inline fn responses(channel: Size, burst: [Sample], block: Size) -> Row {
   proved require (block + 1) * block_size <= burst.size
-  claim every k in 0..row_size { identical(result[k], F64(response_part(burst, block, k))) }
+  claim every k in 0..row_size {
+    identical(result[k], F64(response_part(channel, burst, block, k)))
+  }
 
   heard = burst[block * block_size..block * block_size + test_points_per_block]
-  by = divisors[block % test_pattern_blocks]
+  by = divisors[pattern_row(channel, block)]
   var parts = [F32(0); row_size], turned = [F32(0); row_size], row: Row = [0.0; row_size]
   for k in 0..test_points_per_block {
     invariant every j in 0..2 * k { identical(parts[j], test_part(burst, block, j)) }

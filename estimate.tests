@@ -9,7 +9,7 @@ test "a measurement, worked by hand" {
     burst[at] = Sample { re: F32(re), im: F32(im) }
   }
 
-  estimate = measure(burst)
+  estimate = measure(0, burst)
   expect estimate.response == Sample { re: 0.0, im: 2.0 } and estimate.gain() == 2.0
   expect estimate.noise == 4.0 / 3.0 and estimate.test_points == 4
 }
@@ -17,7 +17,7 @@ test "a measurement, worked by hand" {
 test "without noise, the gain and rotation are found, and the ratio stops at 60 dB" {
   channel = Channel { gain: each(1e-30, 0.02, 1.0, 3e38), rotation: each(-3.1, 0.0, 0.7, 2.0) }
   var rng = random.new(1)
-  estimate = measure(sounding(channel, each(1, 7), edit rng))
+  estimate = measure(0, sounding(channel, each(1, 7), edit rng))
   expect (estimate.gain() / channel.gain).is_near(1.0, 2e-7)
   expect estimate.rotation().is_near(channel.rotation, 2e-7)
   expect estimate.snr_db().is_near(60.0, 1e-9)
@@ -26,21 +26,21 @@ test "without noise, the gain and rotation are found, and the ratio stops at 60 
 test "a long burst gives the ratio of signal to noise within half a decibel" {
   snr_db = each(-3.0, 10.0, 30.0, 55.0)
   var rng = random.new(2)
-  estimate = measure(sounding(Channel.with_snr(snr_db, 0.1, 1.0), 500, edit rng))
+  estimate = measure(0, sounding(Channel.with_snr(snr_db, 0.1, 1.0), 500, edit rng))
   expect estimate.snr_db().is_near(snr_db, 0.5)
 }
 
 test "the noise is right on average, even from a single block" {
   var rng = random.new(3), total = 0.0
   for _ in 0..2000 {
-    total += measure(sounding(Channel { noise: 0.01 }, 1, edit rng)).noise
+    total += measure(0, sounding(Channel { noise: 0.01 }, 1, edit rng)).noise
   }
 
   expect (total / 2000.0).is_near(0.01, 0.0005)
 }
 
 test "silence has no signal" {
-  estimate = measure(List.filled(72, zero))
+  estimate = measure(0, List.filled(72, zero))
   expect estimate.gain() == 0.0 and estimate.snr_db() == -F64.infinity()
 }
 
@@ -57,7 +57,7 @@ test "a steady tone isn't mistaken for the signal, however short the burst" {
       Sample { re: (turn * F32(at)).cos(), im: (turn * F32(at)).sin() }
     })
 
-    expect measure(tone).snr_db() < 0.0
+    for number in 0..4 { expect measure(number, tone).snr_db() < 0.0 }
   }
 }
 

@@ -160,9 +160,9 @@ fn Plan.transmit_channels(self, first: Size, end: Size, bytes: [u8], edit sample
     edit burst = samples.chunk(number, @burst_size())
     next = at + @blocks * bytes_per_block(grid)
     if grid is :off {
-      put_test_points(edit burst)
+      put_test_points(first + number, edit burst)
     } else {
-      map_bits(grid, bytes[at..next], edit burst)
+      map_bits(first + number, grid, bytes[at..next], edit burst)
     }
 
     at = next
@@ -290,7 +290,7 @@ fn Plan.receive_channels(
     invariant at <= scores.size and in_range(scores[..at])
     invariant @has_scored(first, channel, samples, scores[..at])
 
-    burst = Burst.new(samples.chunk(channel, size)) catch problem {
+    burst = Burst.new(channel, samples.chunk(channel, size)) catch problem {
       :not_finite(offset) = problem else never
       return :not_finite(channel * size + offset)
     }
@@ -350,7 +350,12 @@ pub spec fn Plan.has_sent(self, first: Int, end: Int, bytes: [u8], samples: [Sam
       spec from = @bytes_before(channel) - @bytes_before(first)
       spec to = @bytes_before(channel + 1) - @bytes_before(first)
       0 <= from <= to <= bytes.size
-        and carries(@grids[channel], samples.chunk(channel - first, 36 * @blocks), bytes[from..to])
+        and carries(
+          channel,
+          @grids[channel],
+          samples.chunk(channel - first, 36 * @blocks),
+          bytes[from..to],
+        )
     }
 }
 
@@ -375,7 +380,7 @@ pub spec fn Plan.has_measured(
     and @fits(samples)
     and estimates.size == end - first
     and every channel in first..end {
-      identical(estimates[channel - first], measure(samples.chunk(channel, 36 * @blocks)))
+      identical(estimates[channel - first], measure(channel, samples.chunk(channel, 36 * @blocks)))
     }
 }
 
@@ -385,6 +390,6 @@ pub spec fn Plan.has_scored(self, first: Int, end: Int, samples: [Sample], score
     spec from = 8 * (@bytes_before(channel) - @bytes_before(first))
     spec to = 8 * (@bytes_before(channel + 1) - @bytes_before(first))
     0 <= from <= to <= scores.size
-      and is_scored(@grids[channel], measure(burst), burst, scores[from..to])
+      and is_scored(@grids[channel], measure(channel, burst), burst, scores[from..to])
   }
 }

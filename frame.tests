@@ -173,7 +173,7 @@ fn expect_untuned_reception(plan: Plan, samples: [Sample], margin_db: Margin) {
   var scores = List<i8>()
   for at, grid in plan.grids {
     burst = samples.chunk(at, plan.burst_size())
-    (found, expected) = (reception.estimates[at], untuned.measure(burst))
+    (found, expected) = (reception.estimates[at], untuned.measure(at, burst))
     expect found.response.re.bits() == expected.response.re.bits()
     expect found.response.im.bits() == expected.response.im.bits()
     expect found.noise == expected.noise and found.test_points == expected.test_points
@@ -193,8 +193,8 @@ test "a frame is sent as the untuned code sent it" (grids: Grids, blocks: Blocks
 
   padded = payload + List.filled(plan.capacity() - payload.size, u8(0))
   var expected = List<Sample>(), at = 0
-  for grid in grids {
-    expected.extend(untuned.burst(grid, padded[at..], blocks))
+  for channel, grid in grids {
+    expected.extend(untuned.burst(channel, grid, padded[at..], blocks))
     at += blocks * bytes_per_block(grid)
   }
 

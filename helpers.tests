@@ -7,16 +7,22 @@ import ./simulator { Channel }
 pub const zero = Sample { re: 0.0, im: 0.0 }
 pub const data_grids: List<Grid> = [:qam4, :qam16, :qam64, :qam256, :qam1024, :qam4096]
 
+// Returns a burst for channel 0.
 pub fn burst_of(grid: Grid, bytes: [u8]) -> List<Sample> {
   var burst = List.filled(bytes.size / bytes_per_block(grid) * block_size, zero)
-  map_bits(grid, bytes, edit burst)
+  map_bits(0, grid, bytes, edit burst)
   burst
 }
 
-// Returns a burst of test points alone, as it arrives over the channel.
-pub fn sounding(channel: Channel, blocks: Size, edit rng: random.Rng) -> List<Sample> {
+// Returns a burst of test points alone, as it arrives over the channel that has this number.
+pub fn sounding(
+  channel: Channel,
+  blocks: Size,
+  edit rng: random.Rng,
+  number: Size = 0,
+) -> List<Sample> {
   var burst = List.filled(blocks * block_size, zero)
-  map_bits(:off, [], edit burst)
+  map_bits(number, :off, [], edit burst)
   channel.carry(edit burst, edit rng)
   burst
 }

@@ -39,6 +39,7 @@ const south = Sample { re: 0.0, im: -1.0 }
 // Whatever resembles the test points is measured as gain and not as noise. A burst may be just one
 // block, so each row is a chirp, which matches at most half of the power of a steady tone or an
 // offset. Each row also has two points on each axis, so it doesn't match its mirror image at all.
+// Nor does any row match another, so channels that send different ones can't pass for each other.
 const test_pattern = [
   [east, west, south, south],
   [east, south, north, west],
@@ -48,6 +49,9 @@ const test_pattern = [
 
 pub const test_pattern_blocks = test_pattern.size
 
-pub inline fn test_points(block: Size) -> [Sample; test_points_per_block] {
-  test_pattern[block % test_pattern_blocks]
+// Channel n starts n rows in, so its row is never that of a channel up to three away.
+pub inline fn pattern_row(channel: Size, block: Size) -> Size {
+  (channel + block) % test_pattern_blocks
 }
+
+pub inline fn test_points(row: Size) -> [Sample; test_points_per_block] { test_pattern[row] }

@@ -32,7 +32,7 @@ test "a channel just below a grid's margin doesn't get it by luck" {
   channel = Channel.with_snr(grid.needed_snr_db + 3.0 - 0.01, 0.2, 1.0)
   var rng = random.new(blocks + 100 * grid.bits_per_axis), lucky = 0
   for _ in 0..200 {
-    estimate = measure(sounding(channel, blocks, edit rng))
+    estimate = measure(0, sounding(channel, blocks, edit rng))
     expect recommend(estimate).bits_per_axis < grid.bits_per_axis
     lucky += Int(densest_grid(estimate.snr_db()) == grid)
   }
@@ -46,32 +46,33 @@ fn just_too_loud(grid: Grid) -> F64 { 10.0.pow(-(grid.needed_snr_db + 3.0 - 0.01
 
 test "a channel that a tone puts below a grid's margin doesn't get it" (grid: Grid, phase: u8) {
   if grid is :off { return }
+  number = each(0..4)
   var rng = random.new(1)
   for blocks in [1, 2, 3, 4, 16] {
-    clean = sounding(Channel {}, blocks, edit rng)
+    clean = sounding(Channel {}, blocks, edit rng, number)
     for step in 0..16 {
       burst = List.filled_by(clean.size, at => {
         angle = tau * (F64(step * at) / 16.0 + F64(phase) / 256.0)
         plus(clean[at], Sample { re: 1.0, im: 0.0 }, just_too_loud(grid), angle)
       })
 
-      expect recommend(measure(burst)).bits_per_axis < grid.bits_per_axis
+      expect recommend(measure(number, burst)).bits_per_axis < grid.bits_per_axis
     }
   }
 }
 
 // A radio whose two axes don't quite match adds a little of each sample's mirror image.
 test "a channel that its mirror image puts below a grid's margin doesn't get it" {
-  grid = each(data_grids)
+  (grid, number) = (each(data_grids), each(0..4))
   var rng = random.new(1)
-  clean = sounding(Channel {}, each(1, 2, 3, 16, 256), edit rng)
+  clean = sounding(Channel {}, each(1, 2, 3, 16, 256), edit rng, number)
   for step in 0..8 {
     burst = clean.map(sample => {
       mirrored = Sample { re: sample.re, im: -sample.im }
       plus(sample, mirrored, just_too_loud(grid), tau * F64(step) / 8.0)
     })
 
-    expect recommend(measure(burst)).bits_per_axis < grid.bits_per_axis
+    expect recommend(measure(number, burst)).bits_per_axis < grid.bits_per_axis
   }
 }
 
@@ -80,17 +81,17 @@ test "a channel 3 dB above a grid's margin gets it" {
   channel = Channel.with_snr(grid.needed_snr_db + 3.0 + 3.0, 0.2, 1.0)
   var rng = random.new(grid.bits_per_axis)
   for _ in 0..20 {
-    expect recommend(measure(sounding(channel, 64, edit rng))) == grid
+    expect recommend(measure(0, sounding(channel, 64, edit rng))) == grid
   }
 }
 
 test "silence, and noise alone, are turned off at any margin" {
   margin_db = each(-100.0, 3.0)
-  expect recommend(measure(List.filled(36, zero)), margin_db) == :off
+  expect recommend(measure(0, List.filled(36, zero)), margin_db) == :off
 
   var rng = random.new(1)
   for blocks in 1..50 {
     burst = sounding(Channel { gain: 0.0, noise: 1.0 }, blocks, edit rng)
-    expect recommend(measure(burst), margin_db) == :off
+    expect recommend(measure(0, burst), margin_db) == :off
   }
 }

@@ -5,22 +5,24 @@ part proofs/mapping
 import ./grid { Grid, Sample, label_has_one, position_of }
 import ./layout {
   block_size, bytes_per_block, bytes_per_word, coordinate, coordinates, is_one,
-  data_points_per_block, test_points, test_points_per_block,
+  data_points_per_block, pattern_row, test_points, test_points_per_block,
 }
 
-// Each block starts with its test points. Unless the channel is off, each coordinate after them is
-// at one of the grid's points, whose label is that coordinate's bits.
-pub spec fn carries(grid: Grid, burst: [Sample], bytes: [u8]) -> Bool {
+// Each block starts with the channel's test points. Unless the channel is off, each coordinate
+// after them is at one of the grid's points, whose label is that coordinate's bits.
+pub spec fn carries(channel: Size, grid: Grid, burst: [Sample], bytes: [u8]) -> Bool {
   bytes.size == burst.size / 36 * 8 * grid.bits_per_axis
-    and has_test_points(burst)
+    and has_test_points(channel, burst)
     and (grid is :off or every block in 0..burst.size / 36 {
       block_carries(grid, burst.chunk(block, 36), bytes.chunk(block, 8 * grid.bits_per_axis))
     })
 }
 
-pub spec fn has_test_points(burst: [Sample]) -> Bool {
+pub spec fn has_test_points(channel: Size, burst: [Sample]) -> Bool {
   every block in 0..burst.size / 36 {
-    every k in 0..4 { identical(burst[36 * block + k], test_points(block % 4)[k]) }
+    every k in 0..4 {
+      identical(burst[36 * block + k], test_points((channel + block) % 4)[k])
+    }
   }
 }
 
@@ -48,24 +50,24 @@ pub spec fn is_labeled(bits: Int, point: Int, words: [u8], k: Int) -> Bool {
   }
 }
 
-// Fills `burst` with test points and the points that carry `bytes`. The burst has to be a whole
-// number of blocks, and the bytes have to fill them exactly.
-pub simd fn map_bits(grid: Grid, bytes: [u8], edit burst: [Sample]) {
+// Fills `burst` with the channel's test points and the points that carry `bytes`. The burst has to
+// be a whole number of blocks, and the bytes have to fill them exactly.
+pub simd fn map_bits(channel: Size, grid: Grid, bytes: [u8], edit burst: [Sample]) {
   require burst.size % block_size == 0
   require bytes.size == burst.size / block_size * bytes_per_block(grid)
   claim never allocates
-  claim carries(grid, burst, bytes)
+  claim carries(channel, grid, burst, bytes)
 
   if grid is :off {
     burst.fill(Sample { re: 0.0, im: 0.0 })
-    put_test_points(edit burst)
+    put_test_points(channel, edit burst)
     return
   }
 
   unit = units[Int(grid)]
   step = bytes_per_block(grid)
   for block in 0..burst.size / block_size {
-    invariant has_test_points(burst[..36 * block])
+    invariant has_test_points(channel, burst[..36 * block])
     invariant every done in 0..block {
       block_carries(grid, burst.chunk(done, 36), bytes.chunk(done, 8 * grid.bits_per_axis))
     }
@@ -76,7 +78,7 @@ pub simd fn map_bits(grid: Grid, bytes: [u8], edit burst: [Sample]) {
     for k in 0..coordinates { row[k] = F32(steps[k]) * unit }
 
     edit samples = burst[block * block_size..(block + 1) * block_size]
-    samples[..test_points_per_block].copy_from(test_points(block))
+    samples[..test_points_per_block].copy_from(test_points(pattern_row(channel, block)))
     for k in 0..data_points_per_block {
       samples[test_points_per_block + k] = Sample { re: row[k], im: row[data_points_per_block + k] }
     }
@@ -84,11 +86,12 @@ pub simd fn map_bits(grid: Grid, bytes: [u8], edit burst: [Sample]) {
 }
 
 // Leaves the data points as they are. It's all that a channel that's off needs, if they're zeros.
-pub fn put_test_points(edit burst: [Sample]) {
-  claim has_test_points(burst)
+pub fn put_test_points(channel: Size, edit burst: [Sample]) {
+  claim has_test_points(channel, burst)
 
   for block in 0..burst.size / block_size {
-    burst.chunk(block, block_size)[..test_points_per_block].copy_from(test_points(block))
+    points = test_points(pattern_row(channel, block))
+    burst.chunk(block, block_size)[..test_points_per_block].copy_from(points)
   }
 }
 

@@ -1,4 +1,4 @@
-import ./helpers { burst_of, data_grids }
+import ./helpers { burst_of, data_grids, zero }
 import ./plain
 
 test "a block, worked by hand" {
@@ -29,9 +29,26 @@ test "every point of every grid is where its Gray code says, and the mean power 
 
 test "a channel that's off sends the test points and silence" {
   var burst = List.filled(5 * 36, Sample { re: 9.0, im: 9.0 })
-  map_bits(:off, [], edit burst)
+  map_bits(0, :off, [], edit burst)
   loaded = burst_of(:qam4, List.filled(5 * 8, u8(0)))
   for at, sample in burst {
     expect if at % 36 < 4 { sample == loaded[at] } else { sample.power() == 0.0 }
+  }
+}
+
+test "channel n starts n rows into the pattern of test points, and wraps around" {
+  rows: List<List<(F32, F32)>> = [
+    [(1.0, 0.0), (-1.0, 0.0), (0.0, -1.0), (0.0, -1.0)],
+    [(1.0, 0.0), (0.0, -1.0), (0.0, 1.0), (-1.0, 0.0)],
+    [(1.0, 0.0), (1.0, 0.0), (0.0, -1.0), (0.0, 1.0)],
+    [(1.0, 0.0), (0.0, 1.0), (0.0, 1.0), (1.0, 0.0)],
+  ]
+
+  (channel, first_row) = each((0, 0), (1, 1), (2, 2), (3, 3), (4, 0), (5, 1), ((1 << 56) - 1, 3))
+  grid = each(Grid.off, Grid.qam16)
+  var burst = List.filled(5 * 36, zero)
+  map_bits(channel, grid, List.filled(5 * bytes_per_block(grid), u8(0)), edit burst)
+  for block in 0..5 {
+    expect burst.chunk(block, 36)[..4].map(s => (s.re, s.im)) == rows[(first_row + block) % 4]
   }
 }

@@ -1,7 +1,7 @@
 // Without noise, every bit comes back. This joins the claims of the transmitter and the receiver.
 // And on the air, channels that are near each other can be told apart.
 
-part proofs/round_trip
+part proofs/leaks, proofs/round_trip
 
 import ./deciding { are_signs_of, decide }
 import ./estimate {
@@ -10,8 +10,8 @@ import ./estimate {
 }
 import ./frame { Plan, Reception }
 import ./grid { Grid, Sample, label_has_one, position_of }
-import ./layout { coordinate, is_one }
-import ./mapping { block_carries, carries, is_labeled, on_air }
+import ./layout { coordinate, is_one, test_points }
+import ./mapping { block_carries, carries, has_test_points, is_labeled, on_air }
 import ./nearest {
   has_plain_scores, in_grid_units, is_covered, is_nearest_with, is_plain_score, is_within_a_step,
   sharpness_of, squares_apart,
@@ -60,6 +60,7 @@ pub proof fn payload_comes_back(plan: Plan, payload: [u8], heard: [Sample]) {
 
 // `carries` is what `map_bits` claims, and `is_scored` what `Burst.score` does.
 pub proof fn burst_comes_back(
+  channel: Size,
   on: Grid,
   bytes: [u8],
   sent: [Sample],
@@ -67,19 +68,20 @@ pub proof fn burst_comes_back(
   scores: [i8],
 ) {
   require is_noiseless(sent, heard),
-    carries(on, sent, bytes),
-    is_scored(on, measure(heard), heard, scores)
+    carries(channel, on, sent, bytes),
+    is_scored(on, measure(channel, heard), heard, scores)
   claim scores.size == 8 * bytes.size
     and every at in 0..scores.size { (scores[at] < 0) == is_one(bytes, at) }
 
-  spec measured = measure(heard)
+  spec measured = measure(channel, heard)
 
   // The test points agree, so the measurement finds the channel.
-  prove is_steady(heard) and is_true_to(measured, heard[0])
+  prove is_steady(channel, heard) and is_true_to(measured, heard[0])
 
   spec bits = on.bits_per_axis
   prove every at in 0..scores.size { (scores[at] < 0) == is_one(bytes, at) } by {
     bit_comes_back(
+      channel,
       on,
       measured,
       bytes,
@@ -121,5 +123,12 @@ pub proof fn near_channels_are_told_apart(
   spec there = other * (36 * plan.blocks) + 36 * block
   claim if plan.transmit(payload) returns sent {
     are_orthogonal(sent[here..here + 4], sent[there..there + 4])
+  }
+
+  if plan.transmit(payload) returns sent {
+    spec padded = payload + repeated_byte(0, plan.bytes_before(plan.grids.size) - payload.size)
+    sends_its_row(plan, padded, sent, channel, block)
+    sends_its_row(plan, padded, sent, other, block)
+    rows_are_orthogonal()
   }
 }

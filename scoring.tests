@@ -55,7 +55,7 @@ test "without noise, every point of every grid comes back, with full confidence"
   channel = Channel { gain: each(1e-35, 1.0, 1e38), rotation: each(0.0, 2.5) }
   channel.carry(edit burst, edit rng)
 
-  scores = scores_of(grid, measure(burst), burst)
+  scores = scores_of(grid, measure(0, burst), burst)
   expect decide(scores) == bytes
   expect scores.all(score => score == 127 or score == -127)
 }
@@ -67,7 +67,7 @@ test "noisy scores are within a step of the plain version's" (grid: Grid, seed: 
     Channel.with_snr(70.0 * rng.float() - 5.0, (60.0 * rng.float() - 30.0).exp(), 7.0 * rng.float())
   var burst = burst_of(grid, rng.bytes(16 * grid.bits_per_axis))
   channel.carry(edit burst, edit rng)
-  expect worst_difference(grid, measure(burst), burst) <= 1
+  expect worst_difference(grid, measure(0, burst), burst) <= 1
 }
 
 // Rounding matters most where the noise is least, and the sample so near a boundary that its score

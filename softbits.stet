@@ -36,15 +36,16 @@ pub const default_margin_db: loading.Margin = loading.default_margin_db
 // How many bytes a block carries on this grid.
 pub fn bytes_per_block(on: Grid) -> Size { layout.bytes_per_block(on) }
 
-// Fills one channel's burst with test points and the points that carry `bytes`.
-pub fn map_bits(on: Grid, bytes: [u8], edit samples: [Sample]) {
+// Fills one channel's burst with its test points and the points that carry `bytes`. Channels are
+// numbered from 0, as in a plan.
+pub fn map_bits(channel: Size, on: Grid, bytes: [u8], edit samples: [Sample]) {
   require samples.size % block_size == 0
   require bytes.size == samples.size / block_size * bytes_per_block(on)
   claim never allocates
   claim never panics
-  claim mapping.carries(on, samples, bytes)
+  claim mapping.carries(channel, on, samples, bytes)
 
-  mapping.map_bits(on, bytes, edit samples)
+  mapping.map_bits(channel, on, bytes, edit samples)
 }
 
 // Returns the likelier value of each bit, packed lowest bit first. A score of 0 gives a 0.

@@ -1,13 +1,13 @@
 import random
-import ./helpers { sounding }
+import ./helpers { data_grids, sounding, zero }
 import ./simulator { Channel }
 
 test "one channel, in the caller's own buffers" {
   var samples = [Sample { re: 0.0, im: 0.0 }; 2 * block_size], scores = [i8(0); 128]
   expect bytes_per_block(:qam4) == 8
-  map_bits(:qam4, "sixteen letters.", edit samples)
+  map_bits(0, :qam4, "sixteen letters.", edit samples)
 
-  arrived = Burst.new(samples)
+  arrived = Burst.new(0, samples)
   measured = arrived.measure()
   arrived.score(:qam4, measured, edit scores)
   expect decide(scores) == "sixteen letters.".bytes
@@ -17,6 +17,34 @@ test "one channel, in the caller's own buffers" {
   expect densest_grid(measured.snr_db(), 25.0) == :qam1024
 }
 
+test "given its number, the calls for one channel agree with a frame's" (seed: u32) {
+  var rng = random.new(seed)
+  plan = Plan { grids: data_grids, blocks: each(1, 3, 64) }
+  payload = rng.bytes(plan.capacity())
+  sent = plan.transmit(payload)
+  var heard = copy sent
+  Channel.with_snr(60.0 * rng.float(), 0.3, 7.0 * rng.float()).carry(edit heard, edit rng)
+  reception = plan.receive(heard)
+
+  var at = 0
+  for channel, on in plan.grids {
+    next = at + plan.blocks * bytes_per_block(on)
+    var samples = List.filled(plan.burst_size(), zero)
+    map_bits(channel, on, payload[at..next], edit samples)
+    expect samples == sent.chunk(channel, samples.size)
+
+    arrived = Burst.new(channel, heard.chunk(channel, samples.size))
+    measured = arrived.measure()
+    expect measured == reception.estimates[channel]
+    expect recommend(measured) == reception.recommend()[channel]
+
+    var scores = List.filled(arrived.bit_count(on), i8(0))
+    arrived.score(on, measured, edit scores)
+    expect scores == reception.scores[8 * at..8 * next]
+    at = next
+  }
+}
+
 test "whatever was measured can be simulated" (seed: u32) {
   var rng = random.new(seed)
   channel = Channel {
@@ -24,7 +52,7 @@ test "whatever was measured can be simulated" (seed: u32) {
     noise: each(0.0, 10.0.pow(164.0 * rng.float() - 94.0)),
   }
 
-  measured = Burst.new(sounding(channel, 2, edit rng)).measure()
+  measured = Burst.new(0, sounding(channel, 2, edit rng)).measure()
   replay = Channel.with_snr(measured.snr_db(), measured.gain(), measured.rotation())
   expected = if measured.gain() == 0.0 { 0.0 } else { measured.noise }
   expect replay.noise.is_near(expected, 1e-9 * expected)

@@ -8,11 +8,11 @@ import ./layout { test_points }
 fn bit_at(bytes: [u8], at: Int) -> Bool { (bytes[at / 8] >> (at % 8)) & 1 == 1 }
 
 // Returns a burst of this many blocks that carries the bytes.
-pub fn burst(grid: Grid, bytes: [u8], blocks: Size) -> List<Sample> {
+pub fn burst(channel: Size, grid: Grid, bytes: [u8], blocks: Size) -> List<Sample> {
   unit = if grid is :off { F32(0) } else { F32(1.0 / grid.mean_power().sqrt()) }
   var samples = List<Sample>()
   for block in 0..blocks {
-    samples.extend(test_points(block))
+    samples.extend(test_points((channel + block) % 4))
     for k in 0..32 {
       var position = [F32(0); 2], crease = F32(1)
       for depth in reverse 0..grid.bits_per_axis {
@@ -32,18 +32,18 @@ pub fn burst(grid: Grid, bytes: [u8], blocks: Size) -> List<Sample> {
   samples
 }
 
-fn response_at(samples: [Sample], block: Size, k: Size) -> (F64, F64) {
-  (heard, sent) = (samples[36 * block + k], test_points(block)[k])
+fn response_at(channel: Size, samples: [Sample], block: Size, k: Size) -> (F64, F64) {
+  (heard, sent) = (samples[36 * block + k], test_points((channel + block) % 4)[k])
   (F64(heard.re * sent.re + heard.im * sent.im), F64(heard.im * sent.re - heard.re * sent.im))
 }
 
-pub fn measure(samples: [Sample]) -> Estimate {
+pub fn measure(channel: Size, samples: [Sample]) -> Estimate {
   blocks = samples.size / 36
   count = 4 * blocks
   var sum_re = [0.0; 4], sum_im = [0.0; 4], scatter = [0.0; 4]
   for block in 0..blocks {
     for k in 0..4 {
-      (re, im) = response_at(samples, block, k)
+      (re, im) = response_at(channel, samples, block, k)
       sum_re[k] += re
       sum_im[k] += im
     }
@@ -52,7 +52,7 @@ pub fn measure(samples: [Sample]) -> Estimate {
   response = Sample { re: F32(sum_re.sum() / F64(count)), im: F32(sum_im.sum() / F64(count)) }
   for block in 0..blocks {
     for k in 0..4 {
-      (re, im) = response_at(samples, block, k)
+      (re, im) = response_at(channel, samples, block, k)
       (off_re, off_im) = (re - F64(response.re), im - F64(response.im))
       scatter[k] += off_re * off_re + off_im * off_im
     }

@@ -34,8 +34,9 @@ fn main() -> u8 {
     var reception = plan.receive(samples)
     receive = rate(samples.size, () => { reception = plan.receive(samples) })
 
-    burst = Burst.new(samples)
-    estimate = burst.measure()
+    // Every channel has the same gain and rotation, so the frame can be scored as one burst.
+    burst = Burst.new(0, samples)
+    estimate = reception.estimates[0]
     var scores = List.filled(burst.bit_count(grid), i8(0))
     scoring = rate(samples.size, () => burst.score(grid, estimate, edit scores))
 

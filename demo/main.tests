@@ -9,14 +9,14 @@ test "recommended plans lose no bits, and adding scores beats either channel" {
   printed = stdout.out.utf8_lossy()
   expect printed.lines()[18..] == [
     "Clear, qam4 everywhere         131,072 bits, 0 wrong",
-    "Clear, qam256 everywhere       524,288 bits, 5,250 wrong",
+    "Clear, qam256 everywhere       524,288 bits, 5,248 wrong",
     "Clear, as recommended          557,056 bits, 0 wrong",
-    "Rain, with the same plan       557,056 bits, 17,107 wrong",
+    "Rain, with the same plan       557,056 bits, 17,131 wrong",
     "Rain, as recommended           311,296 bits, 0 wrong",
     "",
     "The same 16,384 bits, sent on two weak channels:",
     "  the first alone     466 wrong",
-    "  the second alone    949 wrong",
-    "  their scores added  159 wrong",
+    "  the second alone    951 wrong",
+    "  their scores added  155 wrong",
   ]
 }

@@ -24,19 +24,20 @@ spec fn test_part(burst: [Sample], block: Int, k: Int) -> F32 {
   if k % 2 == 0 { burst[36 * block + k / 2].re } else { burst[36 * block + k / 2].im }
 }
 
-spec fn response_part(burst: [Sample], block: Int, k: Int) -> F32 {
+spec fn response_part(channel: Size, burst: [Sample], block: Int, k: Int) -> F32 {
   require 0 <= block < burst.size / 36, 0 <= k < 8
 
-  by = divisors[block % 4]
+  by = divisors[(channel + block) % 4]
   test_part(burst, block, k).mul_add(by.own[k], test_part(burst, block, k ^ 1) * by.other[k])
 }
 
-proof fn zero_responses(burst: [Sample], block: Int, k: Int) {
+proof fn zero_responses(channel: Size, burst: [Sample], block: Int, k: Int) {
   require 0 <= block < burst.size / 36, 0 <= k < 8, is_all_zero(burst)
-  claim response_part(burst, block, k) == 0.0
+  claim response_part(channel, burst, block, k) == 0.0
 
-  prove divisors[block % 4].own[k].abs() <= 1.0 and divisors[block % 4].other[k].abs() <= 1.0 by {
-    cases block % 4
+  prove divisors[(channel + block) % 4].own[k].abs() <= 1.0
+      and divisors[(channel + block) % 4].other[k].abs() <= 1.0 by {
+    cases (channel + block) % 4
     cases k
   }
 }

@@ -3,6 +3,7 @@
 part of proved
 
 proof fn bit_comes_back(
+  channel: Size,
   on: Grid,
   measured: Estimate,
   bytes: [u8],
@@ -16,7 +17,7 @@ proof fn bit_comes_back(
   spec bits = on.bits_per_axis
 
   require is_noiseless(sent, heard),
-    carries(on, sent, bytes),
+    carries(channel, on, sent, bytes),
     is_scored(on, measured, heard, scores),
     is_true_to(measured, heard[0])
   require 0 <= block < heard.size / 36, 0 <= depth < bits, 0 <= k < 64
@@ -313,6 +314,7 @@ proof fn channels_come_back(
     spec size = 36 * plan.blocks
     if plan.grids[channel] is not :off {
       burst_comes_back(
+        channel,
         plan.grids[channel],
         bytes[from..to],
         sent.chunk(channel, size),

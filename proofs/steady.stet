@@ -140,32 +140,38 @@ proof fn turns_closely(x: F32, y: F32, own: F32, other: F32, size: F64) {
   prove F64(y * other).abs() <= 2.3 * size
 }
 
-proof fn response_is_steady(burst: [Sample], block: Int, k: Int) {
-  require 0 <= block < burst.size / 36, 0 <= k < 8, is_steady(burst)
+proof fn response_is_steady(channel: Size, burst: [Sample], block: Int, k: Int) {
+  require 0 <= block < burst.size / 36, 0 <= k < 8, is_steady(channel, burst)
   claim is_near(
-    F64(response_part(burst, block, k)),
+    F64(response_part(channel, burst, block, k)),
     first_part(burst, k),
     1.2e-4,
     size_of(burst[0]),
   )
 
-  turns_back(burst[36 * block + k / 2], burst[0], block % 4, k)
+  turns_back(burst[36 * block + k / 2], burst[0], (channel + block) % 4, k)
 }
 
-proof fn adds_a_response(burst: [Sample], block: Int, k: Int, sum: F64) {
+proof fn adds_a_response(channel: Size, burst: [Sample], block: Int, k: Int, sum: F64) {
   require 0 <= block < burst.size / 36,
     0 <= k < 8,
-    is_steady(burst),
+    is_steady(channel, burst),
     is_sum_of(sum, block, first_part(burst, k), size_of(burst[0]))
   claim is_sum_of(
-    sum + F64(response_part(burst, block, k)),
+    sum + F64(response_part(channel, burst, block, k)),
     block + 1,
     first_part(burst, k),
     size_of(burst[0]),
   )
 
-  response_is_steady(burst, block, k)
-  adds(sum, F64(response_part(burst, block, k)), block, first_part(burst, k), size_of(burst[0]))
+  response_is_steady(channel, burst, block, k)
+  adds(
+    sum,
+    F64(response_part(channel, burst, block, k)),
+    block,
+    first_part(burst, k),
+    size_of(burst[0]),
+  )
 }
 
 proof fn adds(sum: F64, x: F64, count: Int, part: F64, size: F64) {
@@ -175,23 +181,23 @@ proof fn adds(sum: F64, x: F64, count: Int, part: F64, size: F64) {
   prove sum.abs() <= 1.1e6 * size
 }
 
-proof fn response_is_near(burst: [Sample], sums: Row, blocks: Int) {
+proof fn response_is_near(channel: Size, burst: [Sample], sums: Row, blocks: Int) {
   require 1 <= blocks <= 1 << 48, burst.size > 0
-  require if is_steady(burst) {
+  require if is_steady(channel, burst) {
     every k in 0..8 {
       is_sum_of(sums[k], blocks, first_part(burst, k), size_of(burst[0]))
     }
   }
 
   spec count = F64(blocks * 4)
-  claim if is_steady(burst) {
+  claim if is_steady(channel, burst) {
     is_close(
       Sample { re: F32(total_of(sums, 0) / count), im: F32(total_of(sums, 1) / count) },
       burst[0],
     )
   }
 
-  if is_steady(burst) {
+  if is_steady(channel, burst) {
     averages(sums[0], sums[2], sums[4], sums[6], blocks, F64(burst[0].re), size_of(burst[0]))
     averages(sums[1], sums[3], sums[5], sums[7], blocks, F64(burst[0].im), size_of(burst[0]))
   }
@@ -228,18 +234,18 @@ proof fn divides(total: F64, count: Int, part: F64, size: F64) {
   }
 }
 
-proof fn square_is_small(burst: [Sample], block: Int, k: Int, mean: F64) {
+proof fn square_is_small(channel: Size, burst: [Sample], block: Int, k: Int, mean: F64) {
   require 0 <= block < burst.size / 36,
     0 <= k < 8,
-    is_steady(burst),
+    is_steady(channel, burst),
     is_near(mean, first_part(burst, k), 2e-4, size_of(burst[0]))
 
-  spec off = F64(response_part(burst, block, k)) - mean
+  spec off = F64(response_part(channel, burst, block, k)) - mean
   claim is_small_square(off * off, size_of(burst[0]))
 
-  response_is_steady(burst, block, k)
+  response_is_steady(channel, burst, block, k)
   squares_closely(
-    F64(response_part(burst, block, k)),
+    F64(response_part(channel, burst, block, k)),
     mean,
     first_part(burst, k),
     size_of(burst[0]),
@@ -262,19 +268,25 @@ proof fn adds_squares(scatter: F64, a: F64, b: F64, count: Int, size: F64) {
   claim is_scatter_of(scatter + (a + b), count + 1, size)
 }
 
-proof fn noise_is_small(burst: [Sample], response: Sample, scatter: Row, blocks: Int) {
+proof fn noise_is_small(
+  channel: Size,
+  burst: [Sample],
+  response: Sample,
+  scatter: Row,
+  blocks: Int,
+) {
   require 1 <= blocks <= 1 << 48, burst.size > 0
-  require if is_steady(burst) {
+  require if is_steady(channel, burst) {
     is_close(response, burst[0])
       and every k in 0..8 { is_scatter_of(scatter[k], blocks, size_of(burst[0])) }
   }
 
   spec noise = total_of(scatter, 0) / F64(blocks * 4 - 1)
-  claim if is_steady(burst) {
+  claim if is_steady(channel, burst) {
     is_true_to(Estimate.of(response, noise, blocks * 4), burst[0])
   }
 
-  if is_steady(burst) {
+  if is_steady(channel, burst) {
     averages_squares(scatter[0], scatter[2], scatter[4], scatter[6], blocks, size_of(burst[0]))
     power_is_near(response, burst[0])
     ratio_is_high(response.power(), noise, size_of(burst[0]))

@@ -10,12 +10,12 @@ import softbits/simulator { Channel }
 const shapes: List<(Size, Size, u64)> = [
   (0, 1, 1),
   (1, 1, 11335243410490199939),
-  (7, 3, 12189014295259214851),
-  (256, 64, 685660370732126583),
-  (1024, 16, 9088705787806659203),
-  (9001, 1, 1535379380358592298),
-  (333, 7, 1048117729217937177),
-  (5, 3001, 3488482996012924756),
+  (7, 3, 5731007555521362758),
+  (256, 64, 18093309470149467389),
+  (1024, 16, 15237427168160363139),
+  (9001, 1, 6117094808479896428),
+  (333, 7, 17322256827198451230),
+  (5, 3001, 11944128594648143750),
 ]
 
 fn mix(edit digest: u64, number: u64) {
