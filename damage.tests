@@ -3,7 +3,10 @@
 import random
 import ./frame { Plan, Reception }
 import ./grid { Grid, Sample }
-import ./helpers { wrong_scores }
+import ./helpers { data_grids, plus, wrong_scores }
+import ./loading { densest_grid }
+import ./plain
+import ./simulator { Channel }
 import ./untuned
 
 data Trial { heard: List<Sample>, reception: Reception, wrong_bits: Int }
@@ -55,4 +58,66 @@ test "an offset on the data points limits the grid, though the test points measu
   expect trial.wrong_bits == 0
   expect trial.reception.estimates[0].snr_db().is_near(60.0, 1e-9)
   expect trial.reception.recommend() == [advised]
+}
+
+type Damage = clipping | rounding | offset | hiss | crackle
+
+// `size` is about how far a point is moved.
+fn damaged(sample: Sample, damage: Damage, size: F64, edit rng: random.Rng) -> Sample {
+  one = Sample { re: 1.0, im: 0.0 }
+  match damage {
+    :clipping => limited(sample, 1.4 / (1.0 + 3.0 * size))
+    :rounding => rounded(sample, F32(2.0 * size))
+    :offset => plus(sample, one, size, 1.0)
+    :hiss => plus(sample, one, size * rng.normal(), 7.0 * rng.float())
+    :crackle => if rng.chance(0.02) { plus(sample, one, 7.0 * size, 2.0) } else { sample }
+  }
+}
+
+test "whatever happens to the data points, the advice is the densest grid that both ratios allow" (
+  damage: Damage,
+  seed: u32,
+) {
+  var rng = random.new(seed)
+  grid = each(data_grids)
+  plan = Plan { grids: [grid], blocks: 1 + rng.below(8) }
+  var heard = plan.transmit(rng.bytes(plan.capacity()))
+  size = 10.0.pow(4.0 * rng.float() - 3.5)
+  for point in 0..32 * plan.blocks {
+    at = plain.sample_index(point)
+    heard[at] = damaged(heard[at], damage, size, edit rng)
+  }
+
+  gain = 10.0.pow(60.0 * rng.float() - 30.0)
+  Channel.with_snr(20.0 + 60.0 * rng.float(), gain, 7.0 * rng.float()).carry(edit heard, edit rng)
+  reception = plan.receive(heard)
+  margin_db = 20.0 * rng.float() - 10.0
+  advised = reception.recommend(margin_db)[0]
+
+  // The data ratio only has to be right to 0.05 dB.
+  estimate = reception.estimates[0]
+  data_db = plain.data_ratio_db(grid, estimate.response, heard)
+  least = densest_grid(min(estimate.assured_snr_db(), data_db - 0.05), margin_db)
+  most = densest_grid(min(estimate.assured_snr_db(), data_db + 0.05), margin_db)
+  expect advised == least or advised == most
+}
+
+// This one goes by what was sent, which the receiver never sees.
+test "damage that's too slight to lose a bit doesn't win a grid that it's too much for" (
+  seed: u32,
+) {
+  var rng = random.new(seed)
+  grid = each(data_grids)
+  size = 0.99 * rng.float() * plain.position(grid, 1 << (grid.bits_per_axis - 1))
+  angle = 7.0 * rng.float()
+  trial = send(grid, (sample, at) => {
+    if at % 36 < 4 {
+      sample
+    } else {
+      plus(sample, Sample { re: 1.0, im: 0.0 }, size, angle * F64(at))
+    }
+  })
+
+  expect trial.wrong_bits == 0
+  expect trial.reception.recommend(0.0)[0].needed_snr_db <= -20.0 * size.log10() + 0.05
 }

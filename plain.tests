@@ -71,6 +71,30 @@ pub fn scores(grid: Grid, response: Sample, noise: F64, sample: Sample) -> List<
   }))
 }
 
+// Returns a burst's data ratio, by measuring each data point's distance to every point of the grid,
+// as the channel would have delivered that point.
+pub fn data_ratio_db(grid: Grid, response: Sample, burst: [Sample]) -> F64 {
+  positions = List.filled_by(1 << grid.bits_per_axis, index => position(grid, index))
+  (along, across) = (F64(response.re), F64(response.im))
+  points = burst.size / 36 * 32
+  var total = 0.0
+  for point in 0..points {
+    sample = burst[sample_index(point)]
+    var nearest = F64.infinity()
+    for x in positions {
+      for y in positions {
+        off_re = F64(sample.re) - (x * along - y * across)
+        off_im = F64(sample.im) - (x * across + y * along)
+        nearest = min(nearest, off_re * off_re + off_im * off_im)
+      }
+    }
+
+    total += nearest
+  }
+
+  min(10.0 * ((along * along + across * across) / (total / F64(points))).log10(), 60.0)
+}
+
 // Returns the share of bits that Gaussian noise makes wrong, by adding up the chance that each
 // point along an axis lands nearest to each other one.
 pub fn error_rate(grid: Grid, snr_db: F64) -> F64 {
