@@ -1,7 +1,6 @@
 # Notes
 
 ## Open questions about the spec
-- **Must it hold for trouble that misses the test points?** Today it doesn't. Clipping, samples rounded to a few whole numbers, and a crackle between test points all give wrong bits at the highest score, on a channel that still gets `qam4096`. The alternative is to measure the data points too, which takes time and needs the grid.
 - **Should scores allow for a short burst?** They take the measurement as exact, so a burst of a few blocks overstates its odds on a faded channel. The alternative is to discount them, as recommendations are.
 - **What is "the required signal margin"?** The spec gives no numbers. Here each grid needs the signal-to-noise ratio at which at most 1 raw bit in 1,000 is wrong, and the caller's margin, 3 dB by default, goes on top.
 - **"Never assigned a denser grid" than what?** Here, than the densest grid whose margin the channel meets. So a channel that falls below the margin of its present grid is moved down, or turned off.
@@ -14,15 +13,18 @@
 1. Without noise, every bit comes back exactly, at every density, whatever the channel's rotation, and at any gain at which an F32 keeps the points apart.
 2. A confidence score is within one step of what a plain search for the nearest points gives.
 3. A score never wraps around: however strong the signal or wild the sample, it stops at 127 or -127 with the right sign.
-4. A channel below a grid's required margin is never given that grid or a denser one.
-5. A channel isn't held back either: it gets the densest grid whose margin it surely meets.
+4. A channel never gets a grid whose margin is above its assured ratio or its data ratio.
+5. A channel isn't held back either: it gets the densest grid whose margin both of them meet.
 6. Samples that can't be used are refused, and never turned into confident bits.
 7. A leak from one channel up to three away is never measured as gain, at any burst length. Nor are leaks from both next neighbors at once.
+8. Scores, and the measured gain, rotation, noise and assured ratio, come from the test points alone.
+9. Given a channel's number and grid, the calls for one channel agree with a whole frame's.
 
 ## Other rules
 - A measured ratio of signal to noise stops at 60 dB, so a link without noise reports 60 dB and a little noise. Under a gain of about 3e-42 it reports less, for the rounding of its samples.
 - The discount for luck comes off that 60 dB, so at the default margin a burst of one block never gets more than `qam256`.
 - Under -60 dB, a channel counts as silent: its gain is 0, its ratio is minus infinity, its scores are all 0, and it's recommended `off`.
+- The data ratio has no lower limit, so one wild sample among the data points can turn a channel off for a frame.
 - A margin may be negative, for a link with strong error correction.
 - One sample that isn't finite refuses its whole frame, even on a channel that's off, and the failure gives its index.
 - `decide` reads a score of 0 as a 0, and pads a last partial byte with zeros.

@@ -47,7 +47,11 @@ Those odds take the measurement as exact, so a short burst overstates them on a 
 | Bits a point | 0 | 2 | 4 | 6 | 8 | 10 | 12 |
 | Signal to noise needed, in dB | | 9.8 | 16.6 | 22.6 | 28.5 | 34.3 | 40.2 |
 
-At the needed ratio, 1 bit in 1,000 is wrong. `recommend` picks the densest grid that leaves a margin above that, which is 3 dB unless you pass another. It goes by `assured_snr_db()`, which discounts the measurement in case the test points were lucky: by about 3.5 dB for a burst of 16 blocks, 1.7 dB for 64 and 0.8 dB for 256. A channel that's off still sends test points, so it can be turned on again.
+At the needed ratio, 1 bit in 1,000 is wrong. `recommend` picks the densest grid that leaves a margin above that, which is 3 dB unless you pass another. It goes by the lower of two ratios:
+- **The assured ratio,** `assured_snr_db()`, comes from the test points, and is discounted in case they were lucky: by about 3.5 dB for a burst of 16 blocks, 1.7 dB for 64 and 0.8 dB for 256.
+- **The data ratio,** `data_ratio_db`, shows damage that spares the test points, such as clipping, coarse rounding or a crackle, which may move a channel down for a frame. It's the power of the measured response, over the mean squared distance from each data point to the nearest point of the burst's grid, as that response would deliver it. It's right to 0.05 dB, stops at 60 dB, and has no discount.
+
+A channel that's off or silent has no data ratio. One that's off still sends test points, so it can be turned on again.
 
 ## Frames
 A frame has one burst for each channel, one after another. A burst is some blocks, each of 4 test points and 32 data points, and layout.stet says which bit goes where. The test points follow a pattern of four rows, one for each block. Channels are numbered from 0, and channel n starts n rows in, so a leak from up to three channels away is measured as noise. A sample is two F32s, and every grid has a mean power of 1.
@@ -57,25 +61,30 @@ A frame has one burst for each channel, one after another. A burst is some block
 | `plan.transmit(payload)` | Returns a frame's samples. It pads a short payload with zeros, and fails on one over `plan.capacity()`. |
 | `plan.receive(samples)` | Returns `scores`, and each channel's `estimates`. It fails if the frame has the wrong size, or a sample isn't finite. |
 | `reception.recommend(margin_db)` | Returns a grid for each channel. |
-| `estimate.gain()`, `rotation()`, `noise`, `snr_db()` | What was measured. |
+| `estimate.gain()`, `rotation()`, `noise`, `snr_db()`, `data_ratio_db` | What was measured. |
 | `map_bits(channel, grid, bytes, edit samples)` | Fills one channel's burst, in your own buffer. |
-| `Burst.new(channel, samples)`, `burst.measure()`, `burst.score(grid, estimate, edit scores)` | Receives one channel's burst, into your own buffer. |
+| `Burst.new(channel, samples)`, `burst.measure(grid)`, `burst.score(grid, estimate, edit scores)` | Receives one channel's burst, into your own buffer. |
 | `recommend(estimate, margin_db)`, `densest_grid(snr_db, margin_db)` | Picks one channel's grid, from a measurement or from a known ratio. |
 
 Your modem has to split the band into channels, find where a frame starts, scramble the payload, correct errors, and tell the other end the plan. A channel is taken to be steady for a burst, and drift is measured as noise.
 
-Only the test points are measured, so two kinds of trouble can give wrong bits the highest score, and win a channel too dense a grid:
-- **What misses the test points,** such as a brief crackle, clipping of a grid's outer points, or samples rounded to a few whole numbers.
-- **What looks like them.** A leak from four channels away, or from two channels with the same test points, can still hide. A steady tone is mostly measured as noise.
+## Limits
+Some trouble can still win a channel too dense a grid:
+- **A leak from four channels away, or from two channels with the same test points, can still hide.** Channels that are a multiple of four apart send the same ones. Your modem has to keep those apart by as much as their grids need.
+- **A point that's pushed near another still gets confident wrong bits, and looks better than it is.** So a channel may come down in steps, or stop a grid too high.
+- **A sparse grid can't show what would clip a denser one,** and nor can a channel that's off. So a channel that has come down that far may be sent back up.
+- **A steady tone can win a fraction of a decibel in very long bursts:** 0.3 dB at 1,024 blocks.
 
 ## Speed
 bench/busy_link.stet sends 4,000 frames of 590,000 samples, on every grid. These are its typical times for a frame, in microseconds, on a shared AMD EPYC with AVX-512. Most of it is spent waiting for memory, so the times vary by a third or more with what else the host is doing.
 
 | | `transmit` | `receive` | `decide` | `recommend` |
 |-|-|-|-|-|
-| Four cores | 150 | 250 | 55 | 6 |
-| One core | 170 | 370 | 45 | 6 |
-| One core, with AVX2 alone | 300 | 580 | 55 | 6 |
+| Four cores | 120 | 260 | 50 | 6 |
+| One core | 120 | 360 | 35 | 6 |
+| One core, with AVX2 alone | 190 | 550 | 35 | 6 |
+
+The data ratio is about 10 microseconds of `receive` on four cores, 30 on one, and 90 with AVX2 alone.
 
 `transmit` and `receive` share a frame's channels among the cores if it has over 1,024 blocks in all, and `decide` shares more than 131,072 scores. The answers are the same on any number of cores. Set `STET_CORES=1` to keep to one, which takes about a third of the CPU time, and is faster on an overloaded host. The calls for one channel never use threads.
 
@@ -88,8 +97,9 @@ Scoring is fastest on a channel that has its margin, where most blocks get nothi
 
 **Scores never wrap around.** For any samples and any gain, every score is from -127 to 127, and a silent channel's are all 0. The step from a float to an i8 never flips a sign, and stops at those limits. Beyond the ranges above, that a score has the right sign is only tested.
 
-**A channel whose assured ratio is below a grid's margin doesn't get that grid, or a denser one.** That the assured ratio is true of the real channel is only tested.
-- It does get the densest grid whose margin that ratio meets. A lower ratio or a wider margin never gets a denser grid.
+**A channel never gets a grid whose margin is above its assured ratio or its data ratio.** That the assured ratio is true of the real channel, and that the data ratio is worked out correctly, are only tested.
+- It does get the densest grid whose margin both meet. A lower ratio or a wider margin never gets a denser grid.
+- A channel has a data ratio unless it's off or silent, and that ratio is never over 60 dB. The rest of its estimate is the same on any grid.
 - The assured ratio is never above the measured one, which stops at 60 dB. That's proved for gains from 1e-24 to 1e38, and of the ratios before they're turned into decibels, since the prover can't follow `log10`.
 - A burst of zeros is measured as silent, and a silent channel is recommended `off` at any margin.
 
@@ -99,14 +109,15 @@ Scoring is fastest on a channel that has its margin, where most blocks get nothi
 - `Burst.new` and `receive` refuse samples exactly when they're the wrong size or one isn't finite, and report the first such sample. `transmit` refuses a payload exactly when it's over the capacity.
 - `receive` gives one score for each bit and one estimate for each channel. Each channel is measured from its own burst, and scored by that measurement.
 - `map_bits` and `transmit` send the test points for the channel's number, and send each channel's bits as the points that have those labels. `decide` packs each score's sign.
-- `map_bits`, `burst.measure` and `burst.score` never allocate. Given buffers of the right size they never panic, and nor do `Burst.new`, `decide` and `reception.recommend`.
+- `map_bits`, `burst.measure`, `burst.score` and one channel's `recommend` never allocate. Given buffers of the right size the first three never panic, and nor do `Burst.new`, `decide` and `reception.recommend`.
 
 The lemmas are in proofs/, which a caller needn't read. The proofs take a parallel loop to give the answers that its passes would give in order.
 
 ## What's only tested
 - Outside the proved ranges: bits come back at gains from 1e-35 to 1e35, scores are within one step at gains from 1e-42 to 1e33 and for samples some thousands of times the gain, and huge samples get the highest scores, with the right signs. Where samples are too faint for an F32, rounding never gives a wrong bit a score over 4.
 - Scores are within one step of a search over all of a grid's points at once, as the channel would deliver them (plain.tests). Simulated links meet the conditions of the proofs (proved.tests).
-- Samples, measurements, scores and recommendations are exactly those of the scalar code in untuned.tests, including for scores at the edge of the shortcut. Large frames give the same answers on threads.
+- The data ratio is within 0.05 dB of a search over all of a grid's points, at gains from 1e-45 to 1e38 and with wild samples. Clipping, rounding and crackles move a channel down as that search says. In Gaussian noise alone, it changes the advice for at most 1 burst in 100.
+- Samples, scores and what's measured from the test points are exactly those of the scalar code in untuned.tests, including for scores at the edge of the shortcut. Large frames give the same answers on threads.
 - On a noisy channel, the measured gain, rotation and noise agree with the simulated ones. So do the table of needed ratios, and the odds that scores state.
 - In decibels too, the assured ratio is never above the measured one. A channel just under a margin doesn't get the denser grid by luck. That the chance of it is under one in a million, in Gaussian noise, comes from the bounds in estimate.stet.
 - A leak from one channel up to three away, or from both next neighbors, leaves the measured gain and rotation alone and is measured as noise. Given a channel's number, the calls for one channel give a frame's answers.

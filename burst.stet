@@ -51,14 +51,15 @@ pub fn Burst.new(channel: Size, samples: [Sample]) -> Burst fails BadBurst {
   Burst { channel, samples }
 }
 
-// Measures the channel from the test points alone, so it needn't know the grid.
-pub fn Burst.measure(self) -> Estimate {
+// Measures the channel. The grid that the burst was sent on only matters to the data ratio, and the
+// rest comes from the test points alone.
+pub fn Burst.measure(self, grid: Grid) -> Estimate {
   claim never allocates
   claim never panics
-  claim identical(result, measuring.measure(@channel, @samples))
+  claim identical(result, measuring.measure_all(@channel, grid, @samples))
   claim if measuring.is_all_zero(@samples) { result.is_silent() }
 
-  measuring.measure(@channel, @samples)
+  measuring.measure_all(@channel, grid, @samples)
 }
 
 // How many bits the burst carries, if it was sent on this grid.

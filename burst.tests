@@ -6,7 +6,7 @@ test "a burst is measured and scored" {
   samples = burst_of(:qam16, bytes)
   burst = Burst.new(0, samples)
   var scores = List.filled(burst.bit_count(:qam16), i8(0))
-  burst.score(:qam16, burst.measure(), edit scores)
+  burst.score(:qam16, burst.measure(:qam16), edit scores)
   expect decide(scores) == bytes
 }
 
@@ -29,5 +29,5 @@ test "a sample that isn't finite is refused, wherever it is" {
 
 test "the largest finite samples are accepted" {
   samples = List.filled(36, Sample { re: F32.max_value(), im: -F32.max_value() })
-  expect Burst.new(0, samples).measure().noise.is_finite()
+  expect Burst.new(0, samples).measure(:off).noise.is_finite()
 }

@@ -23,6 +23,10 @@ fn send(grid: Grid, damage: fn(Sample, Int) -> Sample) -> Trial {
   Trial { heard, reception, wrong_bits: wrong_scores(payload, reception.scores).size }
 }
 
+fn Trial.data_ratio_db(self) -> F64 {
+  @reception.estimates[0].data_ratio_db else panic("it has no data ratio")
+}
+
 fn limited(sample: Sample, most: F64) -> Sample {
   scale = min(most / sample.power().sqrt(), 1.0)
   Sample { re: F32(F64(sample.re) * scale), im: F32(F64(sample.im) * scale) }
@@ -37,26 +41,31 @@ test "an amplifier that clips a grid's outer points moves the channel down" {
   expect dense.wrong_bits > 0
   expect dense.reception.scores
     == untuned.scores(:qam256, untuned.measure(0, dense.heard), dense.heard)
+  expect 29.0 < dense.data_ratio_db() < 31.4
   expect dense.reception.recommend() == [:qam64]
 
   sparse = send(:qam16, (sample, _) => limited(sample, 1.2))
   expect sparse.wrong_bits == 0
+  expect sparse.data_ratio_db().is_near(23.0, 0.3)
   expect sparse.reception.recommend() == [:qam16]
 }
 
 test "coarsely rounded samples move the channel down" {
   trial = send(:qam4096, (sample, _) => rounded(sample, 0.125))
+  expect trial.data_ratio_db().is_near(34.0, 0.5)
   expect trial.reception.recommend() == [:qam256]
 }
 
 test "an offset on the data points limits the grid, though the test points measure 60 dB" {
-  (offset, advised) = each((0.0, Grid.qam4096), (0.1, Grid.qam16), (0.11, Grid.qam4))
+  (offset, ratio_db, advised) =
+    each((0.0, 60.0, Grid.qam4096), (0.1, 20.0, Grid.qam16), (0.11, 19.17, Grid.qam4))
   trial = send(:qam4, (sample, at) => {
     if at % 36 < 4 { sample } else { Sample { ..sample, re: sample.re + F32(offset) } }
   })
 
   expect trial.wrong_bits == 0
   expect trial.reception.estimates[0].snr_db().is_near(60.0, 1e-9)
+  expect trial.data_ratio_db().is_near(ratio_db, 0.005)
   expect trial.reception.recommend() == [advised]
 }
 

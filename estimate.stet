@@ -1,8 +1,9 @@
-// Measures a channel from the test points in a burst.
+// Measures a channel from a burst. Everything but the data ratio comes from the test points alone.
 
 part proofs/estimate, proofs/steady
 
-import ./grid { Sample }
+import ./data_ratio { data_ratio }
+import ./grid { Grid, Sample }
 import ./layout { block_size, pattern_row, test_pattern_blocks, test_points, test_points_per_block }
 
 // Ratios of signal to noise are measured from -60 dB to 60 dB. At the top, every grid's points get
@@ -10,6 +11,8 @@ import ./layout { block_size, pattern_row, test_pattern_blocks, test_points, tes
 // At the bottom, every point scores 0.
 const max_snr = 1e6
 const min_snr = 1e-6
+
+const max_data_ratio_db = 60.0
 
 // The smallest F32s are 1.4e-45 apart. Rounding a sample and the response to them can move a point
 // by nearly twice that, and the test points can't show it, since they all round alike. So the noise
@@ -32,10 +35,16 @@ pub type Estimate {
 
   // How many test points this was measured from.
   pub readonly test_points: Size,
+
+  // The power of the response, over the mean squared distance from each data point to the nearest
+  // point of its grid, in decibels. It stops at 60 dB, and has no discount for luck. It's none if
+  // the channel is off or silent.
+  pub readonly data_ratio_db: F64? = none,
 }
   claim @test_points >= 1
   // The ratio stops at 60 dB, give or take rounding.
   claim if 1e-48 <= @response.power() <= 1e78 { not (@response.power() / @noise > 1.001e6) }
+  claim if @data_ratio_db is some(ratio_db) { not (ratio_db > 60.0) }
 
 // Brings a measurement into the range above.
 internal fn Estimate.of(response: Sample, noise: F64, test_points: Size) -> Estimate {
@@ -139,11 +148,25 @@ fn least_noise_fraction(n: F64) -> F64 {
   safe
 }
 
+// Measures the test points, and then the data ratio of a burst that was sent on this grid.
+pub fn measure_all(channel: Size, grid: Grid, burst: [Sample]) -> Estimate {
+  require burst.size >= block_size
+  claim (result.data_ratio_db is none) == (grid is :off or result.is_silent())
+
+  // The rest comes from the test points alone.
+  claim identical(Estimate { ..result, data_ratio_db: none }, measure(channel, burst))
+
+  estimate = measure(channel, burst)
+  if grid is :off or estimate.response.power() == 0.0 { return estimate }
+  ratio_db = 10.0 * data_ratio(grid, estimate.response, burst).log10()
+  Estimate { ..estimate, data_ratio_db: min(ratio_db, max_data_ratio_db) }
+}
+
 // The response is the mean of what the test points say it is, and the noise is how far they scatter
 // around that. The sums are in F64, where no finite F32 can overflow them.
 pub simd fn measure(channel: Size, burst: [Sample]) -> Estimate {
   require burst.size >= block_size
-  claim result.test_points == 4 * (burst.size / 36)
+  claim result.test_points == 4 * (burst.size / 36) and result.data_ratio_db is none
 
   // Where nothing at all arrives, no signal is heard.
   claim if is_all_zero(burst) { result.is_silent() }

@@ -3,7 +3,7 @@
 
 import parallel
 import ./burst { BadBurst, Burst, all_usable, is_first_unusable }
-import ./estimate { Discount, Estimate, measure }
+import ./estimate { Discount, Estimate, measure_all }
 import ./grid { Grid, Sample }
 import ./layout { block_size, bytes_per_block }
 import ./loading { Margin, default_margin_db }
@@ -295,7 +295,7 @@ fn Plan.receive_channels(
       return :not_finite(channel * size + offset)
     }
 
-    estimate = burst.measure()
+    estimate = burst.measure(@grids[channel])
     count = burst.bit_count(@grids[channel])
     burst.score(@grids[channel], estimate, edit scores[at..at + count])
     estimates.push(estimate)
@@ -310,7 +310,7 @@ pub fn Reception.recommend(self, margin_db: Margin = default_margin_db) -> List<
   claim never panics
   claim result.size == @estimates.size
   claim every channel, grid in result {
-    loading.is_densest_allowed(grid, @estimates[channel].assured_snr_db(), margin_db)
+    loading.is_densest_met(grid, @estimates[channel], margin_db)
   }
 
   claim every channel, grid in result {
@@ -327,7 +327,14 @@ pub fn Reception.recommend(self, margin_db: Margin = default_margin_db) -> List<
   }
 
   discount = Discount.new(first.test_points)
-  @estimates.map(estimate => loading.densest_grid(discount.assured_snr_db(estimate), margin_db))
+
+  // As one loop, these three steps take five times as long.
+  var ratios = @estimates.map(estimate => discount.assured_snr_db(estimate))
+  for channel, estimate in @estimates {
+    ratios[channel] = loading.lower_ratio_db(ratios[channel], estimate.data_ratio_db)
+  }
+
+  ratios.map(ratio_db => loading.densest_grid(ratio_db, margin_db))
 }
 
 // How many bytes of a frame come before a channel's.
@@ -380,16 +387,18 @@ pub spec fn Plan.has_measured(
     and @fits(samples)
     and estimates.size == end - first
     and every channel in first..end {
-      identical(estimates[channel - first], measure(channel, samples.chunk(channel, 36 * @blocks)))
+      spec burst = samples.chunk(channel, 36 * @blocks)
+      identical(estimates[channel - first], measure_all(channel, @grids[channel], burst))
     }
 }
 
 pub spec fn Plan.has_scored(self, first: Int, end: Int, samples: [Sample], scores: [i8]) -> Bool {
   0 <= first <= end <= @grids.size and @fits(samples) and every channel in first..end {
+    spec grid = @grids[channel]
     spec burst = samples.chunk(channel, 36 * @blocks)
     spec from = 8 * (@bytes_before(channel) - @bytes_before(first))
     spec to = 8 * (@bytes_before(channel + 1) - @bytes_before(first))
     0 <= from <= to <= scores.size
-      and is_scored(@grids[channel], measure(channel, burst), burst, scores[from..to])
+      and is_scored(grid, measure_all(channel, grid, burst), burst, scores[from..to])
   }
 }

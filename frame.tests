@@ -115,6 +115,33 @@ test "a band is sounded and loaded, and a channel that fades is moved down until
   }
 }
 
+test "README.md's example" {
+  var rng = random.new(1)
+  channels = [8.0, 23.0, 38.0].map(snr_db => Channel.with_snr(snr_db, gain: 0.1, rotation: 2.0))
+  sounding = Plan.sounding(channels: 3, blocks: 64)
+  grids = sounding.receive(arrivals(sounding, [], channels, edit rng)).recommend()
+  plan = Plan { grids, blocks: 64 }
+  expect grids == [:off, :qam16, :qam256] and plan.capacity() == 3072
+
+  scores = plan.receive(arrivals(plan, "rain at noon", channels, edit rng)).scores
+  expect decide(scores)[..12] == "rain at noon".bytes
+}
+
+test "in Gaussian noise alone, the data ratio changes the advice at most 1 time in 100" {
+  set_time_limit(120s)
+  blocks = each(1, 2, 4, 16, 64, 256)
+  var rng = random.new(blocks), changed = 0
+  for at in 0..120 {
+    plan = Plan { grids: [data_grids[at % 6]], blocks }
+    channel = Channel.with_snr(10.0 + 40.0 * rng.float(), 0.2, 7.0 * rng.float())
+    reception = plan.receive(arrivals(plan, rng.bytes(plan.capacity()), [channel], edit rng))
+    by_assured = loading.densest_grid(reception.estimates[0].assured_snr_db())
+    changed += Int(reception.recommend()[0] != by_assured)
+  }
+
+  expect changed <= 1
+}
+
 test "a channel that turns during a burst is measured as noisy" {
   plan = Plan.sounding(1, 64)
   var samples = plan.transmit([]), rng = random.new(1)
@@ -178,7 +205,8 @@ fn expect_untuned_reception(plan: Plan, samples: [Sample], margin_db: Margin) {
     expect found.response.im.bits() == expected.response.im.bits()
     expect found.noise == expected.noise and found.test_points == expected.test_points
     expect found.assured_snr_db() == untuned.assured_snr_db(expected)
-    expect recommended[at] == loading.densest_grid(untuned.assured_snr_db(expected), margin_db)
+    lower_db = min(untuned.assured_snr_db(expected), found.data_ratio_db else F64.infinity())
+    expect recommended[at] == loading.densest_grid(lower_db, margin_db)
     scores.extend(untuned.scores(grid, expected, burst))
   }
 

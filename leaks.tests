@@ -39,7 +39,7 @@ test "a dead channel that hears only its neighbor is silent" {
 
   reception = plan.receive(samples)
   expect reception.recommend() == [:off, :qam4096]
-  expect reception.estimates[0].gain() == 0.0
+  expect reception.estimates[0].gain() == 0.0 and reception.estimates[0].data_ratio_db is none
   expect reception.scores[..reception.scores.size / 2].all(score => score == 0)
 }
 

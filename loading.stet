@@ -11,7 +11,8 @@ pub const default_margin_db: Margin = 3.0
 
 // Returns the densest grid that the channel surely supports with this margin, or `off`.
 pub fn recommend(estimate: Estimate, margin_db: Margin = default_margin_db) -> Grid {
-  claim is_densest_allowed(result, estimate.assured_snr_db(), margin_db)
+  claim never allocates
+  claim is_densest_met(result, estimate, margin_db)
 
   // No bits are sent over a silent channel, however low the margin.
   claim if estimate.is_silent() { result is :off }
@@ -19,7 +20,12 @@ pub fn recommend(estimate: Estimate, margin_db: Margin = default_margin_db) -> G
   // The discount never helps a channel over a margin that it was measured to be under.
   tested claim result is :off or estimate.snr_db() >= result.needed_snr_db + margin_db
 
-  densest_grid(estimate.assured_snr_db(), margin_db)
+  densest_grid(lower_ratio_db(estimate.assured_snr_db(), estimate.data_ratio_db), margin_db)
+}
+
+// Returns the ratio that the advice goes by.
+pub fn lower_ratio_db(assured_db: F64, data_ratio_db: F64?) -> F64 {
+  min(assured_db, data_ratio_db else F64.infinity())
 }
 
 // Returns the densest grid for a ratio of signal to noise that's known exactly, or `off`.
@@ -47,6 +53,19 @@ pub spec fn is_densest_allowed(chosen: Grid, snr_db: F64, margin_db: F64) -> Boo
   }
 }
 
+// The channel's assured ratio meets the grid's margin, and so does its data ratio, if it has one.
+pub spec fn meets_margin(estimate: Estimate, grid: Grid, margin_db: F64) -> Bool {
+  spec needed_db = grid.needed_snr_db + margin_db
+  estimate.assured_snr_db() >= needed_db
+    and (if estimate.data_ratio_db is some(ratio_db) { ratio_db >= needed_db })
+}
+
+pub spec fn is_densest_met(chosen: Grid, estimate: Estimate, margin_db: F64) -> Bool {
+  (chosen is :off or meets_margin(estimate, chosen, margin_db)) and every grid: Grid {
+    if meets_margin(estimate, grid, margin_db) { grid.bits_per_axis <= chosen.bits_per_axis }
+  }
+}
+
 // A worse channel, or a wider margin, never gets a denser grid.
 pub proof fn worse_is_never_denser(better_db: F64, worse_db: F64, narrow: Margin, wide: Margin) {
   require worse_db <= better_db, narrow <= wide
@@ -58,8 +77,5 @@ pub proof fn worse_is_never_denser(better_db: F64, worse_db: F64, narrow: Margin
 }
 
 pub proof fn silence_is_off(estimate: Estimate, chosen: Grid, margin_db: Margin) {
-  claim if estimate.is_silent()
-      and is_densest_allowed(chosen, estimate.assured_snr_db(), margin_db) {
-    chosen is :off
-  }
+  claim if estimate.is_silent() and is_densest_met(chosen, estimate, margin_db) { chosen is :off }
 }

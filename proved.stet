@@ -5,8 +5,8 @@ part proofs/leaks, proofs/round_trip
 
 import ./deciding { are_signs_of, decide }
 import ./estimate {
-  Estimate, is_close, is_image, is_near, is_ordinary, is_steady, is_true_to, measure, power_is_near,
-  size_of,
+  Estimate, is_close, is_image, is_near, is_ordinary, is_steady, is_true_to, measure_all,
+  power_is_near, size_of,
 }
 import ./frame { Plan, Reception }
 import ./grid { Grid, Sample, label_has_one, position_of }
@@ -69,11 +69,11 @@ pub proof fn burst_comes_back(
 ) {
   require is_noiseless(sent, heard),
     carries(channel, on, sent, bytes),
-    is_scored(on, measure(channel, heard), heard, scores)
+    is_scored(on, measure_all(channel, on, heard), heard, scores)
   claim scores.size == 8 * bytes.size
     and every at in 0..scores.size { (scores[at] < 0) == is_one(bytes, at) }
 
-  spec measured = measure(channel, heard)
+  spec measured = measure_all(channel, on, heard)
 
   // The test points agree, so the measurement finds the channel.
   prove is_steady(channel, heard) and is_true_to(measured, heard[0])

@@ -63,9 +63,11 @@ pub fn densest_grid(snr_db: F64, margin_db: Margin = default_margin_db) -> Grid 
   loading.densest_grid(snr_db, margin_db)
 }
 
-// Returns the densest grid that a measured channel surely supports with this margin, or `off`.
+// Returns the densest grid that a measured channel surely supports with this margin, or `off`. It
+// goes by the lower of the assured ratio and the data ratio.
 pub fn recommend(measured: Estimate, margin_db: Margin = default_margin_db) -> Grid {
-  claim loading.is_densest_allowed(result, measured.assured_snr_db(), margin_db)
+  claim never allocates
+  claim loading.is_densest_met(result, measured, margin_db)
 
   loading.recommend(measured, margin_db)
 }

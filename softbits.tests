@@ -8,7 +8,7 @@ test "one channel, in the caller's own buffers" {
   map_bits(0, :qam4, "sixteen letters.", edit samples)
 
   arrived = Burst.new(0, samples)
-  measured = arrived.measure()
+  measured = arrived.measure(:qam4)
   arrived.score(:qam4, measured, edit scores)
   expect decide(scores) == "sixteen letters.".bytes
 
@@ -24,6 +24,9 @@ test "given its number, the calls for one channel agree with a frame's" (seed: u
   sent = plan.transmit(payload)
   var heard = copy sent
   Channel.with_snr(60.0 * rng.float(), 0.3, 7.0 * rng.float()).carry(edit heard, edit rng)
+
+  // A few crackles, so that on some channels it's the data ratio that decides.
+  for _ in 0..3 { heard[rng.below(heard.size)].re = 3.0 }
   reception = plan.receive(heard)
 
   var at = 0
@@ -34,7 +37,7 @@ test "given its number, the calls for one channel agree with a frame's" (seed: u
     expect samples == sent.chunk(channel, samples.size)
 
     arrived = Burst.new(channel, heard.chunk(channel, samples.size))
-    measured = arrived.measure()
+    measured = arrived.measure(on)
     expect measured == reception.estimates[channel]
     expect recommend(measured) == reception.recommend()[channel]
 
@@ -52,7 +55,7 @@ test "whatever was measured can be simulated" (seed: u32) {
     noise: each(0.0, 10.0.pow(164.0 * rng.float() - 94.0)),
   }
 
-  measured = Burst.new(0, sounding(channel, 2, edit rng)).measure()
+  measured = Burst.new(0, sounding(channel, 2, edit rng)).measure(:off)
   replay = Channel.with_snr(measured.snr_db(), measured.gain(), measured.rotation())
   expected = if measured.gain() == 0.0 { 0.0 } else { measured.noise }
   expect replay.noise.is_near(expected, 1e-9 * expected)

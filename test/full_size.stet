@@ -16,10 +16,19 @@ fn main() -> u8 {
     channel.carry(edit samples[at * size..(at + 1) * size], edit rng)
   }
 
-  scores = plan.receive(samples).scores
+  reception = plan.receive(samples)
+  scores = reception.scores
   if softbits.decide(scores) != payload or scores.any(score => score != 127 and score != -127) {
     Log.line("without noise, the payload didn't come back with full confidence")
     return 1
+  }
+
+  for at, estimate in reception.estimates {
+    expected: F64? = if plan.grids[at] is :off { none } else { 60.0 }
+    if estimate.data_ratio_db != expected {
+      Log.line("without noise, channel {at} has the wrong data ratio")
+      return 1
+    }
   }
 
   // Whichever core finds a bad sample first, the earliest in the frame is the one that's reported.

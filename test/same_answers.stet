@@ -6,16 +6,16 @@ import softbits { Grid, Plan, Sample }
 import softbits/simulator { Channel }
 
 // Each shape's channels and blocks, and the digest of its answers from the untuned package, with
-// today's test points.
+// today's test points and the data ratio of plain.tests.
 const shapes: List<(Size, Size, u64)> = [
   (0, 1, 1),
   (1, 1, 11335243410490199939),
   (7, 3, 5731007555521362758),
-  (256, 64, 18093309470149467389),
-  (1024, 16, 15237427168160363139),
-  (9001, 1, 6117094808479896428),
-  (333, 7, 17322256827198451230),
-  (5, 3001, 11944128594648143750),
+  (256, 64, 7946034487003652979),
+  (1024, 16, 8275590580127849933),
+  (9001, 1, 5514423131317390629),
+  (333, 7, 17863372874505494044),
+  (5, 3001, 8988242936317735716),
 ]
 
 fn mix(edit digest: u64, number: u64) {
