@@ -1,13 +1,7 @@
 # Notes
 
 ## Open questions about the spec
-- **Should scores allow for a short burst?** They take the measurement as exact, so a burst of a few blocks overstates its odds on a faded channel. The alternative is to discount them, as recommendations are.
-- **What is "the required signal margin"?** The spec gives no numbers. Here each grid needs the signal-to-noise ratio at which at most 1 raw bit in 1,000 is wrong, and the caller's margin, 3 dB by default, goes on top.
-- **"Never assigned a denser grid" than what?** Here, than the densest grid whose margin the channel meets. So a channel that falls below the margin of its present grid is moved down, or turned off.
-- **How can "never" hold, when noise is only estimated?** It's exact for the measurement. For the true channel it can only be a chance, so the measurement is discounted until that's under one in a million, in Gaussian noise.
-- **Can bits come back at any gain at all?** Only while an F32 can hold the samples. Under a gain of about 1e-43 the points of the densest grid run together before the package sees them. That rounding counts as noise, so the scores fall and a sparser grid is recommended.
-- **Must it talk to an existing radio?** The spec names no standard, so the layout of bits and test points is this package's own.
-- **How large may a plan be?** The spec gives no limit, so there's none, and `transmit` panics if a frame doesn't fit in memory. With a limit, it could refuse a damaged plan.
+None.
 
 ## Rules that must always hold
 1. Without noise, every bit comes back exactly, at every density, whatever the channel's rotation, and at any gain at which an F32 keeps the points apart.
@@ -21,6 +15,13 @@
 9. Given a channel's number and grid, the calls for one channel agree with a whole frame's.
 
 ## Other rules
+- A grid's required margin is the ratio of signal to noise at which at most 1 raw bit in 1,000 is wrong, plus the caller's margin, which is 3 dB by default.
+- A channel that falls below the margin of its present grid is moved down to the densest whose margin it meets, or turned off.
+- "Never" is exact for what's measured. For the true channel it can only be a chance, so the assured ratio is discounted until that's under one in a million, in Gaussian noise.
+- Scores take the measurement as exact, and aren't discounted for a short burst.
+- Under a gain of about 1e-43, an F32 can't keep the points of the densest grid apart. That rounding counts as noise, so the scores fall and a sparser grid is recommended.
+- The layout of bits and test points is this package's own, and follows no radio standard.
+- A plan has no size limit, so `transmit` panics if a frame doesn't fit in memory.
 - A measured ratio of signal to noise stops at 60 dB, so a link without noise reports 60 dB and a little noise. Under a gain of about 3e-42 it reports less, for the rounding of its samples.
 - The discount for luck comes off that 60 dB, so at the default margin a burst of one block never gets more than `qam256`.
 - Under -60 dB, a channel counts as silent: its gain is 0, its ratio is minus infinity, its scores are all 0, and it's recommended `off`.
