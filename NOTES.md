@@ -4,20 +4,21 @@
 None.
 
 ## Rules that must always hold
-1. Without noise, every bit comes back exactly, at every density, whatever the channel's rotation, and at any gain at which an F32 keeps the points apart.
-2. A confidence score is within one step of what a plain search for the nearest points gives.
+1. Without noise, every bit comes back exactly, at every density, whatever the channel's rotation, and at any gain at which an F32 keeps the points apart. When following, that holds at any drift from -0.04 to 0.04, in bursts of two blocks to a million.
+2. A confidence score is within one step of what a plain search for the nearest points gives, as the measured gain, rotation and any measured drift would deliver them.
 3. A score never wraps around: however strong the signal or wild the sample, it stops at 127 or -127 with the right sign.
 4. A channel never gets a grid whose margin is above its assured ratio or its data ratio.
 5. A channel isn't held back either: it gets the densest grid whose margin both of them meet.
 6. Samples that can't be used are refused, and never turned into confident bits.
-7. A leak from one channel up to three away is never measured as gain, at any burst length. Nor are leaks from both next neighbors at once.
-8. Scores, and the measured gain, rotation, noise and assured ratio, come from the test points alone.
-9. Given a channel's number and grid, the calls for one channel agree with a whole frame's.
+7. A leak from one channel up to three away is never measured as gain, at any burst length. Nor are leaks from both next neighbors at once. When following, that holds for channels that share a drift.
+8. Scores, and the measured gain, rotation, drift, noise and assured ratio, come from the test points alone.
+9. Given a channel's number and grid, the calls for one channel agree with a whole frame's, whether or not they follow drift.
+10. Following drift is the receiver's choice alone. It changes nothing on the air, no refusal, and no answer for a caller who doesn't ask.
 
 ## Other rules
 - A grid's required margin is the ratio of signal to noise at which at most 1 raw bit in 1,000 is wrong, plus the caller's margin, which is 3 dB by default.
 - A channel that falls below the margin of its present grid is moved down to the densest whose margin it meets, or turned off.
-- "Never" is exact for what's measured. For the true channel it can only be a chance, so the assured ratio is discounted until that's under one in a million, in Gaussian noise.
+- "Never" is exact for what's measured. For the true channel it can only be a chance, so the assured ratio is discounted until that's under one in a million, in Gaussian noise. It's discounted further if a drift was measured too.
 - Scores take the measurement as exact, and aren't discounted for a short burst.
 - Under a gain of about 1e-43, an F32 can't keep the points of the densest grid apart. That rounding counts as noise, so the scores fall and a sparser grid is recommended.
 - The layout of bits and test points is this package's own, and follows no radio standard.
@@ -30,3 +31,6 @@ None.
 - One sample that isn't finite refuses its whole frame, even on a channel that's off, and the failure gives its index.
 - `decide` reads a score of 0 as a 0, and pads a last partial byte with zeros.
 - A recommendation depends on one frame alone, so a channel near a threshold may alternate between two grids.
+- When following, the rotation is the first sample's, and the gain, noise, data ratio and scores are those of the burst with the measured drift undone.
+- A silent channel has no drift to read. Nor does a burst of one block, which gets the same answers as without following.
+- A drift that's too fast to follow counts as noise. One of over 0.12 either way may pass for a slow one.
