@@ -292,7 +292,7 @@ pub spec fn is_near(x: F64, target: F64, fraction: F64, size: F64) -> Bool {
 // A row has `re` and then `im` for each of a block's test points, in the order that they arrive.
 const row_size = 2 * test_points_per_block
 
-type Row = [F64; row_size]
+pub type Row = [F64; row_size]
 
 // Adds up a row's `re` parts if `axis` is 0, and its `im` parts if it's 1.
 inline fn total(row: Row, axis: Int) -> F64 {
@@ -319,7 +319,7 @@ const divisors = List.filled_by(test_pattern_blocks, row => {
 
 // Returns each of a block's test points as it arrived, divided by what was sent. That's only a
 // quarter turn, so it's exact.
-inline fn responses(channel: Size, burst: [Sample], block: Size) -> Row {
+pub inline fn responses(channel: Size, burst: [Sample], block: Size) -> Row {
   proved require (block + 1) * block_size <= burst.size
   claim every k in 0..row_size {
     identical(result[k], F64(response_part(channel, burst, block, k)))

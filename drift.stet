@@ -1,0 +1,115 @@
+// Finds a channel's drift from a burst's test points.
+//
+// It goes by how each block's sum of test points turns from block to block, and never by how they
+// turn within a block. At the true drift, a nearby channel's leak adds nothing to those sums.
+
+import ./complex { Complex }
+import ./estimate { responses }
+import ./grid { Sample }
+import ./layout { block_size, test_points_per_block }
+
+// Drifts of up to 0.04 radians a sample have to be followed, and this leaves room for noise in
+// measuring them. It can't be much more, since a drift of 0.12 looks like one of -0.0545.
+const fastest_drift = 0.053
+
+// Each rough pass compares groups of this many times as many blocks as the one before.
+const growth = 4
+
+// The search ends when a correction turns the ends of the burst by less than this many radians.
+// That usually takes one or two, but noise alone may never settle.
+const settled_angle = 0.01
+const most_corrections = 6
+
+// Returns the drift in radians a sample, or 0 if it's too fast to follow.
+//
+// Neighboring blocks show the drift roughly, but can't be a whole turn out. Longer groups show it
+// more finely, once what's known so far is undone. So each pass starts from the one before, and
+// none needs any memory.
+pub fn find_drift(channel: Size, burst: [Sample]) -> F64 {
+  require burst.size >= 2 * block_size
+  claim result.abs() <= 0.053
+
+  blocks = burst.size / block_size
+  var drift = 0.0, span = 1
+  while 2 * span <= blocks {
+    invariant span >= 1
+
+    drift += turn_between_groups(channel, burst, drift, span) / F64(span * block_size)
+    span *= growth
+  }
+
+  for _ in 0..most_corrections {
+    angle = turn_to_end(channel, burst, drift)
+    drift += 2.0 * angle / F64(burst.size)
+    if angle.abs() < settled_angle { break }
+  }
+
+  if drift.abs() <= fastest_drift { drift } else { 0.0 }
+}
+
+// With this drift undone, returns how far each group of `span` blocks is turned from the last.
+simd fn turn_between_groups(channel: Size, burst: [Sample], drift: F64, span: Size) -> F64 {
+  proved require span >= 1
+
+  var turns = TestTurns.new(drift)
+  var total = Complex {}, group = Complex {}, before = Complex {}, left = span
+  for block in 0..burst.size / block_size {
+    invariant 1 <= left <= span
+
+    group = group.plus(sum_of(turns.undo_next(channel, burst, block)))
+    left -= 1
+    if left == 0 {
+      total = total.plus(group.turned_back(before))
+      (before, group, left) = (group, Complex {}, span)
+    }
+  }
+
+  total.angle()
+}
+
+// With this drift undone, returns how far the burst still turns from its middle to its end, by the
+// straight line that best fits its blocks' angles.
+simd fn turn_to_end(channel: Size, burst: [Sample], drift: F64) -> F64 {
+  blocks = burst.size / block_size
+  count = F64(blocks)
+  var turns = TestTurns.new(drift), total = Complex {}, moment = Complex {}
+  for block in 0..blocks {
+    sum = sum_of(turns.undo_next(channel, burst, block))
+    total = total.plus(sum)
+    moment = moment.plus(sum.scaled(F64(block) - (count - 1.0) / 2.0))
+  }
+
+  // For a small turn this is just their ratio, but it stays small when the total is near 0.
+  (6.0 * count * moment.turned_back(total).im).atan2((count * count - 1.0) * total.power())
+}
+
+type Points = [Complex; test_points_per_block]
+
+inline fn sum_of(points: Points) -> Complex {
+  points[0].plus(points[1]).plus(points[2].plus(points[3]))
+}
+
+// How far a drift has turned a block's test points. It starts at a burst's first block.
+type TestTurns { points: Points, per_block: Complex }
+
+inline fn TestTurns.new(drift: F64) -> TestTurns {
+  per_sample = Complex.turn(drift)
+  var points = [Complex { re: 1.0 }; test_points_per_block]
+  for k in 1..test_points_per_block { points[k] = points[k - 1].times(per_sample) }
+  TestTurns { points, per_block: Complex.turn(F64(block_size) * drift) }
+}
+
+// Returns what each of the block's test points says that the first sample's response is, and moves
+// on to the next block.
+inline fn TestTurns.undo_next(edit self, channel: Size, burst: [Sample], block: Size) -> Points {
+  proved require (block + 1) * block_size <= burst.size
+
+  row = responses(channel, burst, block)
+  var undone = [Complex {}; test_points_per_block]
+  for k in 0..test_points_per_block {
+    undone[k] = Complex { re: row[2 * k], im: row[2 * k + 1] }.turned_back(@points[k])
+    @points[k] = @points[k].times(@per_block)
+  }
+
+  undone
+}
