@@ -9,6 +9,12 @@ pub inline fn Complex.of(sample: Sample) -> Complex {
   Complex { re: F64(sample.re), im: F64(sample.im) }
 }
 
+// Turning the largest samples can take one of their parts beyond what an F32 holds.
+pub inline fn Complex.nearest_sample(self) -> Sample {
+  most = F64(F32.max_value())
+  Sample { re: F32(@re.clamp(-most, most)), im: F32(@im.clamp(-most, most)) }
+}
+
 // Multiplying by this turns a number counterclockwise by `angle` radians.
 pub inline fn Complex.turn(angle: F64) -> Complex { Complex { re: angle.cos(), im: angle.sin() } }
 

@@ -1,4 +1,4 @@
-// Finds a channel's drift from a burst's test points.
+// Finds a channel's drift from a burst's test points, and measures them with it undone.
 //
 // It goes by how each block's sum of test points turns from block to block, and never by how they
 // turn within a block. At the true drift, a nearby channel's leak adds nothing to those sums.
@@ -81,6 +81,30 @@ simd fn turn_to_end(channel: Size, burst: [Sample], drift: F64) -> F64 {
 
   // For a small turn this is just their ratio, but it stays small when the total is near 0.
   (6.0 * count * moment.turned_back(total).im).atan2((count * count - 1.0) * total.power())
+}
+
+// Returns the first sample's response and the noise, as `estimate.measure` would for the burst with
+// this drift undone.
+pub simd fn response_and_noise(channel: Size, burst: [Sample], drift: F64) -> (Sample, F64) {
+  blocks = burst.size / block_size
+  count = F64(blocks * test_points_per_block)
+  start = TestTurns.new(drift)
+
+  var turns = copy start, total = Complex {}
+  for block in 0..blocks {
+    total = total.plus(sum_of(turns.undo_next(channel, burst, block)))
+  }
+
+  response = total.scaled(1.0 / count).nearest_sample()
+  opposite = Complex.of(response).scaled(-1.0)
+  turns = copy start
+  var scatter = [0.0; test_points_per_block]
+  for block in 0..blocks {
+    points = turns.undo_next(channel, burst, block)
+    for k in 0..test_points_per_block { scatter[k] += points[k].plus(opposite).power() }
+  }
+
+  (response, scatter.sum() / (count - 1.0))
 }
 
 type Points = [Complex; test_points_per_block]

@@ -3,6 +3,7 @@
 part proofs/estimate, proofs/steady
 
 import ./data_ratio { data_ratio }
+import ./drift { find_drift, response_and_noise }
 import ./grid { Grid, Sample }
 import ./layout { block_size, pattern_row, test_pattern_blocks, test_points, test_points_per_block }
 
@@ -25,9 +26,15 @@ const risk = 1e-6
 // Half of the risk is that the noise measured low, and half that the gain measured high.
 const surprise = -(risk / 2.0).ln()
 
+const ln_2 = 2.0.ln()
+
+// On average, the error in a measured drift moves a data point by at most this many times the power
+// that the error in the response does. That's for two blocks, and it falls to a half for many.
+const drift_error = 1.13
+
 pub type Estimate {
   // What the channel multiplies each point by, which is both its gain and its rotation. It's zero
-  // if no signal was heard.
+  // if no signal was heard. If there's a drift, it's the first sample's.
   pub readonly response: Sample,
 
   // The mean power of the noise in a sample.
@@ -40,11 +47,17 @@ pub type Estimate {
   // point of its grid, in decibels. It stops at 60 dB, and has no discount for luck. It's none if
   // the channel is off or silent.
   pub readonly data_ratio_db: F64? = none,
+
+  // How many radians further each sample is turned than the one before, counterclockwise. It's none
+  // if the receiver didn't follow it, the channel is silent or the burst has just one block. It's 0
+  // if it was too fast to follow, and then it counts as noise.
+  pub readonly drift: F64? = none,
 }
   claim @test_points >= 1
   // The ratio stops at 60 dB, give or take rounding.
   claim if 1e-48 <= @response.power() <= 1e78 { not (@response.power() / @noise > 1.001e6) }
   claim if @data_ratio_db is some(ratio_db) { not (ratio_db > 60.0) }
+  claim if @drift is not none { @test_points >= 8 }
 
 // Brings a measurement into the range above.
 internal fn Estimate.of(response: Sample, noise: F64, test_points: Size) -> Estimate {
@@ -66,7 +79,8 @@ pub spec fn Estimate.is_silent(self) -> Bool { @response.power() == 0.0 }
 // The factor by which the channel scales a point's distance from the center.
 pub fn Estimate.gain(self) -> F64 { @response.power().sqrt() }
 
-// The angle by which the channel turns a point counterclockwise, in radians from -pi to pi.
+// The angle by which the channel turns a point counterclockwise, in radians from -pi to pi. If
+// there's a drift, it's the first sample's.
 pub fn Estimate.rotation(self) -> F64 { F64(@response.im).atan2(F64(@response.re)) }
 
 // The measured ratio of signal to noise in decibels, or minus infinity if no signal was heard.
@@ -79,30 +93,57 @@ internal fn Estimate.snr(self) -> F64 {
 
 // The ratio of signal to noise that the channel can be trusted to have, in decibels, or minus
 // infinity. A few test points can be lucky, so this is lower than `snr_db`: by about 3.5 dB for 64
-// of them, 1.7 dB for 256 and 0.8 dB for 1,024. With Gaussian noise, the chance that the channel is
-// really worse is under one in a million.
+// of them, 1.7 dB for 256 and 0.8 dB for 1,024, and a little more if they showed the drift too.
+// With Gaussian noise, the chance that the channel is really worse is under one in a million.
 pub fn Estimate.assured_snr_db(self) -> F64 {
   claim if @is_silent() { result == -F64.infinity() }
 
   // `Discount.assured_snr` proves this of the plain ratios, but the prover can't follow `log10`.
   tested claim not (result > @snr_db())
 
-  Discount.new(@test_points).assured_snr_db(self)
+  Discount.new(@test_points, with_drift: @drift is not none).assured_snr_db(self)
 }
 
 // The allowance for luck in a number of test points. It's slow to work out, and all of a frame's
 // channels have the same one.
-internal type Discount { internal readonly test_points: Size, noise_fraction: F64, gain_error: F64 }
-  claim @test_points >= 1 and 0.0 <= @noise_fraction <= 1.0 and 1e-8 <= @gain_error <= 4.0
+internal type Discount {
+  internal readonly test_points: Size,
+  internal readonly with_drift: Bool,
+  noise_fraction: F64,
+  gain_error: F64,
 
-internal fn Discount.new(test_points: Size) -> Discount {
-  proved require test_points >= 1
+  // Errors in the measurement move each point too, as this many times the noise would.
+  noise_growth: F64,
+}
+  claim 0.0 <= @noise_fraction <= 1.0 and 1e-8 <= @gain_error <= 4.0 and 1.0 <= @noise_growth <= 2.0
+
+internal fn Discount.new(test_points: Size, with_drift: Bool) -> Discount {
+  proved require test_points >= (if with_drift { 8 } else { 1 })
 
   count = F64(test_points)
+  if not with_drift {
+    return Discount {
+      test_points,
+      with_drift,
+      noise_fraction: least_noise_fraction(count - 1.0, surprise),
+      gain_error: (surprise / count).sqrt(),
+      noise_growth: 1.0 + 1.0 / count,
+    }
+  }
+
+  // The search could have settled on any drift at which the noise happened to look like signal. By
+  // Rice's formula, that gives luck fewer chances than there are test points. So the risk is shared
+  // among that many, rounded up to a power of 2.
+  surprise_at_any = surprise + ln_2 * F64((test_points - 1).bit_width())
+
+  // Fitting the drift absorbs another half of a point's worth of the noise.
+  left = count - 1.5
   Discount {
     test_points,
-    noise_fraction: least_noise_fraction(count - 1.0),
-    gain_error: (surprise / count).sqrt(),
+    with_drift,
+    noise_fraction: least_noise_fraction(left, surprise_at_any) * (left / (count - 1.0)),
+    gain_error: (surprise_at_any / count).sqrt(),
+    noise_growth: 1.0 + (1.0 + drift_error) / count,
   }
 }
 
@@ -115,7 +156,7 @@ internal fn Discount.assured_snr_db(self, estimate: Estimate) -> F64 {
 
 // Returns none if luck could account for all of the signal.
 fn Discount.assured_snr(self, estimate: Estimate) -> F64? {
-  require estimate.test_points == @test_points
+  require estimate.test_points == @test_points, (estimate.drift is not none) == @with_drift
   claim if estimate.is_silent() { result is none }
 
   // It's never more than was measured.
@@ -125,16 +166,15 @@ fn Discount.assured_snr(self, estimate: Estimate) -> F64? {
   if amplitude <= 0.0 { return none }
 
   proof discount_lowers(estimate.snr(), @noise_fraction, @gain_error)
-  proof dividing_lowers(amplitude * amplitude, 1.0 + 1.0 / F64(@test_points))
+  proof dividing_lowers(amplitude * amplitude, @noise_growth)
 
-  // The error in the measured response moves each point too, as a little more noise would.
-  amplitude * amplitude / (1.0 + 1.0 / F64(@test_points))
+  amplitude * amplitude / @noise_growth
 }
 
 // Returns a fraction r such that the mean power of n samples of noise is under r times its true
-// power with a chance of at most exp(-surprise). By Chernoff's bound, that chance is at most
+// power with a chance of at most exp(-rarity). By Chernoff's bound, that chance is at most
 // exp(-n (r - 1 - ln r)).
-fn least_noise_fraction(n: F64) -> F64 {
+fn least_noise_fraction(n: F64, rarity: F64) -> F64 {
   claim 0.0 <= result <= 1.0
 
   var safe = 0.0, unsafe = 1.0
@@ -142,7 +182,7 @@ fn least_noise_fraction(n: F64) -> F64 {
     invariant 0.0 <= safe <= 1.0 and 0.0 <= unsafe <= 1.0
 
     r = (safe + unsafe) / 2.0
-    if n * (r - 1.0 - r.ln()) >= surprise { safe = r } else { unsafe = r }
+    if n * (r - 1.0 - r.ln()) >= rarity { safe = r } else { unsafe = r }
   }
 
   safe
@@ -162,11 +202,28 @@ pub fn measure_all(channel: Size, grid: Grid, burst: [Sample]) -> Estimate {
   Estimate { ..estimate, data_ratio_db: min(ratio_db, max_data_ratio_db) }
 }
 
+// Finds the drift, and then measures the test points with it undone.
+pub fn measure_following(channel: Size, burst: [Sample]) -> Estimate {
+  require burst.size >= block_size
+  claim result.test_points == 4 * (burst.size / 36) and result.data_ratio_db is none
+  claim (result.drift is none) == (burst.size < 72 or result.is_silent())
+  claim if burst.size < 72 { identical(result, measure(channel, burst)) }
+
+  blocks = burst.size / block_size
+  if blocks == 1 { return measure(channel, burst) }
+
+  drift = find_drift(channel, burst)
+  (response, noise) = response_and_noise(channel, burst, drift)
+  estimate = Estimate.of(response, noise, blocks * test_points_per_block)
+  if estimate.response.power() == 0.0 { estimate } else { Estimate { ..estimate, drift } }
+}
+
 // The response is the mean of what the test points say it is, and the noise is how far they scatter
 // around that. The sums are in F64, where no finite F32 can overflow them.
 pub simd fn measure(channel: Size, burst: [Sample]) -> Estimate {
   require burst.size >= block_size
   claim result.test_points == 4 * (burst.size / 36) and result.data_ratio_db is none
+  claim result.drift is none
 
   // Where nothing at all arrives, no signal is heard.
   claim if is_all_zero(burst) { result.is_silent() }

@@ -1,5 +1,6 @@
 import random
 import ./helpers { sounding, zero }
+import ./plain
 import ./simulator { Channel }
 
 test "a measurement, worked by hand" {
@@ -82,11 +83,79 @@ test "the assured ratio is below the measured one" (level: u8, blocks: u32) {
 // distribution, whose lower tail is the upper tail of a Poisson sum.
 test "the chance that the noise measures under its least fraction is within the risk" {
   n = each(3, 7, 63, 255, 4095)
-  total = F64(n) * least_noise_fraction(F64(n))
+  total = F64(n) * least_noise_fraction(F64(n), surprise)
   var chance = 0.0
   for k in n..2 * n + 50 {
     chance += (F64(k) * total.ln() - total - F64(k + 1).ln_gamma()).exp()
   }
 
   expect 2e-8 < chance <= 5e-7
+}
+
+test "following measures what's left when the measured drift is undone" (seed: u32) {
+  var rng = random.new(seed)
+  (gain, drift) = (10.0.pow(60.0 * rng.float() - 30.0), 0.08 * rng.float() - 0.04)
+  channel = Channel.with_snr(60.0 * rng.float() - 10.0, gain, 7.0 * rng.float(), drift)
+  number = rng.below(9)
+  burst = sounding(channel, 2 + rng.below(40), edit rng, number)
+
+  found = measure_following(number, burst)
+  expected = measure(number, plain.without_drift(burst, found.drift else panic("it has no drift")))
+  expect F64(found.response.re).is_near(F64(expected.response.re), 1e-6 * gain)
+  expect F64(found.response.im).is_near(F64(expected.response.im), 1e-6 * gain)
+  expect (found.noise / expected.noise).is_near(1.0, 1e-4)
+  expect found.test_points == expected.test_points
+  expect found.assured_snr_db() < expected.assured_snr_db()
+    or found.assured_snr_db() == -F64.infinity()
+}
+
+test "silence has no drift to read, and nor has a burst of one block" {
+  silence = measure_following(0, List.filled(each(72, 720), zero))
+  expect silence.gain() == 0.0 and silence.drift is none
+
+  var rng = random.new(1)
+  burst = sounding(Channel.with_snr(30.0, drift: 0.01), 1, edit rng)
+  expect measure_following(0, burst) == measure(0, burst) and measure(0, burst).drift is none
+}
+
+test "a response that's too large for an F32 once the drift is undone stays finite" {
+  most = F32.max_value()
+  var burst = List.filled(72, zero)
+  for block, (re, im) in [(most, F32(0)), (most, most)] {
+    for k, sent in test_points(block) {
+      burst[36 * block + k] = Sample {
+        re: re * sent.re - im * sent.im,
+        im: re * sent.im + im * sent.re,
+      }
+    }
+  }
+
+  estimate = measure_following(0, burst)
+  expect estimate.response.re == most
+  expect estimate.gain().is_finite() and estimate.noise.is_finite()
+}
+
+fn followed_at(snr_db: F64, test_points: Size) -> Estimate {
+  require test_points >= 8
+
+  Estimate { ..estimate_at(snr_db, test_points), drift: 0.0 }
+}
+
+test "measuring the drift too earns a larger discount" {
+  for (test_points, discount) in [(8, 16.7), (64, 4.0), (256, 1.9), (1024, 0.9), (1 << 40, 0.0)] {
+    expect followed_at(60.0, test_points).assured_snr_db().is_near(60.0 - discount, 0.15)
+  }
+}
+
+// As above, but with half a point less of noise, and a chance for each test point.
+test "with a drift, the chance that the noise measures too low is still within the risk" {
+  count = each(8, 12, 64, 68, 256, 4096)
+  total = F64(count - 1) * Discount.new(count, with_drift: true).noise_fraction
+  var chance = 0.0
+  for step in 0..count + 50 {
+    k = F64(count + step) - 1.5
+    chance += (k * total.ln() - total - (k + 1.0).ln_gamma()).exp()
+  }
+
+  expect 1e-8 < chance * F64(count) <= 5e-7
 }

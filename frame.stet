@@ -326,10 +326,16 @@ pub fn Reception.recommend(self, margin_db: Margin = default_margin_db) -> List<
     return @estimates.map(estimate => loading.recommend(estimate, margin_db))
   }
 
-  discount = Discount.new(first.test_points)
+  // Even in a frame that was followed, a silent channel has no drift.
+  steady = Discount.new(first.test_points, with_drift: false)
+  has_drift = @estimates.any(estimate => estimate.drift is not none)
+  followed = if has_drift { Discount.new(first.test_points, with_drift: true) } else { steady }
 
   // As one loop, these three steps take five times as long.
-  var ratios = @estimates.map(estimate => discount.assured_snr_db(estimate))
+  var ratios = @estimates.map(estimate => {
+    (if estimate.drift is none { steady } else { followed }).assured_snr_db(estimate)
+  })
+
   for channel, estimate in @estimates {
     ratios[channel] = loading.lower_ratio_db(ratios[channel], estimate.data_ratio_db)
   }

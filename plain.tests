@@ -41,6 +41,17 @@ pub fn bytes_for_every_point(grid: Grid) -> List<u8> {
   bytes
 }
 
+// Returns the burst with a drift undone, and rounded to F32s again.
+pub fn without_drift(burst: [Sample], drift: F64) -> List<Sample> {
+  List.filled_by(burst.size, at => {
+    (re, im, angle) = (F64(burst[at].re), F64(burst[at].im), -drift * F64(at))
+    Sample {
+      re: F32(re * angle.cos() - im * angle.sin()),
+      im: F32(re * angle.sin() + im * angle.cos()),
+    }
+  })
+}
+
 // Scores one sample by measuring its distance to every point of the grid, as the channel would have
 // delivered that point. The result is indexed by axis and then by depth.
 pub fn scores(grid: Grid, response: Sample, noise: F64, sample: Sample) -> List<List<Int>> {
