@@ -6,6 +6,7 @@
 
 import ./grid { Grid, Sample }
 import ./layout { block_size, coordinates, data_points_per_block, test_points_per_block }
+import ./tracking { Tracker }
 
 // An F32 sum is passed on to an F64 after this many blocks, before its rounding can matter.
 const blocks_per_sum = 64
@@ -39,6 +40,29 @@ pub fn data_ratio(grid: Grid, response: Sample, burst: [Sample]) -> F64 {
   quick = cells.squares_in_f32(burst)
   squares = if quick.is_finite() { quick } else { cells.squares_in_f64(burst) }
   power * F64(burst.size / block_size * data_points_per_block) / squares
+}
+
+// The same for a channel that drifts, where `response` is the first sample's.
+pub simd fn drifting_data_ratio(grid: Grid, response: Sample, drift: F64, burst: [Sample]) -> F64 {
+  claim never allocates
+  claim never panics
+
+  tracker = Tracker.new(grid, response, drift)
+  last = F64((1 << grid.bits_per_axis) - 1)
+  blocks = burst.size / block_size
+  var sums = [0.0; 16]
+  for block in 0..blocks {
+    places = tracker.places(burst, block)
+    for part in 0..coordinates / sums.size {
+      for k in 0..sums.size {
+        x = (places[sums.size * part + k] + last) / 2.0
+        off = x - x.clamp(0.0, last).round_half_even()
+        sums[k] = off.mul_add(off, sums[k])
+      }
+    }
+  }
+
+  grid.mean_power() / 4.0 * F64(blocks * data_points_per_block) / sums.sum()
 }
 
 // Adds up the squared distances. If anything overflows, the result isn't finite.

@@ -11,11 +11,12 @@ fn arrival(grid: Grid, blocks: Size, channel: Channel, edit rng: random.Rng) -> 
   burst
 }
 
-fn expect_plain_ratio(grid: Grid, burst: [Sample]) {
-  estimate = measure_all(0, grid, burst)
+fn expect_plain_ratio(grid: Grid, burst: [Sample], follow_drift: Bool = false) {
+  estimate = measure_all(0, grid, burst, follow_drift)
   expect (estimate.data_ratio_db is none) == (estimate.gain() == 0.0)
   if estimate.data_ratio_db is some(found) {
-    expect found.is_near(plain.data_ratio_db(grid, estimate.response, burst), 0.05)
+    expected = plain.data_ratio_db(grid, estimate.response, burst, estimate.drift else 0.0)
+    expect found.is_near(expected, 0.05)
   }
 }
 
@@ -76,4 +77,23 @@ test "a channel that's off or silent has no data ratio" {
   var rng = random.new(1)
   expect measure_all(0, :off, arrival(:qam4, 1, Channel {}, edit rng)).data_ratio_db is none
   expect measure_all(0, each(data_grids), List.filled(36, zero)).data_ratio_db is none
+}
+
+test "when following, the data ratio is the plain version's, even with wild samples" (
+  parts: List<F32>,
+  seed: u32,
+) {
+  grid = each(data_grids)
+  var rng = random.new(seed)
+  (gain, drift) = (10.0.pow(83.0 * rng.float() - 45.0), 0.08 * rng.float() - 0.04)
+  channel = Channel.with_snr(10.0 + 55.0 * rng.float(), gain, 7.0 * rng.float(), drift)
+  var burst = arrival(grid, 2 + rng.below(2), channel, edit rng)
+  expect_plain_ratio(grid, burst, follow_drift: true)
+
+  for part in parts.filter(part => part.is_finite()) {
+    edit sample = burst[rng.below(burst.size)]
+    if rng.chance(0.5) { sample.re = part } else { sample.im = part }
+  }
+
+  expect_plain_ratio(grid, burst, follow_drift: true)
 }

@@ -2,7 +2,7 @@
 
 part proofs/estimate, proofs/steady
 
-import ./data_ratio { data_ratio }
+import ./data_ratio { data_ratio, drifting_data_ratio }
 import ./drift { find_drift, response_and_noise }
 import ./grid { Grid, Sample }
 import ./layout { block_size, pattern_row, test_pattern_blocks, test_points, test_points_per_block }
@@ -189,17 +189,31 @@ fn least_noise_fraction(n: F64, rarity: F64) -> F64 {
 }
 
 // Measures the test points, and then the data ratio of a burst that was sent on this grid.
-pub fn measure_all(channel: Size, grid: Grid, burst: [Sample]) -> Estimate {
+pub fn measure_all(
+  channel: Size,
+  grid: Grid,
+  burst: [Sample],
+  follow_drift: Bool = false,
+) -> Estimate {
   require burst.size >= block_size
   claim (result.data_ratio_db is none) == (grid is :off or result.is_silent())
+  claim (result.drift is none) == (not follow_drift or burst.size < 72 or result.is_silent())
 
   // The rest comes from the test points alone.
-  claim identical(Estimate { ..result, data_ratio_db: none }, measure(channel, burst))
+  claim identical(
+    Estimate { ..result, data_ratio_db: none },
+    if follow_drift { measure_following(channel, burst) } else { measure(channel, burst) },
+  )
 
-  estimate = measure(channel, burst)
+  estimate = if follow_drift { measure_following(channel, burst) } else { measure(channel, burst) }
   if grid is :off or estimate.response.power() == 0.0 { return estimate }
-  ratio_db = 10.0 * data_ratio(grid, estimate.response, burst).log10()
-  Estimate { ..estimate, data_ratio_db: min(ratio_db, max_data_ratio_db) }
+  ratio = if estimate.drift is some(drift) {
+    drifting_data_ratio(grid, estimate.response, drift, burst)
+  } else {
+    data_ratio(grid, estimate.response, burst)
+  }
+
+  Estimate { ..estimate, data_ratio_db: min(10.0 * ratio.log10(), max_data_ratio_db) }
 }
 
 // Finds the drift, and then measures the test points with it undone.

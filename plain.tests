@@ -52,6 +52,12 @@ pub fn without_drift(burst: [Sample], drift: F64) -> List<Sample> {
   })
 }
 
+// Returns what the channel multiplies a burst's sample by, given the first sample's response.
+fn response_at(at: Int, response: Sample, drift: F64) -> (F64, F64) {
+  (re, im, angle) = (F64(response.re), F64(response.im), drift * F64(at))
+  (re * angle.cos() - im * angle.sin(), re * angle.sin() + im * angle.cos())
+}
+
 // Scores one sample by measuring its distance to every point of the grid, as the channel would have
 // delivered that point. The result is indexed by axis and then by depth.
 pub fn scores(grid: Grid, response: Sample, noise: F64, sample: Sample) -> List<List<Int>> {
@@ -84,13 +90,13 @@ pub fn scores(grid: Grid, response: Sample, noise: F64, sample: Sample) -> List<
 
 // Returns a burst's data ratio, by measuring each data point's distance to every point of the grid,
 // as the channel would have delivered that point.
-pub fn data_ratio_db(grid: Grid, response: Sample, burst: [Sample]) -> F64 {
+pub fn data_ratio_db(grid: Grid, response: Sample, burst: [Sample], drift: F64 = 0.0) -> F64 {
   positions = List.filled_by(1 << grid.bits_per_axis, index => position(grid, index))
-  (along, across) = (F64(response.re), F64(response.im))
   points = burst.size / 36 * 32
   var total = 0.0
   for point in 0..points {
     sample = burst[sample_index(point)]
+    (along, across) = response_at(sample_index(point), response, drift)
     var nearest = F64.infinity()
     for x in positions {
       for y in positions {
@@ -103,7 +109,8 @@ pub fn data_ratio_db(grid: Grid, response: Sample, burst: [Sample]) -> F64 {
     total += nearest
   }
 
-  min(10.0 * ((along * along + across * across) / (total / F64(points))).log10(), 60.0)
+  power = F64(response.re).powi(2) + F64(response.im).powi(2)
+  min(10.0 * (power / (total / F64(points))).log10(), 60.0)
 }
 
 // Returns the share of bits that Gaussian noise makes wrong, by adding up the chance that each
