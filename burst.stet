@@ -52,14 +52,15 @@ pub fn Burst.new(channel: Size, samples: [Sample]) -> Burst fails BadBurst {
 }
 
 // Measures the channel. The grid that the burst was sent on only matters to the data ratio, and the
-// rest comes from the test points alone.
-pub fn Burst.measure(self, grid: Grid) -> Estimate {
+// rest comes from the test points alone. With `follow_drift`, the drift is measured too, and undone
+// for the rest.
+pub fn Burst.measure(self, grid: Grid, follow_drift: Bool = false) -> Estimate {
   claim never allocates
   claim never panics
-  claim identical(result, measuring.measure_all(@channel, grid, @samples))
+  claim identical(result, measuring.measure_all(@channel, grid, @samples, follow_drift))
   claim if measuring.is_all_zero(@samples) { result.is_silent() }
 
-  measuring.measure_all(@channel, grid, @samples)
+  measuring.measure_all(@channel, grid, @samples, follow_drift)
 }
 
 // How many bits the burst carries, if it was sent on this grid.
@@ -68,7 +69,7 @@ pub fn Burst.bit_count(self, grid: Grid) -> Size {
 }
 
 // Writes each bit's score, in the order that the bits were sent. It's positive for a 0, and
-// negative for a 1.
+// negative for a 1. If the estimate has a drift, the scores follow it.
 pub fn Burst.score(self, grid: Grid, estimate: Estimate, edit scores: [i8]) {
   require scores.size == @bit_count(grid)
   claim never allocates

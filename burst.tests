@@ -1,5 +1,7 @@
+import random
 import ./deciding { decide }
 import ./helpers { burst_of, zero }
+import ./simulator { Channel }
 
 test "a burst is measured and scored" {
   bytes = "sixteen letters.".bytes
@@ -8,6 +10,20 @@ test "a burst is measured and scored" {
   var scores = List.filled(burst.bit_count(:qam16), i8(0))
   burst.score(:qam16, burst.measure(:qam16), edit scores)
   expect decide(scores) == bytes
+}
+
+test "a drifting burst is followed only if the caller asks" {
+  bytes = "thirty-two letters, in 2 blocks.".bytes
+  var samples = burst_of(:qam16, bytes), rng = random.new(1)
+  Channel { drift: 0.02 }.carry(edit samples, edit rng)
+  burst = Burst.new(0, samples)
+  var scores = List.filled(burst.bit_count(:qam16), i8(0))
+
+  burst.score(:qam16, burst.measure(:qam16, follow_drift: true), edit scores)
+  expect decide(scores) == bytes
+
+  burst.score(:qam16, burst.measure(:qam16), edit scores)
+  expect decide(scores) != bytes and burst.measure(:qam16).drift is none
 }
 
 test "only whole blocks are accepted" {

@@ -52,15 +52,23 @@ pub fn without_drift(burst: [Sample], drift: F64) -> List<Sample> {
   })
 }
 
-// Returns what the channel multiplies a burst's sample by, given the first sample's response.
-fn response_at(at: Int, response: Sample, drift: F64) -> (F64, F64) {
-  (re, im, angle) = (F64(response.re), F64(response.im), drift * F64(at))
+// Returns what the channel multiplies a sample by, once it has drifted through this angle.
+fn response_after(angle: F64, response: Sample) -> (F64, F64) {
+  (re, im) = (F64(response.re), F64(response.im))
   (re * angle.cos() - im * angle.sin(), re * angle.sin() + im * angle.cos())
 }
 
 // Scores one sample by measuring its distance to every point of the grid, as the channel would have
-// delivered that point. The result is indexed by axis and then by depth.
-pub fn scores(grid: Grid, response: Sample, noise: F64, sample: Sample) -> List<List<Int>> {
+// delivered that point. The result is indexed by axis and then by depth. `turned` is how far the
+// channel has drifted by this sample.
+pub fn scores(
+  grid: Grid,
+  response: Sample,
+  noise: F64,
+  sample: Sample,
+  turned: F64,
+) -> List<List<Int>> {
+  (along, across) = response_after(turned, response)
   side = 1 << grid.bits_per_axis
   positions = List.filled_by(side, index => position(grid, index))
 
@@ -68,8 +76,8 @@ pub fn scores(grid: Grid, response: Sample, noise: F64, sample: Sample) -> List<
   var nearest = List.filled(2, List.filled(side, F64.infinity()))
   for column, x in positions {
     for row, y in positions {
-      off_re = F64(sample.re) - (x * F64(response.re) - y * F64(response.im))
-      off_im = F64(sample.im) - (x * F64(response.im) + y * F64(response.re))
+      off_re = F64(sample.re) - (x * along - y * across)
+      off_im = F64(sample.im) - (x * across + y * along)
       square = off_re * off_re + off_im * off_im
       nearest[0][column] = min(nearest[0][column], square)
       nearest[1][row] = min(nearest[1][row], square)
@@ -96,7 +104,7 @@ pub fn data_ratio_db(grid: Grid, response: Sample, burst: [Sample], drift: F64 =
   var total = 0.0
   for point in 0..points {
     sample = burst[sample_index(point)]
-    (along, across) = response_at(sample_index(point), response, drift)
+    (along, across) = response_after(drift * F64(sample_index(point)), response)
     var nearest = F64.infinity()
     for x in positions {
       for y in positions {

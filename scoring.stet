@@ -16,6 +16,7 @@ import ./nearest {
   is_within_a_step, sharpness_of, squares_apart,
 }
 import ./ruler as ruling { Ruler, exact_place, is_moderate }
+import ./tracking { Tracker }
 
 // The range is symmetric, so that a decoder can negate any score.
 pub const max_score = 127
@@ -72,8 +73,13 @@ pub simd fn score_bits(grid: Grid, estimate: Estimate, burst: [Sample], edit sco
   }
 
   bits = grid.bits_per_axis
-  scale = grid.mean_power().sqrt() / estimate.response.power()
   weight = F32(4.0 * F64(steps_per_nat) * estimate.snr() / grid.mean_power())
+  if estimate.drift is some(drift) {
+    score_drifting(Tracker.new(grid, estimate.response, drift), bits, weight, burst, edit scores)
+    return
+  }
+
+  scale = grid.mean_power().sqrt() / estimate.response.power()
   ruler = Ruler.new(grid, estimate.response, scale, clearance: max_score / weight)
   step = bits_per_block(grid)
   for block in 0..burst.size / block_size {
@@ -98,6 +104,25 @@ pub simd fn score_bits(grid: Grid, estimate: Estimate, burst: [Sample], edit sco
       score_row(row, bits, weight, edit words)
       proof row_is_plain(grid, estimate, points, row, words)
     }
+  }
+}
+
+simd fn score_drifting(
+  tracker: Tracker,
+  bits: Int,
+  weight: F32,
+  burst: [Sample],
+  edit scores: [i8],
+) {
+  proved require 1 <= bits <= 6, scores.size == burst.size / block_size * (coordinates * bits)
+
+  step = coordinates * bits
+  for block in 0..burst.size / block_size {
+    prefetch_ahead(burst, block)
+    places = tracker.places(burst, block)
+    var row: Row = [0.0; coordinates]
+    for k in 0..coordinates { row[k] = F32(places[k]) }
+    score_row(row, bits, weight, edit scores[block * step..(block + 1) * step])
   }
 }
 

@@ -1,6 +1,6 @@
 import random
 import ./deciding { decide }
-import ./estimate { measure }
+import ./estimate { measure, measure_following }
 import ./helpers { burst_of, data_grids, zero }
 import ./layout { bytes_per_block }
 import ./plain
@@ -20,7 +20,8 @@ fn worst_difference(grid: Grid, estimate: Estimate, burst: [Sample]) -> Int {
   var worst = 0
   for point in 0..burst.size / 36 * 32 {
     sample = burst[plain.sample_index(point)]
-    for axis, expected in plain.scores(grid, estimate.response, estimate.noise, sample) {
+    turned = (estimate.drift else 0.0) * F64(plain.sample_index(point))
+    for axis, expected in plain.scores(grid, estimate.response, estimate.noise, sample, turned) {
       for depth, score in expected {
         worst = max(worst, (Int(scores[plain.bit_index(grid, point, axis, depth)]) - score).abs())
       }
@@ -204,6 +205,83 @@ test "one wild sample in a clean block gets the signs of its corner, however it'
   }
 
   scores = scores_of(grid, any_estimate(channel, edit rng), block)
+  for axis, lean in [toward.cos(), toward.sin()] {
+    corner = if lean > 0.0 { (1 << grid.bits_per_axis) - 1 } else { 0 }
+    for depth in 0..grid.bits_per_axis {
+      expected = if plain.label_bit(grid, corner, depth) == 0 { 127 } else { -127 }
+      expect scores[plain.bit_index(grid, point, axis, depth)] == expected
+    }
+  }
+}
+
+// The rest are for channels that drift.
+
+fn drifting_channel(lowest_decade: F64, decades: F64, edit rng: random.Rng) -> Channel {
+  Channel {
+    gain: 10.0.pow(lowest_decade + decades * rng.float()),
+    rotation: 7.0 * rng.float(),
+    drift: 0.08 * rng.float() - 0.04,
+  }
+}
+
+test "when following without noise, every point of every grid comes back, with full confidence" {
+  grid = each(data_grids)
+  bytes = plain.bytes_for_every_point(grid) + plain.bytes_for_every_point(grid)
+  var burst = burst_of(grid, bytes), rng = random.new(1)
+  channel = Channel { gain: each(1e-35, 1.0, 1e38), rotation: 2.5, drift: each(-0.04, 0.0, 0.04) }
+  channel.carry(edit burst, edit rng)
+
+  scores = scores_of(grid, measure_following(0, burst), burst)
+  expect decide(scores) == bytes
+  expect scores.all(score => score == 127 or score == -127)
+}
+
+test "when following, noisy scores are within a step of the plain version's" (seed: u32) {
+  grid = each(data_grids)
+  var rng = random.new(seed)
+  clean = drifting_channel(-42.0, 75.0, edit rng)
+  var burst = burst_of(grid, rng.bytes(2 * bytes_per_block(grid)))
+  Channel { ..clean, noise: clean.gain.powi(2) / 10.0.pow(7.0 * rng.float() - 0.5) }.carry(
+    edit burst,
+    edit rng,
+  )
+  expect worst_difference(grid, measure_following(0, burst), burst) <= 1
+}
+
+// Undoing the drift in F32 would fail this one.
+test "when following, scores beside a boundary are within a step of the plain version's" (
+  seed: u32,
+) {
+  grid = each(data_grids)
+  var rng = random.new(seed)
+  (side, snr) = (1 << grid.bits_per_axis, 1e6)
+  unit = plain.position(grid, side / 2)
+  var burst = burst_of(grid, rng.bytes(2 * bytes_per_block(grid)))
+  for point in 0..64 {
+    boundary = plain.position(grid, rng.below(side - 1)) + unit
+    (near, far) = (boundary + (rng.float() - 0.5) * 16.0 / (snr * unit), 10.0 * rng.normal())
+    (re, im) = if rng.chance(0.5) { (near, far) } else { (far, near) }
+    burst[plain.sample_index(point)] = Sample { re: F32(re), im: F32(im) }
+  }
+
+  drifting_channel(-30.0, 60.0, edit rng).carry(edit burst, edit rng)
+  expect worst_difference(grid, measure_following(0, burst), burst) <= 1
+}
+
+test "when following, the largest samples get the signs of their corners" (seed: u32) {
+  grid = each(data_grids)
+  var rng = random.new(seed)
+  channel = drifting_channel(-40.0, 66.0, edit rng)
+  var burst = burst_of(grid, rng.bytes(3 * bytes_per_block(grid)))
+  channel.carry(edit burst, edit rng)
+
+  point = rng.below(96)
+  at = plain.sample_index(point)
+  burst[at] = Sample { re: F32.max_value(), im: F32.max_value() }
+  toward = 1.0.atan() - channel.rotation - F64(at) * channel.drift
+  if min(toward.cos().abs(), toward.sin().abs()) < 0.01 { return }
+
+  scores = scores_of(grid, measure_following(0, burst), burst)
   for axis, lean in [toward.cos(), toward.sin()] {
     corner = if lean > 0.0 { (1 << grid.bits_per_axis) - 1 } else { 0 }
     for depth in 0..grid.bits_per_axis {
