@@ -20,6 +20,9 @@ const max_data_ratio_db = 60.0
 // is never taken to be less than the square of that distance.
 const least_noise = 8e-90
 
+// That rounding can also pass for a drift, which then moves a point nearly three times as far.
+const least_noise_with_drift = 8.0 * least_noise
+
 // The most that the chance may be of a channel's being worse than `assured_snr_db` says.
 const risk = 1e-6
 
@@ -229,7 +232,8 @@ pub fn measure_following(channel: Size, burst: [Sample]) -> Estimate {
   drift = find_drift(channel, burst)
   (response, noise) = response_and_noise(channel, burst, drift)
   estimate = Estimate.of(response, noise, blocks * test_points_per_block)
-  if estimate.response.power() == 0.0 { estimate } else { Estimate { ..estimate, drift } }
+  if estimate.response.power() == 0.0 { return estimate }
+  Estimate { ..estimate, noise: max(estimate.noise, least_noise_with_drift), drift }
 }
 
 // The response is the mean of what the test points say it is, and the noise is how far they scatter

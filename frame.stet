@@ -169,8 +169,10 @@ fn Plan.transmit_channels(self, first: Size, end: Size, bytes: [u8], edit sample
   }
 }
 
-// Measures each channel of a frame, and scores its bits.
-pub fn Plan.receive(self, samples: [Sample]) -> Reception fails WrongFrameSize | BadBurst {
+// Measures each channel of a frame, and scores its bits. With `follow_drift`, each channel's drift
+// is measured too, and undone.
+pub fn Plan.receive(self, samples: [Sample], follow_drift: Bool = false) -> Reception
+    fails WrongFrameSize | BadBurst {
   // It refuses just what can't be used, and says why.
   claim succeeds == (@fits(samples) and all_usable(samples))
   claim if not @fits(samples) { fails WrongFrameSize }
@@ -182,23 +184,29 @@ pub fn Plan.receive(self, samples: [Sample]) -> Reception fails WrongFrameSize |
   }
 
   claim if succeeds { in_range(result.scores) }
-  claim if succeeds { @has_received(samples, result) }
+  claim if succeeds { @has_received(samples, follow_drift, result) }
 
-  @receive_in_batches(samples, blocks_per_batch)
+  @receive_in_batches(samples, follow_drift, blocks_per_batch)
 }
 
-fn Plan.receive_in_batches(self, samples: [Sample], batch_blocks: Size) -> Reception
-    fails WrongFrameSize | BadBurst {
+fn Plan.receive_in_batches(
+  self,
+  samples: [Sample],
+  follow_drift: Bool,
+  batch_blocks: Size,
+) -> Reception fails WrongFrameSize | BadBurst {
   claim if not @fits(samples) { fails WrongFrameSize }
   claim if @fits(samples) and fails { fails :not_finite(at) and is_first_unusable(samples, at) }
-  claim if succeeds { all_usable(samples) and @has_received(samples, result) }
+  claim if succeeds {
+    all_usable(samples) and @has_received(samples, follow_drift, result)
+  }
 
   expected = i128(@grids.size) * @burst_size()
   if samples.size != expected { fail WrongFrameSize { size: samples.size, expected } }
 
   if @is_one_batch(batch_blocks) {
     var scores = List.filled(8 * @capacity(), i8(0))
-    estimates = @receive_channels(0, @grids.size, samples, edit scores).estimates()
+    estimates = @receive_channels(0, @grids.size, samples, follow_drift, edit scores).estimates()
     return Reception { scores, estimates }
   }
 
@@ -212,12 +220,19 @@ fn Plan.receive_in_batches(self, samples: [Sample], batch_blocks: Size) -> Recep
           0,
           min(number * batches.channels, @grids.size),
           samples,
+          follow_drift,
           scores[..bounds[number]],
         )
     }
 
     first = number * batches.channels
-    @receive_channels(first, min(first + batches.channels, @grids.size), samples, edit part)
+    @receive_channels(
+      first,
+      min(first + batches.channels, @grids.size),
+      samples,
+      follow_drift,
+      edit part,
+    )
   })
 
   prove every number, outcome in outcomes {
@@ -225,6 +240,7 @@ fn Plan.receive_in_batches(self, samples: [Sample], batch_blocks: Size) -> Recep
       number * batches.channels,
       min((number + 1) * batches.channels, @grids.size),
       samples,
+      follow_drift,
       outcome,
     )
   }
@@ -235,7 +251,7 @@ fn Plan.receive_in_batches(self, samples: [Sample], batch_blocks: Size) -> Recep
   for number, outcome in take outcomes {
     invariant estimates.size == min(number * batches.channels, @grids.size)
     invariant every i in 0..estimates.size * (36 * @blocks) { samples[i].is_usable() }
-    invariant @has_measured(0, estimates.size, samples, estimates)
+    invariant @has_measured(0, estimates.size, samples, follow_drift, estimates)
 
     estimates.append(outcome.estimates())
   }
@@ -254,11 +270,18 @@ fn Outcome.estimates(take self) -> List<Estimate> fails BadBurst {
   }
 }
 
-spec fn Plan.is_outcome(self, first: Int, end: Int, samples: [Sample], outcome: Outcome) -> Bool {
+spec fn Plan.is_outcome(
+  self,
+  first: Int,
+  end: Int,
+  samples: [Sample],
+  follow_drift: Bool,
+  outcome: Outcome,
+) -> Bool {
   spec from = first * (36 * @blocks)
   spec to = end * (36 * @blocks)
   0 <= from <= to <= samples.size and match outcome {
-    :measured(estimates) => @has_measured(first, end, samples, estimates)
+    :measured(estimates) => @has_measured(first, end, samples, follow_drift, estimates)
       and every i in from..to { samples[i].is_usable() }
     :not_finite(at) => from <= at < to
       and not samples[at].is_usable()
@@ -272,13 +295,14 @@ fn Plan.receive_channels(
   first: Size,
   end: Size,
   samples: [Sample],
+  follow_drift: Bool,
   edit scores: [i8],
 ) -> Outcome {
   proved require first <= end <= @grids.size, @fits(samples)
   proved require scores.size == 8 * (@bytes_before(end) - @bytes_before(first))
-  claim @is_outcome(first, end, samples, result)
+  claim @is_outcome(first, end, samples, follow_drift, result)
   claim if result is :measured(_) {
-    in_range(scores) and @has_scored(first, end, samples, scores)
+    in_range(scores) and @has_scored(first, end, samples, follow_drift, scores)
   }
 
   size = @burst_size()
@@ -288,14 +312,14 @@ fn Plan.receive_channels(
     invariant at == 8 * (@bytes_before(channel) - @bytes_before(first))
     invariant every i in first * size..channel * size { samples[i].is_usable() }
     invariant at <= scores.size and in_range(scores[..at])
-    invariant @has_scored(first, channel, samples, scores[..at])
+    invariant @has_scored(first, channel, samples, follow_drift, scores[..at])
 
     burst = Burst.new(channel, samples.chunk(channel, size)) catch problem {
       :not_finite(offset) = problem else never
       return :not_finite(channel * size + offset)
     }
 
-    estimate = burst.measure(@grids[channel])
+    estimate = burst.measure(@grids[channel], follow_drift)
     count = burst.bit_count(@grids[channel])
     burst.score(@grids[channel], estimate, edit scores[at..at + count])
     estimates.push(estimate)
@@ -373,12 +397,17 @@ pub spec fn Plan.has_sent(self, first: Int, end: Int, bytes: [u8], samples: [Sam
 }
 
 // Each channel was measured from its own burst, and its bits were scored by that measurement.
-pub spec fn Plan.has_received(self, samples: [Sample], reception: Reception) -> Bool {
+pub spec fn Plan.has_received(
+  self,
+  samples: [Sample],
+  follow_drift: Bool,
+  reception: Reception,
+) -> Bool {
   @fits(samples)
     and reception.scores.size == 8 * @bytes_before(@grids.size)
     and in_range(reception.scores)
-    and @has_measured(0, @grids.size, samples, reception.estimates)
-    and @has_scored(0, @grids.size, samples, reception.scores)
+    and @has_measured(0, @grids.size, samples, follow_drift, reception.estimates)
+    and @has_scored(0, @grids.size, samples, follow_drift, reception.scores)
 }
 
 // In these two, `estimates` and `scores` start with those of the channel `first`.
@@ -387,6 +416,7 @@ pub spec fn Plan.has_measured(
   first: Int,
   end: Int,
   samples: [Sample],
+  follow_drift: Bool,
   estimates: [Estimate],
 ) -> Bool {
   0 <= first <= end <= @grids.size
@@ -394,17 +424,27 @@ pub spec fn Plan.has_measured(
     and estimates.size == end - first
     and every channel in first..end {
       spec burst = samples.chunk(channel, 36 * @blocks)
-      identical(estimates[channel - first], measure_all(channel, @grids[channel], burst))
+      identical(
+        estimates[channel - first],
+        measure_all(channel, @grids[channel], burst, follow_drift),
+      )
     }
 }
 
-pub spec fn Plan.has_scored(self, first: Int, end: Int, samples: [Sample], scores: [i8]) -> Bool {
+pub spec fn Plan.has_scored(
+  self,
+  first: Int,
+  end: Int,
+  samples: [Sample],
+  follow_drift: Bool,
+  scores: [i8],
+) -> Bool {
   0 <= first <= end <= @grids.size and @fits(samples) and every channel in first..end {
     spec grid = @grids[channel]
     spec burst = samples.chunk(channel, 36 * @blocks)
     spec from = 8 * (@bytes_before(channel) - @bytes_before(first))
     spec to = 8 * (@bytes_before(channel + 1) - @bytes_before(first))
     0 <= from <= to <= scores.size
-      and is_scored(grid, measure_all(channel, grid, burst), burst, scores[from..to])
+      and is_scored(grid, measure_all(channel, grid, burst, follow_drift), burst, scores[from..to])
   }
 }

@@ -1,21 +1,11 @@
 import random
 import ./deciding { decide }
-import ./helpers { data_grids, wrong_scores, zero }
+import ./helpers { arrivals, data_grids, wrong_scores, zero }
 import ./simulator { Channel }
 import ./untuned
 
 type Grids = List<Grid> where it.size <= 12
 type Blocks = Int where 1 <= it <= 6
-
-fn arrivals(plan: Plan, payload: [u8], channels: [Channel], edit rng: random.Rng) -> List<Sample> {
-  var samples = plan.transmit(payload)
-  size = plan.burst_size()
-  for at, channel in channels {
-    channel.carry(edit samples[at * size..(at + 1) * size], edit rng)
-  }
-
-  samples
-}
 
 test "without noise, a payload comes back under any plan" (
   grids: Grids,
@@ -77,7 +67,7 @@ test "any finite samples give scores in range" (grid: Grid, parts: List<F32>) {
     Sample { re: finite[2 * at % finite.size], im: finite[(2 * at + 1) % finite.size] }
   })
 
-  reception = Plan { grids: [grid], blocks: 2 }.receive(samples)
+  reception = Plan { grids: [grid], blocks: 2 }.receive(samples, follow_drift: each(false, true))
   expect reception.scores.all(score => score >= -127)
   expect not reception.estimates[0].assured_snr_db().is_nan()
 }
@@ -278,7 +268,10 @@ test "batches of any size give the answers of one batch" (grids: Grids, blocks: 
   expect plan.transmit_in_batches(payload, batch_blocks) == plan.transmit(payload)
 
   samples = arrivals(plan, payload, grids.map(_ => Channel.with_snr(50.0 * rng.float())), edit rng)
-  expect plan.receive_in_batches(samples, batch_blocks) == plan.receive(samples)
+  for follow_drift in [false, true] {
+    expect plan.receive_in_batches(samples, follow_drift, batch_blocks)
+      == plan.receive(samples, follow_drift)
+  }
 }
 
 test "of bad samples in several batches, the first is reported" {
@@ -286,5 +279,6 @@ test "of bad samples in several batches, the first is reported" {
   first = each(0, 71, 72, 150, 287, 358)
   var samples = plan.transmit([])
   for at in first..samples.size by 50 { samples[at].im = F32.infinity() }
-  expect plan.receive_in_batches(samples, each(1, 4, 6)) fails :not_finite(found) and found == first
+  expect plan.receive_in_batches(samples, each(false, true), each(1, 4, 6)) fails :not_finite(found)
+    and found == first
 }

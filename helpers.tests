@@ -1,4 +1,5 @@
 import random
+import ./frame { Plan }
 import ./grid { Grid, Sample }
 import ./layout { block_size, bytes_per_block }
 import ./mapping { map_bits }
@@ -25,6 +26,22 @@ pub fn sounding(
   map_bits(number, :off, [], edit burst)
   channel.carry(edit burst, edit rng)
   burst
+}
+
+// Returns a frame as it arrives, with each burst carried by its own channel.
+pub fn arrivals(
+  plan: Plan,
+  payload: [u8],
+  channels: [Channel],
+  edit rng: random.Rng,
+) -> List<Sample> {
+  var samples = plan.transmit(payload)
+  size = plan.burst_size()
+  for at, channel in channels {
+    channel.carry(edit samples[at * size..(at + 1) * size], edit rng)
+  }
+
+  samples
 }
 
 // Returns `sample` plus `other`, scaled and turned.

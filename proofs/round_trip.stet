@@ -299,7 +299,7 @@ proof fn channels_come_back(
   require 0 <= end <= plan.grids.size,
     plan.fits(sent),
     plan.has_sent(0, plan.grids.size, bytes, sent)
-  require plan.has_received(heard, reception), is_noiseless_frame(plan, sent, heard)
+  require plan.has_received(heard, false, reception), is_noiseless_frame(plan, sent, heard)
   decreases end
   claim 8 * plan.bytes_before(end) <= reception.scores.size
   claim every at in 0..8 * plan.bytes_before(end) {
