@@ -1,5 +1,6 @@
 // Times a busy link's traffic: 4,000 frames of about 590,000 samples, each of which is transmitted,
-// received, decided and used to recommend the next grids.
+// received, decided and used to recommend the next grids. With the argument `drift`, every channel
+// drifts and the receiver follows it.
 
 import math { tau }
 import random
@@ -22,14 +23,17 @@ fn arrivals(plan: Plan, payload: [u8], band: [Channel], edit rng: random.Rng) ->
 }
 
 // Makes up a band, sounds it, and sends a full payload by the plan that's recommended.
-fn simulate_traffic(channels: Size, blocks: Size, edit rng: random.Rng) -> Traffic {
+fn simulate_traffic(channels: Size, blocks: Size, drifts: Bool, edit rng: random.Rng) -> Traffic {
   band = List.filled_by(channels, _ => {
-    Channel.with_snr(5.0 + 45.0 * rng.float(), 10.0.pow(-2.0 * rng.float()), tau * rng.float())
+    steady =
+      Channel.with_snr(5.0 + 45.0 * rng.float(), 10.0.pow(-2.0 * rng.float()), tau * rng.float())
+    if drifts { Channel { ..steady, drift: 0.08 * rng.float() - 0.04 } } else { steady }
   })
 
   sounding = Plan.sounding(channels, blocks)
   plan = Plan {
-    grids: sounding.receive(arrivals(sounding, [], band, edit rng)).recommend(),
+    grids: sounding.receive(arrivals(sounding, [], band, edit rng), follow_drift: drifts)
+      .recommend(),
     blocks,
   }
 
@@ -39,10 +43,11 @@ fn simulate_traffic(channels: Size, blocks: Size, edit rng: random.Rng) -> Traff
 }
 
 fn main() {
+  drifts = Env.args() is ["drift"]
   var rng = random.new(1), traffic = List<Traffic>()
   for _ in 0..noisy_frames_per_shape {
-    traffic.push(simulate_traffic(256, 64, edit rng))
-    traffic.push(simulate_traffic(1024, 16, edit rng))
+    traffic.push(simulate_traffic(256, 64, drifts, edit rng))
+    traffic.push(simulate_traffic(1024, 16, drifts, edit rng))
   }
 
   // The checksum takes a little of each answer, so that none of the work can be left out.
@@ -53,7 +58,7 @@ fn main() {
     began = Clock.monotonic()
     samples = frame.plan.transmit(frame.payload)
     transmitted = Clock.monotonic()
-    reception = frame.plan.receive(frame.noisy)
+    reception = frame.plan.receive(frame.noisy, follow_drift: drifts)
     received = Clock.monotonic()
     bytes = softbits.decide(reception.scores)
     decided = Clock.monotonic()
