@@ -4,7 +4,7 @@
 // turn within a block. At the true drift, a nearby channel's leak adds nothing to those sums.
 
 import ./complex { Complex }
-import ./estimate { responses }
+import ./estimate { Row, responses, row_size }
 import ./grid { Sample }
 import ./layout { block_size, test_points_per_block }
 
@@ -52,15 +52,17 @@ simd fn turn_between_groups(channel: Size, burst: [Sample], drift: F64, span: Si
   proved require span >= 1
 
   var turns = TestTurns.new(drift)
-  var total = Complex {}, group = Complex {}, before = Complex {}, left = span
+  var group: Row = [0.0; row_size], total = Complex {}, before = Complex {}, left = span
   for block in 0..burst.size / block_size {
     invariant 1 <= left <= span
 
-    group = group.plus(sum_of(turns.undo_next(channel, burst, block)))
+    row = turns.undo_next(channel, burst, block)
+    for k in 0..row_size { group[k] += row[k] }
     left -= 1
     if left == 0 {
-      total = total.plus(group.turned_back(before))
-      (before, group, left) = (group, Complex {}, span)
+      sum = sum_of(group)
+      total = total.plus(sum.turned_back(before))
+      (before, group, left) = (sum, [0.0; row_size], span)
     }
   }
 
@@ -72,12 +74,15 @@ simd fn turn_between_groups(channel: Size, burst: [Sample], drift: F64, span: Si
 simd fn turn_to_end(channel: Size, burst: [Sample], drift: F64) -> F64 {
   blocks = burst.size / block_size
   count = F64(blocks)
-  var turns = TestTurns.new(drift), total = Complex {}, moment = Complex {}
+  var turns = TestTurns.new(drift), sums: Row = [0.0; row_size], moments: Row = [0.0; row_size]
   for block in 0..blocks {
-    sum = sum_of(turns.undo_next(channel, burst, block))
-    total = total.plus(sum)
-    moment = moment.plus(sum.scaled(F64(block) - (count - 1.0) / 2.0))
+    row = turns.undo_next(channel, burst, block)
+    from_middle = F64(block) - (count - 1.0) / 2.0
+    for k in 0..row_size { sums[k] += row[k] }
+    for k in 0..row_size { moments[k] = row[k].mul_add(from_middle, moments[k]) }
   }
+
+  (total, moment) = (sum_of(sums), sum_of(moments))
 
   // For a small turn this is just their ratio, but it stays small when the total is near 0.
   (6.0 * count * moment.turned_back(total).im).atan2((count * count - 1.0) * total.power())
@@ -90,49 +95,74 @@ pub simd fn response_and_noise(channel: Size, burst: [Sample], drift: F64) -> (S
   count = F64(blocks * test_points_per_block)
   start = TestTurns.new(drift)
 
-  var turns = copy start, total = Complex {}
+  var turns = copy start, sums: Row = [0.0; row_size]
   for block in 0..blocks {
-    total = total.plus(sum_of(turns.undo_next(channel, burst, block)))
+    row = turns.undo_next(channel, burst, block)
+    for k in 0..row_size { sums[k] += row[k] }
   }
 
-  response = total.scaled(1.0 / count).nearest_sample()
-  opposite = Complex.of(response).scaled(-1.0)
+  response = sum_of(sums).scaled(1.0 / count).nearest_sample()
+  var mean: Row = [0.0; row_size], scatter: Row = [0.0; row_size]
+  for k in 0..row_size {
+    mean[k] = F64(if k % 2 == 0 { response.re } else { response.im })
+  }
+
   turns = copy start
-  var scatter = [0.0; test_points_per_block]
   for block in 0..blocks {
-    points = turns.undo_next(channel, burst, block)
-    for k in 0..test_points_per_block { scatter[k] += points[k].plus(opposite).power() }
+    row = turns.undo_next(channel, burst, block)
+    for k in 0..row_size { scatter[k] += (row[k] - mean[k]) * (row[k] - mean[k]) }
   }
 
   (response, scatter.sum() / (count - 1.0))
 }
 
-type Points = [Complex; test_points_per_block]
-
-inline fn sum_of(points: Points) -> Complex {
-  points[0].plus(points[1]).plus(points[2].plus(points[3]))
+inline fn sum_of(row: Row) -> Complex {
+  Complex { re: (row[0] + row[4]) + (row[2] + row[6]), im: (row[1] + row[5]) + (row[3] + row[7]) }
 }
 
 // How far a drift has turned a block's test points. It starts at a burst's first block.
-type TestTurns { points: Points, per_block: Complex }
+type TestTurns {
+  // To undo it, add each part times its cosine to the point's other part times its sine. The sines
+  // for the `im` parts are negated.
+  cosines: Row,
+  sines: Row,
+
+  // The same for the turn from each block to the next.
+  step_cosine: F64,
+  step_sines: Row,
+}
 
 inline fn TestTurns.new(drift: F64) -> TestTurns {
-  per_sample = Complex.turn(drift)
-  var points = [Complex { re: 1.0 }; test_points_per_block]
-  for k in 1..test_points_per_block { points[k] = points[k - 1].times(per_sample) }
-  TestTurns { points, per_block: Complex.turn(F64(block_size) * drift) }
+  (per_sample, per_block) = (Complex.turn(drift), Complex.turn(F64(block_size) * drift))
+  var cosines: Row = [0.0; row_size]
+  var sines: Row = [0.0; row_size]
+  var step_sines: Row = [0.0; row_size]
+  var turn = Complex { re: 1.0 }
+  for k in 0..test_points_per_block {
+    (cosines[2 * k], cosines[2 * k + 1]) = (turn.re, turn.re)
+    (sines[2 * k], sines[2 * k + 1]) = (turn.im, -turn.im)
+    (step_sines[2 * k], step_sines[2 * k + 1]) = (per_block.im, -per_block.im)
+    turn = turn.times(per_sample)
+  }
+
+  TestTurns { cosines, sines, step_cosine: per_block.re, step_sines }
 }
 
 // Returns what each of the block's test points says that the first sample's response is, and moves
 // on to the next block.
-inline fn TestTurns.undo_next(edit self, channel: Size, burst: [Sample], block: Size) -> Points {
+inline fn TestTurns.undo_next(edit self, channel: Size, burst: [Sample], block: Size) -> Row {
   proved require (block + 1) * block_size <= burst.size
 
   row = responses(channel, burst, block)
-  var undone = [Complex {}; test_points_per_block]
-  for k in 0..test_points_per_block {
-    undone[k] = Complex { re: row[2 * k], im: row[2 * k + 1] }.turned_back(@points[k])
-    @points[k] = @points[k].times(@per_block)
+  var undone: Row = [0.0; row_size]
+  for k in 0..row_size {
+    undone[k] = row[k].mul_add(@cosines[k], row[k ^ 1] * @sines[k])
+  }
+
+  for k in 0..row_size {
+    (cosine, sine) = (@cosines[k], @sines[k])
+    @cosines[k] = cosine.mul_add(@step_cosine, sine * -@step_sines[k])
+    @sines[k] = sine.mul_add(@step_cosine, cosine * @step_sines[k])
   }
 
   undone

@@ -365,7 +365,7 @@ pub spec fn is_near(x: F64, target: F64, fraction: F64, size: F64) -> Bool {
 }
 
 // A row has `re` and then `im` for each of a block's test points, in the order that they arrive.
-const row_size = 2 * test_points_per_block
+pub const row_size = 2 * test_points_per_block
 
 pub type Row = [F64; row_size]
 
