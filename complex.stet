@@ -25,12 +25,12 @@ pub inline fn Complex.plus(self, other: Complex) -> Complex {
 pub inline fn Complex.scaled(self, by: F64) -> Complex { Complex { re: @re * by, im: @im * by } }
 
 pub inline fn Complex.times(self, other: Complex) -> Complex {
-  Complex { re: @re * other.re - @im * other.im, im: @re * other.im + @im * other.re }
+  Complex { re: @re.mul_add(other.re, @im * -other.im), im: @re.mul_add(other.im, @im * other.re) }
 }
 
 // Multiplies by the conjugate of `other`, which undoes its angle.
 pub inline fn Complex.turned_back(self, other: Complex) -> Complex {
-  Complex { re: @re * other.re + @im * other.im, im: @im * other.re - @re * other.im }
+  Complex { re: @re.mul_add(other.re, @im * other.im), im: @im.mul_add(other.re, @re * -other.im) }
 }
 
 pub inline fn Complex.power(self) -> F64 { @re * @re + @im * @im }

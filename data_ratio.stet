@@ -47,12 +47,11 @@ pub simd fn drifting_data_ratio(grid: Grid, response: Sample, drift: F64, burst:
   claim never allocates
   claim never panics
 
-  tracker = Tracker.new(grid, response, drift)
   last = F64((1 << grid.bits_per_axis) - 1)
   blocks = burst.size / block_size
-  var sums = [0.0; 16]
+  var tracker = Tracker.new(grid, response, drift), sums = [0.0; 16]
   for block in 0..blocks {
-    places = tracker.places(burst, block)
+    places = tracker.place_next(data_points(burst, block))
     for part in 0..coordinates / sums.size {
       for k in 0..sums.size {
         x = (places[sums.size * part + k] + last) / 2.0

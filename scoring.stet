@@ -57,11 +57,7 @@ pub spec fn in_range(scores: [i8]) -> Bool {
 }
 
 // Writes a score for each bit that the burst carries. Its samples have to be finite.
-//
-// A bit's score is at least `weight` times the distance to the nearest boundary between points. So
-// on a channel that has its margin, most blocks have nothing but the highest scores. A rough
-// measure is enough to find those, and the rest are worked out in full.
-pub simd fn score_bits(grid: Grid, estimate: Estimate, burst: [Sample], edit scores: [i8]) {
+pub inline fn score_bits(grid: Grid, estimate: Estimate, burst: [Sample], edit scores: [i8]) {
   require scores.size == burst.size / block_size * bits_per_block(grid)
   claim never allocates
   claim is_scored(grid, estimate, burst, scores)
@@ -69,17 +65,24 @@ pub simd fn score_bits(grid: Grid, estimate: Estimate, burst: [Sample], edit sco
   if grid is :off or estimate.snr() == 0.0 {
     for block in 0..burst.size / block_size { prefetch_ahead(burst, block) }
     scores.fill(0)
-    return
+  } else if estimate.drift is some(drift) {
+    score_drifting(grid, estimate, drift, burst, edit scores)
+  } else {
+    score_steady(grid, estimate, burst, edit scores)
   }
+}
+
+// A bit's score is at least `weight` times the distance to the nearest boundary between points. So
+// on a channel that has its margin, most blocks have nothing but the highest scores. A rough
+// measure is enough to find those, and the rest are worked out in full.
+simd fn score_steady(grid: Grid, estimate: Estimate, burst: [Sample], edit scores: [i8]) {
+  proved require grid is not :off, estimate.snr() != 0.0, estimate.drift is none
+  proved require scores.size == burst.size / block_size * bits_per_block(grid)
+  claim is_scored(grid, estimate, burst, scores)
 
   bits = grid.bits_per_axis
-  weight = F32(4.0 * F64(steps_per_nat) * estimate.snr() / grid.mean_power())
-  if estimate.drift is some(drift) {
-    score_drifting(Tracker.new(grid, estimate.response, drift), bits, weight, burst, edit scores)
-    return
-  }
-
   scale = grid.mean_power().sqrt() / estimate.response.power()
+  weight = F32(4.0 * F64(steps_per_nat) * estimate.snr() / grid.mean_power())
   ruler = Ruler.new(grid, estimate.response, scale, clearance: max_score / weight)
   step = bits_per_block(grid)
   for block in 0..burst.size / block_size {
@@ -108,21 +111,25 @@ pub simd fn score_bits(grid: Grid, estimate: Estimate, burst: [Sample], edit sco
 }
 
 simd fn score_drifting(
-  tracker: Tracker,
-  bits: Int,
-  weight: F32,
+  grid: Grid,
+  estimate: Estimate,
+  drift: F64,
   burst: [Sample],
   edit scores: [i8],
 ) {
-  proved require 1 <= bits <= 6, scores.size == burst.size / block_size * (coordinates * bits)
+  proved require grid is not :off, estimate.snr() != 0.0
+  proved require scores.size == burst.size / block_size * bits_per_block(grid)
 
-  step = coordinates * bits
+  weight = F32(4.0 * F64(steps_per_nat) * estimate.snr() / grid.mean_power())
+  step = bits_per_block(grid)
+  var tracker = Tracker.new(grid, estimate.response, drift)
   for block in 0..burst.size / block_size {
     prefetch_ahead(burst, block)
-    places = tracker.places(burst, block)
+    points = burst[block * block_size + test_points_per_block..(block + 1) * block_size]
+    places = tracker.place_next(points)
     var row: Row = [0.0; coordinates]
     for k in 0..coordinates { row[k] = F32(places[k]) }
-    score_row(row, bits, weight, edit scores[block * step..(block + 1) * step])
+    score_row(row, grid.bits_per_axis, weight, edit scores[block * step..(block + 1) * step])
   }
 }
 

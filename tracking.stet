@@ -8,11 +8,11 @@ import ./layout { block_size, coordinates, data_points_per_block, test_points_pe
 // finite samples can overflow them.
 pub type Places = [F64; coordinates]
 
+// It starts at a burst's first block.
 pub type Tracker {
-  drift: F64,
-
-  // What turns the first sample into grid units, when it's turned back by this.
-  first: Complex,
+  // Turning the block's first sample back by this would put it in grid units.
+  start: Complex,
+  per_block: Complex,
 
   // How much further each data point is turned than the first sample of its block.
   along: [F64; data_points_per_block],
@@ -26,22 +26,22 @@ pub inline fn Tracker.new(grid: Grid, response: Sample, drift: F64) -> Tracker {
     (along[k], across[k]) = (turn.re, turn.im)
   }
 
-  first = Complex.of(response).scaled(grid.mean_power().sqrt() / response.power())
-  Tracker { drift, first, along, across }
+  start = Complex.of(response).scaled(grid.mean_power().sqrt() / response.power())
+  Tracker { start, per_block: Complex.turn(F64(block_size) * drift), along, across }
 }
 
-// Undoes the gain, rotation and drift of one block's data points.
-pub inline fn Tracker.places(self, burst: [Sample], block: Size) -> Places {
-  proved require (block + 1) * block_size <= burst.size
+// Undoes the gain, rotation and drift of a block's data points, and moves on to the next block.
+// Over a million blocks, rounding turns them by less than a billionth of a radian.
+pub inline fn Tracker.place_next(edit self, points: [Sample]) -> Places {
+  require points.size == data_points_per_block
 
-  points = burst[block * block_size + test_points_per_block..(block + 1) * block_size]
-  start = @first.times(Complex.turn(F64(block * block_size) * @drift))
   var places: Places = [0.0; coordinates]
   for k in 0..data_points_per_block {
     place =
-      Complex.of(points[k]).turned_back(start.times(Complex { re: @along[k], im: @across[k] }))
+      Complex.of(points[k]).turned_back(@start.times(Complex { re: @along[k], im: @across[k] }))
     (places[k], places[data_points_per_block + k]) = (place.re, place.im)
   }
 
+  @start = @start.times(@per_block)
   places
 }
