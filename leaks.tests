@@ -104,3 +104,83 @@ test "a nearby leak is all noise and no gain, on any channel and at any length" 
   advised = reception.recommend(0.0)[victim]
   expect advised.needed_snr_db <= true_db
 }
+
+// The rest are for a receiver that follows drift.
+
+test "a channel that hears its neighbor 20 dB down measures 20 dB, if they share a drift" {
+  var rng = random.new(1)
+  plan = Plan { grids: [:qam4096, :qam4096], blocks: 64 }
+  payload = rng.bytes(plan.capacity())
+  var samples = plan.transmit(payload)
+  size = plan.burst_size()
+  leak(edit samples[..size], samples[size..], 0.1)
+  for at in 0..2 {
+    Channel { drift: 0.03 }.carry(edit samples.chunk(at, size), edit rng)
+  }
+
+  reception = plan.receive(samples, follow_drift: true)
+  expect reception.estimates[0].snr_db().is_near(19.98, 0.005)
+  expect reception.estimates[0].gain().is_near(1.0, 1e-6)
+  expect reception.recommend() == [:qam4, :qam4096]
+
+  half = payload.size / 2
+  expect wrong_scores(payload[..half], reception.scores[..8 * half]).all(score => score < 28)
+}
+
+test "a dead channel that hears only its drifting neighbor is turned off" {
+  var rng = random.new(1)
+  plan = Plan { grids: [:qam4096, :qam4096], blocks: each(2, 3, 64) }
+  var samples = plan.transmit(rng.bytes(plan.capacity()))
+  size = plan.burst_size()
+  samples[..size].fill(zero)
+  leak(edit samples[..size], samples[size..], 0.01)
+  for at in 0..2 {
+    Channel { drift: 0.03 }.carry(edit samples.chunk(at, size), edit rng)
+  }
+
+  reception = plan.receive(samples, follow_drift: true)
+  expect reception.recommend() == [:off, :qam4096]
+  expect reception.scores[..reception.scores.size / 2].all(score => score.abs() <= 4)
+}
+
+test "with a shared drift, a nearby leak is all noise and no gain, at any length" (seed: u32) {
+  var rng = random.new(seed)
+  plan = Plan.sounding(10, 2 + rng.below(20))
+  (sent, size) = (plan.transmit([]), plan.burst_size())
+  victim = 3 + rng.below(4)
+  offsets: List<Int> = each([-3], [-2], [-1], [1], [2], [3], [-1, 1])
+
+  // Each leak is from 40 dB under the channel's own signal to 20 dB over it.
+  var samples = copy sent, leaked = 0.0
+  for offset in offsets {
+    strength = 10.0.pow(3.0 * rng.float() - 2.0)
+    from = sent.chunk(victim + offset, size)
+    leak(edit samples.chunk(victim, size), from, strength, 7.0 * rng.float())
+    leaked += strength * strength
+  }
+
+  channel = Channel { rotation: 6.0 * rng.float() - 3.0, drift: 0.08 * rng.float() - 0.04 }
+  channel.carry(edit samples.chunk(victim, size), edit rng)
+
+  estimate = plan.receive(samples, follow_drift: true).estimates[victim]
+  expect estimate.gain().is_near(1.0, 1e-5)
+  expect estimate.rotation().is_near(channel.rotation, 1e-5)
+  (true_db, count) = (-10.0 * leaked.log10(), F64(4 * plan.blocks))
+  expect estimate.snr_db().is_near(true_db + 10.0 * (1.0 - 1.0 / count).log10(), 0.01)
+}
+
+test "where drifts differ, no more of a leak passes for gain than README.md says" (seed: u32) {
+  var rng = random.new(seed)
+  plan = Plan.sounding(7, 2 + rng.below(20))
+  (gain, strength) = (each(1.0, 0.0), 10.0.pow(-2.0 * rng.float()))
+  (size, other) = (plan.burst_size(), each(0, 1, 2, 4, 5, 6))
+  var samples = plan.transmit([])
+  Channel { gain, drift: 0.08 * rng.float() - 0.04 }.carry(edit samples.chunk(3, size), edit rng)
+  Channel { drift: 0.08 * rng.float() - 0.04 }.carry(edit samples.chunk(other, size), edit rng)
+  from = copy samples.chunk(other, size)
+  leak(edit samples.chunk(3, size), from, strength, 7.0 * rng.float())
+
+  reception = plan.receive(samples, follow_drift: true)
+  expect reception.estimates[3].gain().is_near(gain, strength * 0.07 / F64(plan.blocks))
+  expect reception.recommend(0.0)[3].needed_snr_db <= 20.0 * (gain / strength).log10()
+}

@@ -1,6 +1,6 @@
 import math { tau }
 import random
-import ./estimate { measure }
+import ./estimate { measure, measure_following }
 import ./grid { Sample }
 import ./helpers { data_grids, plus, sounding, zero }
 import ./plain
@@ -44,6 +44,12 @@ test "a channel just below a grid's margin doesn't get it by luck" {
 // Returns the size of an unwanted signal that puts a channel of gain 1 just below a grid's margin.
 fn just_too_loud(grid: Grid) -> F64 { 10.0.pow(-(grid.needed_snr_db + 3.0 - 0.01) / 20.0) }
 
+// Whether or not the receiver follows drift, the burst gets a sparser grid than this.
+fn expect_under(grid: Grid, number: Size, burst: [Sample]) {
+  expect recommend(measure(number, burst)).bits_per_axis < grid.bits_per_axis
+  expect recommend(measure_following(number, burst)).bits_per_axis < grid.bits_per_axis
+}
+
 test "a channel that a tone puts below a grid's margin doesn't get it" (grid: Grid, phase: u8) {
   if grid is :off { return }
   number = each(0..4)
@@ -56,7 +62,7 @@ test "a channel that a tone puts below a grid's margin doesn't get it" (grid: Gr
         plus(clean[at], Sample { re: 1.0, im: 0.0 }, just_too_loud(grid), angle)
       })
 
-      expect recommend(measure(number, burst)).bits_per_axis < grid.bits_per_axis
+      expect_under(grid, number, burst)
     }
   }
 }
@@ -72,7 +78,7 @@ test "a channel that its mirror image puts below a grid's margin doesn't get it"
       plus(sample, mirrored, just_too_loud(grid), tau * F64(step) / 8.0)
     })
 
-    expect recommend(measure(number, burst)).bits_per_axis < grid.bits_per_axis
+    expect_under(grid, number, burst)
   }
 }
 
