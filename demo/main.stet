@@ -1,9 +1,9 @@
 // A simulated link between two villages. It measures the band, loads it, and adapts when rain
-// comes.
+// comes. Then it follows the band as it drifts.
 
 import math { pi }
 import random
-import softbits { Grid, Plan, Reception }
+import softbits { Grid, Plan, Reception, Sample }
 import softbits/simulator { Channel }
 
 const channel_count = 16
@@ -22,14 +22,18 @@ fn band(rain_loss_db: F64) -> List<Channel> {
   })
 }
 
-fn send(plan: Plan, payload: [u8], channels: [Channel], edit rng: random.Rng) -> Reception {
+fn arrivals(plan: Plan, payload: [u8], channels: [Channel], edit rng: random.Rng) -> List<Sample> {
   var samples = plan.transmit(payload)
   size = plan.burst_size()
   for at, channel in channels {
     channel.carry(edit samples[at * size..(at + 1) * size], edit rng)
   }
 
-  plan.receive(samples)
+  samples
+}
+
+fn send(plan: Plan, payload: [u8], channels: [Channel], edit rng: random.Rng) -> Reception {
+  plan.receive(arrivals(plan, payload, channels, edit rng))
 }
 
 fn wrong_bits(sent: [u8], heard: [u8]) -> Int {
@@ -82,6 +86,23 @@ fn show_combining(edit rng: random.Rng) {
   }
 }
 
+// The two radios' frequencies differ a little, and more at the top of the band. The same samples
+// are received twice.
+fn show_drift(plan: Plan, steady: [Channel], edit rng: random.Rng) {
+  channels =
+    List.filled_by(steady.size, at => Channel { ..steady[at], drift: 0.002 + 1e-4 * F64(at) })
+  payload = rng.bytes(plan.capacity())
+  samples = arrivals(plan, payload, channels, edit rng)
+
+  Console.print("The same {(8 * payload.size).with_commas()} bits, over a clear band that drifts:")
+  for (title, follow_drift) in [("without following", false), ("following", true)] {
+    reception = plan.receive(samples, follow_drift)
+    wrong = wrong_bits(payload, softbits.decide(reception.scores))
+    off = reception.recommend().count(grid => grid is :off)
+    Console.print("  {title.pad_end(20)}{wrong.with_commas()} wrong, {off} channels advised off")
+  }
+}
+
 fn main() {
   var rng = random.new(2027)
   (clear, rain) = (band(0.0), band(12.0))
@@ -102,4 +123,7 @@ fn main() {
 
   Console.print("")
   show_combining(edit rng)
+
+  Console.print("")
+  show_drift(plan, clear, edit rng)
 }

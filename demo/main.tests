@@ -1,6 +1,6 @@
 import system { FakeStdout }
 
-test "recommended plans lose no bits, and adding scores beats either channel" {
+test "recommended plans lose no bits, adding scores beats either channel, and drift is followed" {
   set_time_limit(120s)
   var stdout = FakeStdout.new()
   code = with Console = edit stdout { main() }
@@ -18,5 +18,9 @@ test "recommended plans lose no bits, and adding scores beats either channel" {
     "  the first alone     466 wrong",
     "  the second alone    951 wrong",
     "  their scores added  155 wrong",
+    "",
+    "The same 557,056 bits, over a clear band that drifts:",
+    "  without following   263,847 wrong, 16 channels advised off",
+    "  following           0 wrong, 0 channels advised off",
   ]
 }
