@@ -58,7 +58,7 @@ pub fn Burst.measure(self, grid: Grid, follow_drift: Bool = false) -> Estimate {
   claim never allocates
   claim never panics
   claim identical(result, measuring.measure_all(@channel, grid, @samples, follow_drift))
-  claim if measuring.is_all_zero(@samples) { result.is_silent() }
+  claim if measuring.is_all_zero(@samples) and not follow_drift { result.is_silent() }
 
   measuring.measure_all(@channel, grid, @samples, follow_drift)
 }

@@ -141,6 +141,10 @@ internal fn Discount.new(test_points: Size, with_drift: Bool) -> Discount {
 
   // Fitting the drift absorbs another half of a point's worth of the noise.
   left = count - 1.5
+  prove 14.0 <= surprise_at_any <= 60.0
+  prove 0.0 <= left / (count - 1.0) <= 1.0
+  prove 1e-8 <= (surprise_at_any / count).sqrt() <= 4.0
+  prove 1.0 <= 1.0 + (1.0 + drift_error) / count <= 2.0
   Discount {
     test_points,
     with_drift,

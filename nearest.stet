@@ -1,6 +1,7 @@
 // What a score should be, by a plain search for the nearest points. The claims about scores are in
 // these terms, and none of this is ever compiled.
 
+import ./complex { Complex }
 import ./estimate { Estimate }
 import ./grid { Grid, Sample, label_has_one, position_of }
 
@@ -43,6 +44,54 @@ pub spec fn in_grid_units(grid: Grid, response: Sample, sample: Sample, is_re: B
   (re, im, along, across) = (F64(sample.re), F64(sample.im), F64(response.re), F64(response.im))
   spec turned = if is_re { re.mul_add(along, im * across) } else { im.mul_add(along, re * -across) }
   turned * (grid.mean_power().sqrt() / response.power())
+}
+
+// The same for a channel that drifts. The proof covers gains from 1e-24 to 1e38, and coordinates
+// up to 6,000 grid units from the center, which is over 100 times the gain.
+pub spec fn has_plain_drifting_scores(
+  grid: Grid,
+  estimate: Estimate,
+  drift: F64,
+  block: Int,
+  points: [Sample],
+  words: [i8],
+) -> Bool {
+  spec bits = grid.bits_per_axis
+  points.size == 32 and words.size == 64 * bits and every depth in 0..bits {
+    every k in 0..64 {
+      spec x = without_drift(grid, estimate.response, drift, block, points, k)
+      if 1e-48 <= estimate.response.power() <= 1e78 and estimate.snr() > 0.0 and x.abs() <= 6000.0 {
+        is_plain_score(words[64 * depth + k], bits, depth, x, sharpness_of(grid, estimate))
+      }
+    }
+  }
+}
+
+// Where one of a block's coordinates lies in grid units, once the gain, rotation and drift are
+// undone. The `re` parts of its data points come first.
+pub spec fn without_drift(
+  grid: Grid,
+  response: Sample,
+  drift: F64,
+  block: Int,
+  points: [Sample],
+  k: Int,
+) -> F64 {
+  require points.size == 32, 0 <= k < 64
+
+  spec here =
+    block_response(grid, response, drift, block).times(Complex.turn(F64(4 + k % 32) * drift))
+  spec place = Complex.of(points[k % 32]).turned_back(here)
+  if k < 32 { place.re } else { place.im }
+}
+
+// The response at a block's first sample, scaled so that turning back by it gives grid units.
+pub spec fn block_response(grid: Grid, response: Sample, drift: F64, block: Int) -> Complex {
+  if block <= 0 {
+    return Complex.of(response).scaled(grid.mean_power().sqrt() / response.power())
+  }
+
+  block_response(grid, response, drift, block - 1).times(Complex.turn(36.0 * drift))
 }
 
 pub spec fn sharpness_of(grid: Grid, estimate: Estimate) -> F64 {

@@ -12,8 +12,8 @@ import ./layout {
   bits_per_block, block_size, coordinates, data_points_per_block, test_points_per_block,
 }
 import ./nearest {
-  has_plain_scores, in_grid_units, is_covered, is_nearer, is_nearest_with, is_plain_score,
-  is_within_a_step, sharpness_of, squares_apart,
+  has_plain_drifting_scores, without_drift, has_plain_scores, in_grid_units, is_covered, is_nearer,
+  is_nearest_with, is_plain_score, is_within_a_step, sharpness_of, squares_apart,
 }
 import ./ruler as ruling { Ruler, exact_place, is_moderate }
 import ./tracking { Tracker }
@@ -43,12 +43,13 @@ pub spec fn is_scored(grid: Grid, estimate: Estimate, burst: [Sample], scores: [
     and in_range(scores)
     and (not estimate.is_silent() or every score in scores { score == 0 })
     and every block in 0..burst.size / 36 {
-      has_plain_scores(
-        grid,
-        estimate,
-        burst[36 * block + 4..36 * block + 36],
-        scores[block * step..(block + 1) * step],
-      )
+      spec points = burst[36 * block + 4..36 * block + 36]
+      spec words = scores[block * step..(block + 1) * step]
+      if estimate.drift is some(drift) {
+        has_plain_drifting_scores(grid, estimate, drift, block, points, words)
+      } else {
+        has_plain_scores(grid, estimate, points, words)
+      }
     }
 }
 
@@ -117,19 +118,35 @@ simd fn score_drifting(
   burst: [Sample],
   edit scores: [i8],
 ) {
-  proved require grid is not :off, estimate.snr() != 0.0
+  proved require grid is not :off, estimate.snr() != 0.0, identical(estimate.drift, some(drift))
   proved require scores.size == burst.size / block_size * bits_per_block(grid)
+  claim is_scored(grid, estimate, burst, scores)
 
   weight = F32(4.0 * F64(steps_per_nat) * estimate.snr() / grid.mean_power())
   step = bits_per_block(grid)
   var tracker = Tracker.new(grid, estimate.response, drift)
   for block in 0..burst.size / block_size {
+    invariant tracker.is_at(grid, estimate.response, drift, block)
+    invariant in_range(scores[..block * step])
+    invariant every done in 0..block {
+      has_plain_drifting_scores(
+        grid,
+        estimate,
+        drift,
+        done,
+        burst[36 * done + 4..36 * done + 36],
+        scores[done * step..(done + 1) * step],
+      )
+    }
+
     prefetch_ahead(burst, block)
     points = burst[block * block_size + test_points_per_block..(block + 1) * block_size]
     places = tracker.place_next(points)
     var row: Row = [0.0; coordinates]
     for k in 0..coordinates { row[k] = F32(places[k]) }
-    score_row(row, grid.bits_per_axis, weight, edit scores[block * step..(block + 1) * step])
+    edit words = scores[block * step..(block + 1) * step]
+    score_row(row, grid.bits_per_axis, weight, edit words)
+    proof drifting_row_is_plain(grid, estimate, drift, block, points, row, words)
   }
 }
 

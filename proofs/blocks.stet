@@ -1,4 +1,4 @@
-// Joins the lemmas about one score to the two ways in which `score_bits` scores a block.
+// Joins the lemmas about one score to the ways in which `score_bits` scores a block.
 
 part of scoring
 
@@ -66,6 +66,47 @@ proof fn row_is_plain(grid: Grid, estimate: Estimate, points: [Sample], row: Row
       weight,
       sharpness,
     )
+  }
+}
+
+proof fn drifting_row_is_plain(
+  grid: Grid,
+  estimate: Estimate,
+  drift: F64,
+  block: Int,
+  points: [Sample],
+  row: Row,
+  words: [i8],
+) {
+  spec bits = grid.bits_per_axis
+  spec weight = weight_for(grid, estimate)
+
+  require grid is not :off, points.size == 32, is_row_scored(row, bits, bits, weight, words)
+  require every k in 0..64 {
+    identical(row[k], F32(without_drift(grid, estimate.response, drift, block, points, k)))
+  }
+
+  claim has_plain_drifting_scores(grid, estimate, drift, block, points, words)
+
+  spec sharpness = sharpness_of(grid, estimate)
+  if 1e-48 <= estimate.response.power() <= 1e78 and estimate.snr() > 0.0 {
+    weight_is_close(grid, estimate.snr())
+    prove every depth in 0..bits {
+      every k in 0..64 {
+        spec x = without_drift(grid, estimate.response, drift, block, points, k)
+        if x.abs() <= 6000.0 {
+          is_plain_score(words[64 * depth + k], bits, depth, x, sharpness)
+        }
+      }
+    } by {
+      full_score(
+        bits,
+        depth,
+        without_drift(grid, estimate.response, drift, block, points, k),
+        weight,
+        sharpness,
+      )
+    }
   }
 }
 

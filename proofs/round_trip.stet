@@ -19,7 +19,8 @@ proof fn bit_comes_back(
   require is_noiseless(sent, heard),
     carries(channel, on, sent, bytes),
     is_scored(on, measured, heard, scores),
-    is_true_to(measured, heard[0])
+    is_true_to(measured, heard[0]),
+    measured.drift is none
   require 0 <= block < heard.size / 36, 0 <= depth < bits, 0 <= k < 64
 
   spec at = block * (64 * bits) + 64 * depth + k
