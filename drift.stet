@@ -32,8 +32,6 @@ pub fn find_drift(channel: Size, burst: [Sample]) -> F64 {
   blocks = burst.size / block_size
   var drift = 0.0, span = 1
   while 2 * span <= blocks {
-    invariant span >= 1
-
     drift += turn_between_groups(channel, burst, drift, span) / F64(span * block_size)
     span *= growth
   }
@@ -54,8 +52,6 @@ simd fn turn_between_groups(channel: Size, burst: [Sample], drift: F64, span: Si
   var turns = TestTurns.new(drift)
   var group: Row = [0.0; row_size], total = Complex {}, before = Complex {}, left = span
   for block in 0..burst.size / block_size {
-    invariant 1 <= left <= span
-
     row = turns.undo_next(channel, burst, block)
     for k in 0..row_size { group[k] += row[k] }
     left -= 1

@@ -128,6 +128,8 @@ simd fn score_drifting(
   for block in 0..burst.size / block_size {
     invariant tracker.is_at(grid, estimate.response, drift, block)
     invariant in_range(scores[..block * step])
+
+    // The claim is built up a block at a time.
     invariant every done in 0..block {
       has_plain_drifting_scores(
         grid,

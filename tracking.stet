@@ -44,10 +44,6 @@ pub inline fn Tracker.place_next(edit self, points: [Sample]) -> Places {
 
   var places: Places = [0.0; coordinates]
   for k in 0..data_points_per_block {
-    invariant every j in 0..64 {
-      if j % 32 < k { identical(places[j], @place(points, j)) }
-    }
-
     place =
       Complex.of(points[k]).turned_back(@start.times(Complex { re: @along[k], im: @across[k] }))
     (places[k], places[data_points_per_block + k]) = (place.re, place.im)
