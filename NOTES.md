@@ -10,7 +10,7 @@ None.
 4. A channel never gets a grid whose margin is above its assured ratio or its data ratio.
 5. A channel isn't held back either: it gets the densest grid whose margin both of them meet.
 6. Samples that can't be used are refused, and never turned into confident bits.
-7. A leak from one channel up to three away is never measured as gain, at any burst length. Nor are leaks from both next neighbors at once. When following, that holds for channels that share a drift.
+7. A leak from one channel up to three away is never measured as gain, at any burst length. Nor are leaks from both next neighbors at once. When following, that holds for live channels that share a drift.
 8. Scores, and the measured gain, rotation, drift, noise and assured ratio, come from the test points alone.
 9. Given a channel's number and grid, the calls for one channel agree with a whole frame's, whether or not they follow drift.
 10. Following drift is the receiver's choice alone. It changes nothing on the air, no refusal, and no answer for a caller who doesn't ask.
@@ -33,4 +33,7 @@ None.
 - A recommendation depends on one frame alone, so a channel near a threshold may alternate between two grids.
 - When following, the rotation is the first sample's, and the gain, noise, data ratio and scores are those of the burst with the measured drift undone.
 - A silent channel has no drift to read. Nor does a burst of one block, which gets the same answers as without following.
-- A drift that's too fast to follow counts as noise. One of over 0.12 either way may pass for a slow one.
+- A drift that measures over 0.053 either way isn't followed: it reads as 0, and counts as noise. One of over 0.12 may pass for a slow one.
+- A followed channel's noise isn't scaled up for fitting the drift, so on average it reads 7% low with two blocks, and 0.2% low with 64. The assured ratio allows for that.
+- When following, a dead channel that hears a drifting neighbor may show a faint gain and a drift, in place of silence. It's still recommended `off`.
+- When following, rounding counts as more noise, since it can pass for a drift. So a link without noise reports under 60 dB below a gain of about 8e-42.

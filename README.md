@@ -34,7 +34,7 @@ fn main() {
   Console.print(softbits.decide(scores)[..12].utf8_lossy())  // rain at noon
 }
 ```
-demo/main.stet loads a band of 16 channels, and adapts when rain comes. Build it with `stet build demo/main.stet -o tmp/demo`, and run `tmp/demo`.
+demo/main.stet loads a band of 16 channels, adapts when rain comes, and follows the band as it drifts. Build it with `stet build demo/main.stet -o tmp/demo`, and run `tmp/demo`.
 
 ## Scores
 A score is an i8 from -127 to 127. It's positive for a 0 and negative for a 1, and 0 means no idea. It is 4 times the natural logarithm of the odds, judged by the nearest point with each value of the bit, so 9 is about 10 to 1 and 28 about 1,000 to 1. `decide` keeps just the signs.
@@ -59,14 +59,34 @@ A frame has one burst for each channel, one after another. A burst is some block
 | Call | What it does |
 |-|-|
 | `plan.transmit(payload)` | Returns a frame's samples. It pads a short payload with zeros, and fails on one over `plan.capacity()`. |
-| `plan.receive(samples)` | Returns `scores`, and each channel's `estimates`. It fails if the frame has the wrong size, or a sample isn't finite. |
+| `plan.receive(samples, follow_drift)` | Returns `scores`, and each channel's `estimates`. It fails if the frame has the wrong size, or a sample isn't finite. |
 | `reception.recommend(margin_db)` | Returns a grid for each channel. |
-| `estimate.gain()`, `rotation()`, `noise`, `snr_db()`, `data_ratio_db` | What was measured. |
+| `estimate.gain()`, `rotation()`, `drift`, `noise`, `snr_db()`, `data_ratio_db` | What was measured. |
 | `map_bits(channel, grid, bytes, edit samples)` | Fills one channel's burst, in your own buffer. |
-| `Burst.new(channel, samples)`, `burst.measure(grid)`, `burst.score(grid, estimate, edit scores)` | Receives one channel's burst, into your own buffer. |
+| `Burst.new(channel, samples)`, `burst.measure(grid, follow_drift)`, `burst.score(grid, estimate, edit scores)` | Receives one channel's burst, into your own buffer. |
 | `recommend(estimate, margin_db)`, `densest_grid(snr_db, margin_db)` | Picks one channel's grid, from a measurement or from a known ratio. |
 
-Your modem has to split the band into channels, find where a frame starts, scramble the payload, correct errors, and tell the other end the plan. A channel is taken to be steady for a burst, and drift is measured as noise.
+Your modem has to split the band into channels, find where a frame starts, scramble the payload, correct errors, and tell the other end the plan. Unless you follow drift, a channel is taken to be steady for a burst, and drift is measured as noise.
+
+## Following drift
+Two radios never share exactly one frequency, so a channel's rotation creeps on through a burst. Its drift is in radians a sample, counterclockwise: sample i is turned by the rotation plus i times the drift. Pass `follow_drift: true` to measure each channel's from its test points, and undo it. The other end needn't know.
+
+```stet
+plan = Plan { grids: [:qam256], blocks: 64 }
+var samples = plan.transmit("rain at noon")
+Channel.with_snr(35.0, drift: 0.0005).carry(edit samples, edit rng)
+
+reception = plan.receive(samples, follow_drift: true)
+Console.print("{reception.recommend()}")  // [qam256], where it's [off] without following
+if reception.estimates[0].drift is some(drift) { Console.print(drift.to_fixed(4)) }  // 0.0005
+```
+For one channel, call `burst.measure(grid, follow_drift: true)`. `burst.score` and `recommend` then go by that estimate.
+
+- **Any drift from -0.04 to 0.04 is followed,** in a burst of two blocks or more, even on a channel that's off. Any change in it during a burst counts as noise.
+- **The rotation is the first sample's.** The gain, noise, data ratio and scores are those of the burst with the measured drift undone.
+- **`estimate.drift` is none** if you didn't ask, the channel is silent, or the burst has one block, which gets the same answers as without following.
+- **The assured ratio is discounted a little more:** by about 4.0 dB for 16 blocks, 1.9 dB for 64 and 0.9 dB for 256.
+- **It costs few bits, unless bursts are very short.** At the ratio that a grid needs, following loses about 1.01 times as many as a steady link with 64 blocks, 1.05 times with 16, 1.3 with 4, and 2 to 3 with two. Scores take the measured drift as exact too.
 
 ## Limits
 Some trouble can still win a channel too dense a grid:
@@ -74,15 +94,19 @@ Some trouble can still win a channel too dense a grid:
 - **A point that's pushed near another still gets confident wrong bits, and looks better than it is.** So a channel may come down in steps, or stop a grid too high.
 - **A sparse grid can't show what would clip a denser one,** and nor can a channel that's off. So a channel that has come down that far may be sent back up.
 - **A steady tone can win a fraction of a decibel in very long bursts:** 0.3 dB at 1,024 blocks.
+- **When following, a drift of over 0.12 either way may pass for a slow one.** Test points that are a block apart can't tell it from one that's a whole turn a block less. Short of that, a drift that measures over 0.053 isn't followed: it reads as 0, and counts as noise.
+- **When following, a little of a leak may pass for gain if the two channels' drifts differ,** or if the one that hears it is dead. For a leak from up to three away that's no stronger than a live channel's own signal, that's under 7% of the leak's amplitude, divided by the number of blocks: 3.5% for two, and about 0.1% for 64. Where they share a drift, it's all measured as noise.
 
 ## Speed
 bench/busy_link.stet sends 4,000 frames of 590,000 samples, on every grid. These are its typical times for a frame, in microseconds, on a shared AMD EPYC with AVX-512. Most of it is spent waiting for memory, so the times vary by a third or more with what else the host is doing.
 
-| | `transmit` | `receive` | `decide` | `recommend` |
-|-|-|-|-|-|
-| Four cores | 120 | 260 | 50 | 6 |
-| One core | 120 | 360 | 35 | 6 |
-| One core, with AVX2 alone | 190 | 550 | 35 | 6 |
+| | `transmit` | `receive` | `receive`, following | `decide` | `recommend` |
+|-|-|-|-|-|-|
+| Four cores | 80 | 190 | 360 | 35 | 6 |
+| One core | 120 | 330 | 960 | 30 | 6 |
+| One core, with AVX2 alone | 180 | 480 | 1,360 | 30 | 6 |
+
+With the argument `drift`, every channel drifts and the receiver follows it. Its bursts have 16 or 64 blocks. Following takes about 3 times as long as a steady `receive` from there up to a million blocks, and 4 to 5.5 times as long with two.
 
 The data ratio is about 10 microseconds of `receive` on four cores, 30 on one, and 90 with AVX2 alone.
 
@@ -91,21 +115,25 @@ The data ratio is about 10 microseconds of `receive` on four cores, 30 on one, a
 Scoring is fastest on a channel that has its margin, where most blocks get nothing but the highest scores. If every channel has faded far below what its grid needs, `receive` can take four times as long. bench/main.stet times each grid by itself, without noise.
 
 ## What's proved
-**Without noise, every bit comes back.** Under any plan, `transmit`, `receive` and `decide` return the payload exactly, followed by its padding (proved.stet). Each channel may have any rotation, and any gain from 2e-8 to 1e8, and a burst may have up to a million blocks. "Without noise" means that each sample is where the channel's gain and rotation put it, to within about 1e-4 of the gain.
+**Without noise, every bit comes back.** Under any plan, `transmit`, `receive` without following, and `decide` return the payload exactly, followed by its padding (proved.stet). Each channel may have any rotation, and any gain from 2e-8 to 1e8, and a burst may have up to a million blocks. "Without noise" means that each sample is where the channel's gain and rotation put it, to within about 1e-4 of the gain.
 
-**Scores are within one step of a plain search for the nearest points** (nearest.stet). That holds for `burst.score` and `receive`, whether or not a block takes the shortcut. It covers gains from 1e-9 to 1e9, and samples whose parts are up to 50 times the gain, where a grid's own points are under 2 times. The search goes along each axis, once the measured gain and rotation are undone.
+**Scores are within one step of a plain search for the nearest points** (nearest.stet). That holds for `burst.score` and `receive` where no drift is followed, whether or not a block takes the shortcut. It covers gains from 1e-9 to 1e9, and samples whose parts are up to 50 times the gain, where a grid's own points are under 2 times. The search goes along each axis, once the measured gain and rotation are undone.
 
-**Scores never wrap around.** For any samples and any gain, every score is from -127 to 127, and a silent channel's are all 0. The step from a float to an i8 never flips a sign, and stops at those limits. Beyond the ranges above, that a score has the right sign is only tested.
+**When following, they're within one step too,** once the measured gain, rotation and drift are undone. That covers gains from 1e-24 to 1e38, and samples up to 100 times the gain. The claim undoes the drift as the code does, in F64 and a block at a time. That this turns each sample by the right angle is only tested.
 
-**A channel never gets a grid whose margin is above its assured ratio or its data ratio.** That the assured ratio is true of the real channel, and that the data ratio is worked out correctly, are only tested.
+**Scores never wrap around.** For any samples and any gain, following or not, every score is from -127 to 127, and a silent channel's are all 0. The step from a float to an i8 never flips a sign, and stops at those limits. Beyond the ranges above, that a score has the right sign is only tested.
+
+**A channel never gets a grid whose margin is above its assured ratio or its data ratio,** following or not. That the assured ratio is true of the real channel, and that the data ratio is worked out correctly, are only tested.
 - It does get the densest grid whose margin both meet. A lower ratio or a wider margin never gets a denser grid.
 - A channel has a data ratio unless it's off or silent, and that ratio is never over 60 dB. The rest of its estimate is the same on any grid.
 - The assured ratio is never above the measured one, which stops at 60 dB. That's proved for gains from 1e-24 to 1e38, and of the ratios before they're turned into decibels, since the prover can't follow `log10`.
-- A burst of zeros is measured as silent, and a silent channel is recommended `off` at any margin.
+- Without following, a burst of zeros is measured as silent. A silent channel is recommended `off` at any margin.
+
+**A channel has a drift to read** exactly when the caller asked, it isn't silent, and its burst has two blocks or more. A burst of one block is measured as it is without following. That the drift is the true one is only tested.
 
 **Channels up to three apart send orthogonal test points,** in every block of every frame (proved.stet). That the receiver therefore measures a leak between them as noise, and never as gain, is only tested.
 
-**Refusals and sizes**, which hold whether or not a frame is split into batches:
+**Refusals and sizes**, which hold whether or not a frame is split into batches, or drift is followed:
 - `Burst.new` and `receive` refuse samples exactly when they're the wrong size or one isn't finite, and report the first such sample. `transmit` refuses a payload exactly when it's over the capacity.
 - `receive` gives one score for each bit and one estimate for each channel. Each channel is measured from its own burst, and scored by that measurement.
 - `map_bits` and `transmit` send the test points for the channel's number, and send each channel's bits as the points that have those labels. `decide` packs each score's sign.
@@ -117,11 +145,14 @@ The lemmas are in proofs/, which a caller needn't read. The proofs take a parall
 - Outside the proved ranges: bits come back at gains from 1e-35 to 1e35, scores are within one step at gains from 1e-42 to 1e33 and for samples some thousands of times the gain, and huge samples get the highest scores, with the right signs. Where samples are too faint for an F32, rounding never gives a wrong bit a score over 4.
 - Scores are within one step of a search over all of a grid's points at once, as the channel would deliver them (plain.tests). Simulated links meet the conditions of the proofs (proved.tests).
 - The data ratio is within 0.05 dB of a search over all of a grid's points, at gains from 1e-45 to 1e38 and with wild samples. Clipping, rounding and crackles move a channel down as that search says. In Gaussian noise alone, it changes the advice for at most 1 burst in 100.
-- Samples, scores and what's measured from the test points are exactly those of the scalar code in untuned.tests, including for scores at the edge of the shortcut. Large frames give the same answers on threads.
+- Without following, samples, scores and what's measured from the test points are exactly those of the scalar code in untuned.tests, including for scores at the edge of the shortcut. Large frames give the same answers on threads.
 - On a noisy channel, the measured gain, rotation and noise agree with the simulated ones. So do the table of needed ratios, and the odds that scores state.
 - In decibels too, the assured ratio is never above the measured one. A channel just under a margin doesn't get the denser grid by luck. That the chance of it is under one in a million, in Gaussian noise, comes from the bounds in estimate.stet.
 - A leak from one channel up to three away, or from both next neighbors, leaves the measured gain and rotation alone and is measured as noise. Given a channel's number, the calls for one channel give a frame's answers.
 - In bursts of up to 16 blocks, a steady tone doesn't win a channel a denser grid. Nor does a mismatch between a radio's two axes, in up to 256.
+- When following without noise, every bit comes back at any drift in the range, at gains from 1e-35 to 1e38, and in bursts of up to a million blocks (following.tests and test/drifting.stet). Zeros are silent, rounding never gives a wrong bit a score over 4, and the largest samples get the right signs.
+- In noise, the drift is found nearly as well as it can be, and following costs few bits. The gain, noise, data ratio and scores agree with plain versions that turn each sample by its own angle. Leaks, tones, mirror images and faster drifts do no more than this page says.
+- When following, a channel just under a margin doesn't get the denser grid by luck, and noise alone is turned off. The chance of one in a million comes from the allowances in estimate.stet, which aren't proved.
 - `receive` doesn't panic under any plan, and nor does `transmit` if the frame fits in memory. What's proved of them is about the calls that return.
 
 A buffer of the wrong size, a plan with no blocks, or a margin that isn't finite is checked at run time, and panics. So does `transmit` if the frame doesn't fit in memory, and `frame_size` or `capacity` if its answer is over 2^56. If a plan comes from the other end, check that `blocks` is at least 1, and no more than your link uses.

@@ -32,6 +32,17 @@ test "a slow drift ruins qam256, unless it's followed" {
   expect wrong_scores(payload, unfollowed.scores).size > unfollowed.scores.size / 5
 }
 
+test "README.md's example of following" {
+  var rng = random.new(1)
+  plan = Plan { grids: [:qam256], blocks: 64 }
+  var samples = plan.transmit("rain at noon")
+  Channel.with_snr(35.0, drift: 0.0005).carry(edit samples, edit rng)
+
+  reception = plan.receive(samples, follow_drift: true)
+  expect reception.recommend() == [:qam256] and plan.receive(samples).recommend() == [:off]
+  expect drift_of(reception.estimates[0]).to_fixed(4) == "0.0005"
+}
+
 fn expect_same_by_channel(plan: Plan, heard: [Sample], reception: Reception) {
   var at = 0
   for channel, grid in plan.grids {
