@@ -118,7 +118,8 @@ internal type Discount {
   // Errors in the measurement move each point too, as this many times the noise would.
   noise_growth: F64,
 }
-  claim 0.0 <= @noise_fraction <= 1.0 and 1e-8 <= @gain_error <= 4.0 and 1.0 <= @noise_growth <= 2.0
+  claim @test_points >= 1 and 0.0 <= @noise_fraction <= 1.0 and 1e-8 <= @gain_error <= 4.0
+  claim 1.0 <= @noise_growth <= 2.0
 
 internal fn Discount.new(test_points: Size, with_drift: Bool) -> Discount {
   proved require test_points >= (if with_drift { 8 } else { 1 })
