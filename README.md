@@ -151,7 +151,7 @@ The lemmas are in proofs/, which a caller needn't read. The proofs take a parall
 - A leak from one channel up to three away, or from both next neighbors, leaves the measured gain and rotation alone and is measured as noise. Given a channel's number, the calls for one channel give a frame's answers.
 - In bursts of up to 16 blocks, a steady tone doesn't win a channel a denser grid. Nor does a mismatch between a radio's two axes, in up to 256.
 - When following without noise, every bit comes back at any drift in the range, at gains from 1e-35 to 1e38, and in bursts of up to a million blocks (following.tests and test/drifting.stet). Zeros are silent, rounding never gives a wrong bit a score over 4, and the largest samples get the right signs.
-- In noise, the drift is found nearly as well as it can be, and following costs few bits. The gain, noise, data ratio and scores agree with plain versions that turn each sample by its own angle. Leaks, tones, mirror images and faster drifts do no more than this page says.
+- In noise, the drift is found nearly as well as it can be, and following costs few bits. The gain, noise, data ratio and scores agree with plain versions that turn each sample by its own angle. Leaks and faster drifts stay within the limits above. Tones and mirror images are tested with following too, but only on channels that don't drift.
 - When following, a channel just under a margin doesn't get the denser grid by luck, and noise alone is turned off. The chance of one in a million comes from the allowances in estimate.stet, which aren't proved.
 - `receive` doesn't panic under any plan, and nor does `transmit` if the frame fits in memory. What's proved of them is about the calls that return.
 
