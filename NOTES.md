@@ -1,19 +1,22 @@
 # Notes
 
 ## Open questions about the spec
-None.
+**Should the slack also hold a channel that's just below its grid's range?** Today it doesn't. The ticket "Let a channel settle on its grid" keeps a grid while the ratio is outside its range by less than the slack, which would keep `qam64` at 25.0 dB, where its margin is 25.6. But SPEC.md and rule 4 forbid that, and the ticket only accepts sparser grids. So the slack delays a move up, and never a move down. To have both, SPEC.md and rule 4 would have to let a channel use up some of its margin.
 
 ## Rules that must always hold
 1. Without noise, every bit comes back exactly, at every density, whatever the channel's rotation, and at any gain at which an F32 keeps the points apart. When following, that holds at any drift from -0.04 to 0.04, in bursts of two blocks to a million.
 2. A confidence score is within one step of what a plain search for the nearest points gives, as the measured gain, rotation and any measured drift would deliver them.
 3. A score never wraps around: however strong the signal or wild the sample, it stops at 127 or -127 with the right sign.
-4. A channel never gets a grid whose margin is above its assured ratio or its data ratio.
-5. A channel isn't held back either: it gets the densest grid whose margin both of them meet.
+4. A channel never gets a grid whose margin is above its assured ratio or its data ratio, whatever its present grid and the slack.
+5. A channel isn't held back either: it gets the densest grid whose margin both of them meet, which is its plain advice. The one exception is for a caller who gives its present grid. It keeps that grid while the lower of the two ratios is above the grid's range by less than the slack.
 6. Samples that can't be used are refused, and never turned into confident bits.
 7. A leak from one channel up to three away is never measured as gain, at any burst length. Nor are leaks from both next neighbors at once. When following, that holds for live channels that share a drift.
 8. Scores, and the measured gain, rotation, drift, noise and assured ratio, come from the test points alone.
-9. Given a channel's number and grid, the calls for one channel agree with a whole frame's, whether or not they follow drift.
+9. Given a channel's number and grid, the calls for one channel agree with a whole frame's, whether or not they follow drift or give present grids.
 10. Following drift is the receiver's choice alone. It changes nothing on the air, no refusal, and no answer for a caller who doesn't ask.
+11. A caller who gives no present grids, or a slack of 0, gets exactly the plain advice.
+12. Every channel is advised either its present grid or its plain advice.
+13. A channel whose ratio is outside its present grid's range by the slack or more gets its plain advice.
 
 ## Other rules
 - A grid's required margin is the ratio of signal to noise at which at most 1 raw bit in 1,000 is wrong, plus the caller's margin, which is 3 dB by default.
@@ -30,7 +33,10 @@ None.
 - A margin may be negative, for a link with strong error correction.
 - One sample that isn't finite refuses its whole frame, even on a channel that's off, and the failure gives its index.
 - `decide` reads a score of 0 as a 0, and pads a last partial byte with zeros.
-- A recommendation depends on one frame alone, so a channel near a threshold may alternate between two grids.
+- The package remembers nothing between frames, so a channel near a threshold may alternate between two grids unless the caller gives its present one.
+- The present grids are taken at the caller's word, and needn't be those that the frame was sent on.
+- A slack that's negative or isn't finite panics, even with no present grids. So does a list that hasn't one grid for each channel, even an empty one.
+- A slack has no upper limit, so a large one keeps a channel from ever moving up, even from `off`.
 - When following, the rotation is the first sample's, and the gain, noise, data ratio and scores are those of the burst with the measured drift undone.
 - A silent channel has no drift to read. Nor does a burst of one block, which gets the same answers as without following.
 - A drift that measures over 0.053 either way isn't followed: it reads as 0, and counts as noise. One of over 0.12 may pass for a slow one.
