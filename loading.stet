@@ -9,10 +9,25 @@ pub type Margin = F64 where it.is_finite()
 
 pub const default_margin_db: Margin = 3.0
 
-// Returns the densest grid that the channel surely supports with this margin, or `off`.
-pub fn recommend(estimate: Estimate, margin_db: Margin = default_margin_db) -> Grid {
+// How many decibels above its present grid's range a channel has to be before it's moved up.
+pub type Slack = F64 where it.is_finite() and it >= 0.0
+
+pub const default_slack_db: Slack = 1.5
+
+// Returns the densest grid that the channel surely supports with this margin, or `off`. Given its
+// present grid, it stays on that until it has outgrown it by the slack.
+pub fn recommend(
+  estimate: Estimate,
+  margin_db: Margin = default_margin_db,
+  present: Grid? = none,
+  slack_db: Slack = default_slack_db,
+) -> Grid {
   claim never allocates
-  claim is_densest_met(result, estimate, margin_db)
+  claim is_advice(result, estimate, margin_db, present, slack_db)
+  claim if present is none or slack_db == 0.0 { is_densest_met(result, estimate, margin_db) }
+
+  // The slack never eats into the margin.
+  claim result is :off or meets_margin(estimate, result, margin_db)
 
   // No bits are sent over a silent channel, however low the margin.
   claim if estimate.is_silent() { result is :off }
@@ -20,7 +35,9 @@ pub fn recommend(estimate: Estimate, margin_db: Margin = default_margin_db) -> G
   // The discount never helps a channel over a margin that it was measured to be under.
   tested claim result is :off or estimate.snr_db() >= result.needed_snr_db + margin_db
 
-  densest_grid(lower_ratio_db(estimate.assured_snr_db(), estimate.data_ratio_db), margin_db)
+  ratio_db = lower_ratio_db(estimate.assured_snr_db(), estimate.data_ratio_db)
+  grid = present else return densest_grid(ratio_db, margin_db)
+  settled_grid(ratio_db, margin_db, grid, slack_db)
 }
 
 // Returns the ratio that the advice goes by.
@@ -47,6 +64,17 @@ pub fn densest_grid(snr_db: F64, margin_db: Margin = default_margin_db) -> Grid 
   :off
 }
 
+// Returns the densest grid for a ratio, unless it's above the present grid's range by less than the
+// slack. A move down never waits, since the present grid has lost its margin.
+pub fn settled_grid(ratio_db: F64, margin_db: Margin, present: Grid, slack_db: Slack) -> Grid {
+  densest = densest_grid(ratio_db, margin_db)
+  if densest.bits_per_axis <= present.bits_per_axis { return densest }
+
+  // A grid's range ends where the next one's begins.
+  top_db = Grid.all[Int(present) + 1].needed_snr_db + margin_db
+  if ratio_db - top_db < slack_db { present } else { densest }
+}
+
 pub spec fn is_densest_allowed(chosen: Grid, snr_db: F64, margin_db: F64) -> Bool {
   (chosen is :off or snr_db >= chosen.needed_snr_db + margin_db) and every grid: Grid {
     if snr_db >= grid.needed_snr_db + margin_db { grid.bits_per_axis <= chosen.bits_per_axis }
@@ -63,6 +91,31 @@ pub spec fn meets_margin(estimate: Estimate, grid: Grid, margin_db: F64) -> Bool
 pub spec fn is_densest_met(chosen: Grid, estimate: Estimate, margin_db: F64) -> Bool {
   (chosen is :off or meets_margin(estimate, chosen, margin_db)) and every grid: Grid {
     if meets_margin(estimate, grid, margin_db) { grid.bits_per_axis <= chosen.bits_per_axis }
+  }
+}
+
+// The channel has its present grid's margin, and is less than the slack over the next grid's.
+pub spec fn stays_on(present: Grid, estimate: Estimate, margin_db: F64, slack_db: F64) -> Bool {
+  spec assured_db = estimate.assured_snr_db()
+  spec ratio_db = min(assured_db, estimate.data_ratio_db else assured_db)
+  (present is :off or meets_margin(estimate, present, margin_db)) and every next: Grid {
+    if next.bits_per_axis == present.bits_per_axis + 1 and meets_margin(estimate, next, margin_db) {
+      ratio_db - (next.needed_snr_db + margin_db) < slack_db
+    }
+  }
+}
+
+pub spec fn is_advice(
+  chosen: Grid,
+  estimate: Estimate,
+  margin_db: F64,
+  present: Grid?,
+  slack_db: F64,
+) -> Bool {
+  if present is some(grid) and stays_on(grid, estimate, margin_db, slack_db) {
+    chosen == grid
+  } else {
+    is_densest_met(chosen, estimate, margin_db)
   }
 }
 

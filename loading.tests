@@ -19,6 +19,25 @@ test densest_grid {
   -F64.infinity(), -99.0 => :off
 }
 
+// With no margin, qam16's range is from 16.6 dB up to 22.6.
+test settled_grid {
+  16.599, 0.0, :qam16, 1.5              => :qam4
+  16.6, 0.0, :qam16, 1.5                => :qam16
+  22.6, 0.0, :qam16, 0.0                => :qam64
+  22.6, 0.0, :qam16, 1e-300             => :qam16
+  24.099, 0.0, :qam16, 1.5              => :qam16
+  24.1, 0.0, :qam16, 1.5                => :qam64
+  41.0, 0.0, :qam16, 1.5                => :qam4096
+  29.0, 0.0, :qam16, 1.5                => :qam256
+  9.7, 0.0, :qam4096, 100.0             => :off
+  60.0, 0.0, :off, 100.0                => :off
+  60.0, 0.0, :qam4096, 1.5              => :qam4096
+  60.0, -F64.max_value(), :qam4, 1.5    => :qam4096
+  60.0, F64.max_value(), :qam4, 1e308   => :off
+  F64.nan(), 3.0, :qam16, 1.5           => :off
+  -F64.infinity(), -99.0, :qam16, 100.0 => :off
+}
+
 test "each grid needs just the ratio at which 1 bit in 1,000 is wrong" {
   grid = each(data_grids)
   expect plain.error_rate(grid, grid.needed_snr_db) <= 0.001

@@ -23,6 +23,7 @@ pub type Burst = burst.Burst
 pub type BadBurst = burst.BadBurst
 pub type Estimate = estimate.Estimate
 pub type Margin = loading.Margin
+pub type Slack = loading.Slack
 
 // A burst is a whole number of blocks, each of this many samples.
 pub const block_size = layout.block_size
@@ -32,6 +33,7 @@ pub const max_score = scoring.max_score
 pub const steps_per_nat = scoring.steps_per_nat
 
 pub const default_margin_db: loading.Margin = loading.default_margin_db
+pub const default_slack_db: loading.Slack = loading.default_slack_db
 
 // How many bytes a block carries on this grid.
 pub fn bytes_per_block(on: Grid) -> Size { layout.bytes_per_block(on) }
@@ -64,10 +66,21 @@ pub fn densest_grid(snr_db: F64, margin_db: Margin = default_margin_db) -> Grid 
 }
 
 // Returns the densest grid that a measured channel surely supports with this margin, or `off`. It
-// goes by the lower of the assured ratio and the data ratio.
-pub fn recommend(measured: Estimate, margin_db: Margin = default_margin_db) -> Grid {
+// goes by the lower of the assured ratio and the data ratio. Given its present grid, the channel
+// keeps that while it's above the grid's range by less than the slack. A move down never waits.
+pub fn recommend(
+  measured: Estimate,
+  margin_db: Margin = default_margin_db,
+  present: Grid? = none,
+  slack_db: Slack = default_slack_db,
+) -> Grid {
   claim never allocates
-  claim loading.is_densest_met(result, measured, margin_db)
+  claim loading.is_advice(result, measured, margin_db, present, slack_db)
+  claim if present is none or slack_db == 0.0 {
+    loading.is_densest_met(result, measured, margin_db)
+  }
 
-  loading.recommend(measured, margin_db)
+  claim result is :off or loading.meets_margin(measured, result, margin_db)
+
+  loading.recommend(measured, margin_db, present, slack_db)
 }
