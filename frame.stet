@@ -6,7 +6,7 @@ import ./burst { BadBurst, Burst, all_usable, is_first_unusable }
 import ./estimate { Discount, Estimate, measure_all }
 import ./grid { Grid, Sample }
 import ./layout { block_size, bytes_per_block }
-import ./loading { Margin, default_margin_db }
+import ./loading { Margin, Slack, default_margin_db, default_slack_db }
 import ./mapping { carries, map_bits, put_test_points }
 import ./scoring { in_range, is_scored }
 
@@ -329,12 +329,30 @@ fn Plan.receive_channels(
   :measured(estimates)
 }
 
-// Returns a grid for each channel, for the next plan.
-pub fn Reception.recommend(self, margin_db: Margin = default_margin_db) -> List<Grid> {
+// Returns a grid for each channel, for the next plan. Given the present grids, a channel keeps its
+// own while it's above that grid's range by less than the slack. A move down never waits.
+pub fn Reception.recommend(
+  self,
+  margin_db: Margin = default_margin_db,
+  present: [Grid]? = none,
+  slack_db: Slack = default_slack_db,
+) -> List<Grid> {
+  require if present is some(grids) { grids.size == @estimates.size }
   claim never panics
   claim result.size == @estimates.size
+  claim if present is none or slack_db == 0.0 {
+    every channel, grid in result { loading.is_densest_met(grid, @estimates[channel], margin_db) }
+  }
+
+  claim if present is some(grids) {
+    every channel, grid in result {
+      loading.is_advice(grid, @estimates[channel], margin_db, grids[channel], slack_db)
+    }
+  }
+
+  // The slack never eats into the margin.
   claim every channel, grid in result {
-    loading.is_densest_met(grid, @estimates[channel], margin_db)
+    grid is :off or loading.meets_margin(@estimates[channel], grid, margin_db)
   }
 
   claim every channel, grid in result {
@@ -343,11 +361,30 @@ pub fn Reception.recommend(self, margin_db: Margin = default_margin_db) -> List<
     loading.silence_is_off(@estimates[channel], grid, margin_db)
   }
 
+  ratios = @lower_ratios_db()
+  grids = present else return ratios.map(ratio_db => loading.densest_grid(ratio_db, margin_db))
+  List.filled_by(ratios.size, channel => {
+    loading.settled_grid(ratios[channel], margin_db, grids[channel], slack_db)
+  })
+}
+
+// Returns the ratio that each channel's advice goes by.
+fn Reception.lower_ratios_db(self) -> List<F64> {
+  claim result.size == @estimates.size
+  claim every channel, estimate in @estimates {
+    identical(
+      result[channel],
+      loading.lower_ratio_db(estimate.assured_snr_db(), estimate.data_ratio_db),
+    )
+  }
+
   first = @estimates.first() else return []
 
   // A caller may have put together estimates from bursts of different lengths.
   if @estimates.any(estimate => estimate.test_points != first.test_points) {
-    return @estimates.map(estimate => loading.recommend(estimate, margin_db))
+    return @estimates.map(
+      estimate => loading.lower_ratio_db(estimate.assured_snr_db(), estimate.data_ratio_db)
+    )
   }
 
   // Even in a frame that was followed, a silent channel has no drift.
@@ -355,7 +392,7 @@ pub fn Reception.recommend(self, margin_db: Margin = default_margin_db) -> List<
   has_drift = @estimates.any(estimate => estimate.drift is not none)
   followed = if has_drift { Discount.new(first.test_points, with_drift: true) } else { steady }
 
-  // As one loop, these three steps take five times as long.
+  // As one loop, these two steps and the choice of grids take five times as long.
   var ratios = @estimates.map(estimate => {
     (if estimate.drift is none { steady } else { followed }).assured_snr_db(estimate)
   })
@@ -364,7 +401,7 @@ pub fn Reception.recommend(self, margin_db: Margin = default_margin_db) -> List<
     ratios[channel] = loading.lower_ratio_db(ratios[channel], estimate.data_ratio_db)
   }
 
-  ratios.map(ratio_db => loading.densest_grid(ratio_db, margin_db))
+  ratios
 }
 
 // How many bytes of a frame come before a channel's.

@@ -1,9 +1,12 @@
 // Advice for a caller who gives the grids now in use.
 
 import random
-import ./frame { Plan }
+import sim
+import tasks
+import ./frame { Plan, Reception }
 import ./grid { Grid, Sample }
-import ./helpers { zero }
+import ./helpers { arrivals, plus, zero }
+import ./simulator { Channel }
 import ./softbits { Estimate, recommend }
 
 // Returns a full frame without noise, with each channel's offset added to the `re` of its data
@@ -60,4 +63,88 @@ test "a silent channel is turned off, whatever the slack" {
   plan = Plan { grids: [:qam4096], blocks: 64 }
   measured = plan.receive(List.filled(plan.frame_size(), zero)).estimates[0]
   expect recommend(measured, present: :qam4096, slack_db: each(1.5, 100.0)) == :off
+}
+
+test "a channel that's off stays off until it's the slack over the sparsest grid's margin" {
+  (leak, assured_db, advised) = each((0.17, 13.4, Grid.off), (0.1, 18.2, Grid.qam4))
+  plan = Plan.sounding(2, 64)
+  size = plan.burst_size()
+  var samples = plan.transmit([])
+  for at in 0..size {
+    samples[at] = plus(samples[at], samples[size + at], leak, 0.0)
+  }
+
+  reception = plan.receive(samples)
+  expect reception.estimates[0].assured_snr_db().is_near(assured_db, 0.05)
+  expect reception.recommend() == [:qam4, :qam4096]
+  expect reception.recommend(present: plan.grids) == [advised, :qam4096]
+}
+
+test "a frame's channels each get their own advice, whether or not they drift" {
+  drift = each(0.0, 0.02)
+  plan = Plan { grids: [:qam16, :qam16, :qam16, :qam16, :qam64, :qam4096, :qam4096], blocks: 64 }
+  var samples = with_offsets(plan, [0.05, 0.07, 0.04, 0.025, 0.1, 0.0, 0.0]), rng = random.new(1)
+  for at, gain in [1.0, 1.0, 1.0, 1.0, 1.0, 1.0, 0.0] {
+    Channel { gain, drift }.carry(edit samples.chunk(at, plan.burst_size()), edit rng)
+  }
+
+  follow_drift = drift != 0.0
+  advised = plan.receive(samples, follow_drift).recommend(present: plan.grids)
+  expect advised == [:qam16, :qam16, :qam64, :qam256, :qam16, :qam4096, :off]
+
+  for at, present in plan.grids {
+    burst = softbits.Burst.new(at, samples.chunk(at, plan.burst_size()))
+    expect recommend(burst.measure(present, follow_drift), present: present) == advised[at]
+  }
+}
+
+// Sends 1,000 frames over a steady 27.3 dB channel, each on the grid that the last one advised.
+fn changes_of_grid(settles: Bool) -> Int {
+  var rng = random.new(1), plan = Plan { grids: [:qam16], blocks: 64 }, changes = 0
+  for _ in 0..1000 {
+    heard = arrivals(plan, rng.bytes(plan.capacity()), [Channel.with_snr(27.3)], edit rng)
+    reception = plan.receive(heard)
+    grids = if settles { reception.recommend(present: plan.grids) } else { reception.recommend() }
+    changes += Int(grids != plan.grids)
+    plan = Plan { ..plan, grids }
+  }
+
+  changes
+}
+
+test "a steady channel at the edge of two grids settles on one" {
+  set_time_limit(120s)
+  expect changes_of_grid(settles: true) == 0
+  expect changes_of_grid(settles: false) > 400
+}
+
+fn panics(reception: Reception, present: [Grid]?, slack_db: F64) -> Bool {
+  _ = tasks.isolated(() => reception.recommend(3.0, present, slack_db)) catch _ { return true }
+  false
+}
+
+test "a slack that's negative or isn't finite panics" {
+  sim.allow_panics(3)
+  (slack_db, is_bad) =
+    each((-0.1, true), (F64.nan(), true), (F64.infinity(), true), (-0.0, false), (1e308, false))
+  plan = Plan.sounding(1, 1)
+  reception = plan.receive(plan.transmit([]))
+  expect panics(reception, plan.grids, slack_db) == is_bad
+  expect panics(reception, none, slack_db) == is_bad
+
+  advised: Grid? = tasks.isolated(
+    () => recommend(reception.estimates[0], 3.0, :off, slack_db)
+  ) catch _ {
+    none
+  }
+
+  expect (advised is none) == is_bad
+}
+
+test "a list that hasn't one grid for each channel panics" {
+  sim.allow_panics(1)
+  (channels, given) = (each(0, 2), each(0..4))
+  plan = Plan.sounding(channels, 1)
+  present = List.filled(given, Grid.off)
+  expect panics(plan.receive(plan.transmit([])), present, 1.5) == (given != channels)
 }
