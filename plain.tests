@@ -141,3 +141,17 @@ pub fn error_rate(grid: Grid, snr_db: F64) -> F64 {
 
   wrong_bits / F64(side * grid.bits_per_axis)
 }
+
+// Returns the ratios at which a grid is advised, from the first up to but not including the second.
+fn range_of(grid: Grid, margin_db: F64) -> (F64, F64) {
+  edges = [-F64.infinity(), 9.8, 16.6, 22.6, 28.5, 34.3, 40.2, F64.infinity()]
+  (edges[grid.bits_per_axis] + margin_db, edges[grid.bits_per_axis + 1] + margin_db)
+}
+
+// Returns the present grid if the ratio is in its range, or above that by less than the slack, and
+// otherwise the grid whose range it's in.
+pub fn advice(ratio_db: F64, margin_db: F64, present: Grid, slack_db: F64) -> Grid {
+  (low, high) = range_of(present, margin_db)
+  if low <= ratio_db < high + slack_db { return present }
+  Grid.all.first_where(grid => ratio_db < range_of(grid, margin_db).1) else panic("it has no range")
+}

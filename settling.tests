@@ -6,6 +6,7 @@ import tasks
 import ./frame { Plan, Reception }
 import ./grid { Grid, Sample }
 import ./helpers { arrivals, plus, zero }
+import ./plain
 import ./simulator { Channel }
 import ./softbits { Estimate, recommend }
 
@@ -147,4 +148,42 @@ test "a list that hasn't one grid for each channel panics" {
   plan = Plan.sounding(channels, 1)
   present = List.filled(given, Grid.off)
   expect panics(plan.receive(plan.transmit([])), present, 1.5) == (given != channels)
+}
+
+type Grids = List<Grid> where it.size <= 12
+
+// Receives a channel that's often near the top or bottom of its grid's range. It may have a
+// crackle, so that its data ratio decides, or be dead.
+fn any_estimate(grid: Grid, blocks: Size, edit rng: random.Rng) -> Estimate {
+  plan = Plan { grids: [grid], blocks }
+  snr_db = max(grid.needed_snr_db, 3.0) + 25.0 * rng.float()
+  channel = Channel.with_snr(snr_db, gain: if rng.chance(0.1) { 0.0 } else { 1.0 })
+  var heard = arrivals(plan, rng.bytes(plan.capacity()), [channel], edit rng)
+  if rng.chance(0.3) { heard[20].re += 3.0 }
+  plan.receive(heard, follow_drift: rng.chance(0.5)).estimates[0]
+}
+
+test "any frame's advice is the plain version's, and is each channel's own" (
+  grids: Grids,
+  seed: u32,
+) {
+  var rng = random.new(seed)
+  has_one_length = each(true, false)
+  estimates = grids.map(
+    grid => any_estimate(grid, if has_one_length { 8 } else { 1 + rng.below(8) }, edit rng)
+  )
+  reception = Reception { scores: [], estimates }
+  (margin_db, slack_db) = (12.0 * rng.float() - 6.0, 8.0 * rng.float())
+  usual = reception.recommend(margin_db)
+  expect reception.recommend(margin_db, grids, 0.0) == usual
+  expect reception.recommend(margin_db, none, slack_db) == usual
+
+  advised = reception.recommend(margin_db, grids, slack_db)
+  for at, measured in estimates {
+    ratio_db = min(measured.assured_snr_db(), measured.data_ratio_db else F64.infinity())
+    expect advised[at] == plain.advice(ratio_db, margin_db, grids[at], slack_db)
+    expect advised[at] == recommend(measured, margin_db, grids[at], slack_db)
+    expect advised[at] == grids[at] or advised[at] == usual[at]
+    expect advised[at].bits_per_axis <= usual[at].bits_per_axis
+  }
 }
