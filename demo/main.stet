@@ -1,5 +1,5 @@
 // A simulated link between two villages. It measures the band, loads it, and adapts when rain
-// comes. Then it follows the band as it drifts.
+// comes. Then it follows the band as it drifts, and lets a channel settle on its grid.
 
 import math { pi }
 import random
@@ -103,6 +103,24 @@ fn show_drift(plan: Plan, steady: [Channel], edit rng: random.Rng) {
   }
 }
 
+// A steady channel is at the edge of two grids, and each frame is sent on the one that the last
+// advised.
+fn show_settling(edit rng: random.Rng) {
+  (snr_db, frames) = (27.3, 1000)
+  Console.print("A steady {snr_db} dB channel, over {frames.with_commas()} frames:")
+  for (title, settles) in [("without settling", false), ("settling", true)] {
+    var plan = Plan { grids: [:qam16], blocks: 64 }, changes = 0
+    for _ in 0..frames {
+      reception = send(plan, rng.bytes(plan.capacity()), [Channel.with_snr(snr_db)], edit rng)
+      grids = if settles { reception.recommend(present: plan.grids) } else { reception.recommend() }
+      if grids != plan.grids { changes += 1 }
+      plan = Plan { ..plan, grids }
+    }
+
+    Console.print("  {title.pad_end(20)}{changes} changes of grid")
+  }
+}
+
 fn main() {
   var rng = random.new(2027)
   (clear, rain) = (band(0.0), band(12.0))
@@ -126,4 +144,7 @@ fn main() {
 
   Console.print("")
   show_drift(plan, clear, edit rng)
+
+  Console.print("")
+  show_settling(edit rng)
 }

@@ -1,6 +1,6 @@
 import system { FakeStdout }
 
-test "recommended plans lose no bits, adding scores beats either channel, and drift is followed" {
+test "recommended plans lose no bits, adding scores helps, drift is followed, and a grid settles" {
   set_time_limit(120s)
   var stdout = FakeStdout.new()
   code = with Console = edit stdout { main() }
@@ -22,5 +22,9 @@ test "recommended plans lose no bits, adding scores beats either channel, and dr
     "The same 557,056 bits, over a clear band that drifts:",
     "  without following   263,847 wrong, 16 channels advised off",
     "  following           0 wrong, 0 channels advised off",
+    "",
+    "A steady 27.3 dB channel, over 1,000 frames:",
+    "  without settling    486 changes of grid",
+    "  settling            0 changes of grid",
   ]
 }
