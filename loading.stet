@@ -67,6 +67,15 @@ pub fn densest_grid(snr_db: F64, margin_db: Margin = default_margin_db) -> Grid 
 // Returns the densest grid for a ratio, unless it's above the present grid's range by less than the
 // slack. A move down never waits, since the present grid has lost its margin.
 pub fn settled_grid(ratio_db: F64, margin_db: Margin, present: Grid, slack_db: Slack) -> Grid {
+  spec plain = densest_grid(ratio_db, margin_db)
+
+  claim result == if stays_on(present, ratio_db, margin_db, slack_db) { present } else { plain }
+  claim if slack_db == 0.0 { result == plain }
+
+  // Settling never makes a grid denser, and never keeps one that has lost its margin.
+  claim result.bits_per_axis <= plain.bits_per_axis
+  claim result is :off or ratio_db >= result.needed_snr_db + margin_db
+
   densest = densest_grid(ratio_db, margin_db)
   if densest.bits_per_axis <= present.bits_per_axis { return densest }
 
@@ -94,13 +103,12 @@ pub spec fn is_densest_met(chosen: Grid, estimate: Estimate, margin_db: F64) -> 
   }
 }
 
-// The channel has its present grid's margin, and is less than the slack over the next grid's.
-pub spec fn stays_on(present: Grid, estimate: Estimate, margin_db: F64, slack_db: F64) -> Bool {
-  spec assured_db = estimate.assured_snr_db()
-  spec ratio_db = min(assured_db, estimate.data_ratio_db else assured_db)
-  (present is :off or meets_margin(estimate, present, margin_db)) and every next: Grid {
-    if next.bits_per_axis == present.bits_per_axis + 1 and meets_margin(estimate, next, margin_db) {
-      ratio_db - (next.needed_snr_db + margin_db) < slack_db
+// The ratio meets the present grid's margin, and is less than the slack over the next grid's.
+pub spec fn stays_on(present: Grid, ratio_db: F64, margin_db: F64, slack_db: F64) -> Bool {
+  (present is :off or ratio_db >= present.needed_snr_db + margin_db) and every next: Grid {
+    spec top_db = next.needed_snr_db + margin_db
+    if next.bits_per_axis == present.bits_per_axis + 1 and ratio_db >= top_db {
+      ratio_db - top_db < slack_db
     }
   }
 }
@@ -112,7 +120,8 @@ pub spec fn is_advice(
   present: Grid?,
   slack_db: F64,
 ) -> Bool {
-  if present is some(grid) and stays_on(grid, estimate, margin_db, slack_db) {
+  spec ratio_db = min(estimate.assured_snr_db(), estimate.data_ratio_db else F64.infinity())
+  if present is some(grid) and stays_on(grid, ratio_db, margin_db, slack_db) {
     chosen == grid
   } else {
     is_densest_met(chosen, estimate, margin_db)
@@ -130,5 +139,5 @@ pub proof fn worse_is_never_denser(better_db: F64, worse_db: F64, narrow: Margin
 }
 
 pub proof fn silence_is_off(estimate: Estimate, chosen: Grid, margin_db: Margin) {
-  claim if estimate.is_silent() and is_densest_met(chosen, estimate, margin_db) { chosen is :off }
+  claim if estimate.is_silent() and meets_margin(estimate, chosen, margin_db) { chosen is :off }
 }
