@@ -31,6 +31,13 @@ fn main() -> u8 {
     }
   }
 
+  // Every channel is assured about 59 dB, which is less than 20 dB above qam1024's range alone.
+  settled = plan.grids.map(grid => if grid is :qam1024 { grid } else { :qam4096 })
+  if reception.recommend(present: plan.grids, slack_db: 20.0) != settled {
+    Log.line("with a slack of 20 dB, the wrong channels kept their grids")
+    return 1
+  }
+
   // Whichever core finds a bad sample first, the earliest in the frame is the one that's reported.
   for at in reverse 0..200 {
     bad = at * (samples.size / 200) + rng.below(10_000)
