@@ -34,7 +34,7 @@ fn main() {
   Console.print(softbits.decide(scores)[..12].utf8_lossy())  // rain at noon
 }
 ```
-demo/main.stet loads a band of 16 channels, adapts when rain comes, and follows the band as it drifts. Build it with `stet build demo/main.stet -o tmp/demo`, and run `tmp/demo`.
+demo/main.stet loads a band of 16 channels, adapts when rain comes, follows the band as it drifts, and counts a steady channel's changes of grid with and without settling. Build it with `stet build demo/main.stet -o tmp/demo`, and run `tmp/demo`.
 
 ## Scores
 A score is an i8 from -127 to 127. It's positive for a 0 and negative for a 1, and 0 means no idea. It is 4 times the natural logarithm of the odds, judged by the nearest point with each value of the bit, so 9 is about 10 to 1 and 28 about 1,000 to 1. `decide` keeps just the signs.
@@ -60,11 +60,11 @@ A frame has one burst for each channel, one after another. A burst is some block
 |-|-|
 | `plan.transmit(payload)` | Returns a frame's samples. It pads a short payload with zeros, and fails on one over `plan.capacity()`. |
 | `plan.receive(samples, follow_drift)` | Returns `scores`, and each channel's `estimates`. It fails if the frame has the wrong size, or a sample isn't finite. |
-| `reception.recommend(margin_db)` | Returns a grid for each channel. |
+| `reception.recommend(margin_db, present, slack_db)` | Returns a grid for each channel. |
 | `estimate.gain()`, `rotation()`, `drift`, `noise`, `snr_db()`, `data_ratio_db` | What was measured. |
 | `map_bits(channel, grid, bytes, edit samples)` | Fills one channel's burst, in your own buffer. |
 | `Burst.new(channel, samples)`, `burst.measure(grid, follow_drift)`, `burst.score(grid, estimate, edit scores)` | Receives one channel's burst, into your own buffer. |
-| `recommend(estimate, margin_db)`, `densest_grid(snr_db, margin_db)` | Picks one channel's grid, from a measurement or from a known ratio. |
+| `recommend(estimate, margin_db, present, slack_db)`, `densest_grid(snr_db, margin_db)` | Picks one channel's grid, from a measurement or from a known ratio. |
 
 Your modem has to split the band into channels, find where a frame starts, scramble the payload, correct errors, and tell the other end the plan. Unless you follow drift, a channel is taken to be steady for a burst, and drift is measured as noise.
 
@@ -88,6 +88,28 @@ For one channel, call `burst.measure(grid, follow_drift: true)`. `burst.score` a
 - **The assured ratio is discounted a little more:** by about 4.0 dB for 16 blocks, 1.9 dB for 64 and 0.9 dB for 256.
 - **It costs few bits, unless bursts are very short.** At the ratio that a grid needs, following loses about 1.01 times as many as a steady link with 64 blocks, 1.05 times with 16, 1.3 with 4, and 2 to 3 with two. Scores take the measured drift as exact too.
 
+## Settling on a grid
+A channel at the edge of two grids may be advised to swap in every other frame, and each swap means telling the other end a new plan. For advice that sits still, pass the grids now in use as `present`. The package remembers nothing between frames, so pass them each time.
+
+```stet
+plan = Plan { grids: [:qam16], blocks: 64 }
+var samples = plan.transmit("rain at noon")
+Channel.with_snr(28.0).carry(edit samples, edit rng)
+
+reception = plan.receive(samples)
+Console.print("{reception.recommend()}")  // [qam64]
+Console.print("{reception.recommend(present: plan.grids)}")  // [qam16]
+Console.print("{reception.recommend(present: plan.grids, slack_db: 0.3)}")  // [qam64]
+```
+For one channel, call `recommend(estimate, present: grid)`. Both work the same when following drift.
+
+Each grid, `off` included, has a range of ratios at which it's the plain advice. At the default margin, `qam16`'s is from 19.6 dB up to 25.6.
+- **A channel keeps its grid while its ratio is in that range, or above it by less than the slack,** which is 1.5 dB unless you pass another. So `qam16` is kept up to 27.1 dB, and a channel may stay on a sparser grid than it could have.
+- **Any other channel gets the plain advice,** however many grids away that is.
+- **A move down never waits.** A channel that's below its grid's range has lost its margin, so it moves down whatever the slack, and a silent one is turned off. It then needs the slack to move back up.
+
+In the demo, a steady 27.3 dB channel changes grid 486 times in 1,000 frames, and with settling it never does. Shorter bursts are measured less steadily, so they may need more slack.
+
 ## Limits
 Some trouble can still win a channel too dense a grid:
 - **A leak from four channels away, or from two channels with the same test points, can still hide.** Channels that are a multiple of four apart send the same ones. Your modem has to keep those apart by as much as their grids need.
@@ -108,7 +130,7 @@ bench/busy_link.stet sends 4,000 frames of 590,000 samples, on every grid. These
 
 With the argument `drift`, every channel drifts and the receiver follows it. Its bursts have 16 or 64 blocks. Following takes about 3 times as long as a steady `receive` from there up to a million blocks, and 4 to 5.5 times as long with two.
 
-The data ratio is about 10 microseconds of `receive` on four cores, 30 on one, and 90 with AVX2 alone.
+Given present grids, `recommend` takes about a third longer. The data ratio is about 10 microseconds of `receive` on four cores, 30 on one, and 90 with AVX2 alone.
 
 `transmit` and `receive` share a frame's channels among the cores if it has over 1,024 blocks in all, and `decide` shares more than 131,072 scores. The answers are the same on any number of cores. Set `STET_CORES=1` to keep to one, which takes about a third of the CPU time, and is faster on an overloaded host. The calls for one channel never use threads.
 
@@ -123,11 +145,12 @@ Scoring is fastest on a channel that has its margin, where most blocks get nothi
 
 **Scores never wrap around.** For any samples and any gain, following or not, every score is from -127 to 127, and a silent channel's are all 0. The step from a float to an i8 never flips a sign, and stops at those limits. Beyond the ranges above, that a score has the right sign is only tested.
 
-**A channel never gets a grid whose margin is above its assured ratio or its data ratio,** following or not. That the assured ratio is true of the real channel, and that the data ratio is worked out correctly, are only tested.
-- It does get the densest grid whose margin both meet. A lower ratio or a wider margin never gets a denser grid.
+**A channel never gets a grid whose margin is above its assured ratio or its data ratio,** following or not, and settling or not. That the assured ratio is true of the real channel, and that the data ratio is worked out correctly, are only tested.
+- With no present grids, or a slack of 0, it does get the densest grid whose margin both meet. That's the plain advice, in which a lower ratio or a wider margin never gets a denser grid.
+- Given its present grid, it keeps that if the lower ratio is in the grid's range, or above it by less than the slack. Otherwise it gets the plain advice. That holds for a frame and for one channel.
 - A channel has a data ratio unless it's off or silent, and that ratio is never over 60 dB. The rest of its estimate is the same on any grid.
 - The assured ratio is never above the measured one, which stops at 60 dB. That's proved for gains from 1e-24 to 1e38, and of the ratios before they're turned into decibels, since the prover can't follow `log10`.
-- Without following, a burst of zeros is measured as silent. A silent channel is recommended `off` at any margin.
+- Without following, a burst of zeros is measured as silent. A silent channel is recommended `off` at any margin and slack.
 
 **A channel has a drift to read** exactly when the caller asked, it isn't silent, and its burst has two blocks or more. A burst of one block is measured as it is without following. That the drift is the true one is only tested.
 
@@ -137,7 +160,7 @@ Scoring is fastest on a channel that has its margin, where most blocks get nothi
 - `Burst.new` and `receive` refuse samples exactly when they're the wrong size or one isn't finite, and report the first such sample. `transmit` refuses a payload exactly when it's over the capacity.
 - `receive` gives one score for each bit and one estimate for each channel. Each channel is measured from its own burst, and scored by that measurement.
 - `map_bits` and `transmit` send the test points for the channel's number, and send each channel's bits as the points that have those labels. `decide` packs each score's sign.
-- `map_bits`, `burst.measure`, `burst.score` and one channel's `recommend` never allocate. Given buffers of the right size the first three never panic, and nor do `Burst.new`, `decide` and `reception.recommend`.
+- `map_bits`, `burst.measure`, `burst.score` and one channel's `recommend` never allocate. Given buffers and lists of the right size the first three never panic, and nor do `Burst.new`, `decide` and `reception.recommend`.
 
 The lemmas are in proofs/, which a caller needn't read. The proofs take a parallel loop to give the answers that its passes would give in order.
 
@@ -153,6 +176,7 @@ The lemmas are in proofs/, which a caller needn't read. The proofs take a parall
 - When following without noise, every bit comes back at any drift in the range, at gains from 1e-35 to 1e38, and in bursts of up to a million blocks (following.tests and test/drifting.stet). Zeros are silent, rounding never gives a wrong bit a score over 4, and the largest samples get the right signs.
 - In noise, the drift is found nearly as well as it can be, and following costs few bits. The gain, noise, data ratio and scores agree with plain versions that turn each sample by its own angle. Leaks and faster drifts stay within the limits above. Tones and mirror images are tested with following too, but only on channels that don't drift.
 - When following, a channel just under a margin doesn't get the denser grid by luck, and noise alone is turned off. The chance of one in a million comes from the allowances in estimate.stet, which aren't proved.
+- With settling, a steady 27.3 dB channel stays on `qam16` for 1,000 frames of 64 blocks (settling.tests).
 - `receive` doesn't panic under any plan, and nor does `transmit` if the frame fits in memory. What's proved of them is about the calls that return.
 
-A buffer of the wrong size, a plan with no blocks, or a margin that isn't finite is checked at run time, and panics. So does `transmit` if the frame doesn't fit in memory, and `frame_size` or `capacity` if its answer is over 2^56. If a plan comes from the other end, check that `blocks` is at least 1, and no more than your link uses.
+A buffer of the wrong size, a plan with no blocks, a margin that isn't finite, a slack that's negative or isn't finite, or a list of present grids that hasn't one for each channel is checked at run time, and panics. So does `transmit` if the frame doesn't fit in memory, and `frame_size` or `capacity` if its answer is over 2^56. If a plan comes from the other end, check that `blocks` is at least 1, and no more than your link uses.

@@ -99,6 +99,15 @@ test "a frame's channels each get their own advice, whether or not they drift" {
   }
 }
 
+test "README.md's example of settling" {
+  var rng = random.new(1)
+  plan = Plan { grids: [:qam16], blocks: 64 }
+  reception = plan.receive(arrivals(plan, "rain at noon", [Channel.with_snr(28.0)], edit rng))
+  expect reception.recommend() == [:qam64]
+  expect reception.recommend(present: plan.grids) == [:qam16]
+  expect reception.recommend(present: plan.grids, slack_db: 0.3) == [:qam64]
+}
+
 // Sends 1,000 frames over a steady 27.3 dB channel, each on the grid that the last one advised.
 fn changes_of_grid(settles: Bool) -> Int {
   var rng = random.new(1), plan = Plan { grids: [:qam16], blocks: 64 }, changes = 0
