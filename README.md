@@ -137,30 +137,35 @@ Given present grids, `recommend` takes about a third longer. The data ratio is a
 Scoring is fastest on a channel that has its margin, where most blocks get nothing but the highest scores. If every channel has faded far below what its grid needs, `receive` can take four times as long. bench/main.stet times each grid by itself, without noise.
 
 ## What's proved
-**Without noise, every bit comes back.** Under any plan, `transmit`, `receive` without following, and `decide` return the payload exactly, followed by its padding (proved.stet). Each channel may have any rotation, and any gain from 2e-8 to 1e8, and a burst may have up to a million blocks. "Without noise" means that each sample is where the channel's gain and rotation put it, to within about 1e-4 of the gain.
+The rules about scores and advice take a channel's measurements as given. That its gain, rotation, drift, noise and two ratios are measured correctly is only tested, and some trouble does fool them: see Limits, and REVIEWS.md. The rules are about calls that return, and the last one says which calls can't panic.
 
-**Scores are within one step of a plain search for the nearest points** (nearest.stet). That holds for `burst.score` and `receive` where no drift is followed, whether or not a block takes the shortcut. It covers gains from 1e-9 to 1e9, and samples whose parts are up to 50 times the gain, where a grid's own points are under 2 times. The search goes along each axis, once the measured gain and rotation are undone.
+**Without noise, every bit comes back, if drift isn't followed.** Under any plan, `transmit`, `receive` and `decide` return the payload exactly, followed by its padding (proved.stet). Each channel may have any rotation, and any gain from 2e-8 to 1e8, and a burst may have up to a million blocks. "Without noise" means that each sample is where the channel's gain and rotation put it, to within about 1e-4 of the gain. When following, this rule is only tested.
 
-**When following, they're within one step too,** once the measured gain, rotation and drift are undone. That covers gains from 1e-24 to 1e38, and samples up to 100 times the gain. The claim undoes the drift as the code does, in F64 and a block at a time. That this turns each sample by the right angle is only tested.
+**Scores are within one step of a plain search for the nearest points,** from `burst.score` and from `receive` (nearest.stet). The search undoes the measured gain and rotation, goes along each axis, and weighs its distances by the measured noise.
+- Where no drift is followed, that covers gains from 1e-9 to 1e9, and samples whose parts are up to 50 times the gain. A grid's own points are under 2 times.
+- When following, it covers gains from 1e-24 to 1e38, and samples up to 100 times the gain. The search undoes the drift by the same arithmetic as the code, so it's only tested that this turns each sample by the right angle.
 
 **Scores never wrap around.** For any samples and any gain, following or not, every score is from -127 to 127, and a silent channel's are all 0. The step from a float to an i8 never flips a sign, and stops at those limits. Beyond the ranges above, that a score has the right sign is only tested.
 
-**A channel never gets a grid whose margin is above its assured ratio or its data ratio,** following or not, and settling or not. That the assured ratio is true of the real channel, and that the data ratio is worked out correctly, are only tested.
-- With no present grids, or a slack of 0, it does get the densest grid whose margin both meet. That's the plain advice, in which a lower ratio or a wider margin never gets a denser grid.
-- Given its present grid, it keeps that if the lower ratio is in the grid's range, or above it by less than the slack. Otherwise it gets the plain advice. That holds for a frame and for one channel.
+**A channel never gets a grid whose margin is above its assured ratio or its data ratio.** That holds for a frame and for one channel, following or not, and settling or not.
+- With no present grids, or a slack of 0, it gets the densest grid whose margin both ratios meet. That's the plain advice, in which a lower ratio or a wider margin never gets a denser grid.
+- Given its present grid, it keeps that if the lower ratio is in the grid's range, or above it by less than the slack. Otherwise it gets the plain advice.
+- A silent channel is recommended `off` at any margin and slack. Without following, a burst of zeros is measured as silent.
 - A channel has a data ratio unless it's off or silent, and that ratio is never over 60 dB. The rest of its estimate is the same on any grid.
-- The assured ratio is never above the measured one, which stops at 60 dB. That's proved for gains from 1e-24 to 1e38, and of the ratios before they're turned into decibels, since the prover can't follow `log10`.
-- Without following, a burst of zeros is measured as silent. A silent channel is recommended `off` at any margin and slack.
+- At gains from 1e-24 to 1e38, the assured ratio is never above the measured one, which stops at 60 dB. Turning those two into decibels is only tested.
 
-**A channel has a drift to read** exactly when the caller asked, it isn't silent, and its burst has two blocks or more. A burst of one block is measured as it is without following. That the drift is the true one is only tested.
+**A channel has a drift to read** exactly when the caller asked, it isn't silent, and its burst has two blocks or more. A burst of one block is measured as it is without following.
 
-**Channels up to three apart send orthogonal test points,** in every block of every frame (proved.stet). That the receiver therefore measures a leak between them as noise, and never as gain, is only tested.
+**Channels up to three apart send orthogonal test points,** in every block of every frame (proved.stet). That the receiver therefore measures a leak between them as noise, and not as gain, is only tested, for a leak that arrives in step.
 
-**Refusals and sizes**, which hold whether or not a frame is split into batches, or drift is followed:
+**Refusals and sizes**, which hold for large frames that are shared among cores, and when following:
 - `Burst.new` and `receive` refuse samples exactly when they're the wrong size or one isn't finite, and report the first such sample. `transmit` refuses a payload exactly when it's over the capacity.
 - `receive` gives one score for each bit and one estimate for each channel. Each channel is measured from its own burst, and scored by that measurement.
 - `map_bits` and `transmit` send the test points for the channel's number, and send each channel's bits as the points that have those labels. `decide` packs each score's sign.
-- `map_bits`, `burst.measure`, `burst.score` and one channel's `recommend` never allocate. Given buffers and lists of the right size the first three never panic, and nor do `Burst.new`, `decide` and `reception.recommend`.
+
+**`map_bits`, `burst.measure`, `burst.score` and one channel's `recommend` never allocate.** The compiler checks that in this package's own build, but not in a program that imports it, or for JavaScript.
+
+**`map_bits`, `Burst.new`, `burst.measure`, `burst.score`, `decide` and `reception.recommend` never panic,** given buffers and lists of the right size, a finite margin, and a slack that's finite and not negative.
 
 The lemmas are in proofs/, which a caller needn't read. The proofs take a parallel loop to give the answers that its passes would give in order.
 
@@ -177,6 +182,6 @@ The lemmas are in proofs/, which a caller needn't read. The proofs take a parall
 - In noise, the drift is found nearly as well as it can be, and following costs few bits. The gain, noise, data ratio and scores agree with plain versions that turn each sample by its own angle. Leaks and faster drifts stay within the limits above. Tones and mirror images are tested with following too, but only on channels that don't drift.
 - When following, a channel just under a margin doesn't get the denser grid by luck, and noise alone is turned off. The chance of one in a million comes from the allowances in estimate.stet, which aren't proved.
 - With settling, a steady 27.3 dB channel stays on `qam16` for 1,000 frames of 64 blocks (settling.tests).
-- `receive` doesn't panic under any plan, and nor does `transmit` if the frame fits in memory. What's proved of them is about the calls that return.
+- `receive` doesn't panic under any plan, and nor does `transmit` if the frame fits in memory.
 
 A buffer of the wrong size, a plan with no blocks, a margin that isn't finite, a slack that's negative or isn't finite, or a list of present grids that hasn't one for each channel is checked at run time, and panics. So does `transmit` if the frame doesn't fit in memory, and `frame_size` or `capacity` if its answer is over 2^56. If a plan comes from the other end, check that `blocks` is at least 1, and no more than your link uses.
