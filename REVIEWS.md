@@ -31,3 +31,35 @@ A separate program that imports the package, as README.md says to.
 - **A steady tone wins more in longer bursts:** 0.6 dB at 16,384 blocks, when following.
 - **The slack never delays a move down,** which is the open question in NOTES.md. A channel on `qam64` at 25.0 dB is advised `qam16`, where the ticket keeps it. I agree that SPEC.md calls for this.
 - **The default slack does little for short bursts.** At the worst steady ratio from 26 to 36 dB, 1,000 frames changed grid 5 times with 64 blocks, 99 times with 16, and 285 with 4.
+
+## 2027-01-09, of 4290752
+A second review of the same code, which looked where the first didn't. I found two more bugs, both in what the test points measure. The first review's two are still open. The cases have the same defaults as above.
+
+### What I tried
+A separate program that imports the package.
+- Whole modems, over several frames: channels joined by a DFT and sent through an amplifier with a limit, and carriers at several spacings. Also short payloads, negative margins, a drift that changes, and noise that isn't white.
+- Following without noise on `qam4096`, at every burst length from 2 to 600 blocks and around each power of 2 up to 131,072, at drifts of 0 and ±0.04 and gains from 1e-41 to 1.9e38. No bit was lost. In noise, following cost no more bits than README.md says.
+- 300 random frames gave the same scores and advice on one, three and four cores, without AVX-512, in a development build, in JavaScript, and from several callers at once.
+- The ticket's cases 1 to 4, each grid's exact threshold, and huge channel numbers, margins and slacks were all right. Extreme gains made `receive` at most 9 times slower.
+
+### Bugs
+**1. A band's test points add up to one spike, so an amplifier that passes all of the data still loses the link.**
+- Input: `Plan.sounding(64, 64)`. For each i, join the channels' samples i by an inverse DFT, scaled so that the data has a mean power of 1. Scale any value whose size is over 4 back to 4, which is 12 dB of headroom, and split it again.
+- Right answer: a gain of 1, and every bit back. There's no noise, the data peaks at about 3.5, and every data point arrives within 1e-7 of where it was sent. Failing that, a grid that loses no bits. README.md expects clipping to spare the test points, and doesn't list their peak among a modem's jobs or in its limits.
+- Seen: the test points peak at 8, the square root of the number of channels. Every channel measures a gain of 0.5 and 60 dB, and is advised `qam4096`. That frame loses 590,911 of 1,572,864 bits, 525,517 of them with a score of 28 or more. All 64 are then advised `off`, then `qam4096`, and so on, so no payload ever gets through. Following and settling don't help.
+- With noise at 30 dB, it swaps between `off` and `qam16`, and loses 12% of the bits. It also swaps with 256 channels, and with 48 or 52 in a DFT of 64. With 20 it ends on `qam4`, and 50 stay `off`. The demo's 16 just fit.
+- The same amplifier loses no bit on `qam4096` if the modem first turns channel c by πc²/64.
+
+**2. A leak from one to three channels away is measured wholly as gain, at some spacings of the carriers.**
+- Input: `Plan.sounding(3, 64)`, where channel 0's sample i also gets 0.1 times channel 2's, negated when i is odd. That's how it arrives if the carriers are 1.25 sample rates apart, since a leak turns by the difference of their frequencies.
+- Right answer: a gain of 1, 20 dB and `qam4`, as without the negation. Rule 7 in NOTES.md says that such a leak is never measured as gain, and README.md only tells a modem to keep apart channels that are a multiple of four away.
+- Seen: a gain of 1.1, 60 dB and `qam4096`, following or not. Its next two frames lose 23% and 11% of their bits, all confidently, before it comes down.
+- **A dead channel that hears 0.01 of that leak stays on `qam4096` for good.** Both of its ratios measure 60 dB, and half of its bits are confidently wrong in every frame.
+- A next neighbor does the same if it's 1.75 sample rates above, or 1.25 below. Four carriers 1.75 apart, with square pulses, go round `off`, `qam4096` and a sparse grid. Channel 0's true ratio is 15.2 dB, and the `qam4096` frame loses a third of its bits.
+- The spacing has to be nearly exact. A next neighbor that's 1, 1.2, 1.25, 1.35, 1.5 or 1.74 above was measured as noise.
+
+### Known gaps, for the owner to decide
+- **One short payload sends a clipped channel back to `qam4096`.** Take two channels, and an amplifier that limits each sample's size to 1.2. Full frames hold them on `qam16`, and lose nothing. After a payload of 12 bytes, as in README.md's example, both are advised `qam4096`, even with settling. The next two full frames lose about 6% of their bits, confidently. It happens from `qam256` too, so README.md's limit on sparse grids doesn't cover it, and a modem can't scramble the padding that `transmit` adds.
+- **"One in a million, in Gaussian noise" needs the noise to be white,** which neither README.md nor NOTES.md says. At 19.5 dB, where each sample's noise has a correlation of 0.9 with the last, 12 of 100,000 soundings got a grid that needs more. At 0.99, 2,404 did. In white noise, none did.
+- **At a margin of -5 dB, the data ratio can't move a channel off `qam4096`, unless its points fall outside the grid.** With every data point replaced by random parts from -1 to 1, it stayed there in every frame. At -3 it came down.
+- **With two blocks, following hides much of a change in the drift,** which README.md says counts as noise. If sample i is turned by 5e-5 times i², a sounding is assured 36.5 dB and advised `qam256`, though the data ratio is about 27. That frame lost 7 of 512 bits. With 3 or 64 blocks, the advice was safe.
