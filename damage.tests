@@ -1,6 +1,7 @@
 // Channels that damage the data points and spare the test points.
 
 import random
+import ./deciding { decide }
 import ./frame { Plan, Reception }
 import ./grid { Grid, Sample }
 import ./helpers { data_grids, plus, wrong_scores }
@@ -48,6 +49,21 @@ test "an amplifier that clips a grid's outer points moves the channel down" {
   expect sparse.wrong_bits == 0
   expect sparse.data_ratio_db().is_near(23.0, 0.3)
   expect sparse.reception.recommend() == [:qam16]
+}
+
+test "a short payload doesn't send two clipped channels back to the top" {
+  var rng = random.new(1)
+  plan = Plan { grids: [:qam16, :qam16], blocks: 64 }
+  payload = each(rng.bytes(plan.capacity()), copy "rain at noon".bytes, List<u8>())
+  sent = plan.transmit(payload)
+  expect plan.transmit(payload) == sent
+
+  reception = plan.receive(sent.map(sample => limited(sample, 1.2)), each(false, true))
+  expect reception.recommend() == [:qam16, :qam16]
+  expect decide(reception.scores)[..payload.size] == payload
+  for estimate in reception.estimates {
+    expect estimate.data_ratio_db is some(ratio_db) and 22.0 <= ratio_db <= 24.0
+  }
 }
 
 test "coarsely rounded samples move the channel down" {
