@@ -5,6 +5,7 @@ import ./deciding { decide }
 import ./frame { Plan, Reception }
 import ./grid { Grid, Sample }
 import ./helpers { data_grids, plus, wrong_scores }
+import ./layout { bytes_per_block }
 import ./loading { densest_grid }
 import ./plain
 import ./simulator { Channel }
@@ -63,6 +64,27 @@ test "a short payload doesn't send two clipped channels back to the top" {
   expect decide(reception.scores)[..payload.size] == payload
   for estimate in reception.estimates {
     expect estimate.data_ratio_db is some(ratio_db) and 22.0 <= ratio_db <= 24.0
+  }
+}
+
+fn clipped_ratios_db(plan: Plan, payload: [u8], most: F64) -> List<F64> {
+  reception = plan.receive(plan.transmit(payload).map(sample => limited(sample, most)))
+  reception.estimates.filter_map(estimate => estimate.data_ratio_db)
+}
+
+test "whatever a payload's length, each channel shows the clipping of its whole grid" (seed: u32) {
+  var rng = random.new(seed)
+  (grid, most) = (data_grids[rng.below(data_grids.size)], 1.0 + 0.2 * rng.float())
+  every_point = plain.bytes_for_every_point(grid)
+  whole_grid = Plan { grids: [grid], blocks: every_point.size / bytes_per_block(grid) }
+  expected_db = clipped_ratios_db(whole_grid, every_point, most)[0]
+
+  plan = Plan { grids: List.filled(1 + rng.below(3), grid), blocks: 32 + rng.below(20) }
+  payload = rng.bytes(rng.below(plan.capacity() + 1))
+
+  // A thousand random points are right to about a third of a decibel.
+  for ratio_db in clipped_ratios_db(plan, payload, most) {
+    expect ratio_db.is_near(expected_db, 2.0)
   }
 }
 
