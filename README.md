@@ -58,7 +58,7 @@ A frame has one burst for each channel, one after another. A burst is some block
 
 | Call | What it does |
 |-|-|
-| `plan.transmit(payload)` | Returns a frame's samples. It pads a short payload with zeros, and fails on one over `plan.capacity()`. |
+| `plan.transmit(payload)` | Returns a frame's samples. It pads a short payload with bytes that look random and are the same each time, and fails on one over `plan.capacity()`. |
 | `plan.receive(samples, follow_drift)` | Returns `scores`, and each channel's `estimates`. It fails if the frame has the wrong size, or a sample isn't finite. |
 | `reception.recommend(margin_db, present, slack_db)` | Returns a grid for each channel. |
 | `estimate.gain()`, `rotation()`, `drift`, `noise`, `snr_db()`, `data_ratio_db` | What was measured. |

@@ -4,6 +4,7 @@
 import parallel
 import ./burst { BadBurst, Burst, all_usable, is_first_unusable }
 import ./estimate { Discount, Estimate, measure_all }
+import ./filler { padded }
 import ./grid { Grid, Sample }
 import ./layout { block_size, bytes_per_block }
 import ./loading { Margin, Slack, default_margin_db, default_slack_db }
@@ -96,26 +97,18 @@ fn Plan.batches(self, batch_blocks: Size) -> Batches {
   Batches { channels, bounds }
 }
 
-// Returns a frame's samples. A payload that's shorter than the capacity is followed by zeros.
+// Returns a frame's samples. A payload that's shorter than the capacity is followed by padding,
+// which looks random and is the same each time.
 pub fn Plan.transmit(self, payload: [u8]) -> List<Sample> fails PayloadTooLarge {
   claim fails == (payload.size > @capacity())
   claim if succeeds {
-    @fits(result)
-      and @has_sent(
-        0,
-        @grids.size,
-        payload + repeated_byte(0, @bytes_before(@grids.size) - payload.size),
-        result,
-      )
+    @fits(result) and @has_sent(0, @grids.size, padded(payload, @capacity()), result)
   }
 
   capacity = @capacity()
   if payload.size > capacity { fail PayloadTooLarge { size: payload.size, capacity } }
   if payload.size == capacity { return @transmit_in_batches(payload, blocks_per_batch) }
-
-  var padded = List.filled(capacity, u8(0))
-  padded[..payload.size].copy_from(payload)
-  @transmit_in_batches(padded, blocks_per_batch)
+  @transmit_in_batches(padded(payload, capacity), blocks_per_batch)
 }
 
 fn Plan.transmit_in_batches(self, payload: [u8], batch_blocks: Size) -> List<Sample> {

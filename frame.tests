@@ -24,10 +24,17 @@ test "without noise, a payload comes back under any plan" (
   expect reception.estimates.size == grids.size
 }
 
-test "a short payload is followed by zeros, and a long one is refused" {
+test "a short payload is followed by padding, and a long one is refused" {
   plan = Plan { grids: [:qam4, :off, :qam16], blocks: 1 }
   expect plan.capacity() == 24 and plan.frame_size() == 108
-  expect decide(plan.receive(plan.transmit([7, 8])).scores) == [7, 8] + List.filled(22, u8(0))
+
+  // These are SplitMix64's first three words from a seed of 0.
+  var expected = List<u8>()
+  for word in [u64(0xe220_a839_7b1d_cdaf), 0x6e78_9e6a_a1b9_65f4, 0x06c4_5d18_8009_454f] {
+    expected.put_le64(word)
+  }
+
+  expect decide(plan.receive(plan.transmit([7, 8])).scores) == [7, 8] + expected[2..]
   expect plan.transmit(List.filled(25, u8(0))) fails PayloadTooLarge { size: 25, capacity: 24 }
 }
 
@@ -209,10 +216,10 @@ test "a frame is sent as the untuned code sent it" (grids: Grids, blocks: Blocks
   payload =
     rng.bytes(if rng.chance(0.5) { plan.capacity() } else { rng.below(plan.capacity() + 1) })
 
-  padded = payload + List.filled(plan.capacity() - payload.size, u8(0))
+  bytes = payload + untuned.random_bytes(0, plan.capacity())[payload.size..]
   var expected = List<Sample>(), at = 0
   for channel, grid in grids {
-    expected.extend(untuned.burst(channel, grid, padded[at..], blocks))
+    expected.extend(untuned.burst(channel, grid, bytes[at..], blocks))
     at += blocks * bytes_per_block(grid)
   }
 

@@ -8,6 +8,7 @@ import ./estimate {
   Estimate, is_close, is_image, is_near, is_ordinary, is_steady, is_true_to, measure_all,
   power_is_near, size_of,
 }
+import ./filler { padded }
 import ./frame { Plan, Reception }
 import ./grid { Grid, Sample, label_has_one, position_of }
 import ./layout { coordinate, is_one, test_points }
@@ -39,22 +40,22 @@ pub spec fn is_noiseless_frame(plan: Plan, sent: [Sample], heard: [Sample]) -> B
   }
 }
 
-// Under any plan, a payload comes back exactly, followed by the zeros that padded it.
+// Under any plan, a payload comes back exactly, followed by its padding.
 pub proof fn payload_comes_back(plan: Plan, payload: [u8], heard: [Sample]) {
   claim if plan.transmit(payload) returns sent
       and is_noiseless_frame(plan, sent, heard)
       and plan.receive(heard) returns reception
       and decide(reception.scores) returns bytes {
-    bytes == payload + repeated_byte(0, plan.bytes_before(plan.grids.size) - payload.size)
+    bytes[..payload.size] == payload and bytes == padded(payload, plan.capacity())
   }
 
   if plan.transmit(payload) returns sent
       and is_noiseless_frame(plan, sent, heard)
       and plan.receive(heard) returns reception
       and decide(reception.scores) returns bytes {
-    spec padded = payload + repeated_byte(0, plan.bytes_before(plan.grids.size) - payload.size)
-    channels_come_back(plan, padded, sent, heard, reception, plan.grids.size)
-    same_bytes(bytes, padded)
+    spec carried = padded(payload, plan.capacity())
+    channels_come_back(plan, carried, sent, heard, reception, plan.grids.size)
+    same_bytes(bytes, carried)
   }
 }
 
@@ -126,9 +127,9 @@ pub proof fn near_channels_are_told_apart(
   }
 
   if plan.transmit(payload) returns sent {
-    spec padded = payload + repeated_byte(0, plan.bytes_before(plan.grids.size) - payload.size)
-    sends_its_row(plan, padded, sent, channel, block)
-    sends_its_row(plan, padded, sent, other, block)
+    spec carried = padded(payload, plan.capacity())
+    sends_its_row(plan, carried, sent, channel, block)
+    sends_its_row(plan, carried, sent, other, block)
     rows_are_orthogonal()
   }
 }

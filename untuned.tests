@@ -1,11 +1,20 @@
 // The package's arithmetic as it was before it was tuned, one number at a time. The tuned code has
 // to give exactly these answers. plain.tests checks that they're the right ones.
 
+import splitmix
 import ./estimate { Estimate }
 import ./grid { Grid, Sample }
 import ./layout { test_points }
 
 fn bit_at(bytes: [u8], at: Int) -> Bool { (bytes[at / 8] >> (at % 8)) & 1 == 1 }
+
+// Returns the start of one of the streams that the package draws on. Stream 0 pads a payload.
+pub fn random_bytes(stream: Size, size: Size) -> List<u8> {
+  var state = splitmix.mix(u64(stream)), bytes = List<u8>()
+  while bytes.size < size { bytes.put_le64(splitmix.next(edit state)) }
+  bytes.truncate(size)
+  bytes
+}
 
 // Returns a burst of this many blocks that carries the bytes.
 pub fn burst(channel: Size, grid: Grid, bytes: [u8], blocks: Size) -> List<Sample> {

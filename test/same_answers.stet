@@ -9,13 +9,13 @@ import softbits/simulator { Channel }
 // today's test points and the data ratio of plain.tests.
 const shapes: List<(Size, Size, u64)> = [
   (0, 1, 1),
-  (1, 1, 11335243410490199939),
-  (7, 3, 5731007555521362758),
-  (256, 64, 7946034487003652979),
-  (1024, 16, 8275590580127849933),
-  (9001, 1, 5514423131317390629),
-  (333, 7, 17863372874505494044),
-  (5, 3001, 8988242936317735716),
+  (1, 1, 18385341301612199875),
+  (7, 3, 2277197628109593287),
+  (256, 64, 14270712940750324962),
+  (1024, 16, 9725705173749072068),
+  (9001, 1, 285664629678177608),
+  (333, 7, 323508972485724264),
+  (5, 3001, 1989003373452613499),
 ]
 
 fn mix(edit digest: u64, number: u64) {

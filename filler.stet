@@ -1,0 +1,21 @@
+// What the package makes up for itself. It has to look like random data, since a receiver can't see
+// damage to points that are never sent. It's the same each time, and both ends can work it out.
+
+import splitmix
+
+// Returns the payload, followed by padding up to this size. A byte of padding depends only on where
+// it is in the frame.
+pub simd fn padded(payload: [u8], size: Size) -> List<u8> {
+  require payload.size <= size, size % 8 == 0
+  claim result.size == size and result[..payload.size] == payload
+
+  var bytes = List.filled(size, u8(0))
+  for word in payload.size / 8..size / 8 { bytes.store_le64(8 * word, scrambled(0, word)) }
+  bytes[..payload.size].copy_from(payload)
+  bytes
+}
+
+// Returns one word of a stream of random bits. Any word can be had without those before it.
+inline fn scrambled(stream: u64, word: Size) -> u64 {
+  splitmix.mix(splitmix.mix(stream) +% u64(word + 1) *% splitmix.increment)
+}
