@@ -1,9 +1,16 @@
 // Trouble that's made of the package's own signals, and so might pass for a channel's test points.
 
 import random
-import ./frame { Plan, Reception }
+import ./complex { Complex }
+import ./estimate { measure_all }
+import ./filler { padded }
+import ./frame { Plan }
 import ./grid { Grid, Sample }
-import ./helpers { plus, zero }
+import ./helpers { data_grids, plus, zero }
+import ./layout { bytes_per_block }
+import ./loading { recommend }
+import ./mapping { map_bits }
+import ./simulator { Channel }
 
 // Returns a burst as it arrives this many samples late, with nothing before it.
 fn late(burst: [Sample], lateness: Size) -> List<Sample> {
@@ -35,5 +42,57 @@ test "a sounding sees an echo that's up to a block late" {
   expect advice_with_echo(Plan.sounding(1, 256), 0.108, 1, follow_drift) == [:qam4]
   for lateness in 1..=36 {
     expect advice_with_echo(Plan.sounding(1, 64), 0.15, lateness, follow_drift) == [:qam4]
+  }
+}
+
+// The rest draw their cases, and put the trouble where it looks most like the signal.
+
+data Sent { channel: Size, grid: Grid, burst: List<Sample> }
+
+// Most are short, since those have the fewest test points to tell signals apart by.
+fn any_blocks(edit rng: random.Rng) -> Size {
+  32 + rng.below(if rng.chance(0.7) { 8 } else { 225 })
+}
+
+// The channel is off half of the time, and otherwise has a payload of any length.
+fn any_burst(channel: Size, blocks: Size, edit rng: random.Rng) -> Sent {
+  grid = if rng.chance(0.5) { Grid.off } else { data_grids[rng.below(data_grids.size)] }
+  capacity = blocks * bytes_per_block(grid)
+  var burst = List.filled(36 * blocks, zero)
+  map_bits(channel, grid, padded(rng.bytes(rng.below(capacity + 1)), capacity), edit burst)
+  Sent { channel, grid, burst }
+}
+
+// Returns what each test point would hear of the unwanted signal, divided by what was sent. The
+// data points are zeros.
+fn likeness(own: [Sample], unwanted: [Sample]) -> List<Complex> {
+  List.filled_by(own.size, at => {
+    if at % 36 < 4 { Complex.of(unwanted[at]).turned_back(Complex.of(own[at])) } else { Complex {} }
+  })
+}
+
+// Adds the unwanted signal at the angle where it adds most to the gain, and just loud enough to put
+// the channel below some grid's margin. Following or not, the channel mustn't get that grid.
+fn expect_seen(own: Sent, unwanted: [Sample], edit rng: random.Rng) {
+  (too_dense, margin_db) = (data_grids[rng.below(data_grids.size)], 20.0 * rng.float() - 10.0)
+  size = 10.0.pow(-(too_dense.needed_snr_db + margin_db - 0.01) / 20.0)
+
+  var total = Complex {}
+  for part in likeness(own.burst, unwanted) { total = total.plus(part) }
+
+  follow_drift = rng.chance(0.5)
+  drift = if follow_drift { 0.08 * rng.float() - 0.04 } else { 0.0 }
+  var heard = mixed(own.burst, unwanted, size, -total.angle())
+  Channel { gain: 0.3, rotation: 7.0 * rng.float(), drift }.carry(edit heard, edit rng)
+
+  advised = recommend(measure_all(own.channel, own.grid, heard, follow_drift), margin_db)
+  expect advised.bits_per_axis < too_dense.bits_per_axis
+}
+
+test "no echo that's up to a block late wins a grid that it's too loud for" (seed: u32) {
+  var rng = random.new(seed)
+  own = any_burst(rng.below(2000), any_blocks(edit rng), edit rng)
+  for lateness in [1 + rng.below(3), 4 + rng.below(29), 33 + rng.below(4)] {
+    expect_seen(own, late(own.burst, lateness), edit rng)
   }
 }
