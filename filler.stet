@@ -1,5 +1,5 @@
-// What the package makes up for itself. It has to look like random data, since a receiver can't see
-// damage to points that are never sent. It's the same each time, and both ends can work it out.
+// What the package makes up for itself. It has to look like random data, or clipping and echoes
+// could spare it and go unseen. It's the same each time.
 
 import splitmix
 
@@ -13,6 +13,12 @@ pub simd fn padded(payload: [u8], size: Size) -> List<u8> {
   for word in payload.size / 8..size / 8 { bytes.store_le64(8 * word, scrambled(0, word)) }
   bytes[..payload.size].copy_from(payload)
   bytes
+}
+
+// Returns the bits that a channel that's off sends in one block, as points of qam4. Those all have
+// the same power, so every test point hears an echo or a leak of them at its full strength.
+pub inline fn idle_bits(channel: Size, block: Size) -> [u8; 8] {
+  scrambled(u64(2 * channel + 1), block).le_bytes()
 }
 
 // Returns one word of a stream of random bits. Any word can be had without those before it.

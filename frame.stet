@@ -8,7 +8,7 @@ import ./filler { padded }
 import ./grid { Grid, Sample }
 import ./layout { block_size, bytes_per_block }
 import ./loading { Margin, Slack, default_margin_db, default_slack_db }
-import ./mapping { carries, map_bits, put_test_points }
+import ./mapping { carries, map_bits }
 import ./scoring { in_range, is_scored }
 
 // What both ends of a link have to agree on: each channel's grid, and how many blocks make a burst.
@@ -138,8 +138,7 @@ fn Plan.transmit_in_batches(self, payload: [u8], batch_blocks: Size) -> List<Sam
   samples
 }
 
-// Writes the bursts of the channels in `first..end` over zeros. `bytes` and `samples` start with
-// theirs.
+// Writes the bursts of the channels in `first..end`. `bytes` and `samples` start with theirs.
 fn Plan.transmit_channels(self, first: Size, end: Size, bytes: [u8], edit samples: [Sample]) {
   proved require first <= end <= @grids.size,
     @bytes_before(end) - @bytes_before(first) <= bytes.size
@@ -152,12 +151,7 @@ fn Plan.transmit_channels(self, first: Size, end: Size, bytes: [u8], edit sample
 
     edit burst = samples.chunk(number, @burst_size())
     next = at + @blocks * bytes_per_block(grid)
-    if grid is :off {
-      put_test_points(first + number, edit burst)
-    } else {
-      map_bits(first + number, grid, bytes[at..next], edit burst)
-    }
-
+    map_bits(first + number, grid, bytes[at..next], edit burst)
     at = next
   }
 }

@@ -8,7 +8,7 @@ pub fn Sample.power(self) -> F64 { F64(@re) * F64(@re) + F64(@im) * F64(@im) }
 pub spec fn Sample.is_usable(self) -> Bool { @re.is_finite() and @im.is_finite() }
 
 // A grid is named for its number of points. Along each axis they lie at ±1, ±3, ±5 and so on, in
-// what this package calls grid units. A channel that's `off` carries test points but no bits.
+// what this package calls grid units. A channel that's `off` carries none of the payload.
 //
 // `needed_snr_db` is the ratio of signal to noise at which at most 1 bit in 1,000 comes back wrong,
 // before any error correction. It's rounded up to a tenth of a decibel.

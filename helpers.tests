@@ -15,7 +15,7 @@ pub fn burst_of(grid: Grid, bytes: [u8]) -> List<Sample> {
   burst
 }
 
-// Returns a burst of test points alone, as it arrives over the channel that has this number.
+// Returns what arrives over the channel that has this number, when it's off.
 pub fn sounding(
   channel: Channel,
   blocks: Size,

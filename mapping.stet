@@ -2,20 +2,35 @@
 
 part proofs/mapping
 
+import ./filler { idle_bits }
 import ./grid { Grid, Sample, label_has_one, position_of }
 import ./layout {
   block_size, bytes_per_block, bytes_per_word, coordinate, coordinates, is_one,
   data_points_per_block, pattern_row, test_points, test_points_per_block,
 }
 
-// Each block starts with the channel's test points. Unless the channel is off, each coordinate
-// after them is at one of the grid's points, whose label is that coordinate's bits.
+// Each block starts with the channel's test points. Each coordinate after them is at one of the
+// grid's points, whose label is that coordinate's bits. A channel that's off sends its idle bits.
 pub spec fn carries(channel: Size, grid: Grid, burst: [Sample], bytes: [u8]) -> Bool {
   bytes.size == burst.size / 36 * 8 * grid.bits_per_axis
     and has_test_points(channel, burst)
-    and (grid is :off or every block in 0..burst.size / 36 {
-      block_carries(grid, burst.chunk(block, 36), bytes.chunk(block, 8 * grid.bits_per_axis))
-    })
+    and every block in 0..burst.size / 36 { block_is_sent(channel, grid, burst, bytes, block) }
+}
+
+pub spec fn block_is_sent(
+  channel: Size,
+  grid: Grid,
+  burst: [Sample],
+  bytes: [u8],
+  block: Int,
+) -> Bool {
+  require 0 <= block < burst.size / 36, bytes.size == burst.size / 36 * 8 * grid.bits_per_axis
+
+  if grid is :off {
+    block_carries(:qam4, burst.chunk(block, 36), idle_bits(channel, block))
+  } else {
+    block_carries(grid, burst.chunk(block, 36), bytes.chunk(block, 8 * grid.bits_per_axis))
+  }
 }
 
 pub spec fn has_test_points(channel: Size, burst: [Sample]) -> Bool {
@@ -58,40 +73,31 @@ pub simd fn map_bits(channel: Size, grid: Grid, bytes: [u8], edit burst: [Sample
   claim never allocates
   claim carries(channel, grid, burst, bytes)
 
-  if grid is :off {
-    burst.fill(Sample { re: 0.0, im: 0.0 })
-    put_test_points(channel, edit burst)
-    return
-  }
-
-  unit = units[Int(grid)]
   step = bytes_per_block(grid)
   for block in 0..burst.size / block_size {
     invariant has_test_points(channel, burst[..36 * block])
-    invariant every done in 0..block {
-      block_carries(grid, burst.chunk(done, 36), bytes.chunk(done, 8 * grid.bits_per_axis))
-    }
-
-    bytes.prefetch(block * step + 1024)
-    steps = positions(bytes[block * step..(block + 1) * step], grid.bits_per_axis)
-    var row = [F32(0); coordinates]
-    for k in 0..coordinates { row[k] = F32(steps[k]) * unit }
+    invariant every done in 0..block { block_is_sent(channel, grid, burst, bytes, done) }
 
     edit samples = burst[block * block_size..(block + 1) * block_size]
     samples[..test_points_per_block].copy_from(test_points(pattern_row(channel, block)))
-    for k in 0..data_points_per_block {
-      samples[test_points_per_block + k] = Sample { re: row[k], im: row[data_points_per_block + k] }
+    if grid is :off {
+      put_data_points(:qam4, idle_bits(channel, block), edit samples)
+    } else {
+      bytes.prefetch(block * step + 1024)
+      put_data_points(grid, bytes[block * step..(block + 1) * step], edit samples)
     }
   }
 }
 
-// Leaves the data points as they are. It's all that a channel that's off needs, if they're zeros.
-pub fn put_test_points(channel: Size, edit burst: [Sample]) {
-  claim has_test_points(channel, burst)
+inline fn put_data_points(grid: Grid, words: [u8], edit block: [Sample]) {
+  proved require grid is not :off, words.size == 8 * grid.bits_per_axis, block.size == block_size
+  claim block_carries(grid, block, words) and identical(block[..4], (old block)[..4])
 
-  for block in 0..burst.size / block_size {
-    points = test_points(pattern_row(channel, block))
-    burst.chunk(block, block_size)[..test_points_per_block].copy_from(points)
+  (steps, unit) = (positions(words, grid.bits_per_axis), units[Int(grid)])
+  var row = [F32(0); coordinates]
+  for k in 0..coordinates { row[k] = F32(steps[k]) * unit }
+  for k in 0..data_points_per_block {
+    block[test_points_per_block + k] = Sample { re: row[k], im: row[data_points_per_block + k] }
   }
 }
 

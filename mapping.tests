@@ -27,12 +27,16 @@ test "every point of every grid is where its Gray code says, and the mean power 
   expect (power / F64(side * side)).is_near(1.0, 1e-6)
 }
 
-test "a channel that's off sends the test points and silence" {
+test "a channel that's off sends the test points, and points of qam4 between them" {
   var burst = List.filled(5 * 36, Sample { re: 9.0, im: 9.0 })
   map_bits(0, :off, [], edit burst)
   loaded = burst_of(:qam4, List.filled(5 * 8, u8(0)))
   for at, sample in burst {
-    expect if at % 36 < 4 { sample == loaded[at] } else { sample.power() == 0.0 }
+    if at % 36 < 4 {
+      expect sample == loaded[at]
+    } else {
+      expect Sample { re: sample.re.abs(), im: sample.im.abs() } == loaded[at]
+    }
   }
 }
 

@@ -18,7 +18,12 @@ pub fn random_bytes(stream: Size, size: Size) -> List<u8> {
 
 // Returns a burst of this many blocks that carries the bytes.
 pub fn burst(channel: Size, grid: Grid, bytes: [u8], blocks: Size) -> List<Sample> {
-  unit = if grid is :off { F32(0) } else { F32(1.0 / grid.mean_power().sqrt()) }
+  if grid is not :off { return burst_on(channel, grid, bytes, blocks) }
+  burst_on(channel, :qam4, random_bytes(2 * channel + 1, 8 * blocks), blocks)
+}
+
+fn burst_on(channel: Size, grid: Grid, bytes: [u8], blocks: Size) -> List<Sample> {
+  unit = F32(1.0 / grid.mean_power().sqrt())
   var samples = List<Sample>()
   for block in 0..blocks {
     samples.extend(test_points((channel + block) % 4))

@@ -10,11 +10,11 @@ import softbits/simulator { Channel }
 const shapes: List<(Size, Size, u64)> = [
   (0, 1, 1),
   (1, 1, 18385341301612199875),
-  (7, 3, 2277197628109593287),
-  (256, 64, 14270712940750324962),
-  (1024, 16, 9725705173749072068),
-  (9001, 1, 285664629678177608),
-  (333, 7, 323508972485724264),
+  (7, 3, 14432430993481859538),
+  (256, 64, 1918681946152809773),
+  (1024, 16, 5858573071328753796),
+  (9001, 1, 6685863378052579580),
+  (333, 7, 11618903213222575835),
   (5, 3001, 1989003373452613499),
 ]
 
