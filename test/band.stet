@@ -71,15 +71,27 @@ fn check_amplifier(follow_drift: Bool) {
 }
 
 // A value of random data has a size of 5 or more about once in 70 billion.
-fn check_peak(plan: Plan) {
-  size = peak(plan, plan.transmit([]))
+fn check_peak(plan: Plan, payload: [u8] = []) {
+  size = peak(plan, plan.transmit(payload))
   if size >= 5.0 {
     band = "{plan.grids.size} channels of {plan.blocks} blocks, the first on {plan.grids[0].name},"
     fail Broken { rule: "{band} peak at {size.to_fixed(2)}" }
   }
 }
 
+// A band of any size has a few grids among its channels, and a payload of any length.
+fn check_any_band(edit rng: random.Rng) {
+  in_use = List.filled_by(1 + rng.below(3), _ => Grid.all[rng.below(Grid.all.size)])
+  grids = List.filled_by(1 + rng.below(1024), _ => in_use[rng.below(in_use.size)])
+  plan = Plan { grids, blocks: 1 + rng.below(6) }
+  check_peak(plan, rng.bytes(if rng.chance(0.5) { 0 } else { rng.below(plan.capacity() + 1) }))
+}
+
 fn main() {
+  var rng = random.new(1)
+  for _ in 0..100 { check_any_band(edit rng) }
+  check_peak(Plan.sounding(1024, 1024))
+
   for follow_drift in [false, true] { check_amplifier(follow_drift) }
   for channels in [48, 64, 256, 1024] {
     for grid in Grid.all {
