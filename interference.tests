@@ -45,6 +45,24 @@ test "a sounding sees an echo that's up to a block late" {
   }
 }
 
+fn mirrored(burst: [Sample]) -> List<Sample> {
+  burst.map(sample => Sample { ..sample, im: -sample.im })
+}
+
+test "a sounding sees the mirror image of the channel at the other end of the band" {
+  (channels, size, advised) =
+    each((2, 0.028, Grid.qam64), (2, 0.25, Grid.off), (16, 0.028, Grid.qam64))
+  plan = Plan.sounding(channels, 256)
+  (sent, burst_size) = (plan.transmit([]), plan.burst_size())
+  var heard = List<Sample>()
+  for at in 0..channels {
+    image = mirrored(sent.chunk(channels - 1 - at, burst_size))
+    heard.extend(mixed(sent.chunk(at, burst_size), image, size))
+  }
+
+  expect plan.receive(heard, each(false, true)).recommend() == List.filled(channels, advised)
+}
+
 // The rest draw their cases, and put the trouble where it looks most like the signal.
 
 data Sent { channel: Size, grid: Grid, burst: List<Sample> }
