@@ -114,3 +114,13 @@ test "no echo that's up to a block late wins a grid that it's too loud for" (see
     expect_seen(own, late(own.burst, lateness), edit rng)
   }
 }
+
+test "no channel's mirror image wins a grid that it's too loud for" (seed: u32) {
+  var rng = random.new(seed)
+  blocks = each(any_blocks(edit rng), 256)
+  own = any_burst(rng.below(2000), blocks, edit rng)
+  expect_seen(own, mirrored(own.burst), edit rng)
+  for other in [own.channel + 1 + rng.below(4), rng.below(2000)] {
+    expect_seen(own, mirrored(any_burst(other, blocks, edit rng).burst), edit rng)
+  }
+}
