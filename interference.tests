@@ -1,5 +1,6 @@
 // Trouble that's made of the package's own signals, and so might pass for a channel's test points.
 
+import math { tau }
 import random
 import ./complex { Complex }
 import ./estimate { measure_all }
@@ -61,6 +62,39 @@ test "a sounding sees the mirror image of the channel at the other end of the ba
   }
 
   expect plan.receive(heard, each(false, true)).recommend() == List.filled(channels, advised)
+}
+
+// A leak turns by the difference of the two carriers' frequencies, which is this many circles a
+// sample.
+fn turning(burst: [Sample], circles: F64) -> List<Sample> {
+  List.filled_by(burst.size, at => plus(zero, burst[at], 1.0, tau * circles * F64(at)))
+}
+
+test "a sounding sees a leak that's turning or a block late" {
+  (other, follow_drift) = (each(0, 1, 2, 4, 5, 6), each(false, true))
+  plan = Plan.sounding(7, 64)
+  (sent, size) = (plan.transmit([]), plan.burst_size())
+  for (circles, lateness) in [(0.5, 0), (0.25, 0), (-0.25, 0), (0.0, 36), (0.0, 0)] {
+    var heard = copy sent
+    leak = turning(late(sent.chunk(other, size), lateness), circles)
+    heard.chunk(3, size).copy_from(mixed(sent.chunk(3, size), leak, 0.15))
+
+    reception = plan.receive(heard, follow_drift)
+    expect reception.recommend()
+      == List.filled_by(7, at => if at == 3 { Grid.qam4 } else { :qam4096 })
+    if circles == 0.0 and lateness == 0 {
+      expect reception.estimates[3].gain().is_near(1.0, 1e-6)
+      expect reception.estimates[3].snr_db().is_near(16.46, 0.005)
+    }
+  }
+}
+
+test "a dead channel that hears a turning leak is turned off" {
+  var rng = random.new(1)
+  plan = Plan { grids: List.filled(3, each(Grid.qam4096, Grid.off)), blocks: 64 }
+  (sent, size) = (plan.transmit(rng.bytes(plan.capacity())), plan.burst_size())
+  heard = mixed(List.filled(size, zero), turning(sent.chunk(2, size), 0.5), 0.01) + sent[size..]
+  expect plan.receive(heard, each(false, true)).recommend() == [:off, :qam4096, :qam4096]
 }
 
 // The rest draw their cases, and put the trouble where it looks most like the signal.
