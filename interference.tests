@@ -12,6 +12,7 @@ import ./layout { bytes_per_block }
 import ./loading { recommend }
 import ./mapping { map_bits }
 import ./simulator { Channel }
+import ./test/support/fourier { Fourier }
 
 // Returns a burst as it arrives this many samples late, with nothing before it.
 fn late(burst: [Sample], lateness: Size) -> List<Sample> {
@@ -156,5 +157,26 @@ test "no channel's mirror image wins a grid that it's too loud for" (seed: u32) 
   expect_seen(own, mirrored(own.burst), edit rng)
   for other in [own.channel + 1 + rng.below(4), rng.below(2000)] {
     expect_seen(own, mirrored(any_burst(other, blocks, edit rng).burst), edit rng)
+  }
+}
+
+// Returns the turn, in circles a sample, at which a leak looks most like the channel's own signal.
+fn worst_spacing(own: [Sample], leak: [Sample]) -> F64 {
+  var parts = likeness(own, leak).map(part => part.nearest_sample())
+  parts.grow_to(2 << own.size.bit_width(), zero)
+  sums = Fourier.new(parts.size).sums(parts)
+  F64(sums.find_max_by(sum => sum.power()) else panic("it has no sums")) / F64(sums.size)
+}
+
+test "no leak from up to three away wins a grid that it's too loud for, at any spacing" (
+  seed: u32,
+) {
+  var rng = random.new(seed)
+  (first, apart, blocks) = (rng.below(2000), 1 + rng.below(3), any_blocks(edit rng))
+  pair = [any_burst(first, blocks, edit rng), any_burst(first + apart, blocks, edit rng)]
+  victim = rng.below(2)
+  for lateness in [0, 1 + rng.below(35), 36] {
+    leak = late(pair[1 - victim].burst, lateness)
+    expect_seen(pair[victim], turning(leak, worst_spacing(pair[victim].burst, leak)), edit rng)
   }
 }
