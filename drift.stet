@@ -17,7 +17,7 @@ const growth = 4
 
 // The search ends when a correction turns the ends of the burst by less than this many radians.
 // That usually takes one or two, but noise alone may never settle.
-const settled_angle = 0.01
+const settled_angle = 0.003
 const most_corrections = 6
 
 // Returns the drift in radians a sample, or 0 if it's too fast to follow.
@@ -80,8 +80,14 @@ simd fn turn_to_end(channel: Size, burst: [Sample], drift: F64) -> F64 {
 
   (total, moment) = (sum_of(sums), sum_of(moments))
 
+  // A wrong drift also turns the points within a block, which lets some of a leak into its sum.
+  // Allowing for that has the search settle where none gets in.
+  var within: Row = [0.0; row_size]
+  for k in 0..row_size { within[k] = moments[k] * F64(k / 2) / F64(block_size) }
+  spread = (count * count - 1.0) * total.power() + 12.0 * sum_of(within).turned_back(total).re
+
   // For a small turn this is just their ratio, but it stays small when the total is near 0.
-  (6.0 * count * moment.turned_back(total).im).atan2((count * count - 1.0) * total.power())
+  (6.0 * count * moment.turned_back(total).im).atan2(spread)
 }
 
 // Returns the first sample's response and the noise, as `estimate.measure` would for the burst with

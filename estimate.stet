@@ -5,7 +5,7 @@ part proofs/estimate, proofs/steady
 import ./data_ratio { data_ratio, drifting_data_ratio }
 import ./drift { find_drift, response_and_noise }
 import ./grid { Grid, Sample }
-import ./layout { block_size, pattern_row, test_pattern_blocks, test_points, test_points_per_block }
+import ./layout { block_size, pattern_count, pattern_of, test_points, test_points_per_block }
 
 // Ratios of signal to noise are measured from -60 dB to 60 dB. At the top, every grid's points get
 // the highest score, and any higher the rounding of an F32 could move a score by more than a step.
@@ -252,7 +252,7 @@ pub simd fn measure(channel: Size, burst: [Sample]) -> Estimate {
   claim if is_all_zero(burst) { result.is_silent() }
 
   // Where the test points agree, the response is the one that they show, and there's little noise.
-  claim if is_steady(channel, burst) { is_true_to(result, burst[0]) }
+  claim if is_steady(channel, burst) { is_true_to(result, first_response(channel, burst)) }
 
   blocks = burst.size / block_size
   count = blocks * test_points_per_block
@@ -265,14 +265,24 @@ pub simd fn measure(channel: Size, burst: [Sample]) -> Estimate {
 
     invariant if is_steady(channel, burst) {
       every k in 0..8 {
-        is_sum_of(sums[k], block, first_part(burst, k), size_of(burst[0]))
+        is_sum_of(
+          sums[k],
+          block,
+          first_part(channel, burst, k),
+          size_of(first_response(channel, burst)),
+        )
       }
     }
 
     row = responses(channel, burst, block)
     prove every k in 0..8 {
       if is_steady(channel, burst) {
-        is_sum_of(sums[k] + row[k], block + 1, first_part(burst, k), size_of(burst[0]))
+        is_sum_of(
+          sums[k] + row[k],
+          block + 1,
+          first_part(channel, burst, k),
+          size_of(first_response(channel, burst)),
+        )
       }
     } by {
       adds_a_response(channel, burst, block, k, sums[k])
@@ -297,23 +307,37 @@ pub simd fn measure(channel: Size, burst: [Sample]) -> Estimate {
 
   for block in 0..blocks {
     invariant if is_steady(channel, burst) {
-      every k in 0..8 { is_scatter_of(scatter[k], block, size_of(burst[0])) }
+      every k in 0..8 {
+        is_scatter_of(scatter[k], block, size_of(first_response(channel, burst)))
+      }
     }
 
     var squares = responses(channel, burst, block)
     for k in 0..row_size { squares[k] = (squares[k] - mean[k]) * (squares[k] - mean[k]) }
     prove every k in 0..8 {
-      if is_steady(channel, burst) { is_small_square(squares[k], size_of(burst[0])) }
+      if is_steady(channel, burst) {
+        is_small_square(squares[k], size_of(first_response(channel, burst)))
+      }
     } by {
       square_is_small(channel, burst, block, k, mean[k])
     }
 
     prove every k in 0..8 {
       if is_steady(channel, burst) {
-        is_scatter_of(scatter[k] + (squares[k] + squares[k ^ 1]), block + 1, size_of(burst[0]))
+        is_scatter_of(
+          scatter[k] + (squares[k] + squares[k ^ 1]),
+          block + 1,
+          size_of(first_response(channel, burst)),
+        )
       }
     } by {
-      adds_squares(scatter[k], squares[k], squares[k ^ 1], block, size_of(burst[0]))
+      adds_squares(
+        scatter[k],
+        squares[k],
+        squares[k ^ 1],
+        block,
+        size_of(first_response(channel, burst)),
+      )
     }
 
     for k in 0..row_size { scatter[k] += squares[k] + squares[k ^ 1] }
@@ -339,13 +363,35 @@ pub spec fn is_image(heard: Sample, sent: Sample, response: Sample, fraction: F6
     and (F64(heard.im) - (re * across + im * along)).abs() <= fraction * size_of(response)
 }
 
-// The first test point is sent as 1, so it arrives as the response. All the others agree with it.
+// The response that one test point shows. It was sent as 1 with some quarter turns, which this
+// undoes.
+pub spec fn response_shown(heard: Sample, sent: Sample) -> Sample {
+  if sent.re == 1.0 { return heard }
+  if sent.im == 1.0 { return Sample { re: heard.im, im: -heard.re } }
+  if sent.re == -1.0 { return Sample { re: -heard.re, im: -heard.im } }
+  Sample { re: -heard.im, im: heard.re }
+}
+
+pub spec fn first_response(channel: Size, burst: [Sample]) -> Sample {
+  require burst.size > 0
+
+  response_shown(burst[0], test_points(pattern_of(channel, 0))[0])
+}
+
+// All of the test points agree with the first.
 pub spec fn is_steady(channel: Size, burst: [Sample]) -> Bool {
-  36 <= burst.size <= 36_000_000 and is_ordinary(burst[0]) and every block in 0..burst.size / 36 {
-    every k in 0..4 {
-      is_image(burst[36 * block + k], test_points((channel + block) % 4)[k], burst[0], 1e-4)
+  36 <= burst.size <= 36_000_000
+    and is_ordinary(first_response(channel, burst))
+    and every block in 0..burst.size / 36 {
+      every k in 0..4 {
+        is_image(
+          burst[36 * block + k],
+          test_points(pattern_of(channel, block))[k],
+          first_response(channel, burst),
+          1e-4,
+        )
+      }
     }
-  }
 }
 
 // The prover only follows rounding within a range.
@@ -387,9 +433,9 @@ inline fn total(row: Row, axis: Int) -> F64 {
 // To divide by a test point, add each part times `own` to the sample's other part times `other`.
 data Divisors { own: [F32; row_size], other: [F32; row_size] }
 
-const divisors = List.filled_by(test_pattern_blocks, row => {
+const divisors = List.filled_by(pattern_count, pattern => {
   var found = Divisors { own: [0.0; row_size], other: [0.0; row_size] }
-  for point, sent in test_points(row) {
+  for point, sent in test_points(pattern) {
     (found.own[2 * point], found.other[2 * point]) = (sent.re, sent.im)
     (found.own[2 * point + 1], found.other[2 * point + 1]) = (sent.re, -sent.im)
   }
@@ -406,7 +452,7 @@ pub inline fn responses(channel: Size, burst: [Sample], block: Size) -> Row {
   }
 
   heard = burst[block * block_size..block * block_size + test_points_per_block]
-  by = divisors[pattern_row(channel, block)]
+  by = divisors[pattern_of(channel, block)]
   var parts = [F32(0); row_size], turned = [F32(0); row_size], row: Row = [0.0; row_size]
   for k in 0..test_points_per_block {
     invariant every j in 0..2 * k { identical(parts[j], test_part(burst, block, j)) }

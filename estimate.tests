@@ -4,9 +4,10 @@ import ./plain
 import ./simulator { Channel }
 
 test "a measurement, worked by hand" {
-  // The test points say that the response is 3i, 1i, 1 + 2i and -1 + 2i.
+  // The test points say that the response is 3i, 1i, 1 + 2i and -1 + 2i. They're sent as i, -i, 1
+  // and 1.
   var burst = List.filled(36, Sample { re: 99.0, im: 99.0 })
-  for at, (re, im) in [(0.0, 3.0), (0.0, -1.0), (2.0, -1.0), (2.0, 1.0)] {
+  for at, (re, im) in [(-3.0, 0.0), (1.0, 0.0), (1.0, 2.0), (-1.0, 2.0)] {
     burst[at] = Sample { re: F32(re), im: F32(im) }
   }
 
@@ -122,7 +123,7 @@ test "a response that's too large for an F32 once the drift is undone stays fini
   most = F32.max_value()
   var burst = List.filled(72, zero)
   for block, (re, im) in [(most, F32(0)), (most, most)] {
-    for k, sent in test_points(block) {
+    for k, sent in test_points(pattern_of(0, block)) {
       burst[36 * block + k] = Sample {
         re: re * sent.re - im * sent.im,
         im: re * sent.im + im * sent.re,

@@ -1,5 +1,5 @@
 // What the package makes up for itself. It has to look like random data, or clipping and echoes
-// could spare it and go unseen. It's the same each time.
+// could spare it, and a band's channels could add up to a spike. It's the same each time.
 
 import splitmix
 
@@ -19,6 +19,13 @@ pub simd fn padded(payload: [u8], size: Size) -> List<u8> {
 // the same power, so every test point hears an echo or a leak of them at its full strength.
 pub inline fn idle_bits(channel: Size, block: Size) -> [u8; 8] {
   scrambled(u64(2 * channel + 1), block).le_bytes()
+}
+
+// Returns how many quarter turns a channel gives its test points in one block.
+pub inline fn quarter_turns(channel: Size, block: Size) -> Size {
+  claim result < 4
+
+  Int(scrambled(u64(2 * channel + 2), block) >> 62)
 }
 
 // Returns one word of a stream of random bits. Any word can be had without those before it.

@@ -5,6 +5,8 @@
 // Even words steer `re` and odd words `im`, from the coarsest choice to the finest. So a word is a
 // whole vector's work, and no bit has to move between lanes.
 
+import arrays
+import ./filler { quarter_turns }
 import ./grid { Grid, Sample }
 
 pub const test_points_per_block = 4
@@ -31,27 +33,37 @@ pub spec fn coordinate(block: [Sample], k: Int) -> F32 {
   if k < 32 { block[4 + k].re } else { block[4 + k - 32].im }
 }
 
-const east = Sample { re: 1.0, im: 0.0 }
-const north = Sample { re: 0.0, im: 1.0 }
-const west = Sample { re: -1.0, im: 0.0 }
-const south = Sample { re: 0.0, im: -1.0 }
+// A test point is one of these, each a quarter turn counterclockwise from the last.
+const compass = [
+  Sample { re: 1.0, im: 0.0 },
+  Sample { re: 0.0, im: 1.0 },
+  Sample { re: -1.0, im: 0.0 },
+  Sample { re: 0.0, im: -1.0 },
+]
 
+// A block's test points are one of these rows, given as places on the compass.
+//
 // Whatever resembles the test points is measured as gain and not as noise. A burst may be just one
 // block, so each row is a chirp, which matches at most half of the power of a steady tone or an
 // offset. Each row also has two points on each axis, so it doesn't match its mirror image at all.
 // Nor does any row match another, so channels that send different ones can't pass for each other.
-const test_pattern = [
-  [east, west, south, south],
-  [east, south, north, west],
-  [east, east, south, north],
-  [east, north, north, east],
-]
+// Turning a whole row changes none of that.
+const rows = [[0, 2, 3, 3], [0, 3, 1, 2], [0, 0, 3, 1], [0, 1, 1, 0]]
 
-pub const test_pattern_blocks = test_pattern.size
+// Each row, with each of its four turns.
+const patterns = List.filled_by(4 * rows.size, pattern => {
+  arrays.map(rows[pattern / 4], place => compass[(place + pattern) % 4])
+})
 
-// Channel n starts n rows in, so its row is never that of a channel up to three away.
-pub inline fn pattern_row(channel: Size, block: Size) -> Size {
-  (channel + block) % test_pattern_blocks
+pub const pattern_count = patterns.size
+
+// Channel n starts n rows in, so its row is never that of a channel up to three away. Its turn is
+// random, so no likeness to another channel lasts from block to block, and a band's test points add
+// up as random data would.
+pub inline fn pattern_of(channel: Size, block: Size) -> Size {
+  claim result < 16
+
+  4 * ((channel + block) % 4) + quarter_turns(channel, block)
 }
 
-pub inline fn test_points(row: Size) -> [Sample; test_points_per_block] { test_pattern[row] }
+pub inline fn test_points(pattern: Size) -> [Sample; test_points_per_block] { patterns[pattern] }

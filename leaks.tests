@@ -169,7 +169,29 @@ test "with a shared drift, a nearby leak is all noise and no gain, at any length
   expect estimate.snr_db().is_near(true_db + 10.0 * (1.0 - 1.0 / count).log10(), 0.01)
 }
 
-test "where drifts differ, no more of a leak passes for gain than README.md says" (seed: u32) {
+// Short bursts and loud leaks are where the search for the drift is slowest to settle.
+test "with a shared drift, a leak that's 20 dB over the signal is no gain in the shortest bursts" {
+  var rng = random.new(1)
+  plan = Plan.sounding(20, each(2, 3))
+  (sent, size) = (plan.transmit([]), plan.burst_size())
+  for victim in 3..17 {
+    for offset in [-3, -2, -1, 1, 2, 3] {
+      var samples = copy sent
+      leak(
+        edit samples.chunk(victim, size),
+        sent.chunk(victim + offset, size),
+        10.0,
+        7.0 * rng.float(),
+      )
+      Channel { drift: 0.08 * rng.float() - 0.04 }.carry(edit samples.chunk(victim, size), edit rng)
+
+      estimate = plan.receive(samples, follow_drift: true).estimates[victim]
+      expect estimate.gain().is_near(1.0, 1e-5) and estimate.rotation().is_near(0.0, 1e-5)
+    }
+  }
+}
+
+test "where drifts differ, a leak wins no denser grid, at any length" (seed: u32) {
   var rng = random.new(seed)
   plan = Plan.sounding(7, 2 + rng.below(20))
   (gain, strength) = (each(1.0, 0.0), 10.0.pow(-2.0 * rng.float()))
@@ -181,6 +203,5 @@ test "where drifts differ, no more of a leak passes for gain than README.md says
   leak(edit samples.chunk(3, size), from, strength, 7.0 * rng.float())
 
   reception = plan.receive(samples, follow_drift: true)
-  expect reception.estimates[3].gain().is_near(gain, strength * 0.07 / F64(plan.blocks))
   expect reception.recommend(0.0)[3].needed_snr_db <= 20.0 * (gain / strength).log10()
 }

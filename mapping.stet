@@ -6,7 +6,7 @@ import ./filler { idle_bits }
 import ./grid { Grid, Sample, label_has_one, position_of }
 import ./layout {
   block_size, bytes_per_block, bytes_per_word, coordinate, coordinates, is_one,
-  data_points_per_block, pattern_row, test_points, test_points_per_block,
+  data_points_per_block, pattern_of, test_points, test_points_per_block,
 }
 
 // Each block starts with the channel's test points. Each coordinate after them is at one of the
@@ -36,7 +36,7 @@ pub spec fn block_is_sent(
 pub spec fn has_test_points(channel: Size, burst: [Sample]) -> Bool {
   every block in 0..burst.size / 36 {
     every k in 0..4 {
-      identical(burst[36 * block + k], test_points((channel + block) % 4)[k])
+      identical(burst[36 * block + k], test_points(pattern_of(channel, block))[k])
     }
   }
 }
@@ -79,7 +79,7 @@ pub simd fn map_bits(channel: Size, grid: Grid, bytes: [u8], edit burst: [Sample
     invariant every done in 0..block { block_is_sent(channel, grid, burst, bytes, done) }
 
     edit samples = burst[block * block_size..(block + 1) * block_size]
-    samples[..test_points_per_block].copy_from(test_points(pattern_row(channel, block)))
+    samples[..test_points_per_block].copy_from(test_points(pattern_of(channel, block)))
     if grid is :off {
       put_data_points(:qam4, idle_bits(channel, block), edit samples)
     } else {

@@ -5,7 +5,7 @@ test "a block, worked by hand" {
   // The first point has the bits 0 0 0 0, the second 1 0 0 1, and the third 0 1 1 1.
   burst = burst_of(:qam16, [0b010, 0, 0, 0, 0b100, 0, 0, 0, 0b100, 0, 0, 0, 0b110, 0, 0, 0])
   expect burst.size == 36
-  expect burst[..4].map(s => (s.re, s.im)) == [(1.0, 0.0), (-1.0, 0.0), (0.0, -1.0), (0.0, -1.0)]
+  expect burst[..4].map(s => (s.re, s.im)) == [(0.0, 1.0), (0.0, -1.0), (1.0, 0.0), (1.0, 0.0)]
 
   root = F32(10).sqrt()
   points = burst[4..7].map(s => ((s.re * root).round(), (s.im * root).round()))
@@ -40,7 +40,7 @@ test "a channel that's off sends the test points, and points of qam4 between the
   }
 }
 
-test "channel n starts n rows into the pattern of test points, and wraps around" {
+test "channel n starts n rows in and wraps around, and each row is turned as a whole" {
   rows: List<List<(F32, F32)>> = [
     [(1.0, 0.0), (-1.0, 0.0), (0.0, -1.0), (0.0, -1.0)],
     [(1.0, 0.0), (0.0, -1.0), (0.0, 1.0), (-1.0, 0.0)],
@@ -53,6 +53,9 @@ test "channel n starts n rows into the pattern of test points, and wraps around"
   var burst = List.filled(5 * 36, zero)
   map_bits(channel, grid, List.filled(5 * bytes_per_block(grid), u8(0)), edit burst)
   for block in 0..5 {
-    expect burst.chunk(block, 36)[..4].map(s => (s.re, s.im)) == rows[(first_row + block) % 4]
+    (points, first) = (burst.chunk(block, 36)[..4], burst[36 * block])
+    turned_back =
+      points.map(s => (s.re * first.re + s.im * first.im, s.im * first.re - s.re * first.im))
+    expect turned_back == rows[(first_row + block) % 4]
   }
 }

@@ -6,12 +6,12 @@ part proofs/leaks, proofs/round_trip
 import ./deciding { are_signs_of, decide }
 import ./estimate {
   Estimate, is_close, is_image, is_near, is_ordinary, is_steady, is_true_to, measure_all,
-  power_is_near, size_of,
+  power_is_near, response_shown, size_of,
 }
 import ./filler { padded }
 import ./frame { Plan, Reception }
 import ./grid { Grid, Sample, label_has_one, position_of }
-import ./layout { coordinate, is_one, test_points }
+import ./layout { coordinate, is_one, pattern_of, test_points }
 import ./mapping { block_carries, carries, has_test_points, is_labeled, on_air }
 import ./nearest {
   has_plain_scores, in_grid_units, is_covered, is_nearest_with, is_plain_score, is_within_a_step,
@@ -19,13 +19,15 @@ import ./nearest {
 }
 import ./scoring { is_scored }
 
-// A burst has arrived with a steady gain and rotation, and no noise. The first sample is sent as 1,
-// so it shows what they are. Each part may be off by 1e-4 of that, which is far more than rounding.
+// A burst has arrived with a steady gain and rotation, and no noise. The first test point shows
+// what they are. Each part may be off by 1e-4 of that, which is far more than rounding.
 pub spec fn is_noiseless(sent: [Sample], heard: [Sample]) -> Bool {
   36 <= heard.size <= 36_000_000
     and sent.size == heard.size
-    and is_ordinary(heard[0])
-    and every i in 0..heard.size { is_image(heard[i], sent[i], heard[0], 1e-4) }
+    and is_ordinary(response_shown(heard[0], sent[0]))
+    and every i in 0..heard.size {
+      is_image(heard[i], sent[i], response_shown(heard[0], sent[0]), 1e-4)
+    }
 }
 
 // Each channel has its own gain and rotation, and one that's off may hear anything.
@@ -77,7 +79,7 @@ pub proof fn burst_comes_back(
   spec measured = measure_all(channel, on, heard)
 
   // The test points agree, so the measurement finds the channel.
-  prove is_steady(channel, heard) and is_true_to(measured, heard[0])
+  prove is_steady(channel, heard) and is_true_to(measured, response_shown(heard[0], sent[0]))
 
   spec bits = on.bits_per_axis
   prove every at in 0..scores.size { (scores[at] < 0) == is_one(bytes, at) } by {

@@ -4,7 +4,6 @@
 import splitmix
 import ./estimate { Estimate }
 import ./grid { Grid, Sample }
-import ./layout { test_points }
 
 fn bit_at(bytes: [u8], at: Int) -> Bool { (bytes[at / 8] >> (at % 8)) & 1 == 1 }
 
@@ -14,6 +13,21 @@ pub fn random_bytes(stream: Size, size: Size) -> List<u8> {
   while bytes.size < size { bytes.put_le64(splitmix.next(edit state)) }
   bytes.truncate(size)
   bytes
+}
+
+// Each row starts as 1, and is then turned as a whole by the top two bits of the block's word.
+fn test_points(channel: Size, block: Size) -> List<Sample> {
+  rows = ["EWSS", "ESNW", "EESN", "ENNE"]
+  var state = splitmix.mix(u64(2 * channel + 2)) +% u64(block) *% splitmix.increment
+  turns = Int(splitmix.next(edit state) >> 62)
+  rows[(channel + block) % 4].bytes.map(
+    letter => match ("ENWS".find(letter) else panic("no such point")) + turns {
+      0 | 4 => Sample { re: 1.0, im: 0.0 }
+      1 | 5 => Sample { re: 0.0, im: 1.0 }
+      2 | 6 => Sample { re: -1.0, im: 0.0 }
+      else => Sample { re: 0.0, im: -1.0 }
+    }
+  )
 }
 
 // Returns a burst of this many blocks that carries the bytes.
@@ -26,7 +40,7 @@ fn burst_on(channel: Size, grid: Grid, bytes: [u8], blocks: Size) -> List<Sample
   unit = F32(1.0 / grid.mean_power().sqrt())
   var samples = List<Sample>()
   for block in 0..blocks {
-    samples.extend(test_points((channel + block) % 4))
+    samples.extend(test_points(channel, block))
     for k in 0..32 {
       var position = [F32(0); 2], crease = F32(1)
       for depth in reverse 0..grid.bits_per_axis {
@@ -47,7 +61,7 @@ fn burst_on(channel: Size, grid: Grid, bytes: [u8], blocks: Size) -> List<Sample
 }
 
 fn response_at(channel: Size, samples: [Sample], block: Size, k: Size) -> (F64, F64) {
-  (heard, sent) = (samples[36 * block + k], test_points((channel + block) % 4)[k])
+  (heard, sent) = (samples[36 * block + k], test_points(channel, block)[k])
   (F64(heard.re * sent.re + heard.im * sent.im), F64(heard.im * sent.re - heard.re * sent.im))
 }
 

@@ -19,7 +19,7 @@ proof fn bit_comes_back(
   require is_noiseless(sent, heard),
     carries(channel, on, sent, bytes),
     is_scored(on, measured, heard, scores),
-    is_true_to(measured, heard[0]),
+    is_true_to(measured, response_shown(heard[0], sent[0])),
     measured.drift is none
   require 0 <= block < heard.size / 36, 0 <= depth < bits, 0 <= k < 64
 
@@ -38,7 +38,7 @@ proof fn bit_comes_back(
       scores[block * (64 * bits)..(block + 1) * (64 * bits)],
     )
 
-  lands(on, measured, heard[0], sent[i], heard[i], k < 32)
+  lands(on, measured, response_shown(heard[0], sent[0]), sent[i], heard[i], k < 32)
   spec x = in_grid_units(on, measured.response, heard[i], k < 32)
   prove every point in 0..1 << bits {
     if identical(coordinate(sent.chunk(block, 36), k), on_air(on, point)) {

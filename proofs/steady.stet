@@ -2,10 +2,12 @@
 
 part of estimate
 
-spec fn first_part(burst: [Sample], k: Int) -> F64 {
+spec fn first_part(channel: Size, burst: [Sample], k: Int) -> F64 {
   require burst.size > 0, k >= 0
 
-  F64(if k % 2 == 0 { burst[0].re } else { burst[0].im })
+  F64(
+    if k % 2 == 0 { first_response(channel, burst).re } else { first_response(channel, burst).im }
+  )
 }
 
 spec fn total_of(row: Row, axis: Int) -> F64 {
@@ -30,7 +32,7 @@ spec fn is_scatter_of(scatter: F64, count: Int, size: F64) -> Bool {
 
 // Dividing by a test point undoes its quarter turns.
 proof fn turns_back(heard: Sample, response: Sample, pattern: Int, k: Int) {
-  require 0 <= pattern < 4,
+  require 0 <= pattern < 16,
     0 <= k < 8,
     is_ordinary(response),
     is_image(heard, test_points(pattern)[k / 2], response, 1e-4)
@@ -144,24 +146,29 @@ proof fn response_is_steady(channel: Size, burst: [Sample], block: Int, k: Int) 
   require 0 <= block < burst.size / 36, 0 <= k < 8, is_steady(channel, burst)
   claim is_near(
     F64(response_part(channel, burst, block, k)),
-    first_part(burst, k),
+    first_part(channel, burst, k),
     1.2e-4,
-    size_of(burst[0]),
+    size_of(first_response(channel, burst)),
   )
 
-  turns_back(burst[36 * block + k / 2], burst[0], (channel + block) % 4, k)
+  turns_back(
+    burst[36 * block + k / 2],
+    first_response(channel, burst),
+    pattern_of(channel, block),
+    k,
+  )
 }
 
 proof fn adds_a_response(channel: Size, burst: [Sample], block: Int, k: Int, sum: F64) {
   require 0 <= block < burst.size / 36,
     0 <= k < 8,
     is_steady(channel, burst),
-    is_sum_of(sum, block, first_part(burst, k), size_of(burst[0]))
+    is_sum_of(sum, block, first_part(channel, burst, k), size_of(first_response(channel, burst)))
   claim is_sum_of(
     sum + F64(response_part(channel, burst, block, k)),
     block + 1,
-    first_part(burst, k),
-    size_of(burst[0]),
+    first_part(channel, burst, k),
+    size_of(first_response(channel, burst)),
   )
 
   response_is_steady(channel, burst, block, k)
@@ -169,8 +176,8 @@ proof fn adds_a_response(channel: Size, burst: [Sample], block: Int, k: Int, sum
     sum,
     F64(response_part(channel, burst, block, k)),
     block,
-    first_part(burst, k),
-    size_of(burst[0]),
+    first_part(channel, burst, k),
+    size_of(first_response(channel, burst)),
   )
 }
 
@@ -185,7 +192,12 @@ proof fn response_is_near(channel: Size, burst: [Sample], sums: Row, blocks: Int
   require 1 <= blocks <= 1 << 48, burst.size > 0
   require if is_steady(channel, burst) {
     every k in 0..8 {
-      is_sum_of(sums[k], blocks, first_part(burst, k), size_of(burst[0]))
+      is_sum_of(
+        sums[k],
+        blocks,
+        first_part(channel, burst, k),
+        size_of(first_response(channel, burst)),
+      )
     }
   }
 
@@ -193,13 +205,29 @@ proof fn response_is_near(channel: Size, burst: [Sample], sums: Row, blocks: Int
   claim if is_steady(channel, burst) {
     is_close(
       Sample { re: F32(total_of(sums, 0) / count), im: F32(total_of(sums, 1) / count) },
-      burst[0],
+      first_response(channel, burst),
     )
   }
 
   if is_steady(channel, burst) {
-    averages(sums[0], sums[2], sums[4], sums[6], blocks, F64(burst[0].re), size_of(burst[0]))
-    averages(sums[1], sums[3], sums[5], sums[7], blocks, F64(burst[0].im), size_of(burst[0]))
+    averages(
+      sums[0],
+      sums[2],
+      sums[4],
+      sums[6],
+      blocks,
+      F64(first_response(channel, burst).re),
+      size_of(first_response(channel, burst)),
+    )
+    averages(
+      sums[1],
+      sums[3],
+      sums[5],
+      sums[7],
+      blocks,
+      F64(first_response(channel, burst).im),
+      size_of(first_response(channel, burst)),
+    )
   }
 }
 
@@ -238,17 +266,17 @@ proof fn square_is_small(channel: Size, burst: [Sample], block: Int, k: Int, mea
   require 0 <= block < burst.size / 36,
     0 <= k < 8,
     is_steady(channel, burst),
-    is_near(mean, first_part(burst, k), 2e-4, size_of(burst[0]))
+    is_near(mean, first_part(channel, burst, k), 2e-4, size_of(first_response(channel, burst)))
 
   spec off = F64(response_part(channel, burst, block, k)) - mean
-  claim is_small_square(off * off, size_of(burst[0]))
+  claim is_small_square(off * off, size_of(first_response(channel, burst)))
 
   response_is_steady(channel, burst, block, k)
   squares_closely(
     F64(response_part(channel, burst, block, k)),
     mean,
-    first_part(burst, k),
-    size_of(burst[0]),
+    first_part(channel, burst, k),
+    size_of(first_response(channel, burst)),
   )
 }
 
@@ -277,19 +305,27 @@ proof fn noise_is_small(
 ) {
   require 1 <= blocks <= 1 << 48, burst.size > 0
   require if is_steady(channel, burst) {
-    is_close(response, burst[0])
-      and every k in 0..8 { is_scatter_of(scatter[k], blocks, size_of(burst[0])) }
+    is_close(response, first_response(channel, burst)) and every k in 0..8 {
+      is_scatter_of(scatter[k], blocks, size_of(first_response(channel, burst)))
+    }
   }
 
   spec noise = total_of(scatter, 0) / F64(blocks * 4 - 1)
   claim if is_steady(channel, burst) {
-    is_true_to(Estimate.of(response, noise, blocks * 4), burst[0])
+    is_true_to(Estimate.of(response, noise, blocks * 4), first_response(channel, burst))
   }
 
   if is_steady(channel, burst) {
-    averages_squares(scatter[0], scatter[2], scatter[4], scatter[6], blocks, size_of(burst[0]))
-    power_is_near(response, burst[0])
-    ratio_is_high(response.power(), noise, size_of(burst[0]))
+    averages_squares(
+      scatter[0],
+      scatter[2],
+      scatter[4],
+      scatter[6],
+      blocks,
+      size_of(first_response(channel, burst)),
+    )
+    power_is_near(response, first_response(channel, burst))
+    ratio_is_high(response.power(), noise, size_of(first_response(channel, burst)))
   }
 }
 

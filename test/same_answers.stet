@@ -9,13 +9,13 @@ import softbits/simulator { Channel }
 // today's test points and the data ratio of plain.tests.
 const shapes: List<(Size, Size, u64)> = [
   (0, 1, 1),
-  (1, 1, 18385341301612199875),
-  (7, 3, 14432430993481859538),
-  (256, 64, 1918681946152809773),
-  (1024, 16, 5858573071328753796),
-  (9001, 1, 6685863378052579580),
-  (333, 7, 11618903213222575835),
-  (5, 3001, 1989003373452613499),
+  (1, 1, 463757868883130766),
+  (7, 3, 14500033449443383311),
+  (256, 64, 13488562692483593520),
+  (1024, 16, 10778138547805142919),
+  (9001, 1, 1693912089364567705),
+  (333, 7, 4579685953804192078),
+  (5, 3001, 10349702730909075657),
 ]
 
 fn mix(edit digest: u64, number: u64) {
