@@ -1,26 +1,17 @@
 // Trouble that's made of the package's own signals, and so might pass for a channel's test points.
 
-import math { tau }
 import random
-import ./complex { Complex }
 import ./estimate { measure_all }
 import ./filler { padded }
 import ./frame { Plan }
 import ./grid { Grid, Sample }
-import ./helpers { data_grids, plus, zero }
+import ./helpers { data_grids, zero }
 import ./layout { bytes_per_block }
 import ./loading { recommend }
 import ./mapping { map_bits }
 import ./simulator { Channel }
-import ./test/support/fourier { Fourier }
-
-// Returns a burst as it arrives this many samples late, with nothing before it.
-fn late(burst: [Sample], lateness: Size) -> List<Sample> {
-  List.filled(lateness, zero) + burst[..burst.size - lateness]
-}
-
-fn mixed(own: [Sample], unwanted: [Sample], size: F64, angle: F64 = 0.0) -> List<Sample> {
-  List.filled_by(own.size, at => plus(own[at], unwanted[at], size, angle))
+import ./test/support/signals {
+  at_worst_spacing, late, mirrored, mixed, spacings_for, turning, worst_angle,
 }
 
 fn advice_with_echo(plan: Plan, size: F64, lateness: Size, follow_drift: Bool) -> List<Grid> {
@@ -47,10 +38,6 @@ test "a sounding sees an echo that's up to a block late" {
   }
 }
 
-fn mirrored(burst: [Sample]) -> List<Sample> {
-  burst.map(sample => Sample { ..sample, im: -sample.im })
-}
-
 test "a sounding sees the mirror image of the channel at the other end of the band" {
   (channels, size, advised) =
     each((2, 0.028, Grid.qam64), (2, 0.25, Grid.off), (16, 0.028, Grid.qam64))
@@ -63,12 +50,6 @@ test "a sounding sees the mirror image of the channel at the other end of the ba
   }
 
   expect plan.receive(heard, each(false, true)).recommend() == List.filled(channels, advised)
-}
-
-// A leak turns by the difference of the two carriers' frequencies, which is this many circles a
-// sample.
-fn turning(burst: [Sample], circles: F64) -> List<Sample> {
-  List.filled_by(burst.size, at => plus(zero, burst[at], 1.0, tau * circles * F64(at)))
 }
 
 test "a sounding sees a leak that's turning or a block late" {
@@ -116,26 +97,15 @@ fn any_burst(channel: Size, blocks: Size, edit rng: random.Rng) -> Sent {
   Sent { channel, grid, burst }
 }
 
-// Returns what each test point would hear of the unwanted signal, divided by what was sent. The
-// data points are zeros.
-fn likeness(own: [Sample], unwanted: [Sample]) -> List<Complex> {
-  List.filled_by(own.size, at => {
-    if at % 36 < 4 { Complex.of(unwanted[at]).turned_back(Complex.of(own[at])) } else { Complex {} }
-  })
-}
-
 // Adds the unwanted signal at the angle where it adds most to the gain, and just loud enough to put
 // the channel below some grid's margin. Following or not, the channel mustn't get that grid.
 fn expect_seen(own: Sent, unwanted: [Sample], edit rng: random.Rng) {
   (too_dense, margin_db) = (data_grids[rng.below(data_grids.size)], 20.0 * rng.float() - 10.0)
   size = 10.0.pow(-(too_dense.needed_snr_db + margin_db - 0.01) / 20.0)
 
-  var total = Complex {}
-  for part in likeness(own.burst, unwanted) { total = total.plus(part) }
-
   follow_drift = rng.chance(0.5)
   drift = if follow_drift { 0.08 * rng.float() - 0.04 } else { 0.0 }
-  var heard = mixed(own.burst, unwanted, size, -total.angle())
+  var heard = mixed(own.burst, unwanted, size, worst_angle(own.burst, unwanted))
   Channel { gain: 0.3, rotation: 7.0 * rng.float(), drift }.carry(edit heard, edit rng)
 
   advised = recommend(measure_all(own.channel, own.grid, heard, follow_drift), margin_db)
@@ -160,23 +130,15 @@ test "no channel's mirror image wins a grid that it's too loud for" (seed: u32) 
   }
 }
 
-// Returns the turn, in circles a sample, at which a leak looks most like the channel's own signal.
-fn worst_spacing(own: [Sample], leak: [Sample]) -> F64 {
-  var parts = likeness(own, leak).map(part => part.nearest_sample())
-  parts.grow_to(2 << own.size.bit_width(), zero)
-  sums = Fourier.new(parts.size).sums(parts)
-  F64(sums.find_max_by(sum => sum.power()) else panic("it has no sums")) / F64(sums.size)
-}
-
 test "no leak from up to three away wins a grid that it's too loud for, at any spacing" (
   seed: u32,
 ) {
   var rng = random.new(seed)
   (first, apart, blocks) = (rng.below(2000), 1 + rng.below(3), any_blocks(edit rng))
   pair = [any_burst(first, blocks, edit rng), any_burst(first + apart, blocks, edit rng)]
-  victim = rng.below(2)
+  (victim, spacings) = (rng.below(2), spacings_for(36 * blocks))
   for lateness in [0, 1 + rng.below(35), 36] {
     leak = late(pair[1 - victim].burst, lateness)
-    expect_seen(pair[victim], turning(leak, worst_spacing(pair[victim].burst, leak)), edit rng)
+    expect_seen(pair[victim], at_worst_spacing(pair[victim].burst, leak, spacings), edit rng)
   }
 }

@@ -10,6 +10,8 @@ pub fn Fourier.new(size: Size) -> Fourier {
   Fourier { turns: List.filled_by(size, at => turn_of(F64(at) / F64(size))) }
 }
 
+pub fn Fourier.size(self) -> Size { @turns.size }
+
 // Returns, for each k, the sum of each value i turned counterclockwise by i k / size of a circle.
 pub fn Fourier.sums(self, values: [Sample]) -> List<Sample> {
   require values.size == @turns.size
@@ -36,11 +38,11 @@ pub fn Fourier.sums(self, values: [Sample]) -> List<Sample> {
   from
 }
 
-fn turn_of(circles: F64) -> Sample {
+pub fn turn_of(circles: F64) -> Sample {
   Sample { re: F32((tau * circles).cos()), im: F32((tau * circles).sin()) }
 }
 
-inline fn add_turned(edit sum: Sample, value: Sample, turn: Sample) {
+pub inline fn add_turned(edit sum: Sample, value: Sample, turn: Sample) {
   sum.re += value.re * turn.re - value.im * turn.im
   sum.im += value.re * turn.im + value.im * turn.re
 }
