@@ -108,7 +108,7 @@ Each grid, `off` included, has a range of ratios at which it's the plain advice.
 - **Any other channel gets the plain advice,** however many grids away that is.
 - **A move down never waits.** A channel that's below its grid's range has lost its margin, so it moves down whatever the slack, and a silent one is turned off. It then needs the slack to move back up.
 
-In the demo, a steady 27.3 dB channel changes grid 508 times in 1,000 frames, and with settling it never does. Shorter bursts are measured less steadily, so they may need more slack.
+In the demo, a steady 27.3 dB channel changes grid 513 times in 1,000 frames, and with settling it never does. Shorter bursts are measured less steadily, so they may need more slack.
 
 ## Limits
 Some trouble can still win a channel too dense a grid:

@@ -57,13 +57,32 @@ const patterns = List.filled_by(4 * rows.size, pattern => {
 
 pub const pattern_count = patterns.size
 
-// Channel n starts n rows in, so its row is never that of a channel up to three away. Its turn is
-// random, so no likeness to another channel lasts from block to block, and a band's test points add
-// up as random data would.
+// Which row each of four channels in a run sends, for each of a cycle of blocks.
+//
+// A leak that turns at the right rate looks like another row, which always differs from its own in
+// one of three ways. So any two channels send each pair of different rows once in a cycle, and a
+// leak matches in at most a third of the blocks. In this order, so does one that's a block late.
+const deals = [
+  [0, 1, 2, 3],
+  [1, 2, 0, 3],
+  [3, 1, 0, 2],
+  [3, 2, 1, 0],
+  [3, 0, 2, 1],
+  [2, 0, 1, 3],
+  [2, 3, 0, 1],
+  [2, 1, 3, 0],
+  [0, 2, 3, 1],
+  [1, 0, 3, 2],
+  [0, 3, 1, 2],
+  [1, 3, 2, 0],
+]
+
+// A channel's row is never that of a channel up to three away. Its turn is random, so the blocks
+// in which it matches another's don't add up, and a band's test points peak as random data would.
 pub inline fn pattern_of(channel: Size, block: Size) -> Size {
   claim result < 16
 
-  4 * ((channel + block) % 4) + quarter_turns(channel, block)
+  4 * deals[block % deals.size][channel % 4] + quarter_turns(channel, block)
 }
 
 pub inline fn test_points(pattern: Size) -> [Sample; test_points_per_block] { patterns[pattern] }

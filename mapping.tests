@@ -40,7 +40,7 @@ test "a channel that's off sends the test points, and points of qam4 between the
   }
 }
 
-test "channel n starts n rows in and wraps around, and each row is turned as a whole" {
+test "each channel goes round its cycle of rows, and each row is turned as a whole" {
   rows: List<List<(F32, F32)>> = [
     [(1.0, 0.0), (-1.0, 0.0), (0.0, -1.0), (0.0, -1.0)],
     [(1.0, 0.0), (0.0, -1.0), (0.0, 1.0), (-1.0, 0.0)],
@@ -48,14 +48,23 @@ test "channel n starts n rows in and wraps around, and each row is turned as a w
     [(1.0, 0.0), (0.0, 1.0), (0.0, 1.0), (1.0, 0.0)],
   ]
 
-  (channel, first_row) = each((0, 0), (1, 1), (2, 2), (3, 3), (4, 0), (5, 1), ((1 << 56) - 1, 3))
+  (channel, cycle) = each(
+    (0, "013332220101"),
+    (1, "121200312033"),
+    (2, "200121033312"),
+    (3, "332013101220"),
+    (4, "013332220101"),
+    (5, "121200312033"),
+    ((1 << 56) - 1, "332013101220"),
+  )
+
   grid = each(Grid.off, Grid.qam16)
-  var burst = List.filled(5 * 36, zero)
-  map_bits(channel, grid, List.filled(5 * bytes_per_block(grid), u8(0)), edit burst)
-  for block in 0..5 {
+  var burst = List.filled(14 * 36, zero)
+  map_bits(channel, grid, List.filled(14 * bytes_per_block(grid), u8(0)), edit burst)
+  for block in 0..14 {
     (points, first) = (burst.chunk(block, 36)[..4], burst[36 * block])
     turned_back =
       points.map(s => (s.re * first.re + s.im * first.im, s.im * first.re - s.re * first.im))
-    expect turned_back == rows[(first_row + block) % 4]
+    expect turned_back == rows[Int(cycle[block % 12] - '0')]
   }
 }

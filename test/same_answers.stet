@@ -10,12 +10,12 @@ import softbits/simulator { Channel }
 const shapes: List<(Size, Size, u64)> = [
   (0, 1, 1),
   (1, 1, 463757868883130766),
-  (7, 3, 14500033449443383311),
-  (256, 64, 13488562692483593520),
-  (1024, 16, 10778138547805142919),
+  (7, 3, 5247335999509671226),
+  (256, 64, 18140518144281769503),
+  (1024, 16, 9538167016137951062),
   (9001, 1, 1693912089364567705),
-  (333, 7, 4579685953804192078),
-  (5, 3001, 10349702730909075657),
+  (333, 7, 9261691519845622399),
+  (5, 3001, 14142547400499986245),
 ]
 
 fn mix(edit digest: u64, number: u64) {

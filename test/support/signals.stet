@@ -46,7 +46,11 @@ pub fn spacings_for(burst_size: Size) -> Fourier { Fourier.new(2 << burst_size.b
 // Returns what each test point hears of an unwanted signal, divided by what was sent. The data
 // points are zeros.
 fn likeness(own: [Sample], unwanted: [Sample]) -> List<Sample> {
-  List.filled_by(own.size, at => if at % 36 < 4 { times(unwanted[at], conjugate(own[at])) } else { zero })
+  List.filled_by(own.size, at => if at % 36 < 4 {
+    times(unwanted[at], conjugate(own[at]))
+  } else {
+    zero
+  })
 }
 
 fn conjugate(sample: Sample) -> Sample { Sample { ..sample, im: -sample.im } }
