@@ -18,7 +18,10 @@ pub simd fn padded(payload: [u8], size: Size) -> List<u8> {
 // Returns the bits that a channel that's off sends in one block, as points of qam4. Those all have
 // the same power, so every test point hears an echo or a leak of them at its full strength.
 pub inline fn idle_bits(channel: Size, block: Size) -> [u8; 8] {
-  scrambled(u64(2 * channel + 1), block).le_bytes()
+  // `le_bytes` writes a byte at a time, and reading those back as one word stalls the processor.
+  var bytes = [u8(0); 8]
+  bytes.store_le64(0, scrambled(u64(2 * channel + 1), block))
+  bytes
 }
 
 // Returns how many quarter turns a channel gives its test points in one block.
