@@ -6,11 +6,13 @@ import splitmix
 // Returns the payload, followed by padding up to this size. A byte of padding depends only on where
 // it is in the frame.
 pub simd fn padded(payload: [u8], size: Size) -> List<u8> {
-  require payload.size <= size, size % 8 == 0
+  require payload.size <= size
   claim result.size == size and result[..payload.size] == payload
 
-  var bytes = List.filled(size, u8(0))
-  for word in payload.size / 8..size / 8 { bytes.store_le64(8 * word, scrambled(0, word)) }
+  words = size.ceil_div(8)
+  var bytes = List.filled(8 * words, u8(0))
+  for word in payload.size / 8..words { bytes.store_le64(8 * word, scrambled(0, word)) }
+  bytes.truncate(size)
   bytes[..payload.size].copy_from(payload)
   bytes
 }

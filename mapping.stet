@@ -26,10 +26,11 @@ pub spec fn block_is_sent(
 ) -> Bool {
   require 0 <= block < burst.size / 36, bytes.size == burst.size / 36 * 8 * grid.bits_per_axis
 
+  spec step = 8 * grid.bits_per_axis
   if grid is :off {
     block_carries(:qam4, burst.chunk(block, 36), idle_bits(channel, block))
   } else {
-    block_carries(grid, burst.chunk(block, 36), bytes.chunk(block, 8 * grid.bits_per_axis))
+    block_carries(grid, burst.chunk(block, 36), bytes[block * step..(block + 1) * step])
   }
 }
 

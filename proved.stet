@@ -132,6 +132,7 @@ pub proof fn near_channels_are_told_apart(
     spec carried = padded(payload, plan.capacity())
     sends_its_row(plan, carried, sent, channel, block)
     sends_its_row(plan, carried, sent, other, block)
+    rows_differ(channel, other, block)
     rows_are_orthogonal()
   }
 }

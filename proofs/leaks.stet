@@ -10,6 +10,11 @@ proof fn rows_are_orthogonal() {
   }
 }
 
+proof fn rows_differ(channel: Size, other: Size, block: Size) {
+  require 1 <= (channel - other).abs() <= 3
+  claim pattern_of(channel, block) / 4 != pattern_of(other, block) / 4
+}
+
 proof fn sends_its_row(plan: Plan, bytes: [u8], sent: [Sample], channel: Size, block: Size) {
   require channel < plan.grids.size, block < plan.blocks, sent.size <= Size.max_items()
   require plan.fits(sent), plan.has_sent(0, plan.grids.size, bytes, sent)
