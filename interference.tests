@@ -76,7 +76,9 @@ test "a dead channel that hears a turning leak is turned off" {
   plan = Plan { grids: List.filled(3, each(Grid.qam4096, Grid.off)), blocks: 64 }
   (sent, size) = (plan.transmit(rng.bytes(plan.capacity())), plan.burst_size())
   heard = mixed(List.filled(size, zero), turning(sent.chunk(2, size), 0.5), 0.01) + sent[size..]
-  expect plan.receive(heard, each(false, true)).recommend() == [:off, :qam4096, :qam4096]
+  reception = plan.receive(heard, each(false, true))
+  expect reception.recommend() == [:off, :qam4096, :qam4096]
+  expect reception.scores[..reception.scores.size / 3].all(score => score.abs() < 28)
 }
 
 // The rest draw their cases, and put the trouble where it looks most like the signal.
@@ -140,5 +142,19 @@ test "no leak from up to three away wins a grid that it's too loud for, at any s
   for lateness in [0, 1 + rng.below(35), 36] {
     leak = late(pair[1 - victim].burst, lateness)
     expect_seen(pair[victim], at_worst_spacing(pair[victim].burst, leak, spacings), edit rng)
+  }
+}
+
+test "in very long bursts, no tone, echo, leak or mirror image wins a grid either" {
+  set_time_limit(120s)
+  var rng = random.new(each(1, 2, 3))
+  (own, other) = (any_burst(7, 2048, edit rng), any_burst(8, 2048, edit rng).burst)
+  (tone, spacings) = (other.map(_ => Sample { re: 1.0, im: 0.0 }), spacings_for(other.size))
+  for unwanted in [tone, other] {
+    expect_seen(own, at_worst_spacing(own.burst, unwanted, spacings), edit rng)
+  }
+
+  for unwanted in [late(own.burst, 1), late(own.burst, 36), mirrored(other)] {
+    expect_seen(own, unwanted, edit rng)
   }
 }
