@@ -1,13 +1,10 @@
 # Notes
 
-## Open questions about the spec
-**Should the slack also hold a channel that's just below its grid's range?** Today it doesn't. The ticket "Let a channel settle on its grid" keeps a grid while the ratio is outside its range by less than the slack, which would keep `qam64` at 25.0 dB, where its margin is 25.6. But SPEC.md and rule 4 forbid that, and the ticket only accepts sparser grids. So the slack delays a move up, and never a move down. To have both, SPEC.md and rule 4 would have to let a channel use up some of its margin.
-
 ## Rules that must always hold
 1. Without noise, every bit comes back exactly, at every density, whatever the channel's rotation, and at any gain at which an F32 keeps the points apart. When following, that holds at any drift from -0.04 to 0.04, in bursts of two blocks to a million.
 2. A confidence score is within one step of what a plain search for the nearest points gives, as the measured gain, rotation and any measured drift would deliver them.
 3. A score never wraps around: however strong the signal or wild the sample, it stops at 127 or -127 with the right sign.
-4. A channel never gets a grid whose margin is above its assured ratio or its data ratio, whatever its present grid and the slack.
+4. A channel never gets a grid whose margin is above its assured ratio or its data ratio, whatever its present grid and the slack. So the slack never delays a move down.
 5. A channel isn't held back either: it gets the densest grid whose margin both of them meet, which is its plain advice. The one exception is for a caller who gives its present grid. It keeps that grid while the lower of the two ratios is above the grid's range by less than the slack.
 6. Samples that can't be used are refused, and never turned into confident bits.
 7. A leak from one channel up to three away is never measured as gain, at any burst length. Nor are leaks from both next neighbors at once. When following, that holds for live channels that share a drift.

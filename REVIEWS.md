@@ -29,7 +29,6 @@ A separate program that imports the package, as README.md says to.
 - **A fast drift can pass for a slow one, and not only when following, as README.md has it.** With 256 blocks, a drift of 2π/36 measures 14.1 dB without following, and so does 0.125 with it. The channel swaps between `off` and `qam4`, and over half of its bits are confidently wrong. Without following, the window is narrow: 0.1745 is turned off.
 - **A leak from a next neighbor can be measured as gain, despite rule 7 in NOTES.md, if it's late or drifts.** One of 0.1 that's exactly a block late reads a gain of 1.098, and is advised `qam1024` at 20 dB. Without following, a drifting neighbor's leak passes for gain by up to 4.4% of its amplitude, divided by the number of blocks.
 - **A steady tone wins more in longer bursts:** 0.6 dB at 16,384 blocks, when following.
-- **The slack never delays a move down,** which is the open question in NOTES.md. A channel on `qam64` at 25.0 dB is advised `qam16`, where the ticket keeps it. I agree that SPEC.md calls for this.
 - **The default slack does little for short bursts.** At the worst steady ratio from 26 to 36 dB, 1,000 frames changed grid 5 times with 64 blocks, 99 times with 16, and 285 with 4.
 
 ## 2027-01-09, of 4290752

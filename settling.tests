@@ -22,9 +22,9 @@ fn with_offsets(plan: Plan, offsets: [F64]) -> List<Sample> {
   samples
 }
 
-fn measured_with(grid: Grid, offset: F64) -> Estimate {
+fn measured_with(grid: Grid, offset: F64, follow_drift: Bool = false) -> Estimate {
   plan = Plan { grids: [grid], blocks: 64 }
-  plan.receive(with_offsets(plan, [offset])).estimates[0]
+  plan.receive(with_offsets(plan, [offset]), follow_drift).estimates[0]
 }
 
 test "a channel that's just above its grid's range keeps it, unless the slack is less" {
@@ -53,9 +53,9 @@ test "a channel that's far below its grid's range moves down, and one on the den
   expect recommend(measured_with(:qam4096, 0.0), present: :qam4096) == :qam4096
 }
 
-// This is where the margin outranks the slack. See the open question in NOTES.md.
+// The slack never delays a move down.
 test "a channel that's just below its grid's margin moves down, whatever the slack" {
-  measured = measured_with(:qam64, 0.056)
+  measured = measured_with(:qam64, 0.056, each(false, true))
   expect measured.data_ratio_db is some(ratio_db) and ratio_db.is_near(25.0, 0.05)
   expect recommend(measured, present: :qam64, slack_db: each(1.5, 100.0)) == :qam16
 }
