@@ -5,7 +5,6 @@
 // Even words steer `re` and odd words `im`, from the coarsest choice to the finest. So a word is a
 // whole vector's work, and no bit has to move between lanes.
 
-import arrays
 import ./filler { quarter_turns }
 import ./grid { Grid, Sample }
 
@@ -52,7 +51,9 @@ const rows = [[0, 2, 3, 3], [0, 3, 1, 2], [0, 0, 3, 1], [0, 1, 1, 0]]
 
 // Each row, with each of its four turns.
 const patterns = List.filled_by(4 * rows.size, pattern => {
-  arrays.map(rows[pattern / 4], place => compass[(place + pattern) % 4])
+  var points = [compass[0]; test_points_per_block]
+  for k, place in rows[pattern / 4] { points[k] = compass[(place + pattern) % 4] }
+  points
 })
 
 pub const pattern_count = patterns.size
