@@ -51,10 +51,10 @@ At the needed ratio, 1 bit in 1,000 is wrong. `recommend` picks the densest grid
 - **The assured ratio,** `assured_snr_db()`, comes from the test points, and is discounted in case they were lucky: by about 3.5 dB for a burst of 16 blocks, 1.7 dB for 64 and 0.8 dB for 256.
 - **The data ratio,** `data_ratio_db`, shows damage that spares the test points, such as clipping, coarse rounding or a crackle, which may move a channel down for a frame. It's the power of the measured response, over the mean squared distance from each data point to the nearest point of the burst's grid, as that response would deliver it. It's right to 0.05 dB, stops at 60 dB, and has no discount.
 
-A channel that's off or silent has no data ratio. One that's off still sends test points, so it can be turned on again.
+A channel that's off or silent has no data ratio. One that's off still sends test points, so it can be turned on again. Between them it sends points of `qam4` that look random, so that they show an echo.
 
 ## Frames
-A frame has one burst for each channel, one after another. A burst is some blocks, each of 4 test points and 32 data points, and layout.stet says which bit goes where. The test points follow a pattern of four rows, one for each block. Channels are numbered from 0, and channel n starts n rows in, so a leak from up to three channels away is measured as noise. A sample is two F32s, and every grid has a mean power of 1.
+A frame has one burst for each channel, one after another. A burst is some blocks, each of 4 test points and 32 data points, and layout.stet says which bit goes where. A block's test points are one of four rows, given a quarter turn that looks random. Both depend on the block and on the channel's number, which counts from 0. Channels up to three apart never send the same row at once, so a leak between them that's in step is all measured as noise. A sample is two F32s, and every grid has a mean power of 1.
 
 | Call | What it does |
 |-|-|
@@ -67,6 +67,19 @@ A frame has one burst for each channel, one after another. A burst is some block
 | `recommend(estimate, margin_db, present, slack_db)`, `densest_grid(snr_db, margin_db)` | Picks one channel's grid, from a measurement or from a known ratio. |
 
 Your modem has to split the band into channels, find where a frame starts, scramble the payload, correct errors, and tell the other end the plan. Unless you follow drift, a channel is taken to be steady for a burst, and drift is measured as noise.
+
+### What the package sends of its own
+The test points, the padding and a channel that's off all look like random data, and are the same each time. So:
+- **A band of up to 1,024 channels peaks no higher than random data might,** when it's joined by a DFT. An amplifier with room for your data has room for these.
+- **A short payload shows clipping as a full one does.**
+- **In bursts of 32 to 256 blocks, none of these alone wins a channel too dense a grid,** beyond a chance of one in a million: a steady echo up to a block late; a leak from one channel up to three away, at any spacing of the carriers and up to a block late; one channel's mirror image. That holds on or off, and following or not.
+
+That has some costs:
+- **A channel that's off sends at full power,** where test points alone would take a ninth of it. It drains a battery and leaks into its neighbors like any other, so turning a channel off doesn't keep that part of the band quiet.
+- **Padding isn't zeros,** so a payload has to say how long it is.
+- **Both ends need this version.** They can't measure the test points of one that sent silence and zeros.
+- **The calls for one channel need its true number,** at both ends. Channels that are given the same number send the same points, which add up to spikes.
+- **It takes a little time,** which Speed gives.
 
 ## Following drift
 Two radios never share exactly one frequency, so a channel's rotation creeps on through a burst. Its drift is in radians a sample, counterclockwise: sample i is turned by the rotation plus i times the drift. Pass `follow_drift: true` to measure each channel's from its test points, and undo it. The other end needn't know.
@@ -112,12 +125,16 @@ In the demo, a steady 27.3 dB channel changes grid 513 times in 1,000 frames, an
 
 ## Limits
 Some trouble can still win a channel too dense a grid:
-- **A leak from four channels away, or from two channels with the same test points, can still hide.** Channels that are a multiple of four apart send the same ones. Your modem has to keep those apart by as much as their grids need.
+- **In bursts of under 32 blocks, an echo or a leak that's late or turning may hide.** With one or two blocks it can pass wholly for gain, and win 20 to 35 dB. From three blocks up none won in some thousands of trials at each of seven lengths, but that's no promise.
+- **Bursts of over 256 blocks are only lightly tested,** at 2,048. No echo, leak, mirror image or tone has won anything there, since the test points never repeat.
+- **A leak from a multiple of four channels away can still hide,** since those send the same rows, and only their turns differ. It can pass wholly for gain in bursts of under about 8 blocks, and win a few decibels up to 16. At 32, about one pair of channels in a thousand has a spacing at which it wins a fraction of one. Your modem has to keep those apart by as much as their grids need.
+- **A payload that isn't scrambled can hide an echo, a leak or clipping.** It's sent as it is, and a run of zeros lands on one inner point.
+- **At margins under -10 dB, a leak that's late or turning may win a grid,** since the little of it that passes for gain is then enough.
 - **A point that's pushed near another still gets confident wrong bits, and looks better than it is.** So a channel may come down in steps, or stop a grid too high.
 - **A sparse grid can't show what would clip a denser one,** and nor can a channel that's off. So a channel that has come down that far may be sent back up.
-- **A steady tone can win a fraction of a decibel in very long bursts:** 0.3 dB at 1,024 blocks.
 - **When following, a drift of over 0.12 either way may pass for a slow one.** Test points that are a block apart can't tell it from one that's a whole turn a block less. Short of that, a drift that measures over 0.053 isn't followed: it reads as 0, and counts as noise.
-- **When following, a little of a leak may pass for gain if the two channels' drifts differ,** or if the one that hears it is dead. For a leak from up to three away that's no stronger than a live channel's own signal, that's under 7% of the leak's amplitude, divided by the number of blocks: 3.5% for two, and about 0.1% for 64. Where they share a drift, it's all measured as noise.
+
+A little of a leak may pass for gain if it's late or turning, which includes one whose drift differs from the channel's. In 64 blocks that's up to about a quarter of the leak's size, and the discount for luck covers it.
 
 ## Speed
 bench/busy_link.stet sends 4,000 frames of 590,000 samples, on every grid. These are its typical times for a frame, in microseconds, on a shared AMD EPYC with AVX-512. Most of it is spent waiting for memory, so the times vary by a third or more with what else the host is doing.
@@ -130,6 +147,8 @@ bench/busy_link.stet sends 4,000 frames of 590,000 samples, on every grid. These
 
 With the argument `drift`, every channel drifts and the receiver follows it. Its bursts have 16 or 64 blocks. Following takes about 3 times as long as a steady `receive` from there up to a million blocks, and 4 to 5.5 times as long with two.
 
+Working out the test points' turns isn't in the table. On an Intel Xeon, it adds about 5% to `transmit` and `receive`, and 12% when following. A sounding takes as long to send as a loaded frame, and padding an empty payload adds up to a third on one core, or doubles it on four.
+
 Given present grids, `recommend` takes about a third longer. The data ratio is about 10 microseconds of `receive` on four cores, 30 on one, and 90 with AVX2 alone.
 
 `transmit` and `receive` share a frame's channels among the cores if it has over 1,024 blocks in all, and `decide` shares more than 131,072 scores. The answers are the same on any number of cores. Set `STET_CORES=1` to keep to one, which takes about a third of the CPU time, and is faster on an overloaded host. The calls for one channel never use threads.
@@ -137,9 +156,9 @@ Given present grids, `recommend` takes about a third longer. The data ratio is a
 Scoring is fastest on a channel that has its margin, where most blocks get nothing but the highest scores. If every channel has faded far below what its grid needs, `receive` can take four times as long. bench/main.stet times each grid by itself, without noise.
 
 ## What's proved
-The rules about scores and advice take a channel's measurements as given. That its gain, rotation, drift, noise and two ratios are measured correctly is only tested, and some trouble does fool them: see Limits, and REVIEWS.md. The rules are about calls that return, and the last one says which calls can't panic.
+The rules about scores and advice take a channel's measurements as given. That its gain, rotation, drift, noise and two ratios are measured correctly is only tested, and some trouble does fool them: see Limits. The rules are about calls that return, and the last one says which calls can't panic.
 
-**Without noise, every bit comes back, if drift isn't followed.** Under any plan, `transmit`, `receive` and `decide` return the payload exactly, followed by its padding (proved.stet). Each channel may have any rotation, and any gain from 2e-8 to 1e8, and a burst may have up to a million blocks. "Without noise" means that each sample is where the channel's gain and rotation put it, to within about 1e-4 of the gain. When following, this rule is only tested.
+**Without noise, every bit comes back, if drift isn't followed.** Under any plan, `transmit`, `receive` and `decide` return the payload exactly, followed by its padding, which is the same each time (proved.stet). Each channel may have any rotation, and any gain from 2e-8 to 1e8, and a burst may have up to a million blocks. "Without noise" means that each sample is where the channel's gain and rotation put it, to within about 1e-4 of the gain. When following, this rule is only tested.
 
 **Scores are within one step of a plain search for the nearest points,** from `burst.score` and from `receive` (nearest.stet). The search undoes the measured gain and rotation, goes along each axis, and weighs its distances by the measured noise.
 - Where no drift is followed, that covers gains from 1e-9 to 1e9, and samples whose parts are up to 50 times the gain. A grid's own points are under 2 times.
@@ -156,12 +175,12 @@ The rules about scores and advice take a channel's measurements as given. That i
 
 **A channel has a drift to read** exactly when the caller asked, it isn't silent, and its burst has two blocks or more. A burst of one block is measured as it is without following.
 
-**Channels up to three apart send orthogonal test points,** in every block of every frame (proved.stet). That the receiver therefore measures a leak between them as noise, and not as gain, is only tested, for a leak that arrives in step.
+**Channels up to three apart send orthogonal test points,** in every block of every frame (proved.stet). That the receiver therefore measures a leak between them as noise, and not as gain, is only tested, and holds for a leak that arrives in step.
 
 **Refusals and sizes**, which hold for large frames that are shared among cores, and when following:
 - `Burst.new` and `receive` refuse samples exactly when they're the wrong size or one isn't finite, and report the first such sample. `transmit` refuses a payload exactly when it's over the capacity.
 - `receive` gives one score for each bit and one estimate for each channel. Each channel is measured from its own burst, and scored by that measurement.
-- `map_bits` and `transmit` send the test points for the channel's number, and send each channel's bits as the points that have those labels. `decide` packs each score's sign.
+- `map_bits` and `transmit` send the test points for the channel's number, and send each channel's bits as the points that have those labels. A channel that's off sends a point of `qam4` at every data point. `decide` packs each score's sign.
 
 **`map_bits`, `burst.measure`, `burst.score` and one channel's `recommend` never allocate.** The compiler checks that in this package's own build, but not in a program that imports it, or for JavaScript.
 
@@ -175,11 +194,13 @@ The lemmas are in proofs/, which a caller needn't read. The proofs take a parall
 - The data ratio is within 0.05 dB of a search over all of a grid's points, at gains from 1e-45 to 1e38 and with wild samples. Clipping, rounding and crackles move a channel down as that search says. In Gaussian noise alone, it changes the advice for at most 1 burst in 100.
 - Without following, samples, scores and what's measured from the test points are exactly those of the scalar code in untuned.tests, including for scores at the edge of the shortcut. Large frames give the same answers on threads.
 - On a noisy channel, the measured gain, rotation and noise agree with the simulated ones. So do the table of needed ratios, and the odds that scores state.
-- In decibels too, the assured ratio is never above the measured one. A channel just under a margin doesn't get the denser grid by luck. That the chance of it is under one in a million, in Gaussian noise, comes from the bounds in estimate.stet.
-- A leak from one channel up to three away, or from both next neighbors, leaves the measured gain and rotation alone and is measured as noise. Given a channel's number, the calls for one channel give a frame's answers.
-- In bursts of up to 16 blocks, a steady tone doesn't win a channel a denser grid. Nor does a mismatch between a radio's two axes, in up to 256.
+- In decibels too, the assured ratio is never above the measured one. A channel just under a margin doesn't get the denser grid by luck. That the chance of it is under one in a million, in white Gaussian noise, comes from the bounds in estimate.stet.
+- A leak that's in step, from one channel up to three away or from both next neighbors, leaves the measured gain and rotation alone and is measured as noise. Given a channel's number, the calls for one channel give a frame's answers.
+- In bursts of 32 to 256 blocks, no echo, leak or mirror image wins a denser grid, at its worst angle and spacing, and at margins from -10 to 10 dB (interference.tests). Those cases are drawn at random, and test/sweep.stet also tries each of 1,024 channels of 32 blocks against its six neighbors. The chance of one in a million rests on the test points' acting as random ones would, which isn't proved.
+- Soundings and padded frames of up to 1,024 channels peak under 5 times the band's root mean power, and 64 channels work through an amplifier with 12 dB of headroom (test/band.stet). A payload of any length shows its grid's clipping, to within 2 dB.
+- In bursts of up to 16 blocks, or of 2,048, a steady tone doesn't win a channel a denser grid. Nor does its own mirror image, in up to 256.
 - When following without noise, every bit comes back at any drift in the range, at gains from 1e-35 to 1e38, and in bursts of up to a million blocks (following.tests and test/drifting.stet). Zeros are silent, rounding never gives a wrong bit a score over 4, and the largest samples get the right signs.
-- In noise, the drift is found nearly as well as it can be, and following costs few bits. The gain, noise, data ratio and scores agree with plain versions that turn each sample by its own angle. Leaks and faster drifts stay within the limits above. Tones and mirror images are tested with following too, but only on channels that don't drift.
+- In noise, the drift is found nearly as well as it can be, and following costs few bits. The gain, noise, data ratio and scores agree with plain versions that turn each sample by its own angle. Faster drifts stay within the limits above. A leak that shares the channel's drift is all measured as noise, and one that doesn't wins no denser grid. Tones in short bursts are tested with following too, but only on channels that don't drift.
 - When following, a channel just under a margin doesn't get the denser grid by luck, and noise alone is turned off. The chance of one in a million comes from the allowances in estimate.stet, which aren't proved.
 - With settling, a steady 27.3 dB channel stays on `qam16` for 1,000 frames of 64 blocks (settling.tests).
 - `receive` doesn't panic under any plan, and nor does `transmit` if the frame fits in memory.
