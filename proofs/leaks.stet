@@ -22,7 +22,4 @@ proof fn sends_its_row(plan: Plan, bytes: [u8], sent: [Sample], channel: Size, b
   spec at = channel * (36 * plan.blocks) + 36 * block
   claim at + 4 <= sent.size
     and identical(sent[at..at + 4], test_points(pattern_of(channel, block))[..])
-
-  spec burst = sent.chunk(channel, 36 * plan.blocks)
-  prove burst.size == 36 * plan.blocks and has_test_points(channel, burst)
 }

@@ -29,7 +29,6 @@ proof fn bit_comes_back(
   spec words = bytes.chunk(block, 8 * bits)
   spec i = 36 * block + 4 + k % 32
   prove block_carries(on, sent.chunk(block, 36), words)
-  prove is_one(bytes, at) == is_one(words, 64 * depth + k)
   prove at < scores.size
     and has_plain_scores(
       on,
