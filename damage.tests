@@ -107,6 +107,20 @@ test "an offset on the data points limits the grid, though the test points measu
   expect trial.reception.recommend() == [advised]
 }
 
+test "one wild data point turns a channel off, though every bit comes back" {
+  var rng = random.new(1)
+  plan = Plan { grids: [:qam4], blocks: 64 }
+  payload = rng.bytes(plan.capacity())
+  var heard = plan.transmit(payload)
+  heard[20] = Sample { re: 33.0 * heard[20].re, im: 33.0 * heard[20].im }
+
+  reception = plan.receive(heard, follow_drift: each(false, true))
+  expect decide(reception.scores) == payload
+  expect reception.estimates[0].snr_db().is_near(60.0, 0.01)
+  expect reception.estimates[0].data_ratio_db is some(ratio_db) and ratio_db.is_near(3.01, 0.01)
+  expect reception.recommend() == [:off]
+}
+
 type Damage = clipping | rounding | offset | hiss | crackle
 
 // `size` is about how far a point is moved.

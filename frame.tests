@@ -47,6 +47,32 @@ test "a frame of the wrong size, or with a bad sample, is refused" {
   expect plan.receive(samples) fails :not_finite(50)
 }
 
+fn refusal<E: Shown>(call: fn() fails E) -> Text {
+  call() catch problem { return "{problem}" }
+  "it wasn't refused"
+}
+
+test "a refusal says what was wrong" {
+  plan = Plan { grids: [:qam4], blocks: 1 }
+  expect refusal(() => { _ = plan.transmit("nine byte") })
+    == "9 bytes don't fit in a frame that holds 8"
+
+  var samples = plan.transmit("8 bytes.")
+  expect refusal(() => { _ = plan.receive(samples[..35]) })
+    == "a frame has 35 samples, but its plan calls for 36"
+  expect refusal(() => { _ = Burst.new(0, samples[..35]) })
+    == "a burst is one or more blocks of 36 samples, not 35"
+
+  samples[20].re = F32.nan()
+  expect refusal(() => { _ = plan.receive(samples) }) == "sample 20 isn't finite"
+}
+
+test "what a channel sends when it's off doesn't depend on the plan or the payload" {
+  sounding = Plan.sounding(2, 3).transmit([])
+  loaded = Plan { grids: [:qam64, :off, :qam4], blocks: 5 }.transmit("rain at noon")
+  expect sounding.size == 2 * 108 and sounding[108..] == loaded[180..180 + 108]
+}
+
 test "a plan that calls for more samples than any frame can have refuses a frame" {
   plan = Plan { grids: List.filled(256, Grid.qam4), blocks: 1 << 44 }
   expect plan.receive(List.filled(36, zero)) fails WrongFrameSize { size: 36, .. }
@@ -168,6 +194,15 @@ test "samples too faint for an F32 to keep a grid's points apart don't get that 
   expect reception.recommend() == [:off]
 }
 
+test "rounding counts as noise on a very faint channel, and as more when following" {
+  (follow_drift, snr_db, advised) = each((false, 30.92, Grid.qam64), (true, 21.89, Grid.qam16))
+  var rng = random.new(1)
+  plan = Plan.sounding(1, 64)
+  reception = plan.receive(arrivals(plan, [], [Channel { gain: 1e-43 }], edit rng), follow_drift)
+  expect reception.estimates[0].snr_db().is_near(snr_db, 0.01)
+  expect reception.recommend() == [advised]
+}
+
 fn wrong_scores_over(plan: Plan, channel: Channel, edit rng: random.Rng) -> List<u8> {
   payload = rng.bytes(plan.capacity())
   wrong_scores(payload, plan.receive(arrivals(plan, payload, [channel], edit rng)).scores)
@@ -265,6 +300,29 @@ test "estimates from bursts of different lengths each get their own discount" {
   estimates = counts.map(count => Estimate.of(Sample { re: 1.0, im: 0.0 }, 1e-3, count))
   expected: List<Grid> = counts.map(count => if count == 4 { Grid.off } else { :qam64 })
   expect Reception { scores: [], estimates }.recommend() == expected
+}
+
+fn sounded(blocks: Size, follow_drift: Bool) -> Reception {
+  plan = Plan.sounding(1, blocks)
+  plan.receive(plan.transmit([]), follow_drift)
+}
+
+test "the shortest soundings measure 60 dB, and are assured much less" {
+  (blocks, follow_drift, assured_db, advised) = each(
+    (1, false, 33.39, Grid.qam256),
+    (2, false, 46.30, Grid.qam4096),
+    (2, true, 43.28, Grid.qam4096),
+  )
+
+  reception = sounded(blocks, follow_drift)
+  expect reception.estimates[0].snr_db().is_near(60.0, 0.01)
+  expect reception.estimates[0].assured_snr_db().is_near(assured_db, 0.01)
+  expect reception.recommend() == [advised]
+}
+
+test "followed and steady estimates of different lengths each get their own discount" {
+  estimates = sounded(1, false).estimates + sounded(2, true).estimates + sounded(2, false).estimates
+  expect Reception { scores: [], estimates }.recommend(5.0) == [:qam64, :qam1024, :qam4096]
 }
 
 test "batches of any size give the answers of one batch" (grids: Grids, blocks: Blocks, seed: u32) {

@@ -35,6 +35,14 @@ test "a channel that's just above its grid's range keeps it, unless the slack is
   expect recommend(measured, present: :qam16, slack_db: each(0.3, 0.0)) == :qam64
 }
 
+test "the present grid is taken at the caller's word" {
+  measured = measured_with(:qam16, 0.05)
+  expect measured.data_ratio_db is some(ratio_db) and ratio_db.is_near(26.02, 0.01)
+  expect recommend(measured, present: each(Grid.qam256, Grid.qam4)) == :qam64
+  expect recommend(measured, present: :qam4, slack_db: 6.0) == :qam64
+  expect recommend(measured, present: :qam4, slack_db: 7.0) == :qam4
+}
+
 test "a channel that has outgrown its grid by the slack moves up, however many grids" {
   (offset, advised) = each((0.07, Grid.qam16), (0.04, Grid.qam64), (0.025, Grid.qam256))
   measured = measured_with(:qam16, offset)

@@ -48,6 +48,22 @@ test "given its number, the calls for one channel agree with a frame's" (seed: u
   }
 }
 
+test "a burst is only heard as the channel that it was sent on" {
+  var rng = random.new(1), samples = List.filled(64 * block_size, zero)
+  map_bits(1, :qam16, rng.bytes(64 * bytes_per_block(:qam16)), edit samples)
+  expect recommend(Burst.new(1, samples).measure(:qam16)) == :qam4096
+
+  near = Burst.new(each(0, 2, 4), samples)
+  silence = near.measure(:qam16)
+  var scores = List.filled(near.bit_count(:qam16), i8(1))
+  near.score(:qam16, silence, edit scores)
+  expect silence.gain() == 0.0 and silence.data_ratio_db is none and recommend(silence) == :off
+  expect scores.all(score => score == 0)
+
+  four_away = Burst.new(5, samples).measure(:qam16)
+  expect four_away.gain() > 0.0 and recommend(four_away) == :off
+}
+
 test "whatever was measured can be simulated" (seed: u32) {
   var rng = random.new(seed)
   channel = Channel {
