@@ -2,13 +2,8 @@
 
 import random
 import softbits { Grid, Plan, Sample }
+import ./support/broken { Broken }
 import ./support/fourier { Fourier }
-
-data Broken { rule: Text }
-
-Broken is Shown {
-  fn text(self) -> Text { @rule }
-}
 
 fn scaled(value: Sample, by: F64) -> Sample {
   Sample { re: value.re * F32(by), im: value.im * F32(by) }

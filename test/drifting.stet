@@ -3,14 +3,9 @@
 import random
 import softbits { Grid, Plan, Reception }
 import softbits/simulator { Channel }
+import ./support/broken { Broken }
 
 const lot_size = 5000
-
-data Broken { rule: Text }
-
-Broken is Shown {
-  fn text(self) -> Text { @rule }
-}
 
 data Trial { reception: Reception, wrong_bits: Int }
 

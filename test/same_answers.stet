@@ -4,6 +4,7 @@
 import random
 import softbits { Grid, Plan, Sample }
 import softbits/simulator { Channel }
+import ./support/broken { Broken }
 
 // Each shape's channels and blocks, and the digest of its answers from the untuned package, with
 // today's test points and the data ratio of plain.tests.
@@ -56,15 +57,14 @@ fn digest_of(channels: Size, blocks: Size) -> u64 {
   digest
 }
 
-fn main() -> u8 {
-  var code = u8(0)
+fn main() {
+  var changed = List<Text>()
   for (channels, blocks, expected) in shapes {
     digest = digest_of(channels, blocks)
     if digest != expected {
-      Log.line("{channels} channels of {blocks} blocks have the digest {digest}")
-      code = 1
+      changed.push("{channels} channels of {blocks} blocks have the digest {digest}")
     }
   }
 
-  code
+  if not changed.is_empty() { fail Broken { rule: changed.join("; ") } }
 }

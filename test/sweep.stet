@@ -3,15 +3,8 @@
 // pairs at random would seldom find it.
 
 import softbits { Burst, Plan, Sample }
+import ./support/broken { Broken }
 import ./support/signals { at_worst_spacing, late, mixed, spacings_for, worst_angle }
-
-data Won { channel: Size, other: Size, lateness: Size, blocks: Size }
-
-Won is Shown {
-  fn text(self) -> Text {
-    "in {@blocks} blocks, channel {@channel} gains from a leak of {@other} that's {@lateness} late"
-  }
-}
 
 // Whether the channel is assured more than its true ratio. The loudest leak is at qam4's margin,
 // when that's -10 dB.
@@ -39,7 +32,10 @@ fn sweep(channels: Size, blocks: Size, latenesses: [Size]) {
       if other == channel { continue }
       for lateness in latenesses {
         leak = at_worst_spacing(own, late(sent.chunk(other, size), lateness), spacings)
-        if wins(channel, own, leak) { fail Won { channel, other, lateness, blocks } }
+        if wins(channel, own, leak) {
+          culprit = "a leak of {other} that's {lateness} late"
+          fail Broken { rule: "in {blocks} blocks, channel {channel} gains from {culprit}" }
+        }
       }
     }
   }

@@ -1,0 +1,7 @@
+// How every script fails. `main` then logs the rule, and exits with 1.
+
+pub data Broken { rule: Text }
+
+Broken is Shown {
+  fn text(self) -> Text { @rule }
+}
