@@ -1,15 +1,9 @@
 import random
 import ./estimate { measure_all }
-import ./helpers { burst_of, data_grids, zero }
-import ./layout { bytes_per_block }
+import ./helpers { data_grids, random_burst, zero }
 import ./plain
 import ./simulator { Channel }
-
-fn arrival(grid: Grid, blocks: Size, channel: Channel, edit rng: random.Rng) -> List<Sample> {
-  var burst = burst_of(grid, rng.bytes(blocks * bytes_per_block(grid)))
-  channel.carry(edit burst, edit rng)
-  burst
-}
+import ./test/support/signals { any_drift }
 
 fn expect_plain_ratio(grid: Grid, burst: [Sample], follow_drift: Bool = false) {
   estimate = measure_all(0, grid, burst, follow_drift)
@@ -36,14 +30,14 @@ test "at any gain and noise, the data ratio is the plain version's" (seed: u32) 
   (lowest, decades) = each((-45.0, 83.0), (-45.0, 9.0), (37.0, 1.0))
   gain = 10.0.pow(lowest + decades * rng.float())
   channel = Channel.with_snr(10.0 + 55.0 * rng.float(), gain, 7.0 * rng.float())
-  expect_plain_ratio(grid, arrival(grid, 1 + rng.below(2), channel, edit rng))
+  expect_plain_ratio(grid, random_burst(grid, 1 + rng.below(2), channel, edit rng))
 }
 
 test "with wild samples, the data ratio is the plain version's" (parts: List<F32>, seed: u32) {
   grid = each(data_grids)
   var rng = random.new(seed)
   channel = Channel { gain: 10.0.pow(83.0 * rng.float() - 45.0), rotation: 7.0 * rng.float() }
-  var burst = arrival(grid, 2, channel, edit rng)
+  var burst = random_burst(grid, 2, channel, edit rng)
   for part in parts.filter(part => part.is_finite()) {
     edit sample = burst[plain.sample_index(rng.below(64))]
     if rng.chance(0.5) { sample.re = part } else { sample.im = part }
@@ -54,7 +48,7 @@ test "with wild samples, the data ratio is the plain version's" (parts: List<F32
 
 test "the largest sample on the faintest channel has a finite data ratio" {
   var rng = random.new(1)
-  var burst = arrival(:qam4096, 1, Channel { gain: 1.4e-45 }, edit rng)
+  var burst = random_burst(:qam4096, 1, Channel { gain: 1.4e-45 }, edit rng)
   burst[35] = Sample { re: F32.max_value(), im: -F32.max_value() }
   expect measure_all(0, :qam4096, burst).data_ratio_db is some(found)
     and found.is_near(-1655.7, 0.1)
@@ -63,7 +57,7 @@ test "the largest sample on the faintest channel has a finite data ratio" {
 test "every block of a long burst counts, and only its data points" {
   blocks = each(63, 64, 65, 129)
   var rng = random.new(1)
-  clean = arrival(:qam4, blocks, Channel {}, edit rng)
+  clean = random_burst(:qam4, blocks, Channel {}, edit rng)
   for block in 0..blocks {
     var burst = copy clean
     burst[36 * block + block % 4] = zero
@@ -75,7 +69,7 @@ test "every block of a long burst counts, and only its data points" {
 
 test "a channel that's off or silent has no data ratio" {
   var rng = random.new(1)
-  expect measure_all(0, :off, arrival(:qam4, 1, Channel {}, edit rng)).data_ratio_db is none
+  expect measure_all(0, :off, random_burst(:qam4, 1, Channel {}, edit rng)).data_ratio_db is none
   expect measure_all(0, each(data_grids), List.filled(36, zero)).data_ratio_db is none
 }
 
@@ -85,9 +79,9 @@ test "when following, the data ratio is the plain version's, even with wild samp
 ) {
   grid = each(data_grids)
   var rng = random.new(seed)
-  (gain, drift) = (10.0.pow(83.0 * rng.float() - 45.0), 0.08 * rng.float() - 0.04)
+  (gain, drift) = (10.0.pow(83.0 * rng.float() - 45.0), any_drift(edit rng))
   channel = Channel.with_snr(10.0 + 55.0 * rng.float(), gain, 7.0 * rng.float(), drift)
-  var burst = arrival(grid, 2 + rng.below(2), channel, edit rng)
+  var burst = random_burst(grid, 2 + rng.below(2), channel, edit rng)
   expect_plain_ratio(grid, burst, follow_drift: true)
 
   for part in parts.filter(part => part.is_finite()) {

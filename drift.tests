@@ -1,13 +1,14 @@
 import random
 import ./helpers { sounding, zero }
 import ./simulator { Channel }
+import ./test/support/signals { any_drift }
 
 test "without noise, any drift in the range is found, at any gain and length" (seed: u32) {
   var rng = random.new(seed)
   channel = Channel {
     gain: 10.0.pow(73.0 * rng.float() - 35.0),
     rotation: 7.0 * rng.float(),
-    drift: each(-0.04, 0.0, 0.04, 0.08 * rng.float() - 0.04),
+    drift: each(-0.04, 0.0, 0.04, any_drift(edit rng)),
   }
 
   (number, blocks) = (rng.below(9), each(2, 3, 4 + rng.below(70)))
@@ -21,7 +22,7 @@ test "in noise, the drift is found nearly as well as it can be" {
   (blocks, snr_db) = each((2, 13.0), (3, 10.0), (7, 3.0), (16, 0.0), (31, 30.0), (100, -6.0))
   var rng = random.new(blocks), squares = 0.0
   for _ in 0..500 {
-    channel = Channel.with_snr(snr_db, 0.2, 7.0 * rng.float(), 0.08 * rng.float() - 0.04)
+    channel = Channel.with_snr(snr_db, 0.2, 7.0 * rng.float(), any_drift(edit rng))
     squares += (find_drift(0, sounding(channel, blocks, edit rng)) - channel.drift).powi(2)
   }
 

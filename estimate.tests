@@ -2,6 +2,7 @@ import random
 import ./helpers { sounding, zero }
 import ./plain
 import ./simulator { Channel }
+import ./test/support/signals { any_drift }
 
 test "a measurement, worked by hand" {
   // The test points say that the response is 3i, 1i, 1 + 2i and -1 + 2i. They're sent as i, -i, 1
@@ -95,7 +96,7 @@ test "the chance that the noise measures under its least fraction is within the 
 
 test "following measures what's left when the measured drift is undone" (seed: u32) {
   var rng = random.new(seed)
-  (gain, drift) = (10.0.pow(60.0 * rng.float() - 30.0), 0.08 * rng.float() - 0.04)
+  (gain, drift) = (10.0.pow(60.0 * rng.float() - 30.0), any_drift(edit rng))
   channel = Channel.with_snr(60.0 * rng.float() - 10.0, gain, 7.0 * rng.float(), drift)
   number = rng.below(9)
   burst = sounding(channel, 2 + rng.below(40), edit rng, number)

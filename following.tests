@@ -9,12 +9,11 @@ import ./grid { Grid, Sample }
 import ./helpers { arrivals, data_grids, wrong_scores, zero }
 import ./loading { recommend }
 import ./simulator { Channel }
+import ./test/support/signals { any_drift }
 
 type Grids = List<Grid> where it.size <= 8
 
 fn drift_of(estimate: Estimate) -> F64 { estimate.drift else panic("it has no drift") }
-
-fn any_drift(edit rng: random.Rng) -> F64 { 0.08 * rng.float() - 0.04 }
 
 test "a slow drift ruins qam256, unless it's followed" {
   var rng = random.new(each(1..=5))

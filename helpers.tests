@@ -1,4 +1,5 @@
 import random
+import ./filler { padded }
 import ./frame { Plan }
 import ./grid { Grid, Sample }
 import ./layout { block_size, bytes_per_block }
@@ -15,17 +16,31 @@ pub fn burst_of(grid: Grid, bytes: [u8]) -> List<Sample> {
   burst
 }
 
-// Returns what arrives over the channel that has this number, when it's off.
+// Returns a burst of random bytes, as it arrives over the channel that has this number. A payload
+// that doesn't fill it is padded.
+pub fn random_burst(
+  grid: Grid,
+  blocks: Size,
+  channel: Channel,
+  edit rng: random.Rng,
+  number: Size = 0,
+  payload_size: Size? = none,
+) -> List<Sample> {
+  capacity = blocks * bytes_per_block(grid)
+  var burst = List.filled(blocks * block_size, zero)
+  map_bits(number, grid, padded(rng.bytes(payload_size else capacity), capacity), edit burst)
+  channel.carry(edit burst, edit rng)
+  burst
+}
+
+// The same for a channel that's off.
 pub fn sounding(
   channel: Channel,
   blocks: Size,
   edit rng: random.Rng,
   number: Size = 0,
 ) -> List<Sample> {
-  var burst = List.filled(blocks * block_size, zero)
-  map_bits(number, :off, [], edit burst)
-  channel.carry(edit burst, edit rng)
-  burst
+  random_burst(:off, blocks, channel, edit rng, number)
 }
 
 // Returns a frame as it arrives, with each burst carried by its own channel.

@@ -2,16 +2,14 @@
 
 import random
 import ./estimate { measure_all }
-import ./filler { padded }
 import ./frame { Plan }
 import ./grid { Grid, Sample }
-import ./helpers { data_grids, zero }
+import ./helpers { data_grids, random_burst, zero }
 import ./layout { bytes_per_block }
 import ./loading { recommend }
-import ./mapping { map_bits }
 import ./simulator { Channel }
 import ./test/support/signals {
-  at_worst_spacing, late, mirrored, mixed, spacings_for, turning, worst_angle,
+  any_drift, at_worst_spacing, late, mirrored, mixed, spacings_for, turning, worst_angle,
 }
 
 fn advice_with_echo(plan: Plan, size: F64, lateness: Size, follow_drift: Bool) -> List<Grid> {
@@ -83,7 +81,7 @@ test "a dead channel that hears a turning leak is turned off" {
 
 // The rest draw their cases, and put the trouble where it looks most like the signal.
 
-data Sent { channel: Size, grid: Grid, burst: List<Sample> }
+data Sender { number: Size, grid: Grid, burst: List<Sample> }
 
 // Most are short, since those have the fewest test points to tell signals apart by.
 fn any_blocks(edit rng: random.Rng) -> Size {
@@ -91,32 +89,31 @@ fn any_blocks(edit rng: random.Rng) -> Size {
 }
 
 // The channel is off half of the time, and otherwise has a payload of any length.
-fn any_burst(channel: Size, blocks: Size, edit rng: random.Rng) -> Sent {
+fn any_sender(number: Size, blocks: Size, edit rng: random.Rng) -> Sender {
   grid = if rng.chance(0.5) { Grid.off } else { data_grids[rng.below(data_grids.size)] }
-  capacity = blocks * bytes_per_block(grid)
-  var burst = List.filled(36 * blocks, zero)
-  map_bits(channel, grid, padded(rng.bytes(rng.below(capacity + 1)), capacity), edit burst)
-  Sent { channel, grid, burst }
+  payload_size = rng.below(blocks * bytes_per_block(grid) + 1)
+  burst = random_burst(grid, blocks, Channel {}, edit rng, number, payload_size)
+  Sender { number, grid, burst }
 }
 
 // Adds the unwanted signal at the angle where it adds most to the gain, and just loud enough to put
 // the channel below some grid's margin. Following or not, the channel mustn't get that grid.
-fn expect_seen(own: Sent, unwanted: [Sample], edit rng: random.Rng) {
+fn expect_seen(own: Sender, unwanted: [Sample], edit rng: random.Rng) {
   (too_dense, margin_db) = (data_grids[rng.below(data_grids.size)], 20.0 * rng.float() - 10.0)
   size = 10.0.pow(-(too_dense.needed_snr_db + margin_db - 0.01) / 20.0)
 
   follow_drift = rng.chance(0.5)
-  drift = if follow_drift { 0.08 * rng.float() - 0.04 } else { 0.0 }
+  drift = if follow_drift { any_drift(edit rng) } else { 0.0 }
   var heard = mixed(own.burst, unwanted, size, worst_angle(own.burst, unwanted))
   Channel { gain: 0.3, rotation: 7.0 * rng.float(), drift }.carry(edit heard, edit rng)
 
-  advised = recommend(measure_all(own.channel, own.grid, heard, follow_drift), margin_db)
+  advised = recommend(measure_all(own.number, own.grid, heard, follow_drift), margin_db)
   expect advised.bits_per_axis < too_dense.bits_per_axis
 }
 
 test "no echo that's up to a block late wins a grid that it's too loud for" (seed: u32) {
   var rng = random.new(seed)
-  own = any_burst(rng.below(2000), any_blocks(edit rng), edit rng)
+  own = any_sender(rng.below(2000), any_blocks(edit rng), edit rng)
   for lateness in [1 + rng.below(3), 4 + rng.below(29), 33 + rng.below(4)] {
     expect_seen(own, late(own.burst, lateness), edit rng)
   }
@@ -125,10 +122,10 @@ test "no echo that's up to a block late wins a grid that it's too loud for" (see
 test "no channel's mirror image wins a grid that it's too loud for" (seed: u32) {
   var rng = random.new(seed)
   blocks = each(any_blocks(edit rng), 256)
-  own = any_burst(rng.below(2000), blocks, edit rng)
+  own = any_sender(rng.below(2000), blocks, edit rng)
   expect_seen(own, mirrored(own.burst), edit rng)
-  for other in [own.channel + 1 + rng.below(4), rng.below(2000)] {
-    expect_seen(own, mirrored(any_burst(other, blocks, edit rng).burst), edit rng)
+  for other in [own.number + 1 + rng.below(4), rng.below(2000)] {
+    expect_seen(own, mirrored(any_sender(other, blocks, edit rng).burst), edit rng)
   }
 }
 
@@ -137,7 +134,7 @@ test "no leak from up to three away wins a grid that it's too loud for, at any s
 ) {
   var rng = random.new(seed)
   (first, apart, blocks) = (rng.below(2000), 1 + rng.below(3), any_blocks(edit rng))
-  pair = [any_burst(first, blocks, edit rng), any_burst(first + apart, blocks, edit rng)]
+  pair = [any_sender(first, blocks, edit rng), any_sender(first + apart, blocks, edit rng)]
   (victim, spacings) = (rng.below(2), spacings_for(36 * blocks))
   for lateness in [0, 1 + rng.below(35), 36] {
     leak = late(pair[1 - victim].burst, lateness)
@@ -148,7 +145,7 @@ test "no leak from up to three away wins a grid that it's too loud for, at any s
 test "in very long bursts, no tone, echo, leak or mirror image wins a grid either" {
   set_time_limit(120s)
   var rng = random.new(each(1, 2, 3))
-  (own, other) = (any_burst(7, 2048, edit rng), any_burst(8, 2048, edit rng).burst)
+  (own, other) = (any_sender(7, 2048, edit rng), any_sender(8, 2048, edit rng).burst)
   (tone, spacings) = (other.map(_ => Sample { re: 1.0, im: 0.0 }), spacings_for(other.size))
   for unwanted in [tone, other] {
     expect_seen(own, at_worst_spacing(own.burst, unwanted, spacings), edit rng)

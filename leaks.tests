@@ -5,6 +5,7 @@ import ./frame { Plan, Reception }
 import ./grid { Grid, Sample }
 import ./helpers { plus, wrong_scores, zero }
 import ./simulator { Channel }
+import ./test/support/signals { any_drift }
 
 // Adds the burst that one channel sent, scaled and turned, to what another hears.
 fn leak(edit into: [Sample], from: [Sample], size: F64, angle: F64 = 0.0) {
@@ -159,7 +160,7 @@ test "with a shared drift, a nearby leak is all noise and no gain, at any length
     leaked += strength * strength
   }
 
-  channel = Channel { rotation: 6.0 * rng.float() - 3.0, drift: 0.08 * rng.float() - 0.04 }
+  channel = Channel { rotation: 6.0 * rng.float() - 3.0, drift: any_drift(edit rng) }
   channel.carry(edit samples.chunk(victim, size), edit rng)
 
   estimate = plan.receive(samples, follow_drift: true).estimates[victim]
@@ -183,7 +184,7 @@ test "with a shared drift, a leak that's 20 dB over the signal is no gain in the
         10.0,
         7.0 * rng.float(),
       )
-      Channel { drift: 0.08 * rng.float() - 0.04 }.carry(edit samples.chunk(victim, size), edit rng)
+      Channel { drift: any_drift(edit rng) }.carry(edit samples.chunk(victim, size), edit rng)
 
       estimate = plan.receive(samples, follow_drift: true).estimates[victim]
       expect estimate.gain().is_near(1.0, 1e-5) and estimate.rotation().is_near(0.0, 1e-5)
@@ -197,8 +198,8 @@ test "where drifts differ, a leak wins no denser grid, at any length" (seed: u32
   (gain, strength) = (each(1.0, 0.0), 10.0.pow(-2.0 * rng.float()))
   (size, other) = (plan.burst_size(), each(0, 1, 2, 4, 5, 6))
   var samples = plan.transmit([])
-  Channel { gain, drift: 0.08 * rng.float() - 0.04 }.carry(edit samples.chunk(3, size), edit rng)
-  Channel { drift: 0.08 * rng.float() - 0.04 }.carry(edit samples.chunk(other, size), edit rng)
+  Channel { gain, drift: any_drift(edit rng) }.carry(edit samples.chunk(3, size), edit rng)
+  Channel { drift: any_drift(edit rng) }.carry(edit samples.chunk(other, size), edit rng)
   from = copy samples.chunk(other, size)
   leak(edit samples.chunk(3, size), from, strength, 7.0 * rng.float())
 

@@ -1,22 +1,8 @@
 // The proofs have conditions. These tests show that real links meet them.
 
 import random
-import ./helpers { data_grids, zero }
-import ./layout { bytes_per_block }
-import ./mapping { map_bits }
+import ./helpers { data_grids, random_burst }
 import ./simulator { Channel }
-
-fn carried(sent: [Sample], channel: Channel, seed: u32) -> List<Sample> {
-  var heard = copy sent, rng = random.new(seed)
-  channel.carry(edit heard, edit rng)
-  heard
-}
-
-fn random_burst(channel: Size, on: Grid, edit rng: random.Rng) -> List<Sample> {
-  var burst = List.filled(5 * 36, zero)
-  map_bits(channel, on, rng.bytes(5 * bytes_per_block(on)), edit burst)
-  burst
-}
 
 // Returns a burst as it was sent, and as it arrives with any rotation and a gain from 1e-7 to 1e7.
 fn clean_link(on: Grid, seed: u32) -> (List<Sample>, List<Sample>) {
@@ -24,9 +10,12 @@ fn clean_link(on: Grid, seed: u32) -> (List<Sample>, List<Sample>) {
   tested claim is_noiseless(result.0, result.1)
 
   var rng = random.new(seed)
-  sent = random_burst(rng.below(100), on, edit rng)
+  number = rng.below(100)
+  sent = random_burst(on, 5, Channel {}, edit rng, number)
   channel = Channel { gain: 10.0.pow(14.0 * rng.float() - 7.0), rotation: 7.0 * rng.float() }
-  (sent, carried(sent, channel, seed))
+  var heard = copy sent
+  channel.carry(edit heard, edit rng)
+  (sent, heard)
 }
 
 spec fn is_all_covered(measured: Estimate, heard: [Sample]) -> Bool {
@@ -39,9 +28,8 @@ fn noisy_link(on: Grid, seed: u32) -> List<Sample> {
   tested claim is_all_covered(measure_all(0, on, result), result)
 
   var rng = random.new(seed)
-  sent = random_burst(0, on, edit rng)
   gain = 10.0.pow(16.0 * rng.float() - 8.0)
-  carried(sent, Channel.with_snr(70.0 * rng.float(), gain, 7.0 * rng.float()), seed)
+  random_burst(on, 5, Channel.with_snr(70.0 * rng.float(), gain, 7.0 * rng.float()), edit rng)
 }
 
 test "a simulated link without noise is one that the round trip's proof covers" (seed: u32) {

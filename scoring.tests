@@ -1,10 +1,10 @@
 import random
 import ./deciding { decide }
 import ./estimate { measure, measure_following }
-import ./helpers { burst_of, data_grids, zero }
-import ./layout { bytes_per_block }
+import ./helpers { burst_of, data_grids, random_burst, zero }
 import ./plain
 import ./simulator { Channel }
+import ./test/support/signals { any_drift }
 import ./untuned
 
 fn scores_of(grid: Grid, estimate: Estimate, burst: [Sample]) -> List<i8> {
@@ -66,8 +66,7 @@ test "noisy scores are within a step of the plain version's" (grid: Grid, seed: 
   var rng = random.new(seed)
   channel =
     Channel.with_snr(70.0 * rng.float() - 5.0, (60.0 * rng.float() - 30.0).exp(), 7.0 * rng.float())
-  var burst = burst_of(grid, rng.bytes(16 * grid.bits_per_axis))
-  channel.carry(edit burst, edit rng)
+  burst = random_burst(grid, 2, channel, edit rng)
   expect worst_difference(grid, measure(0, burst), burst) <= 1
 }
 
@@ -135,7 +134,7 @@ test "scores at the edge of the highest are exactly the untuned code's" (grid: G
   snr = min(10.0.pow((grid.needed_snr_db - 2.0 + 60.0 * rng.float().powi(2)) / 10.0), 1e6)
   edge = 126.5 / (16.0 * snr * unit)
 
-  var burst = burst_of(grid, rng.bytes(8 * bytes_per_block(grid)))
+  var burst = random_burst(grid, 8, Channel {}, edit rng)
   for block in 0..8 {
     boundary = plain.position(grid, rng.below(side + 1)) - unit
     offset = edge + rng.normal() * unit * 10.0.pow(-2.0 - 5.0 * rng.float())
@@ -152,13 +151,7 @@ test "scores at the edge of the highest are exactly the untuned code's" (grid: G
 }
 
 // The rest are for what the proof leaves out, which is extreme gains and samples that are far out.
-
-// Returns a block that has arrived over a channel without noise, and so would take the shortcut.
-fn clean_block(grid: Grid, channel: Channel, edit rng: random.Rng) -> List<Sample> {
-  var block = burst_of(grid, rng.bytes(bytes_per_block(grid)))
-  channel.carry(edit block, edit rng)
-  block
-}
+// Their blocks arrive without noise, and so would otherwise take the shortcut.
 
 // Returns an estimate of the channel that has any ratio of signal to noise from -59 dB to 60 dB.
 fn any_estimate(channel: Channel, edit rng: random.Rng) -> Estimate {
@@ -173,7 +166,7 @@ test "at any gain, a sample far off the grid scores within a step of the plain v
   grid = each(data_grids)
   var rng = random.new(seed)
   channel = Channel { gain: 10.0.pow(75.0 * rng.float() - 42.0), rotation: 7.0 * rng.float() }
-  var block = clean_block(grid, channel, edit rng)
+  var block = random_burst(grid, 1, channel, edit rng)
 
   // Any further out, the plain version's own rounding would be worth a step.
   size = channel.gain * 10.0.pow(3.0 * rng.float())
@@ -192,7 +185,7 @@ test "one wild sample in a clean block gets the signs of its corner, however it'
   var rng = random.new(seed)
   exponent = 60.0 * rng.float() - 40.0
   channel = Channel { gain: 10.0.pow(exponent), rotation: 7.0 * rng.float() }
-  var block = clean_block(grid, channel, edit rng)
+  var block = random_burst(grid, 1, channel, edit rng)
 
   // It's from 1e12 times the gain up to the largest F32s, and well inside its quadrant.
   size = 10.0.pow(exponent + 12.0 + (26.5 - exponent) * rng.float())
@@ -220,7 +213,7 @@ fn drifting_channel(lowest_decade: F64, decades: F64, edit rng: random.Rng) -> C
   Channel {
     gain: 10.0.pow(lowest_decade + decades * rng.float()),
     rotation: 7.0 * rng.float(),
-    drift: 0.08 * rng.float() - 0.04,
+    drift: any_drift(edit rng),
   }
 }
 
@@ -240,11 +233,8 @@ test "when following, noisy scores are within a step of the plain version's" (se
   grid = each(data_grids)
   var rng = random.new(seed)
   clean = drifting_channel(-42.0, 75.0, edit rng)
-  var burst = burst_of(grid, rng.bytes(2 * bytes_per_block(grid)))
-  Channel { ..clean, noise: clean.gain.powi(2) / 10.0.pow(7.0 * rng.float() - 0.5) }.carry(
-    edit burst,
-    edit rng,
-  )
+  channel = Channel { ..clean, noise: clean.gain.powi(2) / 10.0.pow(7.0 * rng.float() - 0.5) }
+  burst = random_burst(grid, 2, channel, edit rng)
   expect worst_difference(grid, measure_following(0, burst), burst) <= 1
 }
 
@@ -256,7 +246,7 @@ test "when following, scores beside a boundary are within a step of the plain ve
   var rng = random.new(seed)
   (side, snr) = (1 << grid.bits_per_axis, 1e6)
   unit = plain.position(grid, side / 2)
-  var burst = burst_of(grid, rng.bytes(2 * bytes_per_block(grid)))
+  var burst = random_burst(grid, 2, Channel {}, edit rng)
   for point in 0..64 {
     boundary = plain.position(grid, rng.below(side - 1)) + unit
     (near, far) = (boundary + (rng.float() - 0.5) * 16.0 / (snr * unit), 10.0 * rng.normal())
@@ -272,8 +262,7 @@ test "when following, the largest samples get the signs of their corners" (seed:
   grid = each(data_grids)
   var rng = random.new(seed)
   channel = drifting_channel(-40.0, 66.0, edit rng)
-  var burst = burst_of(grid, rng.bytes(3 * bytes_per_block(grid)))
-  channel.carry(edit burst, edit rng)
+  var burst = random_burst(grid, 3, channel, edit rng)
 
   point = rng.below(96)
   at = plain.sample_index(point)

@@ -1,9 +1,13 @@
-// What an echo, a leak or a mirror image does to a burst, and where each is hardest to see.
+// The trouble that tests put on a burst, and where each kind is hardest to see.
 
+import random
 import softbits { Sample }
 import ./fourier { Fourier, add_turned, turn_of }
 
 const zero = Sample { re: 0.0, im: 0.0 }
+
+// Returns any drift that has to be followed.
+pub fn any_drift(edit rng: random.Rng) -> F64 { 0.08 * rng.float() - 0.04 }
 
 // Returns a burst as it arrives this many samples late, with nothing before it.
 pub fn late(burst: [Sample], lateness: Size) -> List<Sample> {
