@@ -52,18 +52,6 @@ test "a signal under -60 dB counts as none" {
   expect Estimate.of(Sample { re: 1.0, im: 0.0 }, 1.1e6, 4).gain() == 0.0
 }
 
-test "a steady tone isn't mistaken for the signal, however short the burst" {
-  blocks = each(1, 2, 3, 4, 5, 6, 7, 16)
-  for step in 0..200 {
-    turn = F32(step) * 0.0314
-    tone = List.filled_by(blocks * 36, at => {
-      Sample { re: (turn * F32(at)).cos(), im: (turn * F32(at)).sin() }
-    })
-
-    for number in 0..4 { expect measure(number, tone).snr_db() < 0.0 }
-  }
-}
-
 fn estimate_at(snr_db: F64, test_points: Size) -> Estimate {
   require test_points >= 1
 

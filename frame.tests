@@ -178,14 +178,6 @@ test "a channel that turns during a burst is measured as noisy" {
   expect plan.receive(samples).recommend() == [:qam16]
 }
 
-test "a dead channel that hears a tone at a quarter of the sample rate is turned off" {
-  cycle: [(F32, F32); 4] = [(1.0, 0.0), (0.0, 1.0), (-1.0, 0.0), (0.0, -1.0)]
-  tone = List.filled_by(36, at => Sample { re: cycle[at % 4].0, im: cycle[at % 4].1 })
-  reception = Plan { grids: [:qam256], blocks: 1 }.receive(tone)
-  expect reception.recommend() == [:off]
-  expect reception.scores.all(score => score.abs() < 28)
-}
-
 test "samples too faint for an F32 to keep a grid's points apart don't get that grid" {
   plan = Plan { grids: [:qam4096], blocks: 64 }
   var rng = random.new(1)

@@ -4,8 +4,9 @@ import random
 import ./frame { Plan, Reception }
 import ./grid { Grid, Sample }
 import ./helpers { plus, wrong_scores, zero }
+import ./interference { any_blocks, any_sender, expect_seen }
 import ./simulator { Channel }
-import ./test/support/signals { any_drift }
+import ./test/support/signals { any_drift, at_worst_spacing, late, mixed, spacings_for, turning }
 
 // Adds the burst that one channel sent, scaled and turned, to what another hears.
 fn leak(edit into: [Sample], from: [Sample], size: F64, angle: F64 = 0.0) {
@@ -205,4 +206,46 @@ test "where drifts differ, a leak wins no denser grid, at any length" (seed: u32
 
   reception = plan.receive(samples, follow_drift: true)
   expect reception.recommend(0.0)[3].needed_snr_db <= 20.0 * (gain / strength).log10()
+}
+
+test "a sounding sees a leak that's turning or a block late" {
+  (other, follow_drift) = (each(0, 1, 2, 4, 5, 6), each(false, true))
+  plan = Plan.sounding(7, 64)
+  (sent, size) = (plan.transmit([]), plan.burst_size())
+  for (circles, lateness) in [(0.5, 0), (0.25, 0), (-0.25, 0), (0.0, 36), (0.0, 0)] {
+    var heard = copy sent
+    unwanted = turning(late(sent.chunk(other, size), lateness), circles)
+    heard.chunk(3, size).copy_from(mixed(sent.chunk(3, size), unwanted, 0.15))
+
+    reception = plan.receive(heard, follow_drift)
+    expect reception.recommend()
+      == List.filled_by(7, at => if at == 3 { Grid.qam4 } else { :qam4096 })
+    if circles == 0.0 and lateness == 0 {
+      expect reception.estimates[3].gain().is_near(1.0, 1e-6)
+      expect reception.estimates[3].snr_db().is_near(16.46, 0.005)
+    }
+  }
+}
+
+test "a dead channel that hears a turning leak is turned off" {
+  var rng = random.new(1)
+  plan = Plan { grids: List.filled(3, each(Grid.qam4096, Grid.off)), blocks: 64 }
+  (sent, size) = (plan.transmit(rng.bytes(plan.capacity())), plan.burst_size())
+  heard = mixed(List.filled(size, zero), turning(sent.chunk(2, size), 0.5), 0.01) + sent[size..]
+  reception = plan.receive(heard, each(false, true))
+  expect reception.recommend() == [:off, :qam4096, :qam4096]
+  expect reception.scores[..reception.scores.size / 3].all(score => score.abs() < 28)
+}
+
+test "no leak from up to three away wins a grid that it's too loud for, at any spacing" (
+  seed: u32,
+) {
+  var rng = random.new(seed)
+  (first, apart, blocks) = (rng.below(2000), 1 + rng.below(3), any_blocks(edit rng))
+  pair = [any_sender(first, blocks, edit rng), any_sender(first + apart, blocks, edit rng)]
+  (victim, spacings) = (rng.below(2), spacings_for(36 * blocks))
+  for lateness in [0, 1 + rng.below(35), 36] {
+    unwanted = late(pair[1 - victim].burst, lateness)
+    expect_seen(pair[victim], at_worst_spacing(pair[victim].burst, unwanted, spacings), edit rng)
+  }
 }

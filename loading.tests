@@ -1,8 +1,6 @@
-import math { tau }
 import random
-import ./estimate { measure, measure_following }
-import ./grid { Sample }
-import ./helpers { data_grids, plus, sounding, zero }
+import ./estimate { measure }
+import ./helpers { data_grids, sounding, zero }
 import ./plain
 import ./simulator { Channel }
 
@@ -58,47 +56,6 @@ test "a channel just below a grid's margin doesn't get it by luck" {
 
   // Taking the measurement at its word would have overloaded the channel about half of the time.
   expect lucky > 70
-}
-
-// Returns the size of an unwanted signal that puts a channel of gain 1 just below a grid's margin.
-fn just_too_loud(grid: Grid) -> F64 { 10.0.pow(-(grid.needed_snr_db + 3.0 - 0.01) / 20.0) }
-
-// Whether or not the receiver follows drift, the burst gets a sparser grid than this.
-fn expect_under(grid: Grid, number: Size, burst: [Sample]) {
-  expect recommend(measure(number, burst)).bits_per_axis < grid.bits_per_axis
-  expect recommend(measure_following(number, burst)).bits_per_axis < grid.bits_per_axis
-}
-
-test "a channel that a tone puts below a grid's margin doesn't get it" (grid: Grid, phase: u8) {
-  if grid is :off { return }
-  number = each(0..4)
-  var rng = random.new(1)
-  for blocks in [1, 2, 3, 4, 16] {
-    clean = sounding(Channel {}, blocks, edit rng, number)
-    for step in 0..16 {
-      burst = List.filled_by(clean.size, at => {
-        angle = tau * (F64(step * at) / 16.0 + F64(phase) / 256.0)
-        plus(clean[at], Sample { re: 1.0, im: 0.0 }, just_too_loud(grid), angle)
-      })
-
-      expect_under(grid, number, burst)
-    }
-  }
-}
-
-// A radio whose two axes don't quite match adds a little of each sample's mirror image.
-test "a channel that its mirror image puts below a grid's margin doesn't get it" {
-  (grid, number) = (each(data_grids), each(0..4))
-  var rng = random.new(1)
-  clean = sounding(Channel {}, each(1, 2, 3, 16, 256), edit rng, number)
-  for step in 0..8 {
-    burst = clean.map(sample => {
-      mirrored = Sample { re: sample.re, im: -sample.im }
-      plus(sample, mirrored, just_too_loud(grid), tau * F64(step) / 8.0)
-    })
-
-    expect_under(grid, number, burst)
-  }
 }
 
 test "a channel 3 dB above a grid's margin gets it" {

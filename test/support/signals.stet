@@ -22,6 +22,11 @@ pub fn turning(burst: [Sample], circles: F64) -> List<Sample> {
   List.filled_by(burst.size, at => times(burst[at], turn_of(circles * F64(at))))
 }
 
+// Returns a signal of size 1 that turns by this many circles a sample.
+pub fn tone(samples: Size, circles: F64 = 0.0) -> List<Sample> {
+  List.filled_by(samples, at => turn_of(circles * F64(at)))
+}
+
 // Returns a channel's own signal, plus an unwanted one that's scaled and turned.
 pub fn mixed(own: [Sample], unwanted: [Sample], size: F64, angle: F64 = 0.0) -> List<Sample> {
   by = Sample { re: F32(size * angle.cos()), im: F32(size * angle.sin()) }
