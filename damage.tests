@@ -1,27 +1,29 @@
 // Channels that damage the data points and spare the test points.
 
+import math { tau }
 import random
 import ./deciding { decide }
 import ./frame { Plan, Reception }
 import ./grid { Grid, Sample }
-import ./helpers { data_grids, plus, wrong_scores }
+import ./helpers { data_grids, sparing_test_points, with_offset, wrong_scores, zero }
 import ./layout { bytes_per_block }
 import ./loading { densest_grid }
 import ./plain
 import ./simulator { Channel }
+import ./test/support/signals { mixed, tone }
 import ./untuned
 
 data Trial { heard: List<Sample>, reception: Reception, wrong_bits: Int }
 
-// Sends 64 blocks of random bytes on one channel, which makes each sample what `damage` returns for
-// it and its index.
-fn send(grid: Grid, damage: fn(Sample, Int) -> Sample) -> Trial {
+// Sends 64 blocks of random bytes on one channel, which does this damage to them. If it drifts too,
+// the receiver follows it.
+fn send(grid: Grid, damage: fn([Sample]) -> List<Sample>, drift: F64 = 0.0) -> Trial {
   var rng = random.new(1)
   plan = Plan { grids: [grid], blocks: 64 }
   payload = rng.bytes(plan.capacity())
-  sent = plan.transmit(payload)
-  heard = List.filled_by(sent.size, at => damage(sent[at], at))
-  reception = plan.receive(heard)
+  var heard = damage(plan.transmit(payload))
+  Channel { drift }.carry(edit heard, edit rng)
+  reception = plan.receive(heard, follow_drift: drift != 0.0)
   Trial { heard, reception, wrong_bits: wrong_scores(payload, reception.scores).size }
 }
 
@@ -29,24 +31,28 @@ fn Trial.data_ratio_db(self) -> F64 {
   @reception.estimates[0].data_ratio_db else panic("it has no data ratio")
 }
 
-fn limited(sample: Sample, most: F64) -> Sample {
-  scale = min(most / sample.power().sqrt(), 1.0)
-  Sample { re: F32(F64(sample.re) * scale), im: F32(F64(sample.im) * scale) }
+fn limited(samples: [Sample], most: F64) -> List<Sample> {
+  samples.map(sample => {
+    scale = min(most / sample.power().sqrt(), 1.0)
+    Sample { re: F32(F64(sample.re) * scale), im: F32(F64(sample.im) * scale) }
+  })
 }
 
-fn rounded(sample: Sample, step: F32) -> Sample {
-  Sample { re: (sample.re / step).round() * step, im: (sample.im / step).round() * step }
+fn rounded(samples: [Sample], step: F32) -> List<Sample> {
+  samples.map(sample => {
+    Sample { re: (sample.re / step).round() * step, im: (sample.im / step).round() * step }
+  })
 }
 
 test "an amplifier that clips a grid's outer points moves the channel down" {
-  dense = send(:qam256, (sample, _) => limited(sample, 1.2))
+  dense = send(:qam256, sent => limited(sent, 1.2))
   expect dense.wrong_bits > 0
   expect dense.reception.scores
     == untuned.scores(:qam256, untuned.measure(0, dense.heard), dense.heard)
   expect 29.0 < dense.data_ratio_db() < 31.4
   expect dense.reception.recommend() == [:qam64]
 
-  sparse = send(:qam16, (sample, _) => limited(sample, 1.2))
+  sparse = send(:qam16, sent => limited(sent, 1.2))
   expect sparse.wrong_bits == 0
   expect sparse.data_ratio_db().is_near(23.0, 0.3)
   expect sparse.reception.recommend() == [:qam16]
@@ -59,7 +65,7 @@ test "a short payload doesn't send two clipped channels back to the top" {
   sent = plan.transmit(payload)
   expect plan.transmit(payload) == sent
 
-  reception = plan.receive(sent.map(sample => limited(sample, 1.2)), each(false, true))
+  reception = plan.receive(limited(sent, 1.2), each(false, true))
   expect reception.recommend() == [:qam16, :qam16]
   expect decide(reception.scores)[..payload.size] == payload
   for estimate in reception.estimates {
@@ -68,7 +74,7 @@ test "a short payload doesn't send two clipped channels back to the top" {
 }
 
 fn clipped_ratios_db(plan: Plan, payload: [u8], most: F64) -> List<F64> {
-  reception = plan.receive(plan.transmit(payload).map(sample => limited(sample, most)))
+  reception = plan.receive(limited(plan.transmit(payload), most))
   reception.estimates.filter_map(estimate => estimate.data_ratio_db)
 }
 
@@ -89,7 +95,7 @@ test "whatever a payload's length, each channel shows the clipping of its whole 
 }
 
 test "coarsely rounded samples move the channel down" {
-  trial = send(:qam4096, (sample, _) => rounded(sample, 0.125))
+  trial = send(:qam4096, sent => rounded(sent, 0.125))
   expect trial.data_ratio_db().is_near(34.0, 0.5)
   expect trial.reception.recommend() == [:qam256]
 }
@@ -97,12 +103,15 @@ test "coarsely rounded samples move the channel down" {
 test "an offset on the data points limits the grid, though the test points measure 60 dB" {
   (offset, ratio_db, advised) =
     each((0.0, 60.0, Grid.qam4096), (0.1, 20.0, Grid.qam16), (0.11, 19.17, Grid.qam4))
-  trial = send(:qam4, (sample, at) => {
-    if at % 36 < 4 { sample } else { Sample { ..sample, re: sample.re + F32(offset) } }
-  })
+  drift = each(0.0, 0.02)
+  trial = send(:qam4, sent => with_offset(sent, offset), drift)
+  found = trial.reception.estimates[0]
+  clean = send(:qam4, sent => copy sent, drift).reception.estimates[0]
+  expect found.response == clean.response and found.drift == clean.drift
+  expect (found.drift is none) == (drift == 0.0)
 
   expect trial.wrong_bits == 0
-  expect trial.reception.estimates[0].snr_db().is_near(60.0, 1e-9)
+  expect found.snr_db().is_near(60.0, 1e-9)
   expect trial.data_ratio_db().is_near(ratio_db, 0.005)
   expect trial.reception.recommend() == [advised]
 }
@@ -124,14 +133,23 @@ test "one wild data point turns a channel off, though every bit comes back" {
 type Damage = clipping | rounding | offset | hiss | crackle
 
 // `size` is about how far a point is moved.
-fn damaged(sample: Sample, damage: Damage, size: F64, edit rng: random.Rng) -> Sample {
-  one = Sample { re: 1.0, im: 0.0 }
+fn damaged(sent: [Sample], damage: Damage, size: F64, edit rng: random.Rng) -> List<Sample> {
   match damage {
-    :clipping => limited(sample, 1.4 / (1.0 + 3.0 * size))
-    :rounding => rounded(sample, F32(2.0 * size))
-    :offset => plus(sample, one, size, 1.0)
-    :hiss => plus(sample, one, size * rng.normal(), 7.0 * rng.float())
-    :crackle => if rng.chance(0.02) { plus(sample, one, 7.0 * size, 2.0) } else { sample }
+    :clipping => limited(sent, 1.4 / (1.0 + 3.0 * size))
+    :rounding => rounded(sent, F32(2.0 * size))
+    :offset => mixed(sent, tone(sent.size), size, 1.0)
+    :hiss => {
+      hiss = sent.map(_ => {
+        (length, angle) = (rng.normal(), 7.0 * rng.float())
+        Sample { re: F32(length * angle.cos()), im: F32(length * angle.sin()) }
+      })
+
+      mixed(sent, hiss, size)
+    }
+    :crackle => {
+      crackles = tone(sent.size).map(one => if rng.chance(0.02) { one } else { zero })
+      mixed(sent, crackles, 7.0 * size, 2.0)
+    }
   }
 }
 
@@ -142,12 +160,9 @@ test "whatever happens to the data points, the advice is the densest grid that b
   var rng = random.new(seed)
   grid = each(data_grids)
   plan = Plan { grids: [grid], blocks: 1 + rng.below(8) }
-  var heard = plan.transmit(rng.bytes(plan.capacity()))
+  sent = plan.transmit(rng.bytes(plan.capacity()))
   size = 10.0.pow(4.0 * rng.float() - 3.5)
-  for point in 0..32 * plan.blocks {
-    at = plain.sample_index(point)
-    heard[at] = damaged(heard[at], damage, size, edit rng)
-  }
+  var heard = sparing_test_points(sent, damaged(sent, damage, size, edit rng))
 
   gain = 10.0.pow(60.0 * rng.float() - 30.0)
   Channel.with_snr(20.0 + 60.0 * rng.float(), gain, 7.0 * rng.float()).carry(edit heard, edit rng)
@@ -170,15 +185,8 @@ test "damage that's too slight to lose a bit doesn't win a grid that it's too mu
   var rng = random.new(seed)
   grid = each(data_grids)
   size = 0.99 * rng.float() * plain.position(grid, 1 << (grid.bits_per_axis - 1))
-  angle = 7.0 * rng.float()
-  trial = send(grid, (sample, at) => {
-    if at % 36 < 4 {
-      sample
-    } else {
-      plus(sample, Sample { re: 1.0, im: 0.0 }, size, angle * F64(at))
-    }
-  })
-
+  circles = 7.0 * rng.float() / tau
+  trial = send(grid, sent => sparing_test_points(sent, mixed(sent, tone(sent.size, circles), size)))
   expect trial.wrong_bits == 0
   expect trial.reception.recommend(0.0)[0].needed_snr_db <= -20.0 * size.log10() + 0.05
 }

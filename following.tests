@@ -110,25 +110,6 @@ test "when following, the calls for one channel agree with a frame's" (grids: Gr
   expect_same_by_channel(plan, heard, plan.receive(heard, follow_drift: true))
 }
 
-test "an offset on the data points doesn't move the measured drift, and limits the grid" {
-  var rng = random.new(1)
-  plan = Plan { grids: [:qam4], blocks: 64 }
-  payload = rng.bytes(plan.capacity())
-  var clean = plan.transmit(payload), moved = copy clean
-  for at, edit sample in moved {
-    if at % 36 >= 4 { sample.re += 0.1 }
-  }
-
-  Channel { drift: 0.02 }.carry(edit clean, edit rng)
-  Channel { drift: 0.02 }.carry(edit moved, edit rng)
-  reception = plan.receive(moved, follow_drift: true)
-  (found, expected) = (reception.estimates[0], plan.receive(clean, follow_drift: true).estimates[0])
-  expect found.response == expected.response and drift_of(found) == drift_of(expected)
-  expect decide(reception.scores) == payload
-  expect found.data_ratio_db is some(ratio_db) and ratio_db.is_near(20.0, 0.005)
-  expect reception.recommend() == [:qam16]
-}
-
 test "bursts of one block get the same answers as without following" (grids: Grids, seed: u32) {
   var rng = random.new(seed)
   plan = Plan { grids, blocks: 1 }

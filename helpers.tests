@@ -5,6 +5,7 @@ import ./grid { Grid, Sample }
 import ./layout { block_size, bytes_per_block }
 import ./mapping { map_bits }
 import ./simulator { Channel }
+import ./test/support/signals { mixed, tone }
 
 pub const zero = Sample { re: 0.0, im: 0.0 }
 pub const data_grids: List<Grid> = [:qam4, :qam16, :qam64, :qam256, :qam1024, :qam4096]
@@ -59,13 +60,14 @@ pub fn arrivals(
   samples
 }
 
-// Returns `sample` plus `other`, scaled and turned.
-pub fn plus(sample: Sample, other: Sample, size: F64, angle: F64) -> Sample {
-  (re, im) = (F32(size * angle.cos()), F32(size * angle.sin()))
-  Sample {
-    re: sample.re + other.re * re - other.im * im,
-    im: sample.im + other.re * im + other.im * re,
-  }
+// Returns what was sent at each test point, and the damaged sample at each data point.
+pub fn sparing_test_points(sent: [Sample], damaged: [Sample]) -> List<Sample> {
+  List.filled_by(sent.size, at => if at % 36 < 4 { sent[at] } else { damaged[at] })
+}
+
+// Returns a burst with an offset added to the `re` of its data points.
+pub fn with_offset(burst: [Sample], offset: F64) -> List<Sample> {
+  sparing_test_points(burst, mixed(burst, tone(burst.size), offset))
 }
 
 // Returns how sure the receiver is of each bit that it got wrong.

@@ -5,21 +5,23 @@ import sim
 import tasks
 import ./frame { Plan, Reception }
 import ./grid { Grid, Sample }
-import ./helpers { arrivals, plus, zero }
+import ./helpers { arrivals, with_offset, zero }
 import ./plain
 import ./simulator { Channel }
 import ./softbits { Estimate, recommend }
+import ./test/support/signals { mixed }
 
 // Returns a full frame without noise, with each channel's offset added to the `re` of its data
 // points.
 fn with_offsets(plan: Plan, offsets: [F64]) -> List<Sample> {
   var rng = random.new(1)
-  var samples = plan.transmit(rng.bytes(plan.capacity()))
-  for at, edit sample in samples {
-    if at % 36 >= 4 { sample.re += F32(offsets[at / plan.burst_size()]) }
+  var heard = List<Sample>()
+  sent = plan.transmit(rng.bytes(plan.capacity()))
+  for at, offset in offsets {
+    heard.extend(with_offset(sent.chunk(at, plan.burst_size()), offset))
   }
 
-  samples
+  heard
 }
 
 fn measured_with(grid: Grid, offset: F64, follow_drift: Bool = false) -> Estimate {
@@ -77,13 +79,8 @@ test "a silent channel is turned off, whatever the slack" {
 test "a channel that's off stays off until it's the slack over the sparsest grid's margin" {
   (leak, assured_db, advised) = each((0.17, 13.4, Grid.off), (0.1, 18.2, Grid.qam4))
   plan = Plan.sounding(2, 64)
-  size = plan.burst_size()
-  var samples = plan.transmit([])
-  for at in 0..size {
-    samples[at] = plus(samples[at], samples[size + at], leak, 0.0)
-  }
-
-  reception = plan.receive(samples)
+  (sent, size) = (plan.transmit([]), plan.burst_size())
+  reception = plan.receive(mixed(sent[..size], sent[size..], leak) + sent[size..])
   expect reception.estimates[0].assured_snr_db().is_near(assured_db, 0.05)
   expect reception.recommend() == [:qam4, :qam4096]
   expect reception.recommend(present: plan.grids) == [advised, :qam4096]
