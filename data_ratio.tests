@@ -1,9 +1,8 @@
 import random
 import ./estimate { measure_all }
-import ./helpers { data_grids, random_burst, zero }
+import ./helpers { any_channel, data_grids, random_burst, sparing_test_points, zero }
 import ./plain
 import ./simulator { Channel }
-import ./test/support/signals { any_drift }
 
 fn expect_plain_ratio(grid: Grid, burst: [Sample], follow_drift: Bool = false) {
   estimate = measure_all(0, grid, burst, follow_drift)
@@ -34,16 +33,27 @@ test "at any gain and noise, the data ratio is the plain version's" (seed: u32) 
 }
 
 test "with wild samples, the data ratio is the plain version's" (parts: List<F32>, seed: u32) {
-  grid = each(data_grids)
+  (grid, follow_drift, is_measured_exactly) =
+    (each(data_grids), each(false, true), each(true, false))
   var rng = random.new(seed)
-  channel = Channel { gain: 10.0.pow(83.0 * rng.float() - 45.0), rotation: 7.0 * rng.float() }
-  var burst = random_burst(grid, 2, channel, edit rng)
+  clean = any_channel(-45.0, 83.0, follow_drift, edit rng)
+  noise = if is_measured_exactly {
+    0.0
+  } else {
+    clean.gain.powi(2) / 10.0.pow(1.0 + 5.5 * rng.float())
+  }
+
+  var burst = random_burst(grid, 2 + rng.below(2), Channel { ..clean, noise }, edit rng)
+  expect_plain_ratio(grid, burst, follow_drift)
+
+  tame = copy burst
   for part in parts.filter(part => part.is_finite()) {
-    edit sample = burst[plain.sample_index(rng.below(64))]
+    edit sample = burst[rng.below(burst.size)]
     if rng.chance(0.5) { sample.re = part } else { sample.im = part }
   }
 
-  expect_plain_ratio(grid, burst)
+  if is_measured_exactly { burst = sparing_test_points(tame, burst) }
+  expect_plain_ratio(grid, burst, follow_drift)
 }
 
 test "the largest sample on the faintest channel has a finite data ratio" {
@@ -71,23 +81,4 @@ test "a channel that's off or silent has no data ratio" {
   var rng = random.new(1)
   expect measure_all(0, :off, random_burst(:qam4, 1, Channel {}, edit rng)).data_ratio_db is none
   expect measure_all(0, each(data_grids), List.filled(36, zero)).data_ratio_db is none
-}
-
-test "when following, the data ratio is the plain version's, even with wild samples" (
-  parts: List<F32>,
-  seed: u32,
-) {
-  grid = each(data_grids)
-  var rng = random.new(seed)
-  (gain, drift) = (10.0.pow(83.0 * rng.float() - 45.0), any_drift(edit rng))
-  channel = Channel.with_snr(10.0 + 55.0 * rng.float(), gain, 7.0 * rng.float(), drift)
-  var burst = random_burst(grid, 2 + rng.below(2), channel, edit rng)
-  expect_plain_ratio(grid, burst, follow_drift: true)
-
-  for part in parts.filter(part => part.is_finite()) {
-    edit sample = burst[rng.below(burst.size)]
-    if rng.chance(0.5) { sample.re = part } else { sample.im = part }
-  }
-
-  expect_plain_ratio(grid, burst, follow_drift: true)
 }

@@ -5,7 +5,7 @@ import ./grid { Grid, Sample }
 import ./layout { block_size, bytes_per_block }
 import ./mapping { map_bits }
 import ./simulator { Channel }
-import ./test/support/signals { mixed, tone }
+import ./test/support/signals { any_drift, mixed, tone }
 
 pub const zero = Sample { re: 0.0, im: 0.0 }
 pub const data_grids: List<Grid> = [:qam4, :qam16, :qam64, :qam256, :qam1024, :qam4096]
@@ -15,6 +15,20 @@ pub fn burst_of(grid: Grid, bytes: [u8]) -> List<Sample> {
   var burst = List.filled(bytes.size / bytes_per_block(grid) * block_size, zero)
   map_bits(0, grid, bytes, edit burst)
   burst
+}
+
+// Returns a channel without noise that has any rotation, and a gain in this range of decades.
+pub fn any_channel(
+  lowest_decade: F64,
+  decades: F64,
+  drifts: Bool,
+  edit rng: random.Rng,
+) -> Channel {
+  Channel {
+    gain: 10.0.pow(lowest_decade + decades * rng.float()),
+    rotation: 7.0 * rng.float(),
+    drift: if drifts { any_drift(edit rng) } else { 0.0 },
+  }
 }
 
 // Returns a burst of random bytes, as it arrives over the channel that has this number. A payload

@@ -1,10 +1,10 @@
+import math { pi }
 import random
 import ./deciding { decide }
-import ./estimate { measure, measure_following }
-import ./helpers { burst_of, data_grids, random_burst, zero }
+import ./estimate { measure_all }
+import ./helpers { any_channel, burst_of, data_grids, random_burst, zero }
 import ./plain
 import ./simulator { Channel }
-import ./test/support/signals { any_drift }
 import ./untuned
 
 fn scores_of(grid: Grid, estimate: Estimate, burst: [Sample]) -> List<i8> {
@@ -51,45 +51,74 @@ test "scores, worked by hand" {
 
 test "without noise, every point of every grid comes back, with full confidence" {
   grid = each(data_grids)
-  bytes = plain.bytes_for_every_point(grid)
+  (follow_drift, drift) = each((false, 0.0), (true, -0.04), (true, 0.0), (true, 0.04))
+
+  // Following takes two blocks.
+  bytes = plain.bytes_for_every_point(grid) + plain.bytes_for_every_point(grid)
   var burst = burst_of(grid, bytes), rng = random.new(1)
-  channel = Channel { gain: each(1e-35, 1.0, 1e38), rotation: each(0.0, 2.5) }
+  channel = Channel { gain: each(1e-35, 1.0, 1e38), rotation: each(0.0, 2.5), drift }
   channel.carry(edit burst, edit rng)
 
-  scores = scores_of(grid, measure(0, burst), burst)
+  scores = scores_of(grid, measure_all(0, grid, burst, follow_drift), burst)
   expect decide(scores) == bytes
   expect scores.all(score => score == 127 or score == -127)
 }
 
-test "noisy scores are within a step of the plain version's" (grid: Grid, seed: u32) {
-  if grid is :off { return }
+test "noisy scores are within a step of the plain version's" (seed: u32) {
+  (grid, follow_drift) = (each(data_grids), each(false, true))
   var rng = random.new(seed)
-  channel =
-    Channel.with_snr(70.0 * rng.float() - 5.0, (60.0 * rng.float() - 30.0).exp(), 7.0 * rng.float())
+  clean = any_channel(-42.0, 75.0, follow_drift, edit rng)
+  channel = Channel { ..clean, noise: clean.gain.powi(2) / 10.0.pow(7.0 * rng.float() - 0.5) }
   burst = random_burst(grid, 2, channel, edit rng)
-  expect worst_difference(grid, measure(0, burst), burst) <= 1
+  expect worst_difference(grid, measure_all(0, grid, burst, follow_drift), burst) <= 1
 }
 
 // Rounding matters most where the noise is least, and the sample so near a boundary that its score
-// doesn't reach the limit. Random samples are seldom there.
-test "scores beside a boundary are within a step of the plain version's" {
-  grid = each(data_grids)
-  snr = each(1e2, 1e4, 1e6)
+// doesn't reach the limit. Random samples are seldom there, so this returns a burst whose data
+// points all are. Along the other axis, they're about `far_out` times as far out as a grid's own.
+fn beside_boundaries(grid: Grid, snr: F64, far_out: F64, edit rng: random.Rng) -> List<Sample> {
   side = 1 << grid.bits_per_axis
-  var burst = List.filled(2 * 36, zero), rng = random.new(side)
+  unit = plain.position(grid, side / 2)
+  var burst = random_burst(grid, 2, Channel {}, edit rng)
   for point in 0..64 {
-    boundary = plain.position(grid, point % (side - 1)) - plain.position(grid, side / 2 - 1)
-    near = boundary + (rng.float() - 0.5) * 16.0 / (snr * plain.position(grid, side / 2))
-
-    // The other axis is up to 100 times as far out as the grid's own points.
-    far = 100.0 * rng.normal()
+    boundary = plain.position(grid, point % (side - 1)) + unit
+    (near, far) = (boundary + (rng.float() - 0.5) * 16.0 / (snr * unit), far_out * rng.normal())
     (re, im) = if rng.chance(0.5) { (near, far) } else { (far, near) }
     burst[plain.sample_index(point)] = Sample { re: F32(re), im: F32(im) }
   }
 
+  burst
+}
+
+test "scores beside a boundary are within a step of the plain version's" {
+  (grid, snr) = (each(data_grids), each(1e2, 1e4, 1e6))
+  var rng = random.new(1 << grid.bits_per_axis)
+  var burst = beside_boundaries(grid, snr, 100.0, edit rng)
   Channel { gain: 0.37, rotation: 0.9 }.carry(edit burst, edit rng)
   response = Sample { re: F32(0.37 * 0.9.cos()), im: F32(0.37 * 0.9.sin()) }
   expect worst_difference(grid, Estimate.of(response, 0.37 * 0.37 / snr, 4), burst) <= 1
+}
+
+// Undoing the drift in F32 would fail this one.
+test "when following, scores beside a boundary are within a step of the plain version's" (
+  seed: u32,
+) {
+  grid = each(data_grids)
+  var rng = random.new(seed)
+  var burst = beside_boundaries(grid, 1e6, 10.0, edit rng)
+  any_channel(-30.0, 60.0, drifts: true, edit rng).carry(edit burst, edit rng)
+  expect worst_difference(grid, measure_all(0, grid, burst, follow_drift: true), burst) <= 1
+}
+
+// A data point has the highest scores, with the signs of the corner that lies toward this angle.
+fn expect_corner(grid: Grid, scores: [i8], point: Size, toward: F64) {
+  for axis, lean in [toward.cos(), toward.sin()] {
+    corner = if lean > 0.0 { (1 << grid.bits_per_axis) - 1 } else { 0 }
+    for depth in 0..grid.bits_per_axis {
+      expected = if plain.label_bit(grid, corner, depth) == 0 { 127 } else { -127 }
+      expect scores[plain.bit_index(grid, point, axis, depth)] == expected
+    }
+  }
 }
 
 test "a huge sample gets the highest scores, with the signs of the nearest corner" {
@@ -98,12 +127,7 @@ test "a huge sample gets the highest scores, with the signs of the nearest corne
   size = each(1e12, F32.max_value())
   estimate = Estimate.of(Sample { re: gain, im: 0.0 }, F64(gain).powi(2) * each(0.0, 1.0, 9e5), 4)
   scores = scores_of(grid, estimate, List.filled(36, Sample { re: size, im: -size }))
-  for axis, corner in [(1 << grid.bits_per_axis) - 1, 0] {
-    for depth in 0..grid.bits_per_axis {
-      expected = if plain.label_bit(grid, corner, depth) == 0 { 127 } else { -127 }
-      expect scores[plain.bit_index(grid, 0, axis, depth)] == expected
-    }
-  }
+  expect_corner(grid, scores, 0, toward: -pi / 4.0)
 }
 
 test "a sample that's huge along one axis leaves the other's scores alone" {
@@ -165,7 +189,7 @@ test "at any gain, a sample far off the grid scores within a step of the plain v
 ) {
   grid = each(data_grids)
   var rng = random.new(seed)
-  channel = Channel { gain: 10.0.pow(75.0 * rng.float() - 42.0), rotation: 7.0 * rng.float() }
+  channel = any_channel(-42.0, 75.0, drifts: false, edit rng)
   var block = random_burst(grid, 1, channel, edit rng)
 
   // Any further out, the plain version's own rounding would be worth a step.
@@ -198,70 +222,13 @@ test "one wild sample in a clean block gets the signs of its corner, however it'
   }
 
   scores = scores_of(grid, any_estimate(channel, edit rng), block)
-  for axis, lean in [toward.cos(), toward.sin()] {
-    corner = if lean > 0.0 { (1 << grid.bits_per_axis) - 1 } else { 0 }
-    for depth in 0..grid.bits_per_axis {
-      expected = if plain.label_bit(grid, corner, depth) == 0 { 127 } else { -127 }
-      expect scores[plain.bit_index(grid, point, axis, depth)] == expected
-    }
-  }
-}
-
-// The rest are for channels that drift.
-
-fn drifting_channel(lowest_decade: F64, decades: F64, edit rng: random.Rng) -> Channel {
-  Channel {
-    gain: 10.0.pow(lowest_decade + decades * rng.float()),
-    rotation: 7.0 * rng.float(),
-    drift: any_drift(edit rng),
-  }
-}
-
-test "when following without noise, every point of every grid comes back, with full confidence" {
-  grid = each(data_grids)
-  bytes = plain.bytes_for_every_point(grid) + plain.bytes_for_every_point(grid)
-  var burst = burst_of(grid, bytes), rng = random.new(1)
-  channel = Channel { gain: each(1e-35, 1.0, 1e38), rotation: 2.5, drift: each(-0.04, 0.0, 0.04) }
-  channel.carry(edit burst, edit rng)
-
-  scores = scores_of(grid, measure_following(0, burst), burst)
-  expect decide(scores) == bytes
-  expect scores.all(score => score == 127 or score == -127)
-}
-
-test "when following, noisy scores are within a step of the plain version's" (seed: u32) {
-  grid = each(data_grids)
-  var rng = random.new(seed)
-  clean = drifting_channel(-42.0, 75.0, edit rng)
-  channel = Channel { ..clean, noise: clean.gain.powi(2) / 10.0.pow(7.0 * rng.float() - 0.5) }
-  burst = random_burst(grid, 2, channel, edit rng)
-  expect worst_difference(grid, measure_following(0, burst), burst) <= 1
-}
-
-// Undoing the drift in F32 would fail this one.
-test "when following, scores beside a boundary are within a step of the plain version's" (
-  seed: u32,
-) {
-  grid = each(data_grids)
-  var rng = random.new(seed)
-  (side, snr) = (1 << grid.bits_per_axis, 1e6)
-  unit = plain.position(grid, side / 2)
-  var burst = random_burst(grid, 2, Channel {}, edit rng)
-  for point in 0..64 {
-    boundary = plain.position(grid, rng.below(side - 1)) + unit
-    (near, far) = (boundary + (rng.float() - 0.5) * 16.0 / (snr * unit), 10.0 * rng.normal())
-    (re, im) = if rng.chance(0.5) { (near, far) } else { (far, near) }
-    burst[plain.sample_index(point)] = Sample { re: F32(re), im: F32(im) }
-  }
-
-  drifting_channel(-30.0, 60.0, edit rng).carry(edit burst, edit rng)
-  expect worst_difference(grid, measure_following(0, burst), burst) <= 1
+  expect_corner(grid, scores, point, toward)
 }
 
 test "when following, the largest samples get the signs of their corners" (seed: u32) {
   grid = each(data_grids)
   var rng = random.new(seed)
-  channel = drifting_channel(-40.0, 66.0, edit rng)
+  channel = any_channel(-40.0, 66.0, drifts: true, edit rng)
   var burst = random_burst(grid, 3, channel, edit rng)
 
   point = rng.below(96)
@@ -270,12 +237,6 @@ test "when following, the largest samples get the signs of their corners" (seed:
   toward = 1.0.atan() - channel.rotation - F64(at) * channel.drift
   if min(toward.cos().abs(), toward.sin().abs()) < 0.01 { return }
 
-  scores = scores_of(grid, measure_following(0, burst), burst)
-  for axis, lean in [toward.cos(), toward.sin()] {
-    corner = if lean > 0.0 { (1 << grid.bits_per_axis) - 1 } else { 0 }
-    for depth in 0..grid.bits_per_axis {
-      expected = if plain.label_bit(grid, corner, depth) == 0 { 127 } else { -127 }
-      expect scores[plain.bit_index(grid, point, axis, depth)] == expected
-    }
-  }
+  scores = scores_of(grid, measure_all(0, grid, burst, follow_drift: true), burst)
+  expect_corner(grid, scores, point, toward)
 }
