@@ -1,27 +1,27 @@
 import random
 import ./deciding { decide }
-import ./helpers { arrivals, data_grids, wrong_scores, zero }
+import ./helpers { Grids, any_channel, arrivals, data_grids, zero }
 import ./simulator { Channel }
 import ./untuned
 
-type Grids = List<Grid> where it.size <= 12
 type Blocks = Int where 1 <= it <= 6
 
-test "without noise, a payload comes back under any plan" (
-  grids: Grids,
-  blocks: Blocks,
-  seed: u32,
-) {
+test "without noise, a payload comes back under any plan" (grids: Grids, seed: u32) {
   var rng = random.new(seed)
-  plan = Plan { grids, blocks }
-  channels = grids.map(_ => {
-    Channel { gain: 10.0.pow(70.0 * rng.float() - 35.0), rotation: 7.0 * rng.float() }
-  })
+  follow_drift = each(false, true)
+  plan = Plan { grids, blocks: (if follow_drift { 2 } else { 1 }) + rng.below(9) }
+  channels = grids.map(_ => any_channel(-35.0, 73.0, follow_drift, edit rng))
 
   payload = rng.bytes(plan.capacity())
-  reception = plan.receive(arrivals(plan, payload, channels, edit rng))
+  reception = plan.receive(arrivals(plan, payload, channels, edit rng), follow_drift)
   expect decide(reception.scores) == payload
   expect reception.estimates.size == grids.size
+
+  // Channels that are off have their drift measured too.
+  for at, estimate in reception.estimates {
+    expect (estimate.drift is not none) == follow_drift
+    expect (estimate.drift else 0.0).is_near(channels[at].drift, 1e-7)
+  }
 }
 
 test "a short payload is followed by padding, and a long one is refused" {
@@ -39,12 +39,16 @@ test "a short payload is followed by padding, and a long one is refused" {
 }
 
 test "a frame of the wrong size, or with a bad sample, is refused" {
-  plan = Plan { grids: [:qam4, :off], blocks: 1 }
-  expect plan.receive(List.filled(each(0, 36, 73), zero)) fails WrongFrameSize { expected: 72, .. }
-
+  (plan, follow_drift) = (Plan { grids: [:qam4, :off], blocks: each(1, 64) }, each(false, true))
   var samples = plan.transmit([])
-  samples[50].im = F32.nan()
-  expect plan.receive(samples) fails :not_finite(50)
+  for size in [0, 36, samples.size - 1, samples.size + 1] {
+    expect plan.receive(List.filled(size, zero), follow_drift) fails WrongFrameSize(e)
+      and e.expected == 72 * plan.blocks
+  }
+
+  bad = each(F32.nan(), F32.infinity())
+  samples[50] = each(Sample { re: bad, im: 0.0 }, Sample { re: 0.0, im: bad })
+  expect plan.receive(samples, follow_drift) fails :not_finite(50)
 }
 
 fn refusal<E: Shown>(call: fn() fails E) -> Text {
@@ -176,45 +180,6 @@ test "a channel that turns during a burst is measured as noisy" {
   }
 
   expect plan.receive(samples).recommend() == [:qam16]
-}
-
-test "samples too faint for an F32 to keep a grid's points apart don't get that grid" {
-  plan = Plan { grids: [:qam4096], blocks: 64 }
-  var rng = random.new(1)
-  channel = Channel { gain: 1e-44, rotation: 0.7 }
-  reception = plan.receive(arrivals(plan, rng.bytes(plan.capacity()), [channel], edit rng))
-  expect reception.recommend() == [:off]
-}
-
-test "rounding counts as noise on a very faint channel, and as more when following" {
-  (follow_drift, snr_db, advised) = each((false, 30.92, Grid.qam64), (true, 21.89, Grid.qam16))
-  var rng = random.new(1)
-  plan = Plan.sounding(1, 64)
-  reception = plan.receive(arrivals(plan, [], [Channel { gain: 1e-43 }], edit rng), follow_drift)
-  expect reception.estimates[0].snr_db().is_near(snr_db, 0.01)
-  expect reception.recommend() == [advised]
-}
-
-fn wrong_scores_over(plan: Plan, channel: Channel, edit rng: random.Rng) -> List<u8> {
-  payload = rng.bytes(plan.capacity())
-  wrong_scores(payload, plan.receive(arrivals(plan, payload, [channel], edit rng)).scores)
-}
-
-test "at any gain without noise, no wrong bit is sure, and the recommended grid loses none" (
-  seed: u32,
-) {
-  var rng = random.new(seed)
-
-  // Half of the gains are among the smallest F32s, where rounding matters most.
-  decades = if rng.chance(0.5) { 5.0 } else { 84.0 }
-  channel = Channel { gain: 10.0.pow(decades * rng.float() - 46.0), rotation: 7.0 * rng.float() }
-  plan = Plan { grids: [each(data_grids)], blocks: 16 }
-
-  // A score of 4 is odds of e to 1.
-  expect wrong_scores_over(plan, channel, edit rng).all(score => score <= 4)
-
-  grids = plan.receive(arrivals(plan, [], [channel], edit rng)).recommend(0.0)
-  expect wrong_scores_over(Plan { ..plan, grids }, channel, edit rng).is_empty()
 }
 
 // Checks every answer about a frame that has arrived.

@@ -5,7 +5,10 @@ import ./grid { Grid, Sample }
 import ./layout { block_size, bytes_per_block }
 import ./mapping { map_bits }
 import ./simulator { Channel }
+import ./softbits { Burst, recommend }
 import ./test/support/signals { any_drift, mixed, tone }
+
+pub type Grids = List<Grid> where it.size <= 12
 
 pub const zero = Sample { re: 0.0, im: 0.0 }
 pub const data_grids: List<Grid> = [:qam4, :qam16, :qam64, :qam256, :qam1024, :qam4096]
@@ -92,4 +95,23 @@ pub fn wrong_scores(payload: [u8], scores: [i8]) -> List<u8> {
   }
 
   wrong
+}
+
+// Given each channel's number and grid, the calls for one channel receive what a frame's do.
+pub fn expect_same_by_channel(plan: Plan, heard: [Sample], follow_drift: Bool) {
+  reception = plan.receive(heard, follow_drift)
+  var at = 0
+  for channel, grid in plan.grids {
+    burst = Burst.new(channel, heard.chunk(channel, plan.burst_size()))
+    estimate = burst.measure(grid, follow_drift)
+    expect estimate == reception.estimates[channel]
+    expect recommend(estimate) == reception.recommend()[channel]
+
+    var scores = List.filled(burst.bit_count(grid), i8(0))
+    burst.score(grid, estimate, edit scores)
+    expect scores == reception.scores[at..at + scores.size]
+    at += scores.size
+  }
+
+  expect at == reception.scores.size
 }

@@ -5,7 +5,7 @@ import sim
 import tasks
 import ./frame { Plan, Reception }
 import ./grid { Grid, Sample }
-import ./helpers { arrivals, with_offset, zero }
+import ./helpers { Grids, arrivals, with_offset, zero }
 import ./plain
 import ./simulator { Channel }
 import ./softbits { Estimate, recommend }
@@ -163,8 +163,6 @@ test "a list that hasn't one grid for each channel panics" {
   present = List.filled(given, Grid.off)
   expect panics(plan.receive(plan.transmit([])), present, 1.5) == (given != channels)
 }
-
-type Grids = List<Grid> where it.size <= 12
 
 // Receives a channel that's often near the top or bottom of its grid's range. It may have a
 // crackle, so that its data ratio decides, or be dead.

@@ -1,6 +1,7 @@
 import random
-import ./helpers { data_grids, sounding, zero }
+import ./helpers { Grids, arrivals, data_grids, expect_same_by_channel, sounding, zero }
 import ./simulator { Channel }
+import ./test/support/signals { any_drift }
 
 test "one channel, in the caller's own buffers" {
   var samples = [Sample { re: 0.0, im: 0.0 }; 2 * block_size], scores = [i8(0); 128]
@@ -17,35 +18,35 @@ test "one channel, in the caller's own buffers" {
   expect densest_grid(measured.snr_db(), 25.0) == :qam1024
 }
 
-test "given its number, the calls for one channel agree with a frame's" (seed: u32) {
+test "given its number, the calls for one channel agree with a frame's" (drawn: Grids, seed: u32) {
   var rng = random.new(seed)
-  plan = Plan { grids: data_grids, blocks: each(1, 3, 64) }
+  follow_drift = each(false, true)
+  (grids, blocks) =
+    each((drawn, 1 + rng.below(9)), (data_grids, 1), (data_grids, 3), (data_grids, 64))
+  plan = Plan { grids, blocks }
   payload = rng.bytes(plan.capacity())
   sent = plan.transmit(payload)
-  var heard = copy sent
-  Channel.with_snr(60.0 * rng.float(), 0.3, 7.0 * rng.float()).carry(edit heard, edit rng)
-
-  // A few crackles, so that on some channels it's the data ratio that decides.
-  for _ in 0..3 { heard[rng.below(heard.size)].re = 3.0 }
-  reception = plan.receive(heard)
 
   var at = 0
-  for channel, on in plan.grids {
-    next = at + plan.blocks * bytes_per_block(on)
+  for channel, on in grids {
+    next = at + blocks * bytes_per_block(on)
     var samples = List.filled(plan.burst_size(), zero)
     map_bits(channel, on, payload[at..next], edit samples)
     expect samples == sent.chunk(channel, samples.size)
-
-    arrived = Burst.new(channel, heard.chunk(channel, samples.size))
-    measured = arrived.measure(on)
-    expect measured == reception.estimates[channel]
-    expect recommend(measured) == reception.recommend()[channel]
-
-    var scores = List.filled(arrived.bit_count(on), i8(0))
-    arrived.score(on, measured, edit scores)
-    expect scores == reception.scores[8 * at..8 * next]
     at = next
   }
+
+  // Some channels are silent, and so have no drift, and others are too fast to follow.
+  channels = grids.map(_ => {
+    gain = if rng.chance(0.2) { 0.0 } else { 0.3 }
+    drift = if follow_drift { 1.5 * any_drift(edit rng) } else { 0.0 }
+    Channel.with_snr(60.0 * rng.float(), gain, 7.0 * rng.float(), drift)
+  })
+
+  // A few crackles, so that on some channels it's the data ratio that decides.
+  var heard = arrivals(plan, payload, channels, edit rng)
+  for _ in 0..grids.size / 2 { heard[rng.below(heard.size)].re = 3.0 }
+  expect_same_by_channel(plan, heard, follow_drift)
 }
 
 test "a burst is only heard as the channel that it was sent on" {
