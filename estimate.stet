@@ -5,7 +5,8 @@ part proofs/estimate, proofs/steady
 import ./data_ratio { data_ratio, drifting_data_ratio }
 import ./drift { find_drift, response_and_noise }
 import ./grid { Grid, Sample }
-import ./layout { block_size, pattern_count, pattern_of, test_points, test_points_per_block }
+import ./layout { block_size, test_points_per_block }
+import ./test_points { Pattern, chirp_count, turns_per_circle }
 
 // Ratios of signal to noise are measured from -60 dB to 60 dB. At the top, every grid's points get
 // the highest score, and any higher the rounding of an F32 could move a score by more than a step.
@@ -375,7 +376,7 @@ pub spec fn response_shown(heard: Sample, sent: Sample) -> Sample {
 pub spec fn first_response(channel: Size, burst: [Sample]) -> Sample {
   require burst.size > 0
 
-  response_shown(burst[0], test_points(pattern_of(channel, 0))[0])
+  response_shown(burst[0], Pattern.of(channel, 0).points()[0])
 }
 
 // All of the test points agree with the first.
@@ -386,7 +387,7 @@ pub spec fn is_steady(channel: Size, burst: [Sample]) -> Bool {
       every k in 0..4 {
         is_image(
           burst[36 * block + k],
-          test_points(pattern_of(channel, block))[k],
+          Pattern.of(channel, block).points()[k],
           first_response(channel, burst),
           1e-4,
         )
@@ -433,15 +434,25 @@ inline fn total(row: Row, axis: Int) -> F64 {
 // To divide by a test point, add each part times `own` to the sample's other part times `other`.
 data Divisors { own: [F32; row_size], other: [F32; row_size] }
 
-const divisors = List.filled_by(pattern_count, pattern => {
-  var found = Divisors { own: [0.0; row_size], other: [0.0; row_size] }
-  for point, sent in test_points(pattern) {
-    (found.own[2 * point], found.other[2 * point]) = (sent.re, sent.im)
-    (found.own[2 * point + 1], found.other[2 * point + 1]) = (sent.re, -sent.im)
+inline fn divisors_for(pattern: Pattern) -> Divisors { divisors[pattern.chirp][pattern.turns] }
+
+const divisors = every_divisor()
+
+fn every_divisor() -> [[Divisors; turns_per_circle]; chirp_count] {
+  blank = Divisors { own: [0.0; row_size], other: [0.0; row_size] }
+  var all = [[blank; turns_per_circle]; chirp_count]
+  for chirp in 0..chirp_count {
+    for turns in 0..turns_per_circle {
+      edit found = all[chirp][turns]
+      for point, sent in (Pattern { chirp, turns }).points() {
+        (found.own[2 * point], found.other[2 * point]) = (sent.re, sent.im)
+        (found.own[2 * point + 1], found.other[2 * point + 1]) = (sent.re, -sent.im)
+      }
+    }
   }
 
-  found
-})
+  all
+}
 
 // Returns each of a block's test points as it arrived, divided by what was sent. That's only a
 // quarter turn, so it's exact.
@@ -452,7 +463,7 @@ pub inline fn responses(channel: Size, burst: [Sample], block: Size) -> Row {
   }
 
   heard = burst[block * block_size..block * block_size + test_points_per_block]
-  by = divisors[pattern_of(channel, block)]
+  by = divisors_for(Pattern.of(channel, block))
   var parts = [F32(0); row_size], turned = [F32(0); row_size], row: Row = [0.0; row_size]
   for k in 0..test_points_per_block {
     invariant every j in 0..2 * k { identical(parts[j], test_part(burst, block, j)) }

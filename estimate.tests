@@ -112,7 +112,7 @@ test "a response that's too large for an F32 once the drift is undone stays fini
   most = F32.max_value()
   var burst = List.filled(72, zero)
   for block, (re, im) in [(most, F32(0)), (most, most)] {
-    for k, sent in test_points(pattern_of(0, block)) {
+    for k, sent in Pattern.of(0, block).points() {
       burst[36 * block + k] = Sample {
         re: re * sent.re - im * sent.im,
         im: re * sent.im + im * sent.re,

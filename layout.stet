@@ -5,7 +5,6 @@
 // Even words steer `re` and odd words `im`, from the coarsest choice to the finest. So a word is a
 // whole vector's work, and no bit has to move between lanes.
 
-import ./filler { quarter_turns }
 import ./grid { Grid, Sample }
 
 pub const test_points_per_block = 4
@@ -31,59 +30,3 @@ pub spec fn coordinate(block: [Sample], k: Int) -> F32 {
 
   if k < 32 { block[4 + k].re } else { block[4 + k - 32].im }
 }
-
-// A test point is one of these, each a quarter turn counterclockwise from the last.
-const compass = [
-  Sample { re: 1.0, im: 0.0 },
-  Sample { re: 0.0, im: 1.0 },
-  Sample { re: -1.0, im: 0.0 },
-  Sample { re: 0.0, im: -1.0 },
-]
-
-// A block's test points are one of these rows, given as places on the compass.
-//
-// Whatever resembles the test points is measured as gain and not as noise. A burst may be just one
-// block, so each row is a chirp, which matches at most half of the power of a steady tone or an
-// offset. Each row also has two points on each axis, so it doesn't match its mirror image at all.
-// Nor does any row match another, so channels that send different ones can't pass for each other.
-// Turning a whole row changes none of that.
-const rows = [[0, 2, 3, 3], [0, 3, 1, 2], [0, 0, 3, 1], [0, 1, 1, 0]]
-
-// Each row, with each of its four turns.
-const patterns = List.filled_by(4 * rows.size, pattern => {
-  var points = [compass[0]; test_points_per_block]
-  for k, place in rows[pattern / 4] { points[k] = compass[(place + pattern) % 4] }
-  points
-})
-
-pub const pattern_count = patterns.size
-
-// Which row each of four channels in a run sends, for each of a cycle of blocks.
-//
-// A leak that turns at the right rate looks like another row, which always differs from its own in
-// one of three ways. So any two channels send each pair of different rows once in a cycle, and a
-// leak matches in at most a third of the blocks. In this order, so does one that's a block late.
-const deals = [
-  [0, 1, 2, 3],
-  [1, 2, 0, 3],
-  [3, 1, 0, 2],
-  [3, 2, 1, 0],
-  [3, 0, 2, 1],
-  [2, 0, 1, 3],
-  [2, 3, 0, 1],
-  [2, 1, 3, 0],
-  [0, 2, 3, 1],
-  [1, 0, 3, 2],
-  [0, 3, 1, 2],
-  [1, 3, 2, 0],
-]
-
-// A channel's row is never that of a channel up to three away. Its turn is random, so the blocks
-// in which it matches another's don't add up, and a band's test points peak as random data would.
-pub inline fn pattern_of(channel: Size, block: Size) -> Size {
-  claim result < 16
-
-  4 * deals[block % deals.size][channel % 4] + quarter_turns(channel, block)
-}
-
-pub inline fn test_points(pattern: Size) -> [Sample; test_points_per_block] { patterns[pattern] }

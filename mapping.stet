@@ -6,8 +6,9 @@ import ./filler { idle_bits }
 import ./grid { Grid, Sample, label_has_one, position_of }
 import ./layout {
   block_size, bytes_per_block, bytes_per_word, coordinate, coordinates, is_one,
-  data_points_per_block, pattern_of, test_points, test_points_per_block,
+  data_points_per_block, test_points_per_block,
 }
+import ./test_points { Pattern }
 
 // Each block starts with the channel's test points. Each coordinate after them is at one of the
 // grid's points, whose label is that coordinate's bits. A channel that's off sends its idle bits.
@@ -37,7 +38,7 @@ pub spec fn block_is_sent(
 pub spec fn has_test_points(channel: Size, burst: [Sample]) -> Bool {
   every block in 0..burst.size / 36 {
     every k in 0..4 {
-      identical(burst[36 * block + k], test_points(pattern_of(channel, block))[k])
+      identical(burst[36 * block + k], Pattern.of(channel, block).points()[k])
     }
   }
 }
@@ -80,7 +81,7 @@ pub simd fn map_bits(channel: Size, grid: Grid, bytes: [u8], edit burst: [Sample
     invariant every done in 0..block { block_is_sent(channel, grid, burst, bytes, done) }
 
     edit samples = burst[block * block_size..(block + 1) * block_size]
-    samples[..test_points_per_block].copy_from(test_points(pattern_of(channel, block)))
+    samples[..test_points_per_block].copy_from(Pattern.of(channel, block).points())
     if grid is :off {
       put_data_points(:qam4, idle_bits(channel, block), edit samples)
     } else {

@@ -1,4 +1,4 @@
-import ./helpers { burst_of, data_grids, zero }
+import ./helpers { burst_of, data_grids }
 import ./plain
 
 test "a block, worked by hand" {
@@ -37,34 +37,5 @@ test "a channel that's off sends the test points, and points of qam4 between the
     } else {
       expect Sample { re: sample.re.abs(), im: sample.im.abs() } == loaded[at]
     }
-  }
-}
-
-test "each channel goes round its cycle of rows, and each row is turned as a whole" {
-  rows: List<List<(F32, F32)>> = [
-    [(1.0, 0.0), (-1.0, 0.0), (0.0, -1.0), (0.0, -1.0)],
-    [(1.0, 0.0), (0.0, -1.0), (0.0, 1.0), (-1.0, 0.0)],
-    [(1.0, 0.0), (1.0, 0.0), (0.0, -1.0), (0.0, 1.0)],
-    [(1.0, 0.0), (0.0, 1.0), (0.0, 1.0), (1.0, 0.0)],
-  ]
-
-  (channel, cycle) = each(
-    (0, "013332220101"),
-    (1, "121200312033"),
-    (2, "200121033312"),
-    (3, "332013101220"),
-    (4, "013332220101"),
-    (5, "121200312033"),
-    ((1 << 56) - 1, "332013101220"),
-  )
-
-  grid = each(Grid.off, Grid.qam16)
-  var burst = List.filled(14 * 36, zero)
-  map_bits(channel, grid, List.filled(14 * bytes_per_block(grid), u8(0)), edit burst)
-  for block in 0..14 {
-    (points, first) = (burst.chunk(block, 36)[..4], burst[36 * block])
-    turned_back =
-      points.map(s => (s.re * first.re + s.im * first.im, s.im * first.re - s.re * first.im))
-    expect turned_back == rows[Int(cycle[block % 12] - '0')]
   }
 }

@@ -11,13 +11,14 @@ import ./estimate {
 import ./filler { padded }
 import ./frame { Plan, Reception }
 import ./grid { Grid, Sample, label_has_one, position_of }
-import ./layout { coordinate, is_one, pattern_of, test_points }
+import ./layout { coordinate, is_one }
 import ./mapping { block_carries, carries, has_test_points, is_labeled, on_air }
 import ./nearest {
   has_plain_scores, in_grid_units, is_covered, is_nearest_with, is_plain_score, is_within_a_step,
   sharpness_of, squares_apart,
 }
 import ./scoring { is_scored }
+import ./test_points { Pattern }
 
 // A burst has arrived with a steady gain and rotation, and no noise. The first test point shows
 // what they are. Each part may be off by 1e-4 of that, which is far more than rounding.
@@ -130,9 +131,9 @@ pub proof fn near_channels_are_told_apart(
 
   if plan.transmit(payload) returns sent {
     spec carried = padded(payload, plan.capacity())
-    sends_its_row(plan, carried, sent, channel, block)
-    sends_its_row(plan, carried, sent, other, block)
-    rows_differ(channel, other, block)
-    rows_are_orthogonal()
+    sends_its_pattern(plan, carried, sent, channel, block)
+    sends_its_pattern(plan, carried, sent, other, block)
+    chirps_differ(channel, other, block)
+    chirps_are_orthogonal(Pattern.of(channel, block), Pattern.of(other, block))
   }
 }

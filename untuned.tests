@@ -15,20 +15,22 @@ pub fn random_bytes(stream: Size, size: Size) -> List<u8> {
   bytes
 }
 
-// Each row starts as 1, and is then turned as a whole by the top two bits of the block's word.
+// Each chirp starts as 1, and is then turned as a whole by the top two bits of the block's word.
 fn test_points(channel: Size, block: Size) -> List<Sample> {
-  rows = ["EWSS", "ESNW", "EESN", "ENNE"]
-  row = Int(
+  chirps = ["EWSS", "ESNW", "EESN", "ENNE"]
+  chirp = Int(
     ["013332220101", "121200312033", "200121033312", "332013101220"][channel % 4][block % 12] - '0'
   )
   var state = splitmix.mix(u64(2 * channel + 2)) +% u64(block) *% splitmix.increment
   turns = Int(splitmix.next(edit state) >> 62)
-  rows[row].bytes.map(letter => match ("ENWS".find(letter) else panic("no such point")) + turns {
-    0 | 4 => Sample { re: 1.0, im: 0.0 }
-    1 | 5 => Sample { re: 0.0, im: 1.0 }
-    2 | 6 => Sample { re: -1.0, im: 0.0 }
-    else => Sample { re: 0.0, im: -1.0 }
-  })
+  chirps[chirp].bytes.map(
+    letter => match ("ENWS".find(letter) else panic("no such point")) + turns {
+      0 | 4 => Sample { re: 1.0, im: 0.0 }
+      1 | 5 => Sample { re: 0.0, im: 1.0 }
+      2 | 6 => Sample { re: -1.0, im: 0.0 }
+      else => Sample { re: 0.0, im: -1.0 }
+    }
+  )
 }
 
 // Returns a burst of this many blocks that carries the bytes.

@@ -27,7 +27,7 @@ spec fn test_part(burst: [Sample], block: Int, k: Int) -> F32 {
 spec fn response_part(channel: Size, burst: [Sample], block: Int, k: Int) -> F32 {
   require 0 <= block < burst.size / 36, 0 <= k < 8
 
-  by = divisors[pattern_of(channel, block)]
+  by = divisors_for(Pattern.of(channel, block))
   test_part(burst, block, k).mul_add(by.own[k], test_part(burst, block, k ^ 1) * by.other[k])
 }
 
@@ -35,9 +35,10 @@ proof fn zero_responses(channel: Size, burst: [Sample], block: Int, k: Int) {
   require 0 <= block < burst.size / 36, 0 <= k < 8, is_all_zero(burst)
   claim response_part(channel, burst, block, k) == 0.0
 
-  prove divisors[pattern_of(channel, block)].own[k].abs() <= 1.0
-      and divisors[pattern_of(channel, block)].other[k].abs() <= 1.0 by {
-    cases pattern_of(channel, block)
+  prove divisors_for(Pattern.of(channel, block)).own[k].abs() <= 1.0
+      and divisors_for(Pattern.of(channel, block)).other[k].abs() <= 1.0 by {
+    cases Pattern.of(channel, block).chirp
+    cases Pattern.of(channel, block).turns
     cases k
   }
 }

@@ -31,19 +31,18 @@ spec fn is_scatter_of(scatter: F64, count: Int, size: F64) -> Bool {
 }
 
 // Dividing by a test point undoes its quarter turns.
-proof fn turns_back(heard: Sample, response: Sample, pattern: Int, k: Int) {
-  require 0 <= pattern < 16,
-    0 <= k < 8,
+proof fn turns_back(heard: Sample, response: Sample, pattern: Pattern, k: Int) {
+  require 0 <= k < 8,
     is_ordinary(response),
-    is_image(heard, test_points(pattern)[k / 2], response, 1e-4)
+    is_image(heard, pattern.points()[k / 2], response, 1e-4)
 
-  spec by = divisors[pattern]
+  spec by = divisors_for(pattern)
   spec own = if k % 2 == 0 { heard.re } else { heard.im }
   spec other = if k % 2 == 0 { heard.im } else { heard.re }
   spec target = F64(if k % 2 == 0 { response.re } else { response.im })
   claim is_near(F64(own.mul_add(by.own[k], other * by.other[k])), target, 1.2e-4, size_of(response))
 
-  spec sent = test_points(pattern)[k / 2]
+  spec sent = pattern.points()[k / 2]
 
   undoes(
     heard.re,
@@ -154,7 +153,7 @@ proof fn response_is_steady(channel: Size, burst: [Sample], block: Int, k: Int) 
   turns_back(
     burst[36 * block + k / 2],
     first_response(channel, burst),
-    pattern_of(channel, block),
+    Pattern.of(channel, block),
     k,
   )
 }
