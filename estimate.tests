@@ -69,19 +69,6 @@ test "the assured ratio is below the measured one" (level: u8, blocks: u32) {
   expect estimate.assured_snr_db() < estimate.snr_db()
 }
 
-// Sampling can't check a chance this small. The total power of n samples of noise has a gamma
-// distribution, whose lower tail is the upper tail of a Poisson sum.
-test "the chance that the noise measures under its least fraction is within the risk" {
-  n = each(3, 7, 63, 255, 4095)
-  total = F64(n) * least_noise_fraction(F64(n), surprise)
-  var chance = 0.0
-  for k in n..2 * n + 50 {
-    chance += (F64(k) * total.ln() - total - F64(k + 1).ln_gamma()).exp()
-  }
-
-  expect 2e-8 < chance <= 5e-7
-}
-
 test "following measures what's left when the measured drift is undone" (seed: u32) {
   var rng = random.new(seed)
   (gain, drift) = (10.0.pow(60.0 * rng.float() - 30.0), any_drift(edit rng))
@@ -135,17 +122,4 @@ test "measuring the drift too earns a larger discount" {
   for (test_points, discount) in [(8, 16.7), (64, 4.0), (256, 1.9), (1024, 0.9), (1 << 40, 0.0)] {
     expect followed_at(60.0, test_points).assured_snr_db().is_near(60.0 - discount, 0.15)
   }
-}
-
-// As above, but with half a point less of noise, and a chance for each test point.
-test "with a drift, the chance that the noise measures too low is still within the risk" {
-  count = each(8, 12, 64, 68, 256, 4096)
-  total = F64(count - 1) * Discount.new(count, with_drift: true).noise_fraction
-  var chance = 0.0
-  for step in 0..count + 50 {
-    k = F64(count + step) - 1.5
-    chance += (k * total.ln() - total - (k + 1.0).ln_gamma()).exp()
-  }
-
-  expect 1e-8 < chance * F64(count) <= 5e-7
 }

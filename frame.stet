@@ -3,7 +3,8 @@
 
 import parallel
 import ./burst { BadBurst, Burst, all_usable, is_first_unusable }
-import ./estimate { Discount, Estimate, measure_all }
+import ./discount { Discount }
+import ./estimate { Estimate, measure_all }
 import ./filler { padded }
 import ./grid { Grid, Sample }
 import ./layout { block_size, bytes_per_block }
@@ -381,7 +382,7 @@ fn Reception.lower_ratios_db(self) -> List<F64> {
 
   // As one loop, these two steps and the choice of grids take five times as long.
   var ratios = @estimates.map(estimate => {
-    (if estimate.drift is none { steady } else { followed }).assured_snr_db(estimate)
+    estimate.assured_snr_db_by(if estimate.drift is none { steady } else { followed })
   })
 
   for channel, estimate in @estimates {
