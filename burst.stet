@@ -3,6 +3,7 @@
 import ./estimate as measuring { Estimate }
 import ./grid { Grid, Sample }
 import ./layout { bits_per_block, block_size }
+import ./noiseless { is_all_zero }
 import ./scoring { is_scored, score_bits }
 
 // `not_whole_blocks` holds the number of samples, and `not_finite` the index of the first bad one.
@@ -58,7 +59,7 @@ pub fn Burst.measure(self, grid: Grid, follow_drift: Bool = false) -> Estimate {
   claim never allocates
   claim never panics
   claim identical(result, measuring.measure_all(@channel, grid, @samples, follow_drift))
-  claim if measuring.is_all_zero(@samples) and not follow_drift { result.is_silent() }
+  claim if is_all_zero(@samples) and not follow_drift { result.is_silent() }
 
   measuring.measure_all(@channel, grid, @samples, follow_drift)
 }

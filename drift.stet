@@ -4,9 +4,9 @@
 // turn within a block. At the true drift, a nearby channel's leak adds nothing to those sums.
 
 import ./complex { Complex }
-import ./estimate { Row, responses, row_size }
 import ./grid { Sample }
 import ./layout { block_size, test_points_per_block }
+import ./responses { Responses, responses, part_count }
 
 // Drifts of up to 0.04 radians a sample have to be followed, and this leaves room for noise in
 // measuring them. It can't be much more, since a drift of 0.12 looks like one of -0.0545.
@@ -50,15 +50,15 @@ simd fn turn_between_groups(channel: Size, burst: [Sample], drift: F64, span: Si
   proved require span >= 1
 
   var turns = TestTurns.new(drift)
-  var group: Row = [0.0; row_size], total = Complex {}, before = Complex {}, left = span
+  var group: Responses = [0.0; part_count], total = Complex {}, before = Complex {}, left = span
   for block in 0..burst.size / block_size {
     row = turns.undo_next(channel, burst, block)
-    for k in 0..row_size { group[k] += row[k] }
+    for k in 0..part_count { group[k] += row[k] }
     left -= 1
     if left == 0 {
       sum = sum_of(group)
       total = total.plus(sum.turned_back(before))
-      (before, group, left) = (sum, [0.0; row_size], span)
+      (before, group, left) = (sum, [0.0; part_count], span)
     }
   }
 
@@ -70,20 +70,22 @@ simd fn turn_between_groups(channel: Size, burst: [Sample], drift: F64, span: Si
 simd fn turn_to_end(channel: Size, burst: [Sample], drift: F64) -> F64 {
   blocks = burst.size / block_size
   count = F64(blocks)
-  var turns = TestTurns.new(drift), sums: Row = [0.0; row_size], moments: Row = [0.0; row_size]
+  var turns = TestTurns.new(drift)
+  var sums: Responses = [0.0; part_count]
+  var moments: Responses = [0.0; part_count]
   for block in 0..blocks {
     row = turns.undo_next(channel, burst, block)
     from_middle = F64(block) - (count - 1.0) / 2.0
-    for k in 0..row_size { sums[k] += row[k] }
-    for k in 0..row_size { moments[k] = row[k].mul_add(from_middle, moments[k]) }
+    for k in 0..part_count { sums[k] += row[k] }
+    for k in 0..part_count { moments[k] = row[k].mul_add(from_middle, moments[k]) }
   }
 
   (total, moment) = (sum_of(sums), sum_of(moments))
 
   // A wrong drift also turns the points within a block, which lets some of a leak into its sum.
   // Allowing for that has the search settle where none gets in.
-  var within: Row = [0.0; row_size]
-  for k in 0..row_size { within[k] = moments[k] * F64(k / 2) / F64(block_size) }
+  var within: Responses = [0.0; part_count]
+  for k in 0..part_count { within[k] = moments[k] * F64(k / 2) / F64(block_size) }
   spread = (count * count - 1.0) * total.power() + 12.0 * sum_of(within).turned_back(total).re
 
   // For a small turn this is just their ratio, but it stays small when the total is near 0.
@@ -97,28 +99,28 @@ pub simd fn response_and_noise(channel: Size, burst: [Sample], drift: F64) -> (S
   count = F64(blocks * test_points_per_block)
   start = TestTurns.new(drift)
 
-  var turns = copy start, sums: Row = [0.0; row_size]
+  var turns = copy start, sums: Responses = [0.0; part_count]
   for block in 0..blocks {
     row = turns.undo_next(channel, burst, block)
-    for k in 0..row_size { sums[k] += row[k] }
+    for k in 0..part_count { sums[k] += row[k] }
   }
 
   response = sum_of(sums).scaled(1.0 / count).nearest_sample()
-  var mean: Row = [0.0; row_size], scatter: Row = [0.0; row_size]
-  for k in 0..row_size {
+  var mean: Responses = [0.0; part_count], scatter: Responses = [0.0; part_count]
+  for k in 0..part_count {
     mean[k] = F64(if k % 2 == 0 { response.re } else { response.im })
   }
 
   turns = copy start
   for block in 0..blocks {
     row = turns.undo_next(channel, burst, block)
-    for k in 0..row_size { scatter[k] += (row[k] - mean[k]) * (row[k] - mean[k]) }
+    for k in 0..part_count { scatter[k] += (row[k] - mean[k]) * (row[k] - mean[k]) }
   }
 
   (response, scatter.sum() / (count - 1.0))
 }
 
-inline fn sum_of(row: Row) -> Complex {
+inline fn sum_of(row: Responses) -> Complex {
   Complex { re: (row[0] + row[4]) + (row[2] + row[6]), im: (row[1] + row[5]) + (row[3] + row[7]) }
 }
 
@@ -126,19 +128,19 @@ inline fn sum_of(row: Row) -> Complex {
 type TestTurns {
   // To undo it, add each part times its cosine to the point's other part times its sine. The sines
   // for the `im` parts are negated.
-  cosines: Row,
-  sines: Row,
+  cosines: Responses,
+  sines: Responses,
 
   // The same for the turn from each block to the next.
   step_cosine: F64,
-  step_sines: Row,
+  step_sines: Responses,
 }
 
 inline fn TestTurns.new(drift: F64) -> TestTurns {
   (per_sample, per_block) = (Complex.turn(drift), Complex.turn(F64(block_size) * drift))
-  var cosines: Row = [0.0; row_size]
-  var sines: Row = [0.0; row_size]
-  var step_sines: Row = [0.0; row_size]
+  var cosines: Responses = [0.0; part_count]
+  var sines: Responses = [0.0; part_count]
+  var step_sines: Responses = [0.0; part_count]
   var turn = Complex { re: 1.0 }
   for k in 0..test_points_per_block {
     (cosines[2 * k], cosines[2 * k + 1]) = (turn.re, turn.re)
@@ -152,16 +154,16 @@ inline fn TestTurns.new(drift: F64) -> TestTurns {
 
 // Returns what each of the block's test points says that the first sample's response is, and moves
 // on to the next block.
-inline fn TestTurns.undo_next(edit self, channel: Size, burst: [Sample], block: Size) -> Row {
+inline fn TestTurns.undo_next(edit self, channel: Size, burst: [Sample], block: Size) -> Responses {
   proved require (block + 1) * block_size <= burst.size
 
   row = responses(channel, burst, block)
-  var undone: Row = [0.0; row_size]
-  for k in 0..row_size {
+  var undone: Responses = [0.0; part_count]
+  for k in 0..part_count {
     undone[k] = row[k].mul_add(@cosines[k], row[k ^ 1] * @sines[k])
   }
 
-  for k in 0..row_size {
+  for k in 0..part_count {
     (cosine, sine) = (@cosines[k], @sines[k])
     @cosines[k] = cosine.mul_add(@step_cosine, sine * -@step_sines[k])
     @sines[k] = sine.mul_add(@step_cosine, cosine * @step_sines[k])

@@ -1,13 +1,19 @@
 // Measures a channel from a burst. Everything but the data ratio comes from the test points alone.
 
-part proofs/estimate, proofs/steady
+part proofs/steady
 
 import ./data_ratio { data_ratio, drifting_data_ratio }
 import ./discount { Discount }
 import ./drift { find_drift, response_and_noise }
 import ./grid { Grid, Sample }
 import ./layout { block_size, test_points_per_block }
-import ./test_points { Pattern, chirp_count, turns_per_circle }
+import ./noiseless {
+  first_part, first_response, is_all_zero, is_close, is_near, is_ordinary, is_true_to, size_of,
+  test_points_agree,
+}
+import ./responses {
+  Responses, response_is_steady, response_part, responses, part_count, zero_responses,
+}
 
 // Ratios of signal to noise are measured from -60 dB to 60 dB. At the top, every grid's points get
 // the highest score, and any higher the rounding of an F32 could move a score by more than a step.
@@ -162,18 +168,18 @@ pub simd fn measure(channel: Size, burst: [Sample]) -> Estimate {
   claim if is_all_zero(burst) { result.is_silent() }
 
   // Where the test points agree, the response is the one that they show, and there's little noise.
-  claim if is_steady(channel, burst) { is_true_to(result, first_response(channel, burst)) }
+  claim if test_points_agree(channel, burst) { is_true_to(result, first_response(channel, burst)) }
 
   blocks = burst.size / block_size
   count = blocks * test_points_per_block
 
-  var sums: Row = [0.0; row_size]
+  var sums: Responses = [0.0; part_count]
   for block in 0..blocks {
     invariant if is_all_zero(burst) {
       every sum in sums { sum == 0.0 }
     }
 
-    invariant if is_steady(channel, burst) {
+    invariant if test_points_agree(channel, burst) {
       every k in 0..8 {
         is_sum_of(
           sums[k],
@@ -186,7 +192,7 @@ pub simd fn measure(channel: Size, burst: [Sample]) -> Estimate {
 
     row = responses(channel, burst, block)
     prove every k in 0..8 {
-      if is_steady(channel, burst) {
+      if test_points_agree(channel, burst) {
         is_sum_of(
           sums[k] + row[k],
           block + 1,
@@ -204,28 +210,28 @@ pub simd fn measure(channel: Size, burst: [Sample]) -> Estimate {
       zero_responses(channel, burst, block, k)
     }
 
-    for k in 0..row_size { sums[k] += row[k] }
+    for k in 0..part_count { sums[k] += row[k] }
   }
 
   response = Sample { re: F32(total(sums, 0) / F64(count)), im: F32(total(sums, 1) / F64(count)) }
   proof response_is_near(channel, burst, sums, blocks)
 
-  var mean: Row = [0.0; row_size], scatter: Row = [0.0; row_size]
-  for k in 0..row_size {
+  var mean: Responses = [0.0; part_count], scatter: Responses = [0.0; part_count]
+  for k in 0..part_count {
     mean[k] = F64(if k % 2 == 0 { response.re } else { response.im })
   }
 
   for block in 0..blocks {
-    invariant if is_steady(channel, burst) {
+    invariant if test_points_agree(channel, burst) {
       every k in 0..8 {
         is_scatter_of(scatter[k], block, size_of(first_response(channel, burst)))
       }
     }
 
     var squares = responses(channel, burst, block)
-    for k in 0..row_size { squares[k] = (squares[k] - mean[k]) * (squares[k] - mean[k]) }
+    for k in 0..part_count { squares[k] = (squares[k] - mean[k]) * (squares[k] - mean[k]) }
     prove every k in 0..8 {
-      if is_steady(channel, burst) {
+      if test_points_agree(channel, burst) {
         is_small_square(squares[k], size_of(first_response(channel, burst)))
       }
     } by {
@@ -233,7 +239,7 @@ pub simd fn measure(channel: Size, burst: [Sample]) -> Estimate {
     }
 
     prove every k in 0..8 {
-      if is_steady(channel, burst) {
+      if test_points_agree(channel, burst) {
         is_scatter_of(
           scatter[k] + (squares[k] + squares[k ^ 1]),
           block + 1,
@@ -250,7 +256,7 @@ pub simd fn measure(channel: Size, burst: [Sample]) -> Estimate {
       )
     }
 
-    for k in 0..row_size { scatter[k] += squares[k] + squares[k ^ 1] }
+    for k in 0..part_count { scatter[k] += squares[k] + squares[k ^ 1] }
   }
 
   proof noise_is_small(channel, burst, response, scatter, blocks)
@@ -259,132 +265,12 @@ pub simd fn measure(channel: Size, burst: [Sample]) -> Estimate {
   Estimate.of(response, total(scatter, 0) / F64(count - 1), count)
 }
 
-pub spec fn is_all_zero(burst: [Sample]) -> Bool {
-  every sample in burst { sample.re == 0.0 and sample.im == 0.0 }
-}
-
-// The size of a sample's larger part.
-pub spec fn size_of(sample: Sample) -> F64 { max(F64(sample.re).abs(), F64(sample.im).abs()) }
-
-// Whether `heard` is `sent` times `response`, to within this fraction of the response's size.
-pub spec fn is_image(heard: Sample, sent: Sample, response: Sample, fraction: F64) -> Bool {
-  (re, im, along, across) = (F64(sent.re), F64(sent.im), F64(response.re), F64(response.im))
-  (F64(heard.re) - (re * along - im * across)).abs() <= fraction * size_of(response)
-    and (F64(heard.im) - (re * across + im * along)).abs() <= fraction * size_of(response)
-}
-
-// The response that one test point shows. It was sent as 1 with some quarter turns, which this
-// undoes.
-pub spec fn response_shown(heard: Sample, sent: Sample) -> Sample {
-  if sent.re == 1.0 { return heard }
-  if sent.im == 1.0 { return Sample { re: heard.im, im: -heard.re } }
-  if sent.re == -1.0 { return Sample { re: -heard.re, im: -heard.im } }
-  Sample { re: -heard.im, im: heard.re }
-}
-
-pub spec fn first_response(channel: Size, burst: [Sample]) -> Sample {
-  require burst.size > 0
-
-  response_shown(burst[0], Pattern.of(channel, 0).points()[0])
-}
-
-// All of the test points agree with the first.
-pub spec fn is_steady(channel: Size, burst: [Sample]) -> Bool {
-  36 <= burst.size <= 36_000_000
-    and is_ordinary(first_response(channel, burst))
-    and every block in 0..burst.size / 36 {
-      every k in 0..4 {
-        is_image(
-          burst[36 * block + k],
-          Pattern.of(channel, block).points()[k],
-          first_response(channel, burst),
-          1e-4,
-        )
-      }
-    }
-}
-
-// The prover only follows rounding within a range.
-pub spec fn is_ordinary(response: Sample) -> Bool {
-  response.re.abs() <= 1e8 and response.im.abs() <= 1e8 and 1e-8 <= size_of(response) <= 1e8
-}
-
-pub spec fn is_true_to(estimate: Estimate, response: Sample) -> Bool {
-  is_close(estimate.response, response) and estimate.snr() >= 1e4
-}
-
-pub spec fn is_close(measured: Sample, response: Sample) -> Bool {
-  is_near(F64(measured.re), F64(response.re), 2e-4, size_of(response))
-    and is_near(F64(measured.im), F64(response.im), 2e-4, size_of(response))
-}
-
-pub spec fn is_near(x: F64, target: F64, fraction: F64, size: F64) -> Bool {
-  1e-8 <= size <= 1e8
-    and target.abs() <= size
-    and x.abs() <= 2e8
-    and target - fraction * size <= x <= target + fraction * size
-}
-
-// A row has `re` and then `im` for each of a block's test points, in the order that they arrive.
-pub const row_size = 2 * test_points_per_block
-
-pub type Row = [F64; row_size]
-
 // Adds up a row's `re` parts if `axis` is 0, and its `im` parts if it's 1.
-inline fn total(row: Row, axis: Int) -> F64 {
+inline fn total(row: Responses, axis: Int) -> F64 {
   proved require 0 <= axis <= 1
   claim identical(result, total_of(row, axis))
 
   var sum = 0.0
   for point in 0..test_points_per_block { sum += row[2 * point + axis] }
   sum
-}
-
-// To divide by a test point, add each part times `own` to the sample's other part times `other`.
-data Divisors { own: [F32; row_size], other: [F32; row_size] }
-
-inline fn divisors_for(pattern: Pattern) -> Divisors { divisors[pattern.chirp][pattern.turns] }
-
-const divisors = every_divisor()
-
-fn every_divisor() -> [[Divisors; turns_per_circle]; chirp_count] {
-  blank = Divisors { own: [0.0; row_size], other: [0.0; row_size] }
-  var all = [[blank; turns_per_circle]; chirp_count]
-  for chirp in 0..chirp_count {
-    for turns in 0..turns_per_circle {
-      edit found = all[chirp][turns]
-      for point, sent in (Pattern { chirp, turns }).points() {
-        (found.own[2 * point], found.other[2 * point]) = (sent.re, sent.im)
-        (found.own[2 * point + 1], found.other[2 * point + 1]) = (sent.re, -sent.im)
-      }
-    }
-  }
-
-  all
-}
-
-// Returns each of a block's test points as it arrived, divided by what was sent. That's only a
-// quarter turn, so it's exact.
-pub inline fn responses(channel: Size, burst: [Sample], block: Size) -> Row {
-  proved require (block + 1) * block_size <= burst.size
-  claim every k in 0..row_size {
-    identical(result[k], F64(response_part(channel, burst, block, k)))
-  }
-
-  heard = burst[block * block_size..block * block_size + test_points_per_block]
-  by = divisors_for(Pattern.of(channel, block))
-  var parts = [F32(0); row_size], turned = [F32(0); row_size], row: Row = [0.0; row_size]
-  for k in 0..test_points_per_block {
-    invariant every j in 0..2 * k { identical(parts[j], test_part(burst, block, j)) }
-
-    (parts[2 * k], parts[2 * k + 1]) = (heard[k].re, heard[k].im)
-  }
-
-  for k in 0..row_size {
-    turned[k] = parts[k].mul_add(by.own[k], parts[k ^ 1] * by.other[k])
-  }
-
-  for k in 0..row_size { row[k] = F64(turned[k]) }
-
-  row
 }

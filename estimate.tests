@@ -2,6 +2,7 @@ import random
 import ./helpers { sounding, zero }
 import ./plain
 import ./simulator { Channel }
+import ./test_points { Pattern }
 import ./test/support/signals { any_drift }
 
 test "a measurement, worked by hand" {

@@ -4,10 +4,7 @@
 part proofs/leaks, proofs/round_trip
 
 import ./deciding { are_signs_of, decide }
-import ./estimate {
-  Estimate, is_close, is_image, is_near, is_ordinary, is_steady, is_true_to, measure_all,
-  power_is_near, response_shown, size_of,
-}
+import ./estimate { Estimate, measure_all, power_is_near }
 import ./filler { padded }
 import ./frame { Plan, Reception }
 import ./grid { Grid, Sample, label_has_one, position_of }
@@ -16,6 +13,10 @@ import ./mapping { block_carries, carries, has_test_points, is_labeled, on_air }
 import ./nearest {
   has_plain_scores, in_grid_units, is_covered, is_nearest_with, is_plain_score, is_within_a_step,
   sharpness_of, squares_apart,
+}
+import ./noiseless {
+  is_arrival_of, is_close, is_near, is_ordinary, is_true_to, response_shown, size_of,
+  test_points_agree,
 }
 import ./scoring { is_scored }
 import ./test_points { Pattern }
@@ -27,7 +28,7 @@ pub spec fn is_noiseless(sent: [Sample], heard: [Sample]) -> Bool {
     and sent.size == heard.size
     and is_ordinary(response_shown(heard[0], sent[0]))
     and every i in 0..heard.size {
-      is_image(heard[i], sent[i], response_shown(heard[0], sent[0]), 1e-4)
+      is_arrival_of(heard[i], sent[i], response_shown(heard[0], sent[0]), 1e-4)
     }
 }
 
@@ -80,7 +81,8 @@ pub proof fn burst_comes_back(
   spec measured = measure_all(channel, on, heard)
 
   // The test points agree, so the measurement finds the channel.
-  prove is_steady(channel, heard) and is_true_to(measured, response_shown(heard[0], sent[0]))
+  prove test_points_agree(channel, heard)
+    and is_true_to(measured, response_shown(heard[0], sent[0]))
 
   spec bits = on.bits_per_axis
   prove every at in 0..scores.size { (scores[at] < 0) == is_one(bytes, at) } by {

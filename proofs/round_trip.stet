@@ -84,7 +84,7 @@ proof fn lands(
   require on is not :off,
     is_ordinary(response),
     is_true_to(measured, response),
-    is_image(heard, sent, response, 1e-4)
+    is_arrival_of(heard, sent, response, 1e-4)
   require is_on_grid(on, sent.re), is_on_grid(on, sent.im)
 
   spec root = on.mean_power().sqrt()
@@ -104,7 +104,7 @@ proof fn lands(
   spec u = F64(heard.re)
   spec v = F64(heard.im)
   prove 1e-17 <= measured.response.power() <= 1e17
-  is_image_too(u, v, F64(sent.re), F64(sent.im), F64(response.re), F64(response.im), a, b, size)
+  is_product_too(u, v, F64(sent.re), F64(sent.im), F64(response.re), F64(response.im), a, b, size)
   is_modest(u, v, measured.response.power(), size)
   divides_out(u, v, F64(sent.re), F64(sent.im), a, b, size, root, is_re)
 }
@@ -113,7 +113,7 @@ spec fn is_product(u: F64, v: F64, re: F64, im: F64, a: F64, b: F64, error: F64)
   (u - (re * a - im * b)).abs() <= error and (v - (re * b + im * a)).abs() <= error
 }
 
-proof fn is_image_too(
+proof fn is_product_too(
   u: F64,
   v: F64,
   re: F64,

@@ -2,15 +2,7 @@
 
 part of estimate
 
-spec fn first_part(channel: Size, burst: [Sample], k: Int) -> F64 {
-  require burst.size > 0, k >= 0
-
-  F64(
-    if k % 2 == 0 { first_response(channel, burst).re } else { first_response(channel, burst).im }
-  )
-}
-
-spec fn total_of(row: Row, axis: Int) -> F64 {
+spec fn total_of(row: Responses, axis: Int) -> F64 {
   require 0 <= axis <= 1
 
   0.0 + row[axis] + row[2 + axis] + row[4 + axis] + row[6 + axis]
@@ -30,138 +22,10 @@ spec fn is_scatter_of(scatter: F64, count: Int, size: F64) -> Bool {
   0 <= count <= 1_000_000 and 0.0 <= scatter <= F64(count) * (1e-6 * size * size)
 }
 
-// Dividing by a test point undoes its quarter turns.
-proof fn turns_back(heard: Sample, response: Sample, pattern: Pattern, k: Int) {
-  require 0 <= k < 8,
-    is_ordinary(response),
-    is_image(heard, pattern.points()[k / 2], response, 1e-4)
-
-  spec by = divisors_for(pattern)
-  spec own = if k % 2 == 0 { heard.re } else { heard.im }
-  spec other = if k % 2 == 0 { heard.im } else { heard.re }
-  spec target = F64(if k % 2 == 0 { response.re } else { response.im })
-  claim is_near(F64(own.mul_add(by.own[k], other * by.other[k])), target, 1.2e-4, size_of(response))
-
-  spec sent = pattern.points()[k / 2]
-
-  undoes(
-    heard.re,
-    heard.im,
-    sent.re,
-    sent.im,
-    by.own[k],
-    by.other[k],
-    F64(response.re),
-    F64(response.im),
-    size_of(response),
-    k % 2 == 0,
-  )
-}
-
-spec fn is_quarter_turn(re: F32, im: F32) -> Bool {
-  re == 1.0 and im == 0.0
-    or re == -1.0 and im == 0.0
-    or re == 0.0 and im == 1.0
-    or re == 0.0 and im == -1.0
-}
-
-proof fn undoes(
-  x: F32,
-  y: F32,
-  re: F32,
-  im: F32,
-  own: F32,
-  other: F32,
-  along: F64,
-  across: F64,
-  size: F64,
-  is_re: Bool,
-) {
-  require is_quarter_turn(re, im), own == re, other == if is_re { im } else { -im }
-  require 1e-8 <= size <= 1e8, along.abs() <= size, across.abs() <= size
-  require (F64(x) - (F64(re) * along - F64(im) * across)).abs() <= 1e-4 * size
-  require (F64(y) - (F64(re) * across + F64(im) * along)).abs() <= 1e-4 * size
-
-  spec turned = if is_re { x.mul_add(own, y * other) } else { y.mul_add(own, x * other) }
-  spec target = if is_re { along } else { across }
-  claim is_near(F64(turned), target, 1.2e-4, size)
-
-  prove re.abs() <= 1.0 and im.abs() <= 1.0
-  prove F64(x).abs() <= 2.1 * size and F64(y).abs() <= 2.1 * size
-  spec exact = if is_re {
-    F64(x) * F64(own) + F64(y) * F64(other)
-  } else {
-    F64(y) * F64(own) + F64(x) * F64(other)
-  }
-
-  prove (exact - target).abs() <= 1.1e-4 * size by {
-    cases is_re
-    cases re == 1.0
-    cases re == -1.0
-    cases im == 1.0
-  }
-
-  if is_re { turns_closely(x, y, own, other, size) } else { turns_closely(y, x, own, other, size) }
-  prove (F64(turned) - exact).abs() <= 2e-6 * size
-  adds_errors(F64(turned), exact, target, size)
-}
-
-proof fn adds_errors(x: F64, exact: F64, target: F64, size: F64) {
-  require 1e-8 <= size <= 1e8,
-    target.abs() <= size,
-    (exact - target).abs() <= 1.1e-4 * size,
-    (x - exact).abs() <= 2e-6 * size
-  claim is_near(x, target, 1.2e-4, size)
-
-  prove exact.abs() <= 1.1 * size
-  prove x.abs() <= 1.2 * size
-}
-
-proof fn turns_closely(x: F32, y: F32, own: F32, other: F32, size: F64) {
-  require 1e-8 <= size <= 1e8,
-    F64(x).abs() <= 2.1 * size,
-    F64(y).abs() <= 2.1 * size,
-    own.abs() <= 1.0,
-    other.abs() <= 1.0
-
-  spec turned = F64(x.mul_add(own, y * other))
-  claim (turned - (F64(x) * F64(own) + F64(y) * F64(other))).abs() <= 2e-6 * size by {
-    cases x >= 0.0
-    cases own >= 0.0
-    cases turned >= 0.0
-  }
-
-  prove x.abs() <= 3e8 and y.abs() <= 3e8
-  prove (F64(x) * F64(own)).abs() <= 2.2 * size and (F64(y) * F64(other)).abs() <= 2.2 * size
-  prove (F64(y * other) - F64(y) * F64(other)).abs() <= 3e-7 * size by {
-    cases y >= 0.0
-    cases other >= 0.0
-  }
-
-  prove F64(y * other).abs() <= 2.3 * size
-}
-
-proof fn response_is_steady(channel: Size, burst: [Sample], block: Int, k: Int) {
-  require 0 <= block < burst.size / 36, 0 <= k < 8, is_steady(channel, burst)
-  claim is_near(
-    F64(response_part(channel, burst, block, k)),
-    first_part(channel, burst, k),
-    1.2e-4,
-    size_of(first_response(channel, burst)),
-  )
-
-  turns_back(
-    burst[36 * block + k / 2],
-    first_response(channel, burst),
-    Pattern.of(channel, block),
-    k,
-  )
-}
-
 proof fn adds_a_response(channel: Size, burst: [Sample], block: Int, k: Int, sum: F64) {
   require 0 <= block < burst.size / 36,
     0 <= k < 8,
-    is_steady(channel, burst),
+    test_points_agree(channel, burst),
     is_sum_of(sum, block, first_part(channel, burst, k), size_of(first_response(channel, burst)))
   claim is_sum_of(
     sum + F64(response_part(channel, burst, block, k)),
@@ -187,9 +51,9 @@ proof fn adds(sum: F64, x: F64, count: Int, part: F64, size: F64) {
   prove sum.abs() <= 1.1e6 * size
 }
 
-proof fn response_is_near(channel: Size, burst: [Sample], sums: Row, blocks: Int) {
+proof fn response_is_near(channel: Size, burst: [Sample], sums: Responses, blocks: Int) {
   require 1 <= blocks <= 1 << 48, burst.size > 0
-  require if is_steady(channel, burst) {
+  require if test_points_agree(channel, burst) {
     every k in 0..8 {
       is_sum_of(
         sums[k],
@@ -201,14 +65,14 @@ proof fn response_is_near(channel: Size, burst: [Sample], sums: Row, blocks: Int
   }
 
   spec count = F64(blocks * 4)
-  claim if is_steady(channel, burst) {
+  claim if test_points_agree(channel, burst) {
     is_close(
       Sample { re: F32(total_of(sums, 0) / count), im: F32(total_of(sums, 1) / count) },
       first_response(channel, burst),
     )
   }
 
-  if is_steady(channel, burst) {
+  if test_points_agree(channel, burst) {
     averages(
       sums[0],
       sums[2],
@@ -264,7 +128,7 @@ proof fn divides(total: F64, count: Int, part: F64, size: F64) {
 proof fn square_is_small(channel: Size, burst: [Sample], block: Int, k: Int, mean: F64) {
   require 0 <= block < burst.size / 36,
     0 <= k < 8,
-    is_steady(channel, burst),
+    test_points_agree(channel, burst),
     is_near(mean, first_part(channel, burst, k), 2e-4, size_of(first_response(channel, burst)))
 
   spec off = F64(response_part(channel, burst, block, k)) - mean
@@ -299,22 +163,22 @@ proof fn noise_is_small(
   channel: Size,
   burst: [Sample],
   response: Sample,
-  scatter: Row,
+  scatter: Responses,
   blocks: Int,
 ) {
   require 1 <= blocks <= 1 << 48, burst.size > 0
-  require if is_steady(channel, burst) {
+  require if test_points_agree(channel, burst) {
     is_close(response, first_response(channel, burst)) and every k in 0..8 {
       is_scatter_of(scatter[k], blocks, size_of(first_response(channel, burst)))
     }
   }
 
   spec noise = total_of(scatter, 0) / F64(blocks * 4 - 1)
-  claim if is_steady(channel, burst) {
+  claim if test_points_agree(channel, burst) {
     is_true_to(Estimate.of(response, noise, blocks * 4), first_response(channel, burst))
   }
 
-  if is_steady(channel, burst) {
+  if test_points_agree(channel, burst) {
     averages_squares(
       scatter[0],
       scatter[2],

@@ -1,0 +1,68 @@
+// What each of a block's test points says that the channel's response is. They're worked on side by
+// side, in one vector.
+
+part proofs/responses
+
+import ./grid { Sample }
+import ./layout { block_size, test_points_per_block }
+import ./noiseless {
+  first_part, first_response, is_all_zero, is_arrival_of, is_near, is_ordinary, size_of,
+  test_points_agree,
+}
+import ./test_points { Pattern, chirp_count, turns_per_circle }
+
+pub const part_count = 2 * test_points_per_block
+
+// `re` and then `im` for each of a block's test points, in the order that they arrive.
+pub type Responses = [F64; part_count]
+
+// To divide by a test point, add each part times `own` to the sample's other part times `other`.
+data Divisors { own: [F32; part_count], other: [F32; part_count] }
+
+inline fn divisors_for(pattern: Pattern) -> Divisors { divisors[pattern.chirp][pattern.turns] }
+
+const divisors = every_divisor()
+
+fn every_divisor() -> [[Divisors; turns_per_circle]; chirp_count] {
+  blank = Divisors { own: [0.0; part_count], other: [0.0; part_count] }
+  var all = [[blank; turns_per_circle]; chirp_count]
+  for chirp in 0..chirp_count {
+    for turns in 0..turns_per_circle {
+      edit found = all[chirp][turns]
+      for point, sent in (Pattern { chirp, turns }).points() {
+        (found.own[2 * point], found.other[2 * point]) = (sent.re, sent.im)
+        (found.own[2 * point + 1], found.other[2 * point + 1]) = (sent.re, -sent.im)
+      }
+    }
+  }
+
+  all
+}
+
+// Returns each of a block's test points as it arrived, divided by what was sent. That's only a
+// quarter turn, so it's exact.
+pub inline fn responses(channel: Size, burst: [Sample], block: Size) -> Responses {
+  proved require (block + 1) * block_size <= burst.size
+  claim every k in 0..part_count {
+    identical(result[k], F64(response_part(channel, burst, block, k)))
+  }
+
+  heard = burst[block * block_size..block * block_size + test_points_per_block]
+  by = divisors_for(Pattern.of(channel, block))
+  var parts = [F32(0); part_count]
+  var turned = [F32(0); part_count]
+  var wide: Responses = [0.0; part_count]
+  for k in 0..test_points_per_block {
+    invariant every j in 0..2 * k { identical(parts[j], test_part(burst, block, j)) }
+
+    (parts[2 * k], parts[2 * k + 1]) = (heard[k].re, heard[k].im)
+  }
+
+  for k in 0..part_count {
+    turned[k] = parts[k].mul_add(by.own[k], parts[k ^ 1] * by.other[k])
+  }
+
+  for k in 0..part_count { wide[k] = F64(turned[k]) }
+
+  wide
+}
