@@ -1,8 +1,9 @@
 // One channel's samples, checked once so that measuring and scoring them can't fail.
 
-import ./estimate as measuring { Estimate }
+import ./estimate { Estimate }
 import ./grid { Grid, Sample }
 import ./layout { bits_per_block, block_size }
+import ./measuring { measure_burst }
 import ./noiseless { is_all_zero }
 import ./scoring { is_scored, score_bits }
 
@@ -58,10 +59,10 @@ pub fn Burst.new(channel: Size, samples: [Sample]) -> Burst fails BadBurst {
 pub fn Burst.measure(self, grid: Grid, follow_drift: Bool = false) -> Estimate {
   claim never allocates
   claim never panics
-  claim identical(result, measuring.measure_all(@channel, grid, @samples, follow_drift))
+  claim identical(result, measure_burst(@channel, grid, @samples, follow_drift))
   claim if is_all_zero(@samples) and not follow_drift { result.is_silent() }
 
-  measuring.measure_all(@channel, grid, @samples, follow_drift)
+  measure_burst(@channel, grid, @samples, follow_drift)
 }
 
 // How many bits the burst carries, if it was sent on this grid.

@@ -1,11 +1,11 @@
 import random
-import ./estimate { measure_all }
 import ./helpers { any_channel, data_grids, random_burst, sparing_test_points, zero }
+import ./measuring { measure_burst }
 import ./plain
 import ./simulator { Channel }
 
 fn expect_plain_ratio(grid: Grid, burst: [Sample], follow_drift: Bool = false) {
-  estimate = measure_all(0, grid, burst, follow_drift)
+  estimate = measure_burst(0, grid, burst, follow_drift)
   expect (estimate.data_ratio_db is none) == (estimate.gain() == 0.0)
   if estimate.data_ratio_db is some(found) {
     expected = plain.data_ratio_db(grid, estimate.response, burst, estimate.drift else 0.0)
@@ -60,7 +60,7 @@ test "the largest sample on the faintest channel has a finite data ratio" {
   var rng = random.new(1)
   var burst = random_burst(:qam4096, 1, Channel { gain: 1.4e-45 }, edit rng)
   burst[35] = Sample { re: F32.max_value(), im: -F32.max_value() }
-  expect measure_all(0, :qam4096, burst).data_ratio_db is some(found)
+  expect measure_burst(0, :qam4096, burst).data_ratio_db is some(found)
     and found.is_near(-1655.7, 0.1)
 }
 
@@ -79,6 +79,6 @@ test "every block of a long burst counts, and only its data points" {
 
 test "a channel that's off or silent has no data ratio" {
   var rng = random.new(1)
-  expect measure_all(0, :off, random_burst(:qam4, 1, Channel {}, edit rng)).data_ratio_db is none
-  expect measure_all(0, each(data_grids), List.filled(36, zero)).data_ratio_db is none
+  expect measure_burst(0, :off, random_burst(:qam4, 1, Channel {}, edit rng)).data_ratio_db is none
+  expect measure_burst(0, each(data_grids), List.filled(36, zero)).data_ratio_db is none
 }

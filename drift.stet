@@ -92,7 +92,7 @@ simd fn turn_to_end(channel: Size, burst: [Sample], drift: F64) -> F64 {
   (6.0 * count * moment.turned_back(total).im).atan2(spread)
 }
 
-// Returns the first sample's response and the noise, as `estimate.measure` would for the burst with
+// Returns the first sample's response and the noise, as `fit_steady` would for the burst with
 // this drift undone.
 pub simd fn response_and_noise(channel: Size, burst: [Sample], drift: F64) -> (Sample, F64) {
   blocks = burst.size / block_size

@@ -1,53 +1,3 @@
-import random
-import ./helpers { sounding, zero }
-import ./plain
-import ./simulator { Channel }
-import ./test_points { Pattern }
-import ./test/support/signals { any_drift }
-
-test "a measurement, worked by hand" {
-  // The test points say that the response is 3i, 1i, 1 + 2i and -1 + 2i. They're sent as i, -i, 1
-  // and 1.
-  var burst = List.filled(36, Sample { re: 99.0, im: 99.0 })
-  for at, (re, im) in [(-3.0, 0.0), (1.0, 0.0), (1.0, 2.0), (-1.0, 2.0)] {
-    burst[at] = Sample { re: F32(re), im: F32(im) }
-  }
-
-  estimate = measure(0, burst)
-  expect estimate.response == Sample { re: 0.0, im: 2.0 } and estimate.gain() == 2.0
-  expect estimate.noise == 4.0 / 3.0 and estimate.test_points == 4
-}
-
-test "without noise, the gain and rotation are found, and the ratio stops at 60 dB" {
-  channel = Channel { gain: each(1e-30, 0.02, 1.0, 3e38), rotation: each(-3.1, 0.0, 0.7, 2.0) }
-  var rng = random.new(1)
-  estimate = measure(0, sounding(channel, each(1, 7), edit rng))
-  expect (estimate.gain() / channel.gain).is_near(1.0, 2e-7)
-  expect estimate.rotation().is_near(channel.rotation, 2e-7)
-  expect estimate.snr_db().is_near(60.0, 1e-9)
-}
-
-test "a long burst gives the ratio of signal to noise within half a decibel" {
-  snr_db = each(-3.0, 10.0, 30.0, 55.0)
-  var rng = random.new(2)
-  estimate = measure(0, sounding(Channel.with_snr(snr_db, 0.1, 1.0), 500, edit rng))
-  expect estimate.snr_db().is_near(snr_db, 0.5)
-}
-
-test "the noise is right on average, even from a single block" {
-  var rng = random.new(3), total = 0.0
-  for _ in 0..2000 {
-    total += measure(0, sounding(Channel { noise: 0.01 }, 1, edit rng)).noise
-  }
-
-  expect (total / 2000.0).is_near(0.01, 0.0005)
-}
-
-test "silence has no signal" {
-  estimate = measure(0, List.filled(72, zero))
-  expect estimate.gain() == 0.0 and estimate.snr_db() == -F64.infinity()
-}
-
 test "a signal under -60 dB counts as none" {
   expect Estimate.of(Sample { re: 1.0, im: 0.0 }, 0.9e6, 4).gain() == 1.0
   expect Estimate.of(Sample { re: 1.0, im: 0.0 }, 1.1e6, 4).gain() == 0.0
@@ -68,49 +18,6 @@ test "more test points earn a smaller discount" {
 test "the assured ratio is below the measured one" (level: u8, blocks: u32) {
   estimate = estimate_at(F64(level) / 2.0 - 59.0, 4 * (Int(blocks) + 1))
   expect estimate.assured_snr_db() < estimate.snr_db()
-}
-
-test "following measures what's left when the measured drift is undone" (seed: u32) {
-  var rng = random.new(seed)
-  (gain, drift) = (10.0.pow(60.0 * rng.float() - 30.0), any_drift(edit rng))
-  channel = Channel.with_snr(60.0 * rng.float() - 10.0, gain, 7.0 * rng.float(), drift)
-  number = rng.below(9)
-  burst = sounding(channel, 2 + rng.below(40), edit rng, number)
-
-  found = measure_following(number, burst)
-  expected = measure(number, plain.without_drift(burst, found.drift else panic("it has no drift")))
-  expect F64(found.response.re).is_near(F64(expected.response.re), 1e-6 * gain)
-  expect F64(found.response.im).is_near(F64(expected.response.im), 1e-6 * gain)
-  expect (found.noise / expected.noise).is_near(1.0, 1e-4)
-  expect found.test_points == expected.test_points
-  expect found.assured_snr_db() < expected.assured_snr_db()
-    or found.assured_snr_db() == -F64.infinity()
-}
-
-test "silence has no drift to read, and nor has a burst of one block" {
-  silence = measure_following(0, List.filled(each(72, 720), zero))
-  expect silence.gain() == 0.0 and silence.drift is none
-
-  var rng = random.new(1)
-  burst = sounding(Channel.with_snr(30.0, drift: 0.01), 1, edit rng)
-  expect measure_following(0, burst) == measure(0, burst) and measure(0, burst).drift is none
-}
-
-test "a response that's too large for an F32 once the drift is undone stays finite" {
-  most = F32.max_value()
-  var burst = List.filled(72, zero)
-  for block, (re, im) in [(most, F32(0)), (most, most)] {
-    for k, sent in Pattern.of(0, block).points() {
-      burst[36 * block + k] = Sample {
-        re: re * sent.re - im * sent.im,
-        im: re * sent.im + im * sent.re,
-      }
-    }
-  }
-
-  estimate = measure_following(0, burst)
-  expect estimate.response.re == most
-  expect estimate.gain().is_finite() and estimate.noise.is_finite()
 }
 
 fn followed_at(snr_db: F64, test_points: Size) -> Estimate {

@@ -4,12 +4,13 @@
 import parallel
 import ./burst { BadBurst, Burst, all_usable, is_first_unusable }
 import ./discount { Discount }
-import ./estimate { Estimate, measure_all }
+import ./estimate { Estimate }
 import ./filler { padded }
 import ./grid { Grid, Sample }
 import ./layout { block_size, bytes_per_block }
 import ./loading { Margin, Slack, default_margin_db, default_slack_db }
 import ./mapping { carries, map_bits }
+import ./measuring { measure_burst }
 import ./scoring { in_range, is_scored }
 
 // What both ends of a link have to agree on: each channel's grid, and how many blocks make a burst.
@@ -451,7 +452,7 @@ pub spec fn Plan.has_measured(
       spec burst = samples.chunk(channel, 36 * @blocks)
       identical(
         estimates[channel - first],
-        measure_all(channel, @grids[channel], burst, follow_drift),
+        measure_burst(channel, @grids[channel], burst, follow_drift),
       )
     }
 }
@@ -470,6 +471,11 @@ pub spec fn Plan.has_scored(
     spec from = 8 * (@bytes_before(channel) - @bytes_before(first))
     spec to = 8 * (@bytes_before(channel + 1) - @bytes_before(first))
     0 <= from <= to <= scores.size
-      and is_scored(grid, measure_all(channel, grid, burst, follow_drift), burst, scores[from..to])
+      and is_scored(
+        grid,
+        measure_burst(channel, grid, burst, follow_drift),
+        burst,
+        scores[from..to],
+      )
   }
 }

@@ -2,11 +2,11 @@
 // for a channel's test points, so the tests put it where it looks most like them.
 
 import random
-import ./estimate { measure_all }
 import ./grid { Grid, Sample }
 import ./helpers { data_grids, random_burst }
 import ./layout { bytes_per_block }
 import ./loading { recommend }
+import ./measuring { measure_burst, measure_test_points }
 import ./simulator { Channel }
 import ./test/support/signals {
   any_drift, at_worst_spacing, late, mirrored, mixed, spacings_for, tone, worst_angle,
@@ -22,7 +22,7 @@ pub fn just_too_loud(grid: Grid, margin_db: F64 = 3.0) -> F64 {
 // Whether or not the receiver follows drift, the sounding gets a sparser grid than this.
 pub fn expect_under(grid: Grid, number: Size, burst: [Sample]) {
   for follow_drift in [false, true] {
-    expect recommend(measure_all(number, :off, burst, follow_drift)).bits_per_axis
+    expect recommend(measure_test_points(number, burst, follow_drift)).bits_per_axis
       < grid.bits_per_axis
   }
 }
@@ -51,7 +51,7 @@ pub fn expect_seen(own: Sender, unwanted: [Sample], edit rng: random.Rng) {
   var heard = mixed(own.burst, unwanted, size, worst_angle(own.burst, unwanted))
   Channel { gain: 0.3, rotation: 7.0 * rng.float(), drift }.carry(edit heard, edit rng)
 
-  advised = recommend(measure_all(own.number, own.grid, heard, follow_drift), margin_db)
+  advised = recommend(measure_burst(own.number, own.grid, heard, follow_drift), margin_db)
   expect advised.bits_per_axis < too_dense.bits_per_axis
 }
 

@@ -1,6 +1,6 @@
 import random
-import ./estimate { measure }
 import ./helpers { data_grids, sounding, zero }
+import ./measuring { measure_test_points }
 import ./plain
 import ./simulator { Channel }
 
@@ -49,7 +49,7 @@ test "a channel just below a grid's margin doesn't get it by luck" {
   channel = Channel.with_snr(grid.needed_snr_db + 3.0 - 0.01, 0.2, 1.0)
   var rng = random.new(blocks + 100 * grid.bits_per_axis), lucky = 0
   for _ in 0..200 {
-    estimate = measure(0, sounding(channel, blocks, edit rng))
+    estimate = measure_test_points(0, sounding(channel, blocks, edit rng))
     expect recommend(estimate).bits_per_axis < grid.bits_per_axis
     lucky += Int(densest_grid(estimate.snr_db()) == grid)
   }
@@ -63,17 +63,17 @@ test "a channel 3 dB above a grid's margin gets it" {
   channel = Channel.with_snr(grid.needed_snr_db + 3.0 + 3.0, 0.2, 1.0)
   var rng = random.new(grid.bits_per_axis)
   for _ in 0..20 {
-    expect recommend(measure(0, sounding(channel, 64, edit rng))) == grid
+    expect recommend(measure_test_points(0, sounding(channel, 64, edit rng))) == grid
   }
 }
 
 test "silence, and noise alone, are turned off at any margin" {
   margin_db = each(-100.0, 3.0)
-  expect recommend(measure(0, List.filled(36, zero)), margin_db) == :off
+  expect recommend(measure_test_points(0, List.filled(36, zero)), margin_db) == :off
 
   var rng = random.new(1)
   for blocks in 1..50 {
     burst = sounding(Channel { gain: 0.0, noise: 1.0 }, blocks, edit rng)
-    expect recommend(measure(0, burst), margin_db) == :off
+    expect recommend(measure_test_points(0, burst), margin_db) == :off
   }
 }

@@ -4,12 +4,13 @@
 part proofs/leaks, proofs/round_trip
 
 import ./deciding { are_signs_of, decide }
-import ./estimate { Estimate, measure_all, power_is_near }
+import ./estimate { Estimate }
 import ./filler { padded }
 import ./frame { Plan, Reception }
 import ./grid { Grid, Sample, label_has_one, position_of }
 import ./layout { coordinate, is_one }
 import ./mapping { block_carries, carries, has_test_points, is_labeled, on_air }
+import ./measuring { measure_burst, power_is_near }
 import ./nearest {
   has_plain_scores, in_grid_units, is_covered, is_nearest_with, is_plain_score, is_within_a_step,
   sharpness_of, squares_apart,
@@ -74,11 +75,11 @@ pub proof fn burst_comes_back(
 ) {
   require is_noiseless(sent, heard),
     carries(channel, on, sent, bytes),
-    is_scored(on, measure_all(channel, on, heard), heard, scores)
+    is_scored(on, measure_burst(channel, on, heard), heard, scores)
   claim scores.size == 8 * bytes.size
     and every at in 0..scores.size { (scores[at] < 0) == is_one(bytes, at) }
 
-  spec measured = measure_all(channel, on, heard)
+  spec measured = measure_burst(channel, on, heard)
 
   // The test points agree, so the measurement finds the channel.
   prove test_points_agree(channel, heard)

@@ -25,7 +25,7 @@ spec fn is_all_covered(measured: Estimate, heard: [Sample]) -> Bool {
 // Returns a burst that has arrived with a ratio of signal to noise from 0 dB to 70 dB.
 fn noisy_link(on: Grid, seed: u32) -> List<Sample> {
   require on is not :off
-  tested claim is_all_covered(measure_all(0, on, result), result)
+  tested claim is_all_covered(measure_burst(0, on, result), result)
 
   var rng = random.new(seed)
   gain = 10.0.pow(16.0 * rng.float() - 8.0)

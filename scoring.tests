@@ -1,8 +1,8 @@
 import math { pi }
 import random
 import ./deciding { decide }
-import ./estimate { measure_all }
 import ./helpers { any_channel, burst_of, data_grids, random_burst, zero }
+import ./measuring { measure_burst }
 import ./plain
 import ./simulator { Channel }
 import ./untuned
@@ -59,7 +59,7 @@ test "without noise, every point of every grid comes back, with full confidence"
   channel = Channel { gain: each(1e-35, 1.0, 1e38), rotation: each(0.0, 2.5), drift }
   channel.carry(edit burst, edit rng)
 
-  scores = scores_of(grid, measure_all(0, grid, burst, follow_drift), burst)
+  scores = scores_of(grid, measure_burst(0, grid, burst, follow_drift), burst)
   expect decide(scores) == bytes
   expect scores.all(score => score == 127 or score == -127)
 }
@@ -70,7 +70,7 @@ test "noisy scores are within a step of the plain version's" (seed: u32) {
   clean = any_channel(-42.0, 75.0, follow_drift, edit rng)
   channel = Channel { ..clean, noise: clean.gain.powi(2) / 10.0.pow(7.0 * rng.float() - 0.5) }
   burst = random_burst(grid, 2, channel, edit rng)
-  expect worst_difference(grid, measure_all(0, grid, burst, follow_drift), burst) <= 1
+  expect worst_difference(grid, measure_burst(0, grid, burst, follow_drift), burst) <= 1
 }
 
 // Rounding matters most where the noise is least, and the sample so near a boundary that its score
@@ -107,7 +107,7 @@ test "when following, scores beside a boundary are within a step of the plain ve
   var rng = random.new(seed)
   var burst = beside_boundaries(grid, 1e6, 10.0, edit rng)
   any_channel(-30.0, 60.0, drifts: true, edit rng).carry(edit burst, edit rng)
-  expect worst_difference(grid, measure_all(0, grid, burst, follow_drift: true), burst) <= 1
+  expect worst_difference(grid, measure_burst(0, grid, burst, follow_drift: true), burst) <= 1
 }
 
 // A data point has the highest scores, with the signs of the corner that lies toward this angle.
@@ -237,6 +237,6 @@ test "when following, the largest samples get the signs of their corners" (seed:
   toward = 1.0.atan() - channel.rotation - F64(at) * channel.drift
   if min(toward.cos().abs(), toward.sin().abs()) < 0.01 { return }
 
-  scores = scores_of(grid, measure_all(0, grid, burst, follow_drift: true), burst)
+  scores = scores_of(grid, measure_burst(0, grid, burst, follow_drift: true), burst)
   expect_corner(grid, scores, point, toward)
 }

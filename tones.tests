@@ -2,11 +2,11 @@
 
 import math { tau }
 import random
-import ./estimate { measure }
 import ./frame { Plan }
 import ./grid { Grid, Sample }
 import ./helpers { sounding }
 import ./interference { expect_under, just_too_loud }
+import ./measuring { measure_test_points }
 import ./simulator { Channel }
 import ./test/support/signals { mixed, tone }
 
@@ -14,7 +14,7 @@ test "a steady tone isn't mistaken for the signal, however short the burst" {
   blocks = each(1, 2, 3, 4, 5, 6, 7, 16)
   for step in 0..200 {
     burst = tone(36 * blocks, F64(step) * 0.0314 / tau)
-    for number in 0..4 { expect measure(number, burst).snr_db() < 0.0 }
+    for number in 0..4 { expect measure_test_points(number, burst).snr_db() < 0.0 }
   }
 }
 

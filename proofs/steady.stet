@@ -1,6 +1,6 @@
-// Why `measure` finds the response of a channel that has no noise.
+// Why `fit_steady` finds the response of a channel that has no noise.
 
-part of estimate
+part of measuring
 
 spec fn total_of(row: Responses, axis: Int) -> F64 {
   require 0 <= axis <= 1
@@ -228,5 +228,5 @@ proof fn ratio_is_high(power: F64, noise: F64, size: F64) {
     0.0 <= noise <= 2e-6 * size * size
   claim power > 0.0
     and not (power < noise * 1e-6)
-    and power / max(noise, max(power / 1e6, least_noise)) >= 1e4
+    and power / max(noise, max(power / 1e6, 8e-90)) >= 1e4
 }
