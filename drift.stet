@@ -1,12 +1,13 @@
-// Finds a channel's drift from a burst's test points, and measures them with it undone.
+// Finds a channel's drift from a burst's test points.
 //
-// It goes by how each block's sum of test points turns from block to block, and never by how they
-// turn within a block. At the true drift, a nearby channel's leak adds nothing to those sums.
+// It goes by how each block's sum of test points turns from block to block, since at the true drift
+// a nearby channel's leak adds nothing to those sums. How the points turn within a block is used
+// only in `turn_to_end`, to size each correction.
 
 import ./complex { Complex }
 import ./grid { Sample }
 import ./layout { block_size, test_points_per_block }
-import ./responses { Responses, responses, part_count }
+import ./responses { Responses, added, part_count, responses, total_in_pairs, zeros }
 
 // Drifts of up to 0.04 radians a sample have to be followed, and this leaves room for noise in
 // measuring them. It can't be much more, since a drift of 0.12 looks like one of -0.0545.
@@ -50,15 +51,14 @@ simd fn turn_between_groups(channel: Size, burst: [Sample], drift: F64, span: Si
   proved require span >= 1
 
   var turns = TestTurns.new(drift)
-  var group: Responses = [0.0; part_count], total = Complex {}, before = Complex {}, left = span
+  var group = zeros, total = Complex {}, before = Complex {}, left = span
   for block in 0..burst.size / block_size {
-    row = turns.undo_next(channel, burst, block)
-    for k in 0..part_count { group[k] += row[k] }
+    group = added(group, turns.undo_next(channel, burst, block))
     left -= 1
     if left == 0 {
-      sum = sum_of(group)
+      sum = total_in_pairs(group)
       total = total.plus(sum.turned_back(before))
-      (before, group, left) = (sum, [0.0; part_count], span)
+      (before, group, left) = (sum, zeros, span)
     }
   }
 
@@ -71,61 +71,30 @@ simd fn turn_to_end(channel: Size, burst: [Sample], drift: F64) -> F64 {
   blocks = burst.size / block_size
   count = F64(blocks)
   var turns = TestTurns.new(drift)
-  var sums: Responses = [0.0; part_count]
-  var moments: Responses = [0.0; part_count]
+  var sums = zeros
+  var moments = zeros
   for block in 0..blocks {
-    row = turns.undo_next(channel, burst, block)
+    heard = turns.undo_next(channel, burst, block)
     from_middle = F64(block) - (count - 1.0) / 2.0
-    for k in 0..part_count { sums[k] += row[k] }
-    for k in 0..part_count { moments[k] = row[k].mul_add(from_middle, moments[k]) }
+    sums = added(sums, heard)
+    for k in 0..part_count { moments[k] = heard[k].mul_add(from_middle, moments[k]) }
   }
 
-  (total, moment) = (sum_of(sums), sum_of(moments))
+  (total, moment) = (total_in_pairs(sums), total_in_pairs(moments))
 
   // A wrong drift also turns the points within a block, which lets some of a leak into its sum.
   // Allowing for that has the search settle where none gets in.
-  var within: Responses = [0.0; part_count]
+  var within = zeros
   for k in 0..part_count { within[k] = moments[k] * F64(k / 2) / F64(block_size) }
-  spread = (count * count - 1.0) * total.power() + 12.0 * sum_of(within).turned_back(total).re
+  spread =
+    (count * count - 1.0) * total.power() + 12.0 * total_in_pairs(within).turned_back(total).re
 
   // For a small turn this is just their ratio, but it stays small when the total is near 0.
   (6.0 * count * moment.turned_back(total).im).atan2(spread)
 }
 
-// Returns the first sample's response and the noise, as `fit_steady` would for the burst with
-// this drift undone.
-pub simd fn response_and_noise(channel: Size, burst: [Sample], drift: F64) -> (Sample, F64) {
-  blocks = burst.size / block_size
-  count = F64(blocks * test_points_per_block)
-  start = TestTurns.new(drift)
-
-  var turns = copy start, sums: Responses = [0.0; part_count]
-  for block in 0..blocks {
-    row = turns.undo_next(channel, burst, block)
-    for k in 0..part_count { sums[k] += row[k] }
-  }
-
-  response = sum_of(sums).scaled(1.0 / count).nearest_sample()
-  var mean: Responses = [0.0; part_count], scatter: Responses = [0.0; part_count]
-  for k in 0..part_count {
-    mean[k] = F64(if k % 2 == 0 { response.re } else { response.im })
-  }
-
-  turns = copy start
-  for block in 0..blocks {
-    row = turns.undo_next(channel, burst, block)
-    for k in 0..part_count { scatter[k] += (row[k] - mean[k]) * (row[k] - mean[k]) }
-  }
-
-  (response, scatter.sum() / (count - 1.0))
-}
-
-inline fn sum_of(row: Responses) -> Complex {
-  Complex { re: (row[0] + row[4]) + (row[2] + row[6]), im: (row[1] + row[5]) + (row[3] + row[7]) }
-}
-
 // How far a drift has turned a block's test points. It starts at a burst's first block.
-type TestTurns {
+pub type TestTurns {
   // To undo it, add each part times its cosine to the point's other part times its sine. The sines
   // for the `im` parts are negated.
   cosines: Responses,
@@ -136,12 +105,9 @@ type TestTurns {
   step_sines: Responses,
 }
 
-inline fn TestTurns.new(drift: F64) -> TestTurns {
+pub inline fn TestTurns.new(drift: F64) -> TestTurns {
   (per_sample, per_block) = (Complex.turn(drift), Complex.turn(F64(block_size) * drift))
-  var cosines: Responses = [0.0; part_count]
-  var sines: Responses = [0.0; part_count]
-  var step_sines: Responses = [0.0; part_count]
-  var turn = Complex { re: 1.0 }
+  var cosines = zeros, sines = zeros, step_sines = zeros, turn = Complex { re: 1.0 }
   for k in 0..test_points_per_block {
     (cosines[2 * k], cosines[2 * k + 1]) = (turn.re, turn.re)
     (sines[2 * k], sines[2 * k + 1]) = (turn.im, -turn.im)
@@ -154,13 +120,18 @@ inline fn TestTurns.new(drift: F64) -> TestTurns {
 
 // Returns what each of the block's test points says that the first sample's response is, and moves
 // on to the next block.
-inline fn TestTurns.undo_next(edit self, channel: Size, burst: [Sample], block: Size) -> Responses {
+pub inline fn TestTurns.undo_next(
+  edit self,
+  channel: Size,
+  burst: [Sample],
+  block: Size,
+) -> Responses {
   proved require (block + 1) * block_size <= burst.size
 
-  row = responses(channel, burst, block)
-  var undone: Responses = [0.0; part_count]
+  heard = responses(channel, burst, block)
+  var undone = zeros
   for k in 0..part_count {
-    undone[k] = row[k].mul_add(@cosines[k], row[k ^ 1] * @sines[k])
+    undone[k] = heard[k].mul_add(@cosines[k], heard[k ^ 1] * @sines[k])
   }
 
   for k in 0..part_count {

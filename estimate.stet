@@ -14,7 +14,7 @@ const max_data_ratio_db = 60.0
 // The smallest F32s are 1.4e-45 apart. Rounding a sample and the response to them can move a point
 // by nearly twice that, and the test points can't show it, since they all round alike. So the noise
 // is never taken to be less than the square of that distance.
-const least_noise = 8e-90
+internal const least_noise = 8e-90
 
 // That rounding can also pass for a drift, which then moves a point nearly three times as far.
 const least_noise_with_drift = 8.0 * least_noise

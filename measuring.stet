@@ -3,8 +3,8 @@
 part proofs/steady
 
 import ./data_ratio { data_ratio, drifting_data_ratio }
-import ./drift { find_drift, response_and_noise }
-import ./estimate { Estimate }
+import ./drift { TestTurns, find_drift }
+import ./estimate { Estimate, least_noise }
 import ./grid { Grid, Sample }
 import ./layout { block_size, test_points_per_block }
 import ./noiseless {
@@ -12,7 +12,8 @@ import ./noiseless {
   test_points_agree,
 }
 import ./responses {
-  Responses, response_is_steady, response_part, responses, part_count, zero_responses,
+  Responses, added, by_point, response_is_steady, response_part, responses, squared_errors,
+  total_in_order, total_in_pairs, zero_responses, zeros,
 }
 
 // Measures the test points, and then the data ratio of a burst that was sent on this grid.
@@ -47,12 +48,8 @@ pub fn measure_test_points(channel: Size, burst: [Sample], follow_drift: Bool = 
   claim (result.drift is none) == (not follow_drift or burst.size < 72 or result.is_silent())
   claim if not follow_drift or burst.size < 72 { identical(result, fit_steady(channel, burst)) }
 
-  blocks = burst.size / block_size
-  if not follow_drift or blocks == 1 { return fit_steady(channel, burst) }
-
-  drift = find_drift(channel, burst)
-  (response, noise) = response_and_noise(channel, burst, drift)
-  Estimate.of(response, noise, blocks * test_points_per_block).with_drift(drift)
+  if not follow_drift or burst.size < 2 * block_size { return fit_steady(channel, burst) }
+  fit_drifting(channel, burst, find_drift(channel, burst))
 }
 
 // The response is the mean of what the test points say it is, and the noise is how far they scatter
@@ -71,104 +68,50 @@ simd fn fit_steady(channel: Size, burst: [Sample]) -> Estimate {
   blocks = burst.size / block_size
   count = blocks * test_points_per_block
 
-  var sums: Responses = [0.0; part_count]
+  var sums = zeros
   for block in 0..blocks {
-    invariant if is_all_zero(burst) {
-      every sum in sums { sum == 0.0 }
-    }
+    invariant are_sums_of(sums, block, channel, burst)
 
-    invariant if test_points_agree(channel, burst) {
-      every k in 0..8 {
-        is_sum_of(
-          sums[k],
-          block,
-          first_part(channel, burst, k),
-          size_of(first_response(channel, burst)),
-        )
-      }
-    }
-
-    row = responses(channel, burst, block)
-    prove every k in 0..8 {
-      if test_points_agree(channel, burst) {
-        is_sum_of(
-          sums[k] + row[k],
-          block + 1,
-          first_part(channel, burst, k),
-          size_of(first_response(channel, burst)),
-        )
-      }
-    } by {
-      adds_a_response(channel, burst, block, k, sums[k])
-    }
-
-    prove every k in 0..8 {
-      if is_all_zero(burst) { row[k] == 0.0 }
-    } by {
-      zero_responses(channel, burst, block, k)
-    }
-
-    for k in 0..part_count { sums[k] += row[k] }
+    proof sums_grow(channel, burst, block, sums)
+    sums = added(sums, responses(channel, burst, block))
   }
 
-  response = Sample { re: F32(total(sums, 0) / F64(count)), im: F32(total(sums, 1) / F64(count)) }
+  total = total_in_order(sums)
+  response = Sample { re: F32(total.re / F64(count)), im: F32(total.im / F64(count)) }
   proof response_is_near(channel, burst, sums, blocks)
 
-  var mean: Responses = [0.0; part_count], scatter: Responses = [0.0; part_count]
-  for k in 0..part_count {
-    mean[k] = F64(if k % 2 == 0 { response.re } else { response.im })
-  }
-
+  var scatter = zeros
   for block in 0..blocks {
-    invariant if test_points_agree(channel, burst) {
-      every k in 0..8 {
-        is_scatter_of(scatter[k], block, size_of(first_response(channel, burst)))
-      }
-    }
+    invariant is_little_scatter(scatter, block, channel, burst)
 
-    var squares = responses(channel, burst, block)
-    for k in 0..part_count { squares[k] = (squares[k] - mean[k]) * (squares[k] - mean[k]) }
-    prove every k in 0..8 {
-      if test_points_agree(channel, burst) {
-        is_small_square(squares[k], size_of(first_response(channel, burst)))
-      }
-    } by {
-      square_is_small(channel, burst, block, k, mean[k])
-    }
-
-    prove every k in 0..8 {
-      if test_points_agree(channel, burst) {
-        is_scatter_of(
-          scatter[k] + (squares[k] + squares[k ^ 1]),
-          block + 1,
-          size_of(first_response(channel, burst)),
-        )
-      }
-    } by {
-      adds_squares(
-        scatter[k],
-        squares[k],
-        squares[k ^ 1],
-        block,
-        size_of(first_response(channel, burst)),
-      )
-    }
-
-    for k in 0..part_count { scatter[k] += squares[k] + squares[k ^ 1] }
+    proof scatter_grows(channel, burst, block, response, scatter)
+    scatter = added(scatter, by_point(squared_errors(responses(channel, burst, block), response)))
   }
 
   proof noise_is_small(channel, burst, response, scatter, blocks)
 
   // Fitting the response absorbs one point's worth of the noise.
-  Estimate.of(response, total(scatter, 0) / F64(count - 1), count)
+  Estimate.of(response, total_in_order(scatter).re / F64(count - 1), count)
 }
 
-// Adds up a row's `re` parts if `axis` is 0, and its `im` parts if it's 1.
-inline fn total(row: Responses, axis: Int) -> F64 {
-  proved require 0 <= axis <= 1
-  claim identical(result, total_of(row, axis))
+// The same two passes, with a drift undone. This can't stand in for `fit_steady`, even with a drift
+// of 0: it adds up in another order and rounds its mean another way, so the last bits would change.
+simd fn fit_drifting(channel: Size, burst: [Sample], drift: F64) -> Estimate {
+  proved require burst.size >= 2 * block_size
 
-  var sum = 0.0
-  for point in 0..test_points_per_block { sum += row[2 * point + axis] }
-  sum
+  blocks = burst.size / block_size
+  count = blocks * test_points_per_block
+  start = TestTurns.new(drift)
+
+  var turns = copy start, sums = zeros
+  for block in 0..blocks { sums = added(sums, turns.undo_next(channel, burst, block)) }
+  response = total_in_pairs(sums).scaled(1.0 / F64(count)).nearest_sample()
+
+  turns = copy start
+  var scatter = zeros
+  for block in 0..blocks {
+    scatter = added(scatter, squared_errors(turns.undo_next(channel, burst, block), response))
+  }
+
+  Estimate.of(response, scatter.sum() / F64(count - 1), count).with_drift(drift)
 }

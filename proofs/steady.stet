@@ -2,12 +2,6 @@
 
 part of measuring
 
-spec fn total_of(row: Responses, axis: Int) -> F64 {
-  require 0 <= axis <= 1
-
-  0.0 + row[axis] + row[2 + axis] + row[4 + axis] + row[6 + axis]
-}
-
 spec fn is_sum_of(sum: F64, count: Int, part: F64, size: F64) -> Bool {
   0 <= count <= 1_000_000
     and 1e-8 <= size <= 1e8
@@ -20,6 +14,82 @@ spec fn is_small_square(square: F64, size: F64) -> Bool { 0.0 <= square <= 2e-7 
 
 spec fn is_scatter_of(scatter: F64, count: Int, size: F64) -> Bool {
   0 <= count <= 1_000_000 and 0.0 <= scatter <= F64(count) * (1e-6 * size * size)
+}
+
+// In these two, the first `done` blocks have been added up.
+spec fn are_sums_of(sums: Responses, done: Int, channel: Size, burst: [Sample]) -> Bool {
+  (not is_all_zero(burst) or every sum in sums { sum == 0.0 })
+    and (not test_points_agree(channel, burst) or every k in 0..8 {
+      is_sum_of(
+        sums[k],
+        done,
+        first_part(channel, burst, k),
+        size_of(first_response(channel, burst)),
+      )
+    })
+}
+
+spec fn is_little_scatter(scatter: Responses, done: Int, channel: Size, burst: [Sample]) -> Bool {
+  not test_points_agree(channel, burst) or every k in 0..8 {
+    is_scatter_of(scatter[k], done, size_of(first_response(channel, burst)))
+  }
+}
+
+proof fn sums_grow(channel: Size, burst: [Sample], block: Size, sums: Responses) {
+  require block < burst.size / 36, are_sums_of(sums, block, channel, burst)
+
+  spec heard = responses(channel, burst, block)
+  claim are_sums_of(added(sums, heard), block + 1, channel, burst)
+
+  spec size = size_of(first_response(channel, burst))
+  prove every k in 0..8 {
+    if test_points_agree(channel, burst) {
+      is_sum_of(sums[k] + heard[k], block + 1, first_part(channel, burst, k), size)
+    }
+  } by {
+    adds_a_response(channel, burst, block, k, sums[k])
+  }
+
+  prove every k in 0..8 {
+    if is_all_zero(burst) { heard[k] == 0.0 }
+  } by {
+    zero_responses(channel, burst, block, k)
+  }
+}
+
+proof fn scatter_grows(
+  channel: Size,
+  burst: [Sample],
+  block: Size,
+  response: Sample,
+  scatter: Responses,
+) {
+  require block < burst.size / 36, is_little_scatter(scatter, block, channel, burst)
+  require if test_points_agree(channel, burst) {
+    is_close(response, first_response(channel, burst))
+  }
+
+  spec squares = squared_errors(responses(channel, burst, block), response)
+  claim is_little_scatter(added(scatter, by_point(squares)), block + 1, channel, burst)
+
+  if test_points_agree(channel, burst) {
+    spec size = size_of(first_response(channel, burst))
+    prove every k in 0..8 { is_small_square(squares[k], size) } by {
+      square_is_small(
+        channel,
+        burst,
+        block,
+        k,
+        F64(if k % 2 == 0 { response.re } else { response.im }),
+      )
+    }
+
+    prove every k in 0..8 {
+      is_scatter_of(scatter[k] + (squares[k] + squares[k ^ 1]), block + 1, size)
+    } by {
+      adds_squares(scatter[k], squares[k], squares[k ^ 1], block, size)
+    }
+  }
 }
 
 proof fn adds_a_response(channel: Size, burst: [Sample], block: Int, k: Int, sum: F64) {
@@ -53,21 +123,12 @@ proof fn adds(sum: F64, x: F64, count: Int, part: F64, size: F64) {
 
 proof fn response_is_near(channel: Size, burst: [Sample], sums: Responses, blocks: Int) {
   require 1 <= blocks <= 1 << 48, burst.size > 0
-  require if test_points_agree(channel, burst) {
-    every k in 0..8 {
-      is_sum_of(
-        sums[k],
-        blocks,
-        first_part(channel, burst, k),
-        size_of(first_response(channel, burst)),
-      )
-    }
-  }
+  require are_sums_of(sums, blocks, channel, burst)
 
   spec count = F64(blocks * 4)
   claim if test_points_agree(channel, burst) {
     is_close(
-      Sample { re: F32(total_of(sums, 0) / count), im: F32(total_of(sums, 1) / count) },
+      Sample { re: F32(total_in_order(sums).re / count), im: F32(total_in_order(sums).im / count) },
       first_response(channel, burst),
     )
   }
@@ -167,13 +228,12 @@ proof fn noise_is_small(
   blocks: Int,
 ) {
   require 1 <= blocks <= 1 << 48, burst.size > 0
+  require is_little_scatter(scatter, blocks, channel, burst)
   require if test_points_agree(channel, burst) {
-    is_close(response, first_response(channel, burst)) and every k in 0..8 {
-      is_scatter_of(scatter[k], blocks, size_of(first_response(channel, burst)))
-    }
+    is_close(response, first_response(channel, burst))
   }
 
-  spec noise = total_of(scatter, 0) / F64(blocks * 4 - 1)
+  spec noise = total_in_order(scatter).re / F64(blocks * 4 - 1)
   claim if test_points_agree(channel, burst) {
     is_true_to(Estimate.of(response, noise, blocks * 4), first_response(channel, burst))
   }
@@ -228,5 +288,5 @@ proof fn ratio_is_high(power: F64, noise: F64, size: F64) {
     0.0 <= noise <= 2e-6 * size * size
   claim power > 0.0
     and not (power < noise * 1e-6)
-    and power / max(noise, max(power / 1e6, 8e-90)) >= 1e4
+    and power / max(noise, max(power / 1e6, least_noise)) >= 1e4
 }
