@@ -30,3 +30,9 @@ pub spec fn coordinate(block: [Sample], k: Int) -> F32 {
 
   if k < 32 { block[4 + k].re } else { block[4 + k - 32].im }
 }
+
+pub inline fn data_points(burst: [Sample], block: Size) -> [Sample] {
+  proved require (block + 1) * block_size <= burst.size
+
+  burst[block * block_size + test_points_per_block..(block + 1) * block_size]
+}

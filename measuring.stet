@@ -2,7 +2,7 @@
 
 part proofs/steady
 
-import ./data_ratio { data_ratio, drifting_data_ratio }
+import ./data_ratio { data_ratio }
 import ./drift { TestTurns, find_drift }
 import ./estimate { Estimate, least_noise }
 import ./grid { Grid, Sample }
@@ -32,13 +32,7 @@ pub fn measure_burst(
 
   estimate = measure_test_points(channel, burst, follow_drift)
   if grid is :off or estimate.response.power() == 0.0 { return estimate }
-  ratio = if estimate.drift is some(drift) {
-    drifting_data_ratio(grid, estimate.response, drift, burst)
-  } else {
-    data_ratio(grid, estimate.response, burst)
-  }
-
-  estimate.with_data_ratio(ratio)
+  estimate.with_data_ratio(data_ratio(grid, estimate.response, burst, estimate.drift))
 }
 
 // Measures all but the data ratio. To follow a drift, it finds that first, which takes two blocks.

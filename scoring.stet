@@ -8,9 +8,7 @@ part proofs/blocks, proofs/folding, proofs/geometry, proofs/odds, proofs/roundin
 
 import ./estimate { Estimate }
 import ./grid { Grid, Sample, label_has_one, position_of }
-import ./layout {
-  bits_per_block, block_size, coordinates, data_points_per_block, test_points_per_block,
-}
+import ./layout { bits_per_block, block_size, coordinates, data_points, data_points_per_block }
 import ./nearest {
   has_plain_drifting_scores, without_drift, has_plain_scores, in_grid_units, is_covered, is_nearer,
   is_nearest_with, is_plain_score, is_within_a_step, sharpness_of, squares_apart,
@@ -25,7 +23,7 @@ pub const max_score = 127
 pub const steps_per_nat = 4
 
 // Where a block's data points are, in grid units: all of their `re` parts, and then their `im`.
-type Row = [F32; coordinates]
+type Positions = [F32; coordinates]
 
 // On a channel that's any noisier, too few blocks are clear to be worth looking for. This is about
 // 5 dB above what a grid needs, and it only affects speed.
@@ -73,6 +71,12 @@ pub inline fn score_bits(grid: Grid, estimate: Estimate, burst: [Sample], edit s
   }
 }
 
+// Returns how many steps of a score it's worth if two squared distances, in grid units, differ by
+// 4. That's the unit in which `score_in_full` finds their difference.
+inline fn weight_of(grid: Grid, estimate: Estimate) -> F32 {
+  F32(4.0 * F64(steps_per_nat) * estimate.snr() / grid.mean_power())
+}
+
 // A bit's score is at least `weight` times the distance to the nearest boundary between points. So
 // on a channel that has its margin, most blocks have nothing but the highest scores. A rough
 // measure is enough to find those, and the rest are worked out in full.
@@ -83,7 +87,7 @@ simd fn score_steady(grid: Grid, estimate: Estimate, burst: [Sample], edit score
 
   bits = grid.bits_per_axis
   scale = grid.mean_power().sqrt() / estimate.response.power()
-  weight = F32(4.0 * F64(steps_per_nat) * estimate.snr() / grid.mean_power())
+  weight = weight_of(grid, estimate)
   ruler = Ruler.new(grid, estimate.response, scale, clearance: max_score / weight)
   step = bits_per_block(grid)
   for block in 0..burst.size / block_size {
@@ -98,19 +102,22 @@ simd fn score_steady(grid: Grid, estimate: Estimate, burst: [Sample], edit score
     }
 
     prefetch_ahead(burst, block)
-    points = burst[block * block_size + test_points_per_block..(block + 1) * block_size]
+    points = data_points(burst, block)
     edit words = scores[block * step..(block + 1) * step]
     if weight >= least_weight_for_ruler and ruler.labels_if_clear(points) is some(labels) {
       score_labels(labels, bits, edit words)
       proof shortcut_is_plain(grid, estimate, points, labels, words)
     } else {
-      row = equalize(points, estimate.response, scale)
-      score_row(row, bits, weight, edit words)
-      proof row_is_plain(grid, estimate, points, row, words)
+      positions = equalize(points, estimate.response, scale)
+      score_in_full(positions, bits, weight, edit words)
+      proof full_scores_are_plain(grid, estimate, points, positions, words)
     }
   }
 }
 
+// A drifting burst gets no shortcut. A Ruler is quick because it turns every sample by the same
+// F32s, and its slack is only proved for that. Here each sample has its own turn, which is worked
+// out in F64. That's about half of the work, and a rough measure would still have to do it.
 simd fn score_drifting(
   grid: Grid,
   estimate: Estimate,
@@ -122,7 +129,7 @@ simd fn score_drifting(
   proved require scores.size == burst.size / block_size * bits_per_block(grid)
   claim is_scored(grid, estimate, burst, scores)
 
-  weight = F32(4.0 * F64(steps_per_nat) * estimate.snr() / grid.mean_power())
+  weight = weight_of(grid, estimate)
   step = bits_per_block(grid)
   var tracker = Tracker.new(grid, estimate.response, drift)
   for block in 0..burst.size / block_size {
@@ -142,13 +149,13 @@ simd fn score_drifting(
     }
 
     prefetch_ahead(burst, block)
-    points = burst[block * block_size + test_points_per_block..(block + 1) * block_size]
+    points = data_points(burst, block)
     places = tracker.place_next(points)
-    var row: Row = [0.0; coordinates]
-    for k in 0..coordinates { row[k] = F32(places[k]) }
+    var positions: Positions = [0.0; coordinates]
+    for k in 0..coordinates { positions[k] = F32(places[k]) }
     edit words = scores[block * step..(block + 1) * step]
-    score_row(row, grid.bits_per_axis, weight, edit words)
-    proof drifting_row_is_plain(grid, estimate, drift, block, points, row, words)
+    score_in_full(positions, grid.bits_per_axis, weight, edit words)
+    proof drifting_scores_are_plain(grid, estimate, drift, block, points, positions, words)
   }
 }
 
@@ -183,50 +190,51 @@ inline fn score_labels(labels: [u8; coordinates], bits: Int, edit words: [i8]) {
 //
 // A product of two F32s is exact in F64. With F32 products, a sample that's far out along one axis
 // would spoil the scores of the other. For the same reason, `scale` has to be applied last.
-inline fn equalize(points: [Sample], response: Sample, scale: F64) -> Row {
+inline fn equalize(points: [Sample], response: Sample, scale: F64) -> Positions {
   require points.size == data_points_per_block
   claim is_equalized(points, response, scale, result)
 
   (along, across) = (F64(response.re), F64(response.im))
-  var row: Row = [0.0; coordinates]
+  var positions: Positions = [0.0; coordinates]
   for k in 0..data_points_per_block {
     (re, im) = (F64(points[k].re), F64(points[k].im))
-    row[k] = F32(re.mul_add(along, im * across) * scale)
-    row[data_points_per_block + k] = F32(im.mul_add(along, re * -across) * scale)
+    positions[k] = F32(re.mul_add(along, im * across) * scale)
+    positions[data_points_per_block + k] = F32(im.mul_add(along, re * -across) * scale)
   }
 
-  row
+  positions
 }
 
 // Scores a block without searching. An axis's coarsest bit is the sign. At a distance d from the
 // center, the nearest point on the same side is at some 2n + 1 and the nearest on the other is at
 // -1, so the squares differ by 4 (n + 1) (d - n). The 4 is part of `weight`. Folding the axis in
 // half then leaves one with half as many points, whose sign is the next bit.
-inline fn score_row(positions: Row, bits: Int, weight: F32, edit words: [i8]) {
+inline fn score_in_full(positions: Positions, bits: Int, weight: F32, edit words: [i8]) {
   proved require 1 <= bits <= 6, words.size == 64 * bits
-  claim in_range(words) and is_row_scored(positions, bits, bits, weight, words)
+  claim in_range(words) and are_scored_in_full(positions, bits, bits, weight, words)
 
-  var row = positions, crease = F32(1 << (bits - 1))
+  var folds = positions, crease = F32(1 << (bits - 1))
   for depth in 0..bits {
-    invariant in_range(words[..64 * depth]) and is_row_scored(positions, bits, depth, weight, words)
+    invariant in_range(words[..64 * depth])
+      and are_scored_in_full(positions, bits, depth, weight, words)
     invariant depth == bits or identical(crease, crease_at(bits, depth))
     invariant depth == bits
-      or every k in 0..64 { identical(row[k], folded(positions[k], bits, depth)) }
+      or every k in 0..64 { identical(folds[k], folded(positions[k], bits, depth)) }
 
     edit out = words[depth * coordinates..(depth + 1) * coordinates]
 
     // n is 0 if there's one point left on each side. Otherwise it's 0 until d is 2, and from there
     // on it makes no difference if d alone would get the highest score.
     if depth == bits - 1 or 2.0 * weight >= max_score {
-      for k in 0..coordinates { out[k] = to_score(row[k] * weight) }
+      for k in 0..coordinates { out[k] = to_score(folds[k] * weight) }
     } else {
       outermost = crease - 1.0
       for k in 0..coordinates {
-        distance = row[k].abs()
+        distance = folds[k].abs()
         cell = (distance * 0.5).floor()
         n = if cell < outermost { cell } else { outermost }
         odds = (n + 1.0) * (distance - n)
-        out[k] = to_score((if row[k] < 0.0 { -odds } else { odds }) * weight)
+        out[k] = to_score((if folds[k] < 0.0 { -odds } else { odds }) * weight)
       }
     }
 
@@ -234,7 +242,7 @@ inline fn score_row(positions: Row, bits: Int, weight: F32, edit words: [i8]) {
       if depth + 1 < bits { halves(bits - 2 - depth) }
     }
 
-    for k in 0..coordinates { row[k] = crease - row[k].abs() }
+    for k in 0..coordinates { folds[k] = crease - folds[k].abs() }
     crease *= 0.5
   }
 }

@@ -10,17 +10,24 @@ spec fn weight_for(grid: Grid, estimate: Estimate) -> F32 {
   F32(4.0 * F64(steps_per_nat) * estimate.snr() / grid.mean_power())
 }
 
-spec fn is_equalized(points: [Sample], response: Sample, scale: F64, row: Row) -> Bool {
+spec fn is_equalized(points: [Sample], response: Sample, scale: F64, positions: Positions) -> Bool {
   points.size == 32 and every k in 0..64 {
-    identical(row[k], F32(exact_place(points[k % 32], response, scale, k < 32)))
+    identical(positions[k], F32(exact_place(points[k % 32], response, scale, k < 32)))
   }
 }
 
 // In these two, the words for the first `done` depths have been written.
-spec fn is_row_scored(row: Row, bits: Int, done: Int, weight: F32, words: [i8]) -> Bool {
+spec fn are_scored_in_full(
+  positions: Positions,
+  bits: Int,
+  done: Int,
+  weight: F32,
+  words: [i8],
+) -> Bool {
   done <= bits <= 6 and words.size == 64 * bits and every depth in 0..done {
     every k in 0..64 {
-      words[64 * depth + k] == rounded(row_steps(folded(row[k], bits, depth), bits, depth, weight))
+      words[64 * depth + k]
+        == rounded(full_steps(folded(positions[k], bits, depth), bits, depth, weight))
     }
   }
 }
@@ -33,14 +40,20 @@ spec fn are_labels_scored(labels: [u8; coordinates], bits: Int, done: Int, words
   }
 }
 
-proof fn row_is_plain(grid: Grid, estimate: Estimate, points: [Sample], row: Row, words: [i8]) {
+proof fn full_scores_are_plain(
+  grid: Grid,
+  estimate: Estimate,
+  points: [Sample],
+  positions: Positions,
+  words: [i8],
+) {
   spec bits = grid.bits_per_axis
   spec scale = scale_for(grid, estimate)
   spec weight = weight_for(grid, estimate)
 
   require grid is not :off,
-    is_equalized(points, estimate.response, scale, row),
-    is_row_scored(row, bits, bits, weight, words)
+    is_equalized(points, estimate.response, scale, positions),
+    are_scored_in_full(positions, bits, bits, weight, words)
 
   claim has_plain_scores(grid, estimate, points, words)
 
@@ -69,21 +82,23 @@ proof fn row_is_plain(grid: Grid, estimate: Estimate, points: [Sample], row: Row
   }
 }
 
-proof fn drifting_row_is_plain(
+proof fn drifting_scores_are_plain(
   grid: Grid,
   estimate: Estimate,
   drift: F64,
   block: Int,
   points: [Sample],
-  row: Row,
+  positions: Positions,
   words: [i8],
 ) {
   spec bits = grid.bits_per_axis
   spec weight = weight_for(grid, estimate)
 
-  require grid is not :off, points.size == 32, is_row_scored(row, bits, bits, weight, words)
+  require grid is not :off,
+    points.size == 32,
+    are_scored_in_full(positions, bits, bits, weight, words)
   require every k in 0..64 {
-    identical(row[k], F32(without_drift(grid, estimate.response, drift, block, points, k)))
+    identical(positions[k], F32(without_drift(grid, estimate.response, drift, block, points, k)))
   }
 
   claim has_plain_drifting_scores(grid, estimate, drift, block, points, words)

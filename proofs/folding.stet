@@ -1,5 +1,5 @@
-// Folding an axis in F32, as `score_row` does, stays close to the exact offset from the boundary.
-// Each fold rounds once, by at most 6e-8 of its result.
+// Folding an axis in F32, as `score_in_full` does, stays close to the exact offset from the
+// boundary. Each fold rounds once, by at most 6e-8 of its result.
 
 part of scoring
 
@@ -9,7 +9,7 @@ spec fn crease_at(bits: Int, depth: Int) -> F32 {
   F32(1 << (bits - 1 - depth))
 }
 
-// What `score_row` has in a lane of `row` at this depth.
+// What `score_in_full` has in a lane of `folds` at this depth.
 spec fn folded(position: F32, bits: Int, depth: Int) -> F32 {
   require 0 <= depth < bits <= 6
 

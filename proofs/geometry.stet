@@ -48,7 +48,7 @@ spec fn rival(bits: Int, depth: Int, point: Int) -> Int {
   if point >= at { at - 1 } else { at }
 }
 
-// How many points lie between this one and its rival. `score_row` calls it n.
+// How many points lie between this one and its rival. `score_in_full` calls it n.
 spec fn between(bits: Int, depth: Int, point: Int) -> Int {
   require is_point(bits, depth, point)
 
@@ -161,7 +161,7 @@ proof fn is_witnessed(score: i8, bits: Int, depth: Int, point: Int, x: F64, shar
   both_nearest(bits, depth, point, x)
 }
 
-// The shorter formula that `score_row` uses, in F64.
+// The shorter formula that `score_in_full` uses, in F64.
 spec fn exact_odds(y: F64, n: Int) -> F64 {
   require 0 <= n < 32
 

@@ -1,10 +1,10 @@
-// From a folded position, `score_row` gets within a step of the plain score. Rounding to an i8 uses
-// 0.53 of that step, the folds 0.27, and everything else under 0.2.
+// From a folded position, `score_in_full` gets within a step of the plain score. Rounding to an i8
+// uses 0.53 of that step, the folds 0.27, and everything else under 0.2.
 
 part of scoring
 
-// What `score_row` passes to `to_score`.
-spec fn row_steps(y: F32, bits: Int, depth: Int, weight: F32) -> F32 {
+// What `score_in_full` passes to `to_score`.
+spec fn full_steps(y: F32, bits: Int, depth: Int, weight: F32) -> F32 {
   require 0 <= depth < bits <= 6
 
   if depth == bits - 1 or 2.0 * weight >= 127.0 {
@@ -36,7 +36,7 @@ proof fn full_score(bits: Int, depth: Int, x: F64, weight: F32, sharpness: F64) 
 
   spec rough = folded(F32(x), bits, depth)
   claim is_plain_score(
-    i8(rounded(row_steps(rough, bits, depth, weight))),
+    i8(rounded(full_steps(rough, bits, depth, weight))),
     bits,
     depth,
     x,
@@ -48,7 +48,7 @@ proof fn full_score(bits: Int, depth: Int, x: F64, weight: F32, sharpness: F64) 
   offset_range(bits, depth, point, x)
   plain_is_odds(bits, depth, point, x, sharpness)
   spec plain = plain_steps(bits, depth, point, x, sharpness)
-  row_is_near(
+  full_steps_are_near(
     bits,
     depth,
     rough,
@@ -58,10 +58,17 @@ proof fn full_score(bits: Int, depth: Int, x: F64, weight: F32, sharpness: F64) 
     sharpness,
     plain,
   )
-  is_witnessed(i8(rounded(row_steps(rough, bits, depth, weight))), bits, depth, point, x, sharpness)
+  is_witnessed(
+    i8(rounded(full_steps(rough, bits, depth, weight))),
+    bits,
+    depth,
+    point,
+    x,
+    sharpness,
+  )
 }
 
-proof fn row_is_near(
+proof fn full_steps_are_near(
   bits: Int,
   depth: Int,
   rough: F32,
@@ -79,7 +86,7 @@ proof fn row_is_near(
     is_folded_well(bits, depth, rough, y),
     is_weighed(plain, y, n, sharpness)
 
-  claim is_within_a_step(i8(rounded(row_steps(rough, bits, depth, weight))), plain)
+  claim is_within_a_step(i8(rounded(full_steps(rough, bits, depth, weight))), plain)
 
   slop_is_small(bits, depth, rough, y, sharpness)
   odds_size(y, n)
