@@ -3,12 +3,13 @@
 import math { tau }
 import random
 import ./deciding { decide }
-import ./frame { Plan, Reception }
+import ./frame { Plan }
 import ./grid { Grid, Sample }
 import ./helpers { data_grids, sparing_test_points, with_offset, wrong_scores, zero }
 import ./layout { bytes_per_block }
 import ./loading { densest_grid }
 import ./plain
+import ./reception { Reception }
 import ./simulator { Channel }
 import ./test/support/signals { mixed, tone }
 import ./untuned

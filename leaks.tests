@@ -1,10 +1,11 @@
 // Channels that hear each other.
 
 import random
-import ./frame { Plan, Reception }
+import ./frame { Plan }
 import ./grid { Grid, Sample }
 import ./helpers { wrong_scores, zero }
 import ./interference { any_blocks, any_sender, expect_seen }
+import ./reception { Reception }
 import ./simulator { Channel }
 import ./test/support/signals { any_drift, at_worst_spacing, late, mixed, spacings_for, turning }
 

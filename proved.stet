@@ -6,7 +6,7 @@ part proofs/leaks, proofs/round_trip
 import ./deciding { are_signs_of, decide }
 import ./estimate { Estimate }
 import ./filler { padded }
-import ./frame { Plan, Reception }
+import ./frame { Plan }
 import ./grid { Grid, Sample, label_has_one, position_of }
 import ./layout { coordinate, is_one }
 import ./mapping { block_carries, carries, has_test_points, is_labeled, on_air }
@@ -19,6 +19,7 @@ import ./noiseless {
   is_arrival_of, is_close, is_near, is_ordinary, is_true_to, response_shown, size_of,
   test_points_agree,
 }
+import ./reception { Reception }
 import ./scoring { is_scored }
 import ./test_points { Pattern }
 

@@ -3,10 +3,11 @@
 import random
 import sim
 import tasks
-import ./frame { Plan, Reception }
+import ./frame { Plan }
 import ./grid { Grid, Sample }
 import ./helpers { Grids, arrivals, with_offset, zero }
 import ./plain
+import ./reception { Reception }
 import ./simulator { Channel }
 import ./softbits { Estimate, recommend }
 import ./test/support/signals { mixed }

@@ -11,12 +11,13 @@ import ./grid
 import ./layout
 import ./loading
 import ./mapping
+import ./reception
 import ./scoring
 
 pub type Grid = grid.Grid
 pub type Sample = grid.Sample
 pub type Plan = frame.Plan
-pub type Reception = frame.Reception
+pub type Reception = reception.Reception
 pub type PayloadTooLarge = frame.PayloadTooLarge
 pub type WrongFrameSize = frame.WrongFrameSize
 pub type Burst = burst.Burst
