@@ -15,8 +15,7 @@ const ln_2 = 2.0.ln()
 // that the error in the response does. That's for two blocks, and it falls to a half for many.
 const drift_error = 1.13
 
-// The allowance for luck in a number of test points. It's slow to work out, and all of a frame's
-// channels have the same one.
+// The allowance for luck in a number of test points.
 pub type Discount {
   pub readonly test_points: Size,
   pub readonly with_drift: Bool,
@@ -95,4 +94,30 @@ fn least_noise_fraction(n: F64, rarity: F64) -> F64 {
   }
 
   safe
+}
+
+// A discount is slow to work out, and a frame's channels all have bursts of one length. So this
+// keeps the last of each kind. Even a frame that was followed may need both, since a silent channel
+// has no drift.
+pub type Discounts { steady: Discount?, followed: Discount? }
+  claim is_right(@steady, with_drift: false) and is_right(@followed, with_drift: true)
+
+spec fn is_right(kept: Discount?, with_drift: Bool) -> Bool {
+  if kept is some(discount) {
+    discount.test_points >= (if with_drift { 8 } else { 1 })
+      and identical(discount, Discount.new(discount.test_points, with_drift))
+  }
+}
+
+pub fn Discounts.new() -> Discounts { Discounts { steady: none, followed: none } }
+
+pub inline fn Discounts.get(edit self, test_points: Size, with_drift: Bool) -> Discount {
+  proved require test_points >= (if with_drift { 8 } else { 1 })
+  claim identical(result, Discount.new(test_points, with_drift))
+
+  edit kept = if with_drift { @followed } else { @steady }
+  if kept is some(last) and last.test_points == test_points { return last }
+  discount = Discount.new(test_points, with_drift)
+  kept = discount
+  discount
 }

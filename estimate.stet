@@ -105,14 +105,18 @@ pub fn Estimate.assured_snr_db(self) -> F64 {
   // `Discount.assured_snr` proves this of the plain ratios, but the prover can't follow `log10`.
   tested claim not (result > @snr_db())
 
-  @assured_snr_db_by(Discount.new(@test_points, with_drift: @drift is not none))
+  in_db(@assured_snr(Discount.new(@test_points, with_drift: @drift is not none)))
 }
 
-// The same, for a caller who already has this estimate's discount.
-internal fn Estimate.assured_snr_db_by(self, discount: Discount) -> F64 {
+// The same before it's turned into decibels, for a caller who has this estimate's discount.
+internal fn Estimate.assured_snr(self, discount: Discount) -> F64 {
   require discount.test_points == @test_points, discount.with_drift == (@drift is not none)
-  claim if @is_silent() { result == -F64.infinity() }
+  claim if @is_silent() { result == 0.0 }
 
-  ratio = discount.assured_snr(@snr()) else return -F64.infinity()
-  10.0 * ratio.log10()
+  discount.assured_snr(@snr()) else 0.0
+}
+
+// The logarithm of 0 is minus infinity anyway, but the prover can't follow `log10`.
+internal inline fn in_db(ratio: F64) -> F64 {
+  if ratio == 0.0 { -F64.infinity() } else { 10.0 * ratio.log10() }
 }

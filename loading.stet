@@ -36,13 +36,23 @@ pub fn recommend(
   tested claim result is :off or estimate.snr_db() >= result.needed_snr_db + margin_db
 
   ratio_db = lower_ratio_db(estimate.assured_snr_db(), estimate.data_ratio_db)
-  grid = present else return densest_grid(ratio_db, margin_db)
-  settled_grid(ratio_db, margin_db, grid, slack_db)
+  advised_grid(ratio_db, margin_db, present, slack_db)
 }
 
 // Returns the ratio that the advice goes by.
 pub fn lower_ratio_db(assured_db: F64, data_ratio_db: F64?) -> F64 {
   min(assured_db, data_ratio_db else F64.infinity())
+}
+
+// Returns the plain advice for a ratio, or the settled advice if there's a present grid.
+pub inline fn advised_grid(
+  ratio_db: F64,
+  margin_db: Margin,
+  present: Grid?,
+  slack_db: Slack,
+) -> Grid {
+  grid = present else return densest_grid(ratio_db, margin_db)
+  settled_grid(ratio_db, margin_db, grid, slack_db)
 }
 
 // Returns the densest grid for a ratio of signal to noise that's known exactly, or `off`.
@@ -66,7 +76,7 @@ pub fn densest_grid(snr_db: F64, margin_db: Margin = default_margin_db) -> Grid 
 
 // Returns the densest grid for a ratio, unless it's above the present grid's range by less than the
 // slack. A move down never waits, since the present grid has lost its margin.
-pub fn settled_grid(ratio_db: F64, margin_db: Margin, present: Grid, slack_db: Slack) -> Grid {
+fn settled_grid(ratio_db: F64, margin_db: Margin, present: Grid, slack_db: Slack) -> Grid {
   spec plain = densest_grid(ratio_db, margin_db)
 
   claim result == if stays_on(present, ratio_db, margin_db, slack_db) { present } else { plain }

@@ -1,7 +1,7 @@
 // What was received of a frame, and the advice for the next one.
 
-import ./discount { Discount }
-import ./estimate { Estimate }
+import ./discount { Discounts }
+import ./estimate { Estimate, in_db }
 import ./grid { Grid }
 import ./loading { Margin, Slack, default_margin_db, default_slack_db }
 
@@ -45,45 +45,26 @@ pub fn Reception.recommend(
     loading.silence_is_off(@estimates[channel], grid, margin_db)
   }
 
-  ratios = @lower_ratios_db()
-  grids = present else return ratios.map(ratio_db => loading.densest_grid(ratio_db, margin_db))
-  List.filled_by(ratios.size, channel => {
-    loading.settled_grid(ratios[channel], margin_db, grids[channel], slack_db)
+  assured_db = @assured_ratios_db()
+  List.filled_by(assured_db.size, channel => {
+    ratio_db = loading.lower_ratio_db(assured_db[channel], @estimates[channel].data_ratio_db)
+    loading.advised_grid(ratio_db, margin_db, present.map(grids => grids[channel]), slack_db)
   })
 }
 
-// Returns the ratio that each channel's advice goes by.
-fn Reception.lower_ratios_db(self) -> List<F64> {
+// Returns each estimate's `assured_snr_db`, without working out every discount anew.
+fn Reception.assured_ratios_db(self) -> List<F64> {
   claim result.size == @estimates.size
   claim every channel, estimate in @estimates {
-    identical(
-      result[channel],
-      loading.lower_ratio_db(estimate.assured_snr_db(), estimate.data_ratio_db),
-    )
+    identical(result[channel], estimate.assured_snr_db())
   }
 
-  first = @estimates.first() else return []
-
-  // A caller may have put together estimates from bursts of different lengths.
-  if @estimates.any(estimate => estimate.test_points != first.test_points) {
-    return @estimates.map(
-      estimate => loading.lower_ratio_db(estimate.assured_snr_db(), estimate.data_ratio_db)
-    )
-  }
-
-  // Even in a frame that was followed, a silent channel has no drift.
-  steady = Discount.new(first.test_points, with_drift: false)
-  has_drift = @estimates.any(estimate => estimate.drift is not none)
-  followed = if has_drift { Discount.new(first.test_points, with_drift: true) } else { steady }
-
-  // As one loop, these two steps and the choice of grids take five times as long.
+  var discounts = Discounts.new()
   var ratios = @estimates.map(estimate => {
-    estimate.assured_snr_db_by(if estimate.drift is none { steady } else { followed })
+    estimate.assured_snr(discounts.get(estimate.test_points, estimate.drift is not none))
   })
 
-  for channel, estimate in @estimates {
-    ratios[channel] = loading.lower_ratio_db(ratios[channel], estimate.data_ratio_db)
-  }
-
+  // In a loop of their own, the logarithms are vectorized, which halves the time for advice.
+  for edit ratio in ratios { ratio = in_db(ratio) }
   ratios
 }
