@@ -61,12 +61,18 @@ internal fn Estimate.of(response: Sample, noise: F64, test_points: Size) -> Esti
   }
 }
 
-// Adds the drift that was undone to measure the rest. A silent channel has none to read.
-internal fn Estimate.with_drift(self, drift: F64) -> Estimate {
-  proved require @test_points >= 8
+// The same for a measurement with this drift undone. A silent channel has no drift to read.
+internal fn Estimate.of_drifting(
+  response: Sample,
+  noise: F64,
+  test_points: Size,
+  drift: F64,
+) -> Estimate {
+  proved require test_points >= 8
 
-  if @response.power() == 0.0 { return self }
-  Estimate { ..self, noise: max(@noise, least_noise_with_drift), drift }
+  estimate = Estimate.of(response, noise, test_points)
+  if estimate.response.power() == 0.0 { return estimate }
+  Estimate { ..estimate, noise: max(estimate.noise, least_noise_with_drift), drift }
 }
 
 // Adds a data ratio that isn't yet in decibels.

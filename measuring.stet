@@ -107,5 +107,5 @@ simd fn fit_drifting(channel: Size, burst: [Sample], drift: F64) -> Estimate {
     scatter = added(scatter, squared_errors(turns.undo_next(channel, burst, block), response))
   }
 
-  Estimate.of(response, scatter.sum() / F64(count - 1), count).with_drift(drift)
+  Estimate.of_drifting(response, scatter.sum() / F64(count - 1), count, drift)
 }
