@@ -45,26 +45,33 @@ pub fn Reception.recommend(
     loading.silence_is_off(@estimates[channel], grid, margin_db)
   }
 
-  assured_db = @assured_ratios_db()
-  List.filled_by(assured_db.size, channel => {
-    ratio_db = loading.lower_ratio_db(assured_db[channel], @estimates[channel].data_ratio_db)
-    loading.advised_grid(ratio_db, margin_db, present.map(grids => grids[channel]), slack_db)
+  ratios = @lower_ratios_db()
+  List.filled_by(ratios.size, channel => {
+    loading.advised_grid(ratios[channel], margin_db, present.map(grids => grids[channel]), slack_db)
   })
 }
 
-// Returns each estimate's `assured_snr_db`, without working out every discount anew.
-fn Reception.assured_ratios_db(self) -> List<F64> {
+// Returns the ratio that each channel's advice goes by.
+fn Reception.lower_ratios_db(self) -> List<F64> {
   claim result.size == @estimates.size
   claim every channel, estimate in @estimates {
-    identical(result[channel], estimate.assured_snr_db())
+    identical(
+      result[channel],
+      loading.lower_ratio_db(estimate.assured_snr_db(), estimate.data_ratio_db),
+    )
   }
 
+  // Each step has its own loop, and so has the choice of grids. Joining them is much slower, since
+  // the logarithms are then not vectorized, and the choice's branches wait for the rest.
   var discounts = Discounts.new()
   var ratios = @estimates.map(estimate => {
     estimate.assured_snr(discounts.get(estimate.test_points, estimate.drift is not none))
   })
 
-  // In a loop of their own, the logarithms are vectorized, which halves the time for advice.
   for edit ratio in ratios { ratio = in_db(ratio) }
+  for channel, estimate in @estimates {
+    ratios[channel] = loading.lower_ratio_db(ratios[channel], estimate.data_ratio_db)
+  }
+
   ratios
 }
