@@ -2,9 +2,17 @@
 
 part of proved
 
-proof fn chirps_are_orthogonal(pattern: Pattern, other: Pattern) {
-  require pattern.chirp != other.chirp
-  claim are_orthogonal(pattern.points(), other.points())
+proof fn chirps_are_orthogonal() {
+  claim every chirp in 0..4 {
+    every other in 0..4 {
+      every turns in 0..4 {
+        every other_turns in 0..4 {
+          spec theirs = Pattern { chirp: other, turns: other_turns }
+          chirp == other or are_orthogonal(Pattern { chirp, turns }.points(), theirs.points())
+        }
+      }
+    }
+  }
 }
 
 proof fn chirps_differ(channel: Size, other: Size, block: Size) {
