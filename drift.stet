@@ -51,14 +51,14 @@ simd fn turn_between_groups(channel: Size, burst: [Sample], drift: F64, span: Si
   proved require span >= 1
 
   var turns = TestTurns.new(drift)
-  var group = zeros, total = Complex {}, before = Complex {}, left = span
+  var group = zeros(), total = Complex {}, before = Complex {}, left = span
   for block in 0..burst.size / block_size {
     group = added(group, turns.undo_next(channel, burst, block))
     left -= 1
     if left == 0 {
       sum = total_in_pairs(group)
       total = total.plus(sum.turned_back(before))
-      (before, group, left) = (sum, zeros, span)
+      (before, group, left) = (sum, zeros(), span)
     }
   }
 
@@ -71,8 +71,8 @@ simd fn turn_to_end(channel: Size, burst: [Sample], drift: F64) -> F64 {
   blocks = burst.size / block_size
   count = F64(blocks)
   var turns = TestTurns.new(drift)
-  var sums = zeros
-  var moments = zeros
+  var sums = zeros()
+  var moments = zeros()
   for block in 0..blocks {
     heard = turns.undo_next(channel, burst, block)
     from_middle = F64(block) - (count - 1.0) / 2.0
@@ -84,7 +84,7 @@ simd fn turn_to_end(channel: Size, burst: [Sample], drift: F64) -> F64 {
 
   // A wrong drift also turns the points within a block, which lets some of a leak into its sum.
   // Allowing for that has the search settle where none gets in.
-  var within = zeros
+  var within = zeros()
   for k in 0..part_count { within[k] = moments[k] * F64(k / 2) / F64(block_size) }
   spread =
     (count * count - 1.0) * total.power() + 12.0 * total_in_pairs(within).turned_back(total).re
@@ -107,7 +107,7 @@ pub type TestTurns {
 
 pub inline fn TestTurns.new(drift: F64) -> TestTurns {
   (per_sample, per_block) = (Complex.turn(drift), Complex.turn(F64(block_size) * drift))
-  var cosines = zeros, sines = zeros, step_sines = zeros, turn = Complex { re: 1.0 }
+  var cosines = zeros(), sines = zeros(), step_sines = zeros(), turn = Complex { re: 1.0 }
   for k in 0..test_points_per_block {
     (cosines[2 * k], cosines[2 * k + 1]) = (turn.re, turn.re)
     (sines[2 * k], sines[2 * k + 1]) = (turn.im, -turn.im)
@@ -129,7 +129,7 @@ pub inline fn TestTurns.undo_next(
   proved require (block + 1) * block_size <= burst.size
 
   heard = responses(channel, burst, block)
-  var undone = zeros
+  var undone = zeros()
   for k in 0..part_count {
     undone[k] = heard[k].mul_add(@cosines[k], heard[k ^ 1] * @sines[k])
   }

@@ -62,7 +62,7 @@ simd fn fit_steady(channel: Size, burst: [Sample]) -> Estimate {
   blocks = burst.size / block_size
   count = blocks * test_points_per_block
 
-  var sums = zeros
+  var sums = zeros()
   for block in 0..blocks {
     invariant are_sums_of(sums, block, channel, burst)
 
@@ -74,7 +74,7 @@ simd fn fit_steady(channel: Size, burst: [Sample]) -> Estimate {
   response = Sample { re: F32(total.re / F64(count)), im: F32(total.im / F64(count)) }
   proof response_is_near(channel, burst, sums, blocks)
 
-  var scatter = zeros
+  var scatter = zeros()
   for block in 0..blocks {
     invariant is_little_scatter(scatter, block, channel, burst)
 
@@ -97,12 +97,12 @@ simd fn fit_drifting(channel: Size, burst: [Sample], drift: F64) -> Estimate {
   count = blocks * test_points_per_block
   start = TestTurns.new(drift)
 
-  var turns = copy start, sums = zeros
+  var turns = copy start, sums = zeros()
   for block in 0..blocks { sums = added(sums, turns.undo_next(channel, burst, block)) }
   response = total_in_pairs(sums).scaled(1.0 / F64(count)).nearest_sample()
 
   turns = copy start
-  var scatter = zeros
+  var scatter = zeros()
   for block in 0..blocks {
     scatter = added(scatter, squared_errors(turns.undo_next(channel, burst, block), response))
   }

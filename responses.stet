@@ -10,37 +10,28 @@ import ./noiseless {
   first_part, first_response, is_all_zero, is_arrival_of, is_near, is_ordinary, size_of,
   test_points_agree,
 }
-import ./test_points { Pattern, chirp_count, turns_per_circle }
+import ./test_points { Pattern, all_patterns }
 
 pub const part_count = 2 * test_points_per_block
 
 // `re` and then `im` for each of a block's test points, in the order that they arrive.
 pub type Responses = [F64; part_count]
 
-pub const zeros: Responses = [0.0; part_count]
+// It's a function, since a constant would be loaded from memory each time.
+pub inline fn zeros() -> Responses { [0.0; part_count] }
 
 // To divide by a test point, add each part times `own` to the sample's other part times `other`.
 data Divisors { own: [F32; part_count], other: [F32; part_count] }
 
-inline fn divisors_for(pattern: Pattern) -> Divisors { divisors[pattern.chirp][pattern.turns] }
-
-const divisors = every_divisor()
-
-fn every_divisor() -> [[Divisors; turns_per_circle]; chirp_count] {
-  blank = Divisors { own: [0.0; part_count], other: [0.0; part_count] }
-  var all = [[blank; turns_per_circle]; chirp_count]
-  for chirp in 0..chirp_count {
-    for turns in 0..turns_per_circle {
-      edit found = all[chirp][turns]
-      for point, sent in (Pattern { chirp, turns }).points() {
-        (found.own[2 * point], found.other[2 * point]) = (sent.re, sent.im)
-        (found.own[2 * point + 1], found.other[2 * point + 1]) = (sent.re, -sent.im)
-      }
-    }
+const divisors = all_patterns.map(pattern => {
+  var found = Divisors { own: [0.0; part_count], other: [0.0; part_count] }
+  for point, sent in pattern.points() {
+    (found.own[2 * point], found.other[2 * point]) = (sent.re, sent.im)
+    (found.own[2 * point + 1], found.other[2 * point + 1]) = (sent.re, -sent.im)
   }
 
-  all
-}
+  found
+})
 
 // Returns each of a block's test points as it arrived, divided by what was sent. That's only a
 // quarter turn, so it's exact.
@@ -51,10 +42,10 @@ pub inline fn responses(channel: Size, burst: [Sample], block: Size) -> Response
   }
 
   heard = burst[block * block_size..block * block_size + test_points_per_block]
-  by = divisors_for(Pattern.of(channel, block))
+  by = divisors[Pattern.of(channel, block).index()]
   var parts = [F32(0); part_count]
   var turned = [F32(0); part_count]
-  var wide = zeros
+  var wide = zeros()
   for k in 0..test_points_per_block {
     invariant every j in 0..2 * k { identical(parts[j], test_part(burst, block, j)) }
 
@@ -71,14 +62,14 @@ pub inline fn responses(channel: Size, burst: [Sample], block: Size) -> Response
 }
 
 pub inline fn added(sums: Responses, more: Responses) -> Responses {
-  var both = zeros
+  var both = zeros()
   for k in 0..part_count { both[k] = sums[k] + more[k] }
   both
 }
 
 // Returns the square of how far each part is from that part of `mean`.
 pub inline fn squared_errors(heard: Responses, mean: Sample) -> Responses {
-  var expected = zeros, squares = zeros
+  var expected = zeros(), squares = zeros()
   for k in 0..part_count {
     expected[k] = F64(if k % 2 == 0 { mean.re } else { mean.im })
   }
@@ -92,7 +83,7 @@ pub inline fn squared_errors(heard: Responses, mean: Sample) -> Responses {
 
 // Gives both parts of each test point the sum of the two.
 pub inline fn by_point(parts: Responses) -> Responses {
-  var sums = zeros
+  var sums = zeros()
   for k in 0..part_count { sums[k] = parts[k] + parts[k ^ 1] }
   sums
 }

@@ -22,8 +22,8 @@ const compass = [
 // changes none of that.
 const chirps = [[0, 2, 3, 3], [0, 3, 1, 2], [0, 0, 3, 1], [0, 1, 1, 0]]
 
-pub const chirp_count = chirps.size
-pub const turns_per_circle = compass.size
+const chirp_count = chirps.size
+const turns_per_circle = compass.size
 
 // Channels are dealt their chirps in groups of this many, and every group gets the same deal.
 const channels_per_deal = chirp_count
@@ -66,21 +66,20 @@ pub inline fn Pattern.of(channel: Size, block: Size) -> Pattern {
   }
 }
 
-pub inline fn Pattern.points(self) -> [Sample; test_points_per_block] {
-  turned_chirps[@chirp][@turns]
-}
+// To make a table with an entry for each pattern, map this list, and look one up by its `index`.
+pub const all_patterns = List.filled_by(chirp_count * turns_per_circle, index => {
+  Pattern { chirp: index / turns_per_circle, turns: index % turns_per_circle }
+})
 
-const turned_chirps = turn_every_chirp()
+pub inline fn Pattern.index(self) -> Size { turns_per_circle * @chirp + @turns }
 
-fn turn_every_chirp() -> [[[Sample; test_points_per_block]; turns_per_circle]; chirp_count] {
-  var turned = [[[compass[0]; test_points_per_block]; turns_per_circle]; chirp_count]
-  for chirp, places in chirps {
-    for turns in 0..turns_per_circle {
-      for k, place in places {
-        turned[chirp][turns][k] = compass[(place + turns) % turns_per_circle]
-      }
-    }
+pub inline fn Pattern.points(self) -> [Sample; test_points_per_block] { turned_chirps[@index()] }
+
+const turned_chirps = all_patterns.map(pattern => {
+  var points = [compass[0]; test_points_per_block]
+  for k, place in chirps[pattern.chirp] {
+    points[k] = compass[(place + pattern.turns) % turns_per_circle]
   }
 
-  turned
-}
+  points
+})

@@ -12,7 +12,7 @@ spec fn test_part(burst: [Sample], block: Int, k: Int) -> F32 {
 pub spec fn response_part(channel: Size, burst: [Sample], block: Int, k: Int) -> F32 {
   require 0 <= block < burst.size / 36, 0 <= k < 8
 
-  by = divisors_for(Pattern.of(channel, block))
+  by = divisors[Pattern.of(channel, block).index()]
   test_part(burst, block, k).mul_add(by.own[k], test_part(burst, block, k ^ 1) * by.other[k])
 }
 
@@ -20,10 +20,9 @@ pub proof fn zero_responses(channel: Size, burst: [Sample], block: Int, k: Int) 
   require 0 <= block < burst.size / 36, 0 <= k < 8, is_all_zero(burst)
   claim response_part(channel, burst, block, k) == 0.0
 
-  prove divisors_for(Pattern.of(channel, block)).own[k].abs() <= 1.0
-      and divisors_for(Pattern.of(channel, block)).other[k].abs() <= 1.0 by {
-    cases Pattern.of(channel, block).chirp
-    cases Pattern.of(channel, block).turns
+  prove divisors[Pattern.of(channel, block).index()].own[k].abs() <= 1.0
+      and divisors[Pattern.of(channel, block).index()].other[k].abs() <= 1.0 by {
+    cases Pattern.of(channel, block).index()
     cases k
   }
 }
@@ -51,7 +50,7 @@ proof fn turns_back(heard: Sample, response: Sample, pattern: Pattern, k: Int) {
     is_ordinary(response),
     is_arrival_of(heard, pattern.points()[k / 2], response, 1e-4)
 
-  spec by = divisors_for(pattern)
+  spec by = divisors[pattern.index()]
   spec own = if k % 2 == 0 { heard.re } else { heard.im }
   spec other = if k % 2 == 0 { heard.im } else { heard.re }
   spec target = F64(if k % 2 == 0 { response.re } else { response.im })
