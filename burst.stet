@@ -95,7 +95,7 @@ simd fn first_not_finite(samples: [Sample]) -> Size? {
 
     invariant zero_or_nan(sums)
 
-    row = samples[block * block_size..(block + 1) * block_size]
+    points = samples[block * block_size..(block + 1) * block_size]
     spec before = sums
     for k in 0..block_size {
       invariant zero_or_nan(sums)
@@ -104,11 +104,11 @@ simd fn first_not_finite(samples: [Sample]) -> Size? {
       }
 
       invariant every j in 0..k {
-        if sums[2 * j] == 0.0 and sums[2 * j + 1] == 0.0 { row[j].is_usable() }
+        if sums[2 * j] == 0.0 and sums[2 * j + 1] == 0.0 { points[j].is_usable() }
       }
 
-      sums[2 * k] += row[k].re * 0.0
-      sums[2 * k + 1] += row[k].im * 0.0
+      sums[2 * k] += points[k].re * 0.0
+      sums[2 * k + 1] += points[k].im * 0.0
     }
   }
 

@@ -40,8 +40,8 @@ simd fn pack_signs(scores: [i8], edit bytes: [u8]) {
     invariant every at in 0..64 * word { is_one(bytes, at) == (scores[at] < 0) }
     invariant every i in 8 * word..bytes.size { bytes[i] == (old bytes)[i] }
 
-    row = scores[64 * word..64 * word + 64]
-    signs = masks.bitmask_x64(k => row[k] < 0)
+    run = scores[64 * word..64 * word + 64]
+    signs = masks.bitmask_x64(k => run[k] < 0)
     bytes.store_le64(8 * word, signs)
   }
 

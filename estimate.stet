@@ -104,7 +104,7 @@ internal fn Estimate.snr(self) -> F64 {
 // The ratio of signal to noise that the channel can be trusted to have, in decibels, or minus
 // infinity. A few test points can be lucky, so this is lower than `snr_db`: by about 3.5 dB for 64
 // of them, 1.7 dB for 256 and 0.8 dB for 1,024, and a little more if they showed the drift too.
-// With Gaussian noise, the chance that the channel is really worse is under one in a million.
+// In white Gaussian noise, the chance that the channel is worse is under one in a million.
 pub fn Estimate.assured_snr_db(self) -> F64 {
   claim if @is_silent() { result == -F64.infinity() }
 

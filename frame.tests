@@ -172,7 +172,7 @@ fn expect_untuned_reception(plan: Plan, samples: [Sample], margin_db: Margin) {
   expect reception.scores == scores
 }
 
-test "a frame is sent as the untuned code sent it" (grids: Grids, blocks: Blocks, seed: u32) {
+test "a frame is sent as the untuned code sends it" (grids: Grids, blocks: Blocks, seed: u32) {
   var rng = random.new(seed)
   plan = Plan { grids, blocks }
   payload =

@@ -67,6 +67,11 @@ pub spec fn is_labeled(bits: Int, point: Int, words: [u8], k: Int) -> Bool {
   }
 }
 
+// A large payload comes from memory, so it's asked for before it's needed. This is some 20 blocks
+// ahead on the densest grid, and in a frame it runs on into the next channel's bytes. The distance
+// only affects speed, and little: on the busy link, prefetching saves about 1% of `transmit`.
+const bytes_ahead = 1024
+
 // Fills `burst` with the channel's test points and the points that carry `bytes`. The burst has to
 // be a whole number of blocks, and the bytes have to fill them exactly.
 pub simd fn map_bits(channel: Size, grid: Grid, bytes: [u8], edit burst: [Sample]) {
@@ -85,7 +90,7 @@ pub simd fn map_bits(channel: Size, grid: Grid, bytes: [u8], edit burst: [Sample
     if grid is :off {
       put_data_points(:qam4, idle_bits(channel, block), edit samples)
     } else {
-      bytes.prefetch(block * step + 1024)
+      bytes.prefetch(block * step + bytes_ahead)
       put_data_points(grid, bytes[block * step..(block + 1) * step], edit samples)
     }
   }
@@ -96,10 +101,10 @@ inline fn put_data_points(grid: Grid, words: [u8], edit block: [Sample]) {
   claim block_carries(grid, block, words) and identical(block[..4], (old block)[..4])
 
   (steps, unit) = (positions(words, grid.bits_per_axis), units[Int(grid)])
-  var row = [F32(0); coordinates]
-  for k in 0..coordinates { row[k] = F32(steps[k]) * unit }
+  var parts = [F32(0); coordinates]
+  for k in 0..coordinates { parts[k] = F32(steps[k]) * unit }
   for k in 0..data_points_per_block {
-    block[test_points_per_block + k] = Sample { re: row[k], im: row[data_points_per_block + k] }
+    block[test_points_per_block + k] = Sample { re: parts[k], im: parts[data_points_per_block + k] }
   }
 }
 
@@ -119,44 +124,44 @@ inline fn positions(words: [u8], bits: Int) -> [i8; coordinates] {
       and is_labeled(bits, point, words, k)
   }
 
-  var digits = ~words.load_le64(0), place = i8(1 << (bits - 1)), row = [i8(0); coordinates]
+  var digits = ~words.load_le64(0), place = i8(1 << (bits - 1)), placed = [i8(0); coordinates]
   lowest = i8(1 - (1 << bits))
   for k in 0..coordinates {
     invariant every j in 0..k {
-      row[j] == if has_bit(digits, j) { 1 } else { lowest }
+      placed[j] == if has_bit(digits, j) { 1 } else { lowest }
     }
 
-    row[k] = if digits & (u64(1) << k) != 0 { 1 } else { lowest }
+    placed[k] = if digits & (u64(1) << k) != 0 { 1 } else { lowest }
   }
 
   proof word_has_bits(words, 0)
   prove every k in 0..64 {
-    is_placed(bits, 1, row[k], has_bit(digits, k))
-      and label_has_one(bits, point_at(bits, row[k]), 0) == is_one(words, k)
+    is_placed(bits, 1, placed[k], has_bit(digits, k))
+      and label_has_one(bits, point_at(bits, placed[k]), 0) == is_one(words, k)
   } by {
     first_digit(bits, has_bit(digits, k))
   }
 
   for depth in 1..bits {
     invariant place == 1 << (bits - depth)
-    invariant every k in 0..64 { is_placed(bits, depth, row[k], has_bit(digits, k)) }
+    invariant every k in 0..64 { is_placed(bits, depth, placed[k], has_bit(digits, k)) }
     invariant every k in 0..64 {
       every above in 0..depth {
-        label_has_one(bits, point_at(bits, row[k]), above) == is_one(words, 64 * above + k)
+        label_has_one(bits, point_at(bits, placed[k]), above) == is_one(words, 64 * above + k)
       }
     }
 
-    spec before = row
+    spec before = placed
     spec digits_before = digits
     digits ^= ~words.load_le64(2 * depth * bytes_per_word)
     for k in 0..coordinates {
       invariant every j in 0..64 {
-        row[j] == if j < k and has_bit(digits, j) { before[j] | place } else { before[j] }
+        placed[j] == if j < k and has_bit(digits, j) { before[j] | place } else { before[j] }
       }
 
       proof bit_test(digits, k)
-      prove row[k] | 0 == row[k]
-      row[k] |= if digits & (u64(1) << k) != 0 { place } else { 0 }
+      prove placed[k] | 0 == placed[k]
+      placed[k] |= if digits & (u64(1) << k) != 0 { place } else { 0 }
     }
 
     proof word_has_bits(words, depth)
@@ -166,8 +171,8 @@ inline fn positions(words: [u8], bits: Int) -> [i8; coordinates] {
     }
 
     prove every k in 0..64 {
-      is_placed(bits, depth + 1, row[k], has_bit(digits, k)) and every above in 0..depth + 1 {
-        label_has_one(bits, point_at(bits, row[k]), above) == is_one(words, 64 * above + k)
+      is_placed(bits, depth + 1, placed[k], has_bit(digits, k)) and every above in 0..depth + 1 {
+        label_has_one(bits, point_at(bits, placed[k]), above) == is_one(words, 64 * above + k)
       }
     } by {
       next_digit(bits, depth, before[k], place, has_bit(digits_before, k), has_bit(digits, k))
@@ -176,5 +181,5 @@ inline fn positions(words: [u8], bits: Int) -> [i8; coordinates] {
     place >>= 1
   }
 
-  row
+  placed
 }

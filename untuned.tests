@@ -1,5 +1,6 @@
-// The package's arithmetic as it was before it was tuned, one number at a time. The tuned code has
-// to give exactly these answers. plain.tests checks that they're the right ones.
+// What the package sends, and its arithmetic on a steady channel, written one number at a time with
+// no vectors or shortcuts. The package has to give exactly these answers, so change both together.
+// plain.tests checks that they're the right ones.
 
 import splitmix
 import ./estimate { Estimate }
