@@ -26,7 +26,7 @@ test "a slow drift ruins qam256, unless it's followed" {
   expect wrong_scores(payload, unfollowed.scores).size > unfollowed.scores.size / 5
 }
 
-test "README.md's example of following" {
+test "a short payload on a drifting channel keeps its grid only if it's followed" {
   var rng = random.new(1)
   plan = Plan { grids: [:qam256], blocks: 64 }
   var samples = plan.transmit("rain at noon")

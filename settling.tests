@@ -105,7 +105,7 @@ test "a frame's channels each get their own advice, whether or not they drift" {
   }
 }
 
-test "README.md's example of settling" {
+test "a noisy channel that's just above its grid's range keeps it, unless the slack is less" {
   var rng = random.new(1)
   plan = Plan { grids: [:qam16], blocks: 64 }
   reception = plan.receive(arrivals(plan, "rain at noon", [Channel.with_snr(28.0)], edit rng))
