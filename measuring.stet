@@ -13,7 +13,7 @@ import ./noiseless {
 }
 import ./responses {
   Responses, added, by_point, response_is_steady, response_part, responses, squared_errors,
-  total_in_order, total_in_pairs, zero_responses, zeros,
+  total_in_order, total_in_pairs, total_of, zero_responses, zeros,
 }
 
 // Measures the test points, and then the data ratio of a burst that was sent on this grid.

@@ -138,6 +138,6 @@ pub proof fn near_channels_are_told_apart(
     sends_its_pattern(plan, carried, sent, channel, block)
     sends_its_pattern(plan, carried, sent, other, block)
     chirps_differ(channel, other, block)
-    chirps_are_orthogonal()
+    chirps_are_orthogonal(Pattern.of(channel, block), Pattern.of(other, block))
   }
 }

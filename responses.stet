@@ -92,6 +92,8 @@ pub inline fn by_point(parts: Responses) -> Responses {
 // answers come from the first, and a drifting one's from the second. Swapping either for the other
 // would change their last bits.
 pub inline fn total_in_order(sums: Responses) -> Complex {
+  claim identical(result.re, total_of(sums, 0)) and identical(result.im, total_of(sums, 1))
+
   Complex {
     re: 0.0 + sums[0] + sums[2] + sums[4] + sums[6],
     im: 0.0 + sums[1] + sums[3] + sums[5] + sums[7],

@@ -2,7 +2,14 @@
 
 part of proved
 
-proof fn chirps_are_orthogonal() {
+proof fn chirps_are_orthogonal(a: Pattern, b: Pattern) {
+  require a.chirp != b.chirp
+  claim are_orthogonal(a.points(), b.points())
+
+  every_pair_is_orthogonal()
+}
+
+proof fn every_pair_is_orthogonal() {
   claim every chirp in 0..4 {
     every other in 0..4 {
       every turns in 0..4 {
@@ -26,4 +33,7 @@ proof fn sends_its_pattern(plan: Plan, bytes: [u8], sent: [Sample], channel: Siz
 
   spec at = channel * (36 * plan.blocks) + 36 * block
   claim at + 4 <= sent.size and identical(sent[at..at + 4], Pattern.of(channel, block).points()[..])
+
+  // This finds the channel's burst in the frame, which otherwise takes a long search.
+  prove has_test_points(channel, sent.chunk(channel, 36 * plan.blocks))
 }

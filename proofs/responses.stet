@@ -16,6 +16,13 @@ pub spec fn response_part(channel: Size, burst: [Sample], block: Int, k: Int) ->
   test_part(burst, block, k).mul_add(by.own[k], test_part(burst, block, k ^ 1) * by.other[k])
 }
 
+// The total of the `re` parts if `axis` is 0, and of the `im` parts if it's 1.
+pub spec fn total_of(sums: Responses, axis: Int) -> F64 {
+  require 0 <= axis <= 1
+
+  0.0 + sums[axis] + sums[2 + axis] + sums[4 + axis] + sums[6 + axis]
+}
+
 pub proof fn zero_responses(channel: Size, burst: [Sample], block: Int, k: Int) {
   require 0 <= block < burst.size / 36, 0 <= k < 8, is_all_zero(burst)
   claim response_part(channel, burst, block, k) == 0.0

@@ -128,7 +128,7 @@ proof fn response_is_near(channel: Size, burst: [Sample], sums: Responses, block
   spec count = F64(blocks * 4)
   claim if test_points_agree(channel, burst) {
     is_close(
-      Sample { re: F32(total_in_order(sums).re / count), im: F32(total_in_order(sums).im / count) },
+      Sample { re: F32(total_of(sums, 0) / count), im: F32(total_of(sums, 1) / count) },
       first_response(channel, burst),
     )
   }
@@ -233,7 +233,7 @@ proof fn noise_is_small(
     is_close(response, first_response(channel, burst))
   }
 
-  spec noise = total_in_order(scatter).re / F64(blocks * 4 - 1)
+  spec noise = total_of(scatter, 0) / F64(blocks * 4 - 1)
   claim if test_points_agree(channel, burst) {
     is_true_to(Estimate.of(response, noise, blocks * 4), first_response(channel, burst))
   }
