@@ -49,10 +49,7 @@ pub fn Discount.new(test_points: Size, with_drift: Bool) -> Discount {
 
   // Fitting the drift absorbs another half of a point's worth of the noise.
   left = count - 1.5
-  prove 14.0 <= surprise_at_any <= 60.0
   prove 0.0 <= left / (count - 1.0) <= 1.0
-  prove 1e-8 <= (surprise_at_any / count).sqrt() <= 4.0
-  prove 1.0 <= 1.0 + (1.0 + drift_error) / count <= 2.0
   Discount {
     test_points,
     with_drift,
@@ -74,6 +71,8 @@ pub fn Discount.assured_snr(self, snr: F64) -> F64? {
   if amplitude <= 0.0 { return none }
 
   proof discount_lowers(snr, @noise_fraction, @gain_error)
+
+  // Dividing by the growth can only lower it further.
   proof dividing_lowers(amplitude * amplitude, @noise_growth)
 
   amplitude * amplitude / @noise_growth

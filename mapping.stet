@@ -143,7 +143,6 @@ inline fn positions(words: [u8], bits: Int) -> [i8; coordinates] {
   }
 
   for depth in 1..bits {
-    invariant place == 1 << (bits - depth)
     invariant every k in 0..64 { is_placed(bits, depth, placed[k], has_bit(digits, k)) }
     invariant every k in 0..64 {
       every above in 0..depth {
@@ -159,13 +158,14 @@ inline fn positions(words: [u8], bits: Int) -> [i8; coordinates] {
         placed[j] == if j < k and has_bit(digits, j) { before[j] | place } else { before[j] }
       }
 
-      proof bit_test(digits, k)
       prove placed[k] | 0 == placed[k]
       placed[k] |= if digits & (u64(1) << k) != 0 { place } else { 0 }
     }
 
     proof word_has_bits(words, depth)
     proof bits_agree(digits_before, words.load_le64(8 * depth))
+
+    // Each digit is the one above it, flipped where the bit is 0.
     prove every k in 0..64 {
       has_bit(digits, k) == (has_bit(digits_before, k) == is_one(words, 64 * depth + k))
     }

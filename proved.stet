@@ -137,6 +137,8 @@ pub proof fn near_channels_are_told_apart(
     spec carried = padded(payload, plan.capacity())
     sends_its_pattern(plan, carried, sent, channel, block)
     sends_its_pattern(plan, carried, sent, other, block)
+
+    // The two send different chirps, and any two chirps are orthogonal.
     chirps_differ(channel, other, block)
     chirps_are_orthogonal(Pattern.of(channel, block), Pattern.of(other, block))
   }

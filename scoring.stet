@@ -215,6 +215,7 @@ inline fn score_in_full(positions: Positions, bits: Int, weight: F32, edit words
 
   var folds = positions, crease = F32(1 << (bits - 1))
   for depth in 0..bits {
+    // The coarser bits have their scores.
     invariant in_range(words[..64 * depth])
       and are_scored_in_full(positions, bits, depth, weight, words)
     invariant depth == bits or identical(crease, crease_at(bits, depth))

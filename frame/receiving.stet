@@ -152,6 +152,8 @@ fn Plan.receive_channels(
   estimates.reserve_exact(end - first)
   for channel in first..end {
     invariant at == 8 * (@bytes_before(channel) - @bytes_before(first))
+
+    // No bad sample has been passed, so one that's found is the first.
     invariant every i in first * size..channel * size { samples[i].is_usable() }
     invariant at <= scores.size and in_range(scores[..at])
     invariant @has_scored(first, channel, samples, follow_drift, scores[..at])

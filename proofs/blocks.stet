@@ -247,9 +247,11 @@ proof fn moderate(sample: Sample, response: Sample, root: F64) {
 
   parts_are_under_gain(response.re, response.im)
 
-  // Each part of the sample is multiplied by each part of the response.
+  // The sample's `re` part is multiplied by each part of the response.
   small(sample.re, response.re, gain, power, root)
   small(sample.re, response.im, gain, power, root)
+
+  // The same goes for its `im` part.
   small(sample.im, response.re, gain, power, root)
   small(sample.im, response.im, gain, power, root)
 }
@@ -279,6 +281,4 @@ proof fn small(part: F32, by: F32, gain: F64, power: F64, root: F64) {
 proof fn halves(shift: Int) {
   require 0 <= shift <= 4
   claim identical(F32(1 << (shift + 1)) * 0.5, F32(1 << shift))
-
-  prove F32(1 << shift) >= 1.0
 }

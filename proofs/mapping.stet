@@ -47,11 +47,6 @@ proof fn next_digit(bits: Int, depth: Int, position: i8, place: i8, last: Bool, 
   }
 }
 
-proof fn bit_test(word: u64, k: Int) {
-  require 0 <= k < 64
-  claim (word & (u64(1) << k) != 0) == has_bit(word, k)
-}
-
 proof fn bits_agree(a: u64, b: u64) {
   claim every k in 0..64 { has_bit(a ^ ~b, k) == (has_bit(a, k) == has_bit(b, k)) }
 }
